@@ -1,0 +1,3 @@
+# Drop box
+
+An HTTP drop box for a newsroom's confidential sources. SPEC.md describes it.

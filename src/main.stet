@@ -1,0 +1,50 @@
+// A newsroom's drop box for confidential sources. NOTES.md lists the rules that must always hold,
+// and README.md says what checks each of them.
+
+import cores
+import settings
+import system
+import server/config
+import server/http
+import server/saved_state
+import ./sources
+import ./state { database }
+
+fn add_routes(edit router: http.Router<Text>) {
+  sources.add_routes(edit router)
+  router.health("/healthz", () => true)
+}
+
+// A log line for a request would record when a source called, and from where.
+const http_config = http.Config {
+  max_body: 65_536,
+  log_requests: false,
+  audit_before_write: false,
+  audit_public_writes: false,
+  quiet: true,
+}
+
+// An idempotency key is saved with its response, and with an anonymous caller's address.
+const store_options = saved_state.Options { idempotency_key_ttl: 0s }
+
+fn main() {
+  system.private_file_modes()  // so that this machine's other users can't read what it saves
+  host = settings.host("HOST") else "127.0.0.1"
+  port = settings.port("PORT") else 8080
+
+  // Check the settings first, since opening the data may upgrade it, and that can't be undone.
+  http_config.validate(host)
+  with saved_state.Store = database.open(store_options) {
+    cores.each(config.core_count(port), _ => {
+      http.serve(
+        host,
+        port,
+        http_config,
+        sources.sign_in,
+        http.coded_errors,
+        add_routes,
+        store: database.upkeep(),
+      )
+    })
+  }
+}

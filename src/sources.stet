@@ -1,0 +1,47 @@
+// The routes with which a source gets a token, and chooses whether to allow small batches.
+import codec
+import json { Json }
+import server/auth
+import server/http { Anyone, Request, Response, SignedIn }
+import server/rate
+import server/rules
+import server/verbs { Verbs }
+import ./state { database, Source }
+
+pub fn add_routes(edit router: http.Router<Text>) {
+  router.write("POST /tokens", issue_token)
+  router.read("GET /source", show)
+  router.write("PUT /source", choose)
+}
+
+pub fn sign_in(request: http.SignInRequest) -> auth.SignIn<Text> {
+  auth.by_hash(request.bearer(), hash => {
+    id = codec.hex(hash)
+    if database.state().sources.has(id) { :found(id, 0) } else { :unknown }
+  })
+}
+
+// Behind an onion service all sources share one address, so the limit is high and soon forgotten.
+type NewTokens {}
+NewTokens is http.Limit { rate = rate.Rate { name: "new_tokens", n: 120, per: 1m } }
+
+fn issue_token(_: Anyone<NewTokens>, request: Request) -> Response {
+  token = auth.new_token()
+  database.write(request, rules.no_caller(), (state, _) => {
+    state.sources.insert(codec.hex(token.hash), Source { allows_small_batch: false })
+    http.empty(201).with_token("token", token)
+  })
+}
+
+data Choice is Json { allows_small_batch: Bool }
+
+fn show(caller: SignedIn<Text>) -> Choice {
+  Choice { allows_small_batch: database.state().source(caller.id).allows_small_batch }
+}
+
+fn choose(caller: SignedIn<Text>, request: Request, choice: Choice) -> Response {
+  database.write(request, caller, (state, tx) => {
+    state.sources.put(tx.user_id, Source { allows_small_batch: choice.allows_small_batch })
+    http.json_of(200, choice)
+  })
+}

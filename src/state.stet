@@ -1,0 +1,36 @@
+// The stored data, and the rules that every change to it has to follow.
+import error
+import server/saved_state { Tx }
+import server/store
+
+// A source is known only by the SHA-256 hash of their token, in hex.
+pub type SourceId = Text
+
+pub data Source { allows_small_batch: Bool }
+
+pub type State { pub sources: store.Table<SourceId, Source> = store.Table() }
+
+pub State is store.Tables
+
+pub const database = saved_state.Database<State>.new()
+
+pub fn State.source(self, id: Str) -> Source {
+  @sources.get(id) else panic("a source is never removed")
+}
+
+pub State is saved_state.Stored {
+  fn check_caller(self, user: saved_state.AppUser, _now: Moment) {
+    if not @sources.has(user.id) { fail error.new(401) }
+  }
+
+  fn rules(before: State, after: State, edit tx: Tx) {
+    // A new table won't compile until it's listed here.
+    State { sources } = after
+
+    is_own_choice = sources.all_changes(before.sources, (id, was, now) => {
+      now is not none and (was is none or id == tx.user_id)
+    })
+
+    tx.guard_rule("a source stays, and only they can change their choice", is_own_choice)
+  }
+}
