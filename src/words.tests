@@ -1,0 +1,89 @@
+fn offsets(contents: [u8], word: Text) -> List<Int> {
+  warnings(contents, [word]).flat_map(warning => copy warning.offsets)
+}
+
+test "each word that occurs gets a warning, whatever its case" {
+  expect warnings("Ann, ANNEX and Bo", ["bo", "Cy", "ann"]) == [
+    Warning { word: "bo", offsets: [15], has_more: false },
+    Warning { word: "ann", offsets: [0, 5], has_more: false },
+  ]
+}
+
+expect offsets("", "ann") == []
+expect offsets("an", "ann") == []
+expect offsets("ananana", "ana") == [0, 2, 4]
+
+test "letters beyond ASCII match in any case and any normal form" {
+  expect offsets("par Émile MÜLLER", "émile Müller") == [4]
+  expect offsets("от ИВАНОВА", "Иванов") == [5]
+  expect offsets("Rene\u{301}e", "Renée") == [0]
+  expect offsets("Renée", "Rene\u{301}e") == [0]
+  expect offsets("Weiß WEISS weiss", "Weiß") == [0, 6, 12]
+  expect offsets("YILMAZ", "Yılmaz") == [0]
+}
+
+test "a word is found in Latin-1, and in UTF-16 at any offset" {
+  expect offsets([0xff, 'J', 'O', 'S', 0xc9, 0x92], "josé") == [1]
+  expect offsets(['B', 0, 'O', 0], "bo") == [0]
+  expect offsets([9, 0, 'B', 0, 'O'], "bo") == [2]
+  expect offsets([0, 'B', 0, 'O', 0, '.'], "bo") == [1]
+  expect offsets([9, 0x2f, 0x04, 0x1d, 0x04], "ян") == [1]
+  expect offsets([0x04, 0x2f, 0x04, 0x1d], "ян") == [1]
+  expect offsets([0x42, 0xd8, 0xb7, 0xdf, 0x30, 0x75], "𠮷田") == [0]
+}
+
+test "a warning says when it leaves offsets out" {
+  count = each(1_000, 1_001)
+  expect warnings("a".repeat(count), ["a"])
+    == [Warning { word: "a", offsets: List.filled_by(1_000, at => at), has_more: count == 1_001 }]
+}
+
+test "every character matches its capital and its small form" {
+  for code in 1..0x2_0000 {
+    char = Char.of(u32(code)) else continue
+    if unicode.upper_char(char) == char and unicode.lower_char(char) == char { continue }
+    for written in [unicode.upper_char(char), unicode.lower_char(char)] {
+      expect offsets("{written}", "{char}").has(0)
+    }
+  }
+}
+
+test "a file may hold any UTF-16 unit" {
+  var contents = List<u8>()
+  for unit in 0..=0xffff { contents.put_le16(u16(unit)) }
+  expect offsets(contents, "xyz") == [2 * Int('X'), 2 * Int('x')]
+}
+
+type Letter = a | b | capital_a | capital_b
+
+fn spell(letters: [Letter]) -> Text {
+  letters.map(letter => "abAB"[Int(letter)..=Int(letter)]).join("")
+}
+
+test "it agrees with a comparison at every offset" (
+  text: List<Letter>,
+  first: Letter,
+  rest: [Letter; 2],
+) {
+  (contents, word) = (spell(text), spell([first]) + spell(rest))
+  var expected = List<Int>()
+  for at in 0..contents.size - 2 {
+    if contents[at..at + 3].equals_no_case_ascii(word) { expected.push(at) }
+  }
+
+  expect offsets(contents, word) == expected
+}
+
+type Noise = List<u8> where it.size <= 40
+
+test "no bytes around a word can hide it" (before: Noise, after: Noise) {
+  written: List<u8> = each(
+    ['Z', 'O', 0xc3, 0x8b],
+    ['Z', 'O', 0xcb],
+    ['Z', 0, 'O', 0, 0xcb, 0],
+    [0, 'Z', 0, 'O', 0, 0xcb],
+  )
+
+  expect offsets(before + written + after, "Zoë")
+    .has(before.size + if written[0] == 0 { 1 } else { 0 })
+}
