@@ -9,9 +9,11 @@ import server/http
 import server/saved_state
 import ./sources
 import ./state { database }
+import ./submissions
 
 fn add_routes(edit router: http.Router<Text>) {
   sources.add_routes(edit router)
+  submissions.add_routes(edit router)
   router.health("/healthz", () => true)
 }
 

@@ -1,6 +1,8 @@
 // These tests run the real server on a simulated network, disk and clock.
+import multipart
 import server/scenarios {
-  TestClient, anonymous, as_user, checkpoint, count_writes_containing, kill, start, wait,
+  Reply, TestClient, anonymous, as_user, becomes_true, checkpoint, count_files_containing,
+  count_writes_containing, kill, start, wait,
 }
 
 with scenarios
@@ -17,6 +19,29 @@ fn new_source(name: Str) -> TestClient { with_token(name, new_token()) }
 
 fn choose(source: TestClient, allows_small_batch: Bool) {
   expect source.put("/source", "\{\"allows_small_batch\":{allows_small_batch}}").status() == 200
+}
+
+fn post_form(source: TestClient, parts: [multipart.Part]) -> Reply {
+  form = multipart.encode(parts)
+  source.with_header("content-type", form.content_type)
+    .call_with_bytes("POST", "/submissions", form.body)
+}
+
+const file_name = "from-the-desk-of-ann.txt"
+
+fn upload(source: TestClient, contents: Str, listed: [Str] = []) -> Reply {
+  var parts: List<multipart.Part> = [:file("file", file_name, "text/plain", contents)]
+  for word in listed { parts.push(:field("word", word)) }
+  post_form(source, parts)
+}
+
+// Uploads a file, and returns the submission's path.
+fn draft(source: TestClient, contents: Str) -> Text {
+  "/submissions/{upload(source, contents).text_at("submission.id")}"
+}
+
+fn count_submissions(source: TestClient) -> Int {
+  source.get("/submissions").int_at("submissions.size")
 }
 
 test "a source allows no small batch until they say so, and the choice outlasts a crash" {
@@ -49,5 +74,68 @@ test "a token is never saved, and a source's requests are never logged" {
     wait(10m)
     expect count_writes_containing(token) == 0
     expect since.log_lines() == []
+  })
+}
+
+test "an upload is answered with the places of the source's words, and of the file's name" {
+  with_server(() => {
+    reply = upload(new_source("ann"), "By ANN. Saved as {file_name}", [" Ann ", "Bo", "Ann"])
+    expect reply.status() == 201
+    expect reply.json_at("submission.has_warnings") == "true"
+    expect reply.int_at("warnings.size") == 2
+    expect reply.json_at("warnings.0") == `{"word":"Ann","offsets":[3,34],"has_more":false}`
+    expect reply.text_at("warnings.1.word") == file_name
+    expect reply.json_at("warnings.1.offsets") == "[17]"
+  })
+}
+
+test "a form that can't be searched as its source meant is refused" {
+  with_server(() => {
+    ann = new_source("ann")
+    file = multipart.Part.file("file", file_name, "text/plain", "memo")
+    expect post_form(ann, [file, :field("words", "Ann")]).status() == 400
+    expect post_form(ann, [file, :file("word", "words.txt", "text/plain", "Ann")]).status() == 400
+    expect post_form(ann, [:field("word", "Ann")]).status() == 400
+    expect upload(ann, "memo", [" "]).status() == 400
+    expect upload(ann, "memo", ["a".repeat(201)]).status() == 400
+    expect upload(ann, "memo", List.filled(51, "Ann")).status() == 400
+    expect count_submissions(ann) == 0
+    expect upload(ann, "memo", List.filled(50, "a".repeat(200))).status() == 201
+  })
+}
+
+test "the words and the file's name are neither saved nor logged" {
+  with_server(() => {
+    since = checkpoint()
+    ann = new_source("ann").with_header("idempotency-key", "first-try")
+    expect upload(ann, "signed, ANNABEL", ["Annabel"]).contains("Annabel")
+    expect upload(ann, "signed, ANNABEL", ["Annabel", ""]).status() == 400
+    expect count_writes_containing("signed, ANNABEL") > 0
+    for secret in ["Annabel", file_name] {
+      expect count_writes_containing(secret) == 0
+      expect since.places_reached(secret) == []
+    }
+  })
+}
+
+test "only its source can see or withdraw a submission, and withdrawing it deletes the file" {
+  with_server(() => {
+    (ann, bo) = (new_source("ann"), new_source("bo"))
+    path = draft(ann, "the memo")
+    expect count_submissions(bo) == 0 and bo.delete(path).status() == 404
+    expect count_submissions(ann) == 1 and count_files_containing("the memo") == 1
+    expect ann.delete(path).status() == 204
+    expect count_submissions(ann) == 0 and ann.delete(path).status() == 404
+    expect becomes_true(1m, () => count_files_containing("the memo") == 0)
+  })
+}
+
+test "a token may have 100 unreleased submissions" {
+  with_server(() => {
+    ann = new_source("ann")
+    paths = List.filled_by(100, n => draft(ann, "memo {n}"))
+    expect upload(ann, "one more").text_at("error") == "over_quota"
+    expect ann.delete(paths[0]).status() == 204
+    expect upload(ann, "one more").status() == 201
   })
 }

@@ -1,5 +1,6 @@
 // The stored data, and the rules that every change to it has to follow.
 import error
+import server/attachments { File }
 import server/saved_state { Tx }
 import server/store
 
@@ -8,7 +9,16 @@ pub type SourceId = Text
 
 pub data Source { allows_small_batch: Bool }
 
-pub type State { pub sources: store.Table<SourceId, Source> = store.Table() }
+// A submission's source and its id.
+pub type SubmissionKey = (SourceId, Text)
+
+// A file that reporters can't see yet.
+pub data Submission { file: File, has_warnings: Bool }
+
+pub type State {
+  pub sources: store.Table<SourceId, Source> = store.Table(),
+  pub submissions: store.Table<SubmissionKey, Submission> = store.Table(),
+}
 
 pub State is store.Tables
 
@@ -19,18 +29,24 @@ pub fn State.source(self, id: Str) -> Source {
 }
 
 pub State is saved_state.Stored {
+  keeps_files = true
+
   fn check_caller(self, user: saved_state.AppUser, _now: Moment) {
     if not @sources.has(user.id) { fail error.new(401) }
   }
 
   fn rules(before: State, after: State, edit tx: Tx) {
     // A new table won't compile until it's listed here.
-    State { sources } = after
+    State { sources, submissions } = after
 
     is_own_choice = sources.all_changes(before.sources, (id, was, now) => {
       now is not none and (was is none or id == tx.user_id)
     })
 
     tx.guard_rule("a source stays, and only they can change their choice", is_own_choice)
+
+    is_own_submission =
+      submissions.all_changes(before.submissions, (key, _, _) => key.0 == tx.user_id)
+    tx.guard_rule("only its source can touch a submission", is_own_submission)
   }
 }
