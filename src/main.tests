@@ -40,6 +40,8 @@ fn draft(source: TestClient, contents: Str) -> Text {
   "/submissions/{upload(source, contents).text_at("submission.id")}"
 }
 
+fn confirm(source: TestClient, path: Str) -> Reply { source.post("{path}/confirm", `{}`) }
+
 fn count_submissions(source: TestClient) -> Int {
   source.get("/submissions").int_at("submissions.size")
 }
@@ -137,5 +139,27 @@ test "a token may have 100 unreleased submissions" {
     expect upload(ann, "one more").text_at("error") == "over_quota"
     expect ann.delete(paths[0]).status() == 204
     expect upload(ann, "one more").status() == 201
+  })
+}
+
+test "only its source can confirm a draft, and doing so again changes nothing" {
+  with_server(() => {
+    (ann, bo) = (new_source("ann"), new_source("bo"))
+    path = draft(ann, "the memo")
+    expect confirm(bo, path).status() == 404
+    expect ann.get("/submissions").text_at("submissions.0.status") == "draft"
+    expect confirm(ann, path).text_at("status") == "held"
+    wait(1m)
+    expect confirm(ann, path).text_at("status") == "held"
+    expect ann.get("/submissions").text_at("submissions.0.status") == "held"
+  })
+}
+
+test "a file that has warnings is confirmed only if its source accepts them" {
+  with_server(() => {
+    ann = new_source("ann")
+    path = "/submissions/{upload(ann, "signed, Ann", ["Ann"]).text_at("submission.id")}"
+    expect confirm(ann, path).text_at("error") == "has_warnings"
+    expect ann.post("{path}/confirm", `{"accepts_warnings":true}`).text_at("status") == "held"
   })
 }

@@ -12,12 +12,21 @@ pub data Source { allows_small_batch: Bool }
 // A submission's source and its id.
 pub type SubmissionKey = (SourceId, Text)
 
-// A file that reporters can't see yet.
-pub data Submission { file: File, has_warnings: Bool }
+// A file that reporters can't see yet. It's a draft until it's confirmed, and is then held.
+pub data Submission { file: File, has_warnings: Bool, confirmed_at: Moment? = none }
+
+pub data SubmissionIndexes { held: store.Index<Moment> }
+
+SubmissionIndexes is store.Indexes<SubmissionKey, Submission> {
+  fn add_keys(edit self, _key: SubmissionKey, submission: Submission) {
+    if submission.confirmed_at is some(moment) { @held.add(moment) }
+  }
+}
 
 pub type State {
   pub sources: store.Table<SourceId, Source> = store.Table(),
-  pub submissions: store.Table<SubmissionKey, Submission> = store.Table(),
+  pub submissions: store.Table<SubmissionKey, Submission, store.InMemory, SubmissionIndexes> =
+    store.Table(),
 }
 
 pub State is store.Tables
@@ -48,5 +57,16 @@ pub State is saved_state.Stored {
     is_own_submission =
       submissions.all_changes(before.submissions, (key, _, _) => key.0 == tx.user_id)
     tx.guard_rule("only its source can touch a submission", is_own_submission)
+
+    is_only_confirmed = submissions.all_changes(before.submissions, (_, was, now) => {
+      edited = now else return true
+      draft = was else return edited.confirmed_at is none
+      draft.confirmed_at is none and edited == Submission { ..draft, confirmed_at: tx.now }
+    })
+
+    tx.guard_rule(
+      "a submission begins as a draft, and its one edit is to be confirmed",
+      is_only_confirmed,
+    )
   }
 }

@@ -1,4 +1,5 @@
-// The routes with which a source uploads a file, and lists or withdraws their submissions.
+// The routes with which a source uploads a file, and lists, confirms or withdraws their
+// submissions.
 import codec
 import error
 import json { Json }
@@ -15,6 +16,9 @@ const max_words = 50
 const max_word_bytes = 200
 const max_submissions_per_source = 100
 
+// A round releases all that's held in one change, so this keeps that change small enough to save.
+const max_held = 10_000
+
 pub fn add_routes(edit router: http.Router<Text>) {
   // The body has room for the words and the form's own lines.
   router.with(http.Options { max_body: max_file_bytes + 65_536, time_limit: 2m }, group => {
@@ -22,13 +26,21 @@ pub fn add_routes(edit router: http.Router<Text>) {
   })
 
   router.read("GET /submissions", list)
+  router.write("POST /submissions/:id/confirm", confirm)
   router.write("DELETE /submissions/:id", withdraw)
 }
 
-data SubmissionView is Json { id: Text, size: Int, has_warnings: Bool }
+type Status = draft | held
+data SubmissionView is Json { id: Text, status: Status, size: Int, has_warnings: Bool }
 
 fn view(id: Str, submission: Submission) -> SubmissionView {
-  SubmissionView { id, size: submission.file.blob.size, has_warnings: submission.has_warnings }
+  status = if submission.confirmed_at is none { Status.draft } else { :held }
+  SubmissionView {
+    id,
+    status,
+    size: submission.file.blob.size,
+    has_warnings: submission.has_warnings,
+  }
 }
 
 data Receipt is Json { submission: SubmissionView, warnings: List<Warning>, caution: Literal }
@@ -114,6 +126,36 @@ fn list(caller: SignedIn<Text>, request: Request) -> SubmissionList {
 fn own_submission(state: State, source: Str, id: Str) -> Submission {
   state.submissions.get((source, id))
     else fail error.new(404, "This token has no such submission.", code: "not_found")
+}
+
+data Confirmation is Json { accepts_warnings: Bool = false }
+
+fn confirm(
+  caller: SignedIn<Text>,
+  request: Request,
+  id: Str,
+  confirmation: Confirmation,
+) -> Response {
+  database.write(request, caller, (state, tx) => {
+    var submission = own_submission(state, tx.user_id, id)
+    if submission.confirmed_at is none {
+      if submission.has_warnings and not confirmation.accepts_warnings {
+        fail error.conflict(
+          "This file has warnings. Withdraw it, or send accepts_warnings.",
+          code: "has_warnings",
+        )
+      }
+
+      if state.submissions.all_by(it => it.held).count() >= max_held {
+        fail error.conflict("The box is full. Confirm this after the next round.", code: "box_full")
+      }
+
+      submission.confirmed_at = tx.now
+      state.submissions.put((tx.user_id, id), submission)
+    }
+
+    http.json_of(200, view(id, submission))
+  })
 }
 
 fn withdraw(caller: SignedIn<Text>, request: Request, id: Str) -> Response {
