@@ -1,0 +1,45 @@
+// Decides which of the held submissions go out in a round, and in what order.
+
+// A batch of one source is what the minimum is there to prevent. At the upper end, a full box
+// always has enough sources, so it can't stay full.
+pub type MinSources = Int where 2 <= it <= 100
+
+pub data Terms { min_sources: MinSources, long_wait: Duration }
+
+// A confirmed submission, with its source's present choice.
+pub data Held { source: Text, id: Text, confirmed_at: Moment, allows_small_batch: Bool }
+
+// Returns the submissions to release as one batch, which may be none of them.
+pub fn choose_batch(held: [Held], terms: Terms, now: Moment) -> List<Held> {
+  // With enough sources everything goes out, and otherwise just what may go in a small batch.
+  claim if sources_of(held).size >= terms.min_sources {
+    result == held
+  } else {
+    result
+      == held.filter(each => each.allows_small_batch and now - each.confirmed_at >= terms.long_wait)
+  }
+
+  // Nobody ends up in a batch below the minimum against their will, or before a long wait.
+  claim every chosen in result {
+    sources_of(result).size >= terms.min_sources
+      or (chosen.allows_small_batch and now - chosen.confirmed_at >= terms.long_wait)
+  }
+
+  // One source can't fill a batch, however much they send.
+  claim every chosen in result {
+    chosen.allows_small_batch or any other in result { other.source != chosen.source }
+  }
+
+  if Set.of(held.map(each => copy each.source)).size >= terms.min_sources { return copy held }
+  held.filter(each => each.allows_small_batch and now - each.confirmed_at >= terms.long_wait)
+}
+
+spec fn sources_of(held: [Held]) -> Set<Text> { Set.of(held.map(each => copy each.source)) }
+
+// A Fisher-Yates shuffle that draws each step from the system, so that there's no seed from which
+// a reporter could work out the order that it began with.
+pub fn shuffle(edit batch: List<Held>) {
+  claim is_permutation(batch, old batch)
+
+  for last in reverse 1..batch.size { batch.swap(last, Random.below(last + 1)) }
+}

@@ -1,0 +1,40 @@
+const terms = Terms { min_sources: 3, long_wait: 240h }
+const now = Moment.from_seconds(1_800_000_000)
+
+fn held(source: Text, waited: Duration, allows_small_batch: Bool = false) -> Held {
+  Held { source, id: "{waited}", confirmed_at: now - waited, allows_small_batch }
+}
+
+expect choose_batch([], terms, now) == []
+
+test "enough sources release everything, however new" {
+  all = [held("ann", 0s), held("bo", 1h, true), held("ann", 2h), held("cy", 3h)]
+  expect choose_batch(all, terms, now) == all
+}
+
+test "several uploads under one token count as one source" {
+  all = [held("ann", 1h), held("bo", 2h), held("ann", 3h), held("bo", 4h), held("ann", 999h)]
+  expect choose_batch(all, terms, now) == []
+}
+
+test "a small batch has only what has waited long, from sources who allow it" {
+  due = held("ann", 240h, true)
+  all = [held("bo", 999h), due, held("ann", 240h - 1ms, true)]
+  expect choose_batch(all, terms, now) == [due]
+}
+
+test "a clock that was set back makes no wait look long" {
+  expect choose_batch([held("ann", -999h, true)], terms, now) == []
+}
+
+test "every order is about as likely as any other" {
+  var counts = Map<Text, Int>()
+  for _ in 0..24_000 {
+    var batch: List<Held> = [held("a", 1h), held("b", 1h), held("c", 1h), held("d", 1h)]
+    shuffle(edit batch)
+    counts.increment(batch.map(each => copy each.source).join(""))
+  }
+
+  // 160 is five standard deviations.
+  expect counts.size == 24 and counts.all((_, count) => 840 <= count <= 1_160)
+}
