@@ -4,22 +4,37 @@
 import cores
 import settings
 import system
+import server/auth
 import server/config
 import server/http
 import server/saved_state
+import ./reporters
+import ./rounds
 import ./sources
 import ./state { database }
 import ./submissions
 
-fn add_routes(edit router: http.Router<Text>) {
+fn add_routes(edit router: http.Router<Text>, schedule: rounds.Schedule) {
   sources.add_routes(edit router)
   submissions.add_routes(edit router)
+  router.with(
+    http.Options { caller_kinds: ["reporter"] },
+    group => reporters.add_routes(edit group),
+  )
+  rounds.add_rounds(edit router, schedule)
   router.health("/healthz", () => true)
 }
 
-// A log line for a request would record when a source called, and from where.
+// A reporter is a kind of caller that the sources' routes don't accept, and the other way around.
+fn sign_in(request: http.SignInRequest, reporter_tokens: config.Tokens) -> auth.SignIn<Text> {
+  reporters.sign_in(request, reporter_tokens) else sources.sign_in(request)
+}
+
 const http_config = http.Config {
   max_body: 65_536,
+  staff_role: reporters.role,
+
+  // A log line for a request would record when a source called, and from where.
   log_requests: false,
   audit_before_write: false,
   audit_public_writes: false,
@@ -33,6 +48,8 @@ fn main() {
   system.private_file_modes()  // so that this machine's other users can't read what it saves
   host = settings.host("HOST") else "127.0.0.1"
   port = settings.port("PORT") else 8080
+  reporter_tokens = config.tokens_from_env("REPORTER_TOKENS")
+  schedule = rounds.schedule_from_settings()
 
   // Check the settings first, since opening the data may upgrade it, and that can't be undone.
   http_config.validate(host)
@@ -42,9 +59,9 @@ fn main() {
         host,
         port,
         http_config,
-        sources.sign_in,
+        request => sign_in(request, reporter_tokens),
         http.coded_errors,
-        add_routes,
+        router => add_routes(edit router, schedule),
         store: database.upkeep(),
       )
     })

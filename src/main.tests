@@ -2,12 +2,28 @@
 import multipart
 import server/scenarios {
   Reply, TestClient, anonymous, as_user, becomes_true, checkpoint, count_files_containing,
-  count_writes_containing, kill, start, wait,
+  count_writes_containing, kill, move_clock, start, wait,
 }
 
 with scenarios
 
-fn with_server(scene: fn()) { scenarios.run(main, scene) }
+const reporter_token = "rita-0123456789abcdef0123"
+
+// A scene begins at 09:00 on 2027-03-01, and there's a round each midnight.
+fn with_server(scene: fn()) {
+  scenarios.run(
+    main,
+    settings: ["REPORTER_TOKENS=rita:{reporter_token}", "MIN_SOURCES=3", "LONG_WAIT=3d"],
+    scene,
+  )
+}
+
+fn pass_days(count: Int) {
+  for _ in 0..count {
+    move_clock(24h)
+    wait(5s)
+  }
+}
 
 fn with_token(name: Str, token: Str) -> TestClient {
   as_user(name).with_header("authorization", "Bearer {token}")
@@ -45,6 +61,31 @@ fn confirm(source: TestClient, path: Str) -> Reply { source.post("{path}/confirm
 fn count_submissions(source: TestClient) -> Int {
   source.get("/submissions").int_at("submissions.size")
 }
+
+fn submit(source: TestClient, contents: Str) {
+  expect confirm(source, draft(source, contents)).status() == 200
+}
+
+fn reporter() -> TestClient { with_token("rita", reporter_token) }
+
+// Returns each batch's path, with the newest first.
+fn batch_paths() -> List<Text> {
+  listed = reporter().get("/batches")
+  List.filled_by(
+    listed.int_at("batches.size"),
+    at => "/batches/{listed.text_at("batches.{at}.id")}",
+  )
+}
+
+fn documents_in(batch_path: Str) -> List<Text> {
+  batch = reporter().get(batch_path)
+  List.filled_by(batch.int_at("documents.size"), at => {
+    copy reporter().get("{batch_path}/{batch.text_at("documents.{at}.name")}").body
+  })
+}
+
+// Returns each batch's documents in sorted order, with the newest batch first.
+fn released() -> List<List<Text>> { batch_paths().map(path => documents_in(path).sorted()) }
 
 test "a source allows no small batch until they say so, and the choice outlasts a crash" {
   with_server(() => {
@@ -161,5 +202,81 @@ test "a file that has warnings is confirmed only if its source accepts them" {
     path = "/submissions/{upload(ann, "signed, Ann", ["Ann"]).text_at("submission.id")}"
     expect confirm(ann, path).text_at("error") == "has_warnings"
     expect ann.post("{path}/confirm", `{"accepts_warnings":true}`).text_at("status") == "held"
+  })
+}
+
+test "a batch goes out in the first round that has enough sources, and no sooner" {
+  with_server(() => {
+    (ann, bo, cy) = (new_source("ann"), new_source("bo"), new_source("cy"))
+    for contents in ["a1", "a2", "a3"] { submit(ann, contents) }
+    submit(bo, "b")
+    path = draft(cy, "c")
+    _ = draft(bo, "never confirmed")
+    pass_days(1)
+    expect released() == []
+
+    _ = confirm(cy, path)
+    wait(14h)
+    expect released() == []
+    wait(1h)
+    expect released() == [["a1", "a2", "a3", "b", "c"]]
+    expect count_submissions(ann) == 0 and count_submissions(bo) == 1
+    expect cy.delete(path).status() == 404
+  })
+}
+
+test "a long wait releases only the sources who still allow a small batch" {
+  with_server(() => {
+    (ann, bo) = (new_source("ann"), new_source("bo"))
+    for source in [ann, bo] {
+      choose(source, true)
+      submit(source, source.name)
+    }
+
+    pass_days(2)
+    choose(bo, false)
+    submit(ann, "newer")
+    expect released() == []
+    pass_days(1)
+    expect released() == [["ann"]]
+    pass_days(9)
+    expect released() == [["newer"], ["ann"]]
+  })
+}
+
+test "a reporter gets a date, neutral names and the bytes, and nothing else" {
+  with_server(() => {
+    for name in ["ann", "bo", "cy"] { submit(new_source(name), "memo") }
+    pass_days(1)
+    id = reporter().get("/batches").text_at("batches.0.id")
+    expect reporter().get("/batches").body.replace(id, "ID")
+      == `{"batches":[{"id":"ID","released_on":"2027-03-02","document_count":3}]}`
+    expect reporter().get("/batches/{id}").body.replace(id, "ID")
+      == `{"id":"ID","released_on":"2027-03-02","documents":[{"name":"document-1","size":4},`
+        + `{"name":"document-2","size":4},{"name":"document-3","size":4}]}`
+
+    download = reporter().get("/batches/{id}/document-3")
+    expect download.header("content-type") == "application/octet-stream"
+    expect download.header("content-disposition").contains(`filename="document-3"`)
+    for name in ["document-0", "document-4", "document-01", "document--9223372036854775808", "1"] {
+      expect reporter().get("/batches/{id}/{name}").status() == 404
+    }
+
+    expect reporter().get("/batches/unknown").status() == 404
+    expect reporter().get("/batches/unknown/document-1").status() == 404
+  })
+}
+
+test "only reporters read batches, and a reporter's token isn't a source's" {
+  with_server(() => {
+    for name in ["ann", "bo", "cy"] { submit(new_source(name), "memo") }
+    pass_days(1)
+    for path in ["/batches", batch_paths()[0], "{batch_paths()[0]}/document-1"] {
+      expect anonymous().get(path).status() == 401
+      expect new_source("eve").get(path).status() == 401
+    }
+
+    expect reporter().get("/submissions").status() == 401
+    expect upload(reporter(), "padding").status() == 401
   })
 }

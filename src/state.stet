@@ -1,8 +1,10 @@
 // The stored data, and the rules that every change to it has to follow.
 import error
+import time
 import server/attachments { File }
 import server/saved_state { Tx }
 import server/store
+import ./release { Terms }
 
 // A source is known only by the SHA-256 hash of their token, in hex.
 pub type SourceId = Text
@@ -23,10 +25,20 @@ SubmissionIndexes is store.Indexes<SubmissionKey, Submission> {
   }
 }
 
+// What reporters get. It has no names, no times and no sources, so no route can show them any.
+pub data Batch { released_on: time.Date, terms: Terms, documents: List<File> }
+
+pub data BatchIndexes { released_on: store.Index<time.Date> }
+
+BatchIndexes is store.Indexes<Text, Batch> {
+  fn add_keys(edit self, _id: Text, batch: Batch) { @released_on.add(batch.released_on) }
+}
+
 pub type State {
   pub sources: store.Table<SourceId, Source> = store.Table(),
   pub submissions: store.Table<SubmissionKey, Submission, store.InMemory, SubmissionIndexes> =
     store.Table(),
+  pub batches: store.Table<Text, Batch, store.InMemory, BatchIndexes> = store.Table(),
 }
 
 pub State is store.Tables
@@ -39,6 +51,7 @@ pub fn State.source(self, id: Str) -> Source {
 
 pub State is saved_state.Stored {
   keeps_files = true
+  keeps_jobs = true
 
   fn check_caller(self, user: saved_state.AppUser, _now: Moment) {
     if not @sources.has(user.id) { fail error.new(401) }
@@ -46,7 +59,7 @@ pub State is saved_state.Stored {
 
   fn rules(before: State, after: State, edit tx: Tx) {
     // A new table won't compile until it's listed here.
-    State { sources, submissions } = after
+    State { sources, submissions, batches } = after
 
     is_own_choice = sources.all_changes(before.sources, (id, was, now) => {
       now is not none and (was is none or id == tx.user_id)
@@ -54,9 +67,11 @@ pub State is saved_state.Stored {
 
     tx.guard_rule("a source stays, and only they can change their choice", is_own_choice)
 
-    is_own_submission =
-      submissions.all_changes(before.submissions, (key, _, _) => key.0 == tx.user_id)
-    tx.guard_rule("only its source can touch a submission", is_own_submission)
+    is_own_submission = submissions.all_changes(before.submissions, (key, _, now) => {
+      now is none or key.0 == tx.user_id
+    })
+
+    tx.guard_rule("only its source can add or confirm a submission", is_own_submission)
 
     is_only_confirmed = submissions.all_changes(before.submissions, (_, was, now) => {
       edited = now else return true
@@ -68,5 +83,7 @@ pub State is saved_state.Stored {
       "a submission begins as a draft, and its one edit is to be confirmed",
       is_only_confirmed,
     )
+
+    tx.guard_rule("a batch never changes", batches.all_old_rows(before.batches, _ => false))
   }
 }

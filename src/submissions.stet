@@ -1,6 +1,5 @@
 // The routes with which a source uploads a file, and lists, confirms or withdraws their
 // submissions.
-import codec
 import error
 import json { Json }
 import multipart
@@ -8,6 +7,7 @@ import unicode
 import server/attachments
 import server/http { Created, Request, Response, SignedIn }
 import server/verbs { Verbs }
+import ./ids
 import ./state { database, State, Submission }
 import ./words { Warning }
 
@@ -56,8 +56,8 @@ fn upload(caller: SignedIn<Text>, request: Request, form: multipart.Form) -> Cre
 
   // The store remembers a file's owner for as long as it has the file. So that's a throwaway name,
   // and not the source, who would otherwise stay linked to the document after its release.
-  owner = new_id()
-  id = new_id()
+  owner = ids.new()
+  id = ids.new()
   folder = database.upload_folder()
   saved = attachments.create_many(
     caller,
@@ -78,8 +78,6 @@ fn upload(caller: SignedIn<Text>, request: Request, form: multipart.Form) -> Cre
 
   Created(Receipt { submission: saved, warnings, caution })
 }
-
-fn new_id() -> Text { codec.hex(Random.bytes(16)) }
 
 fn only_file(form: multipart.Form) -> read multipart.UploadedFile {
   if form.files.size != 1 or form.files[0].header.field_name != "file" {
@@ -124,8 +122,11 @@ fn list(caller: SignedIn<Text>, request: Request) -> SubmissionList {
 }
 
 fn own_submission(state: State, source: Str, id: Str) -> Submission {
-  state.submissions.get((source, id))
-    else fail error.new(404, "This token has no such submission.", code: "not_found")
+  state.submissions.get((source, id)) else fail error.new(
+    404,
+    "There's no such submission. If it was held, it may have been released.",
+    code: "not_found",
+  )
 }
 
 data Confirmation is Json { accepts_warnings: Bool = false }

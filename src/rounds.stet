@@ -1,0 +1,66 @@
+// Releases batches in rounds, which keep to the clock. If a batch went out as soon as it had enough
+// sources, a reporter who was watching would learn the moment at which the last of them confirmed.
+import settings
+import time
+import server/http
+import server/jobs
+import ./ids
+import ./release { Held, Terms }
+import ./state { database, Batch, State }
+
+pub data Schedule { period: Duration, terms: Terms }
+
+pub fn schedule_from_settings() -> Schedule {
+  period = settings.duration("RELEASE_EVERY") else 24h
+  if period < 1s {
+    fail settings.invalid("RELEASE_EVERY", "has to be at least 1s")
+  }
+
+  if period < 1h {
+    Log.line("WARNING: with RELEASE_EVERY under 1h, reporters can tell when a source called")
+  }
+
+  long_wait = settings.duration("LONG_WAIT") else (30 * 24h)
+  if long_wait < period {
+    fail settings.invalid("LONG_WAIT", "can't be shorter than RELEASE_EVERY")
+  }
+
+  min_sources = release.MinSources.of(settings.int("MIN_SOURCES", min: 0) else 5)
+    else fail settings.invalid("MIN_SOURCES", "has to be from 2 to 100")
+  Schedule { period, terms: Terms { min_sources, long_wait } }
+}
+
+pub fn add_rounds(edit router: http.Router<Text>, schedule: Schedule) {
+  router.background(() => jobs.every(database, "release", schedule.period, (state, tx) => {
+    tx.allow_when_full()  // A round only moves files, and a flood of drafts mustn't stop it.
+    run_round(edit state, schedule.terms, tx.now)
+  }))
+}
+
+// A submission's row is removed as its file joins the batch, so no row links the two afterward.
+pub fn run_round(edit state: State, terms: Terms, now: Moment) {
+  var chosen = release.choose_batch(all_held(state), terms, now)
+  if chosen.is_empty() { return }
+
+  release.shuffle(edit chosen)
+  var batch = Batch { released_on: time.date(now), terms, documents: [] }
+  for held in chosen {
+    submission = state.submissions.get((held.source, held.id)) else panic("it was just listed")
+    batch.documents.push(submission.file)
+    state.submissions.remove((held.source, held.id))
+  }
+
+  state.batches.insert(ids.new(), batch)
+}
+
+fn all_held(state: State) -> List<Held> {
+  state.submissions.all_by(it => it.held).map(row => {
+    (source, id) = row.key()
+    Held {
+      source,
+      id,
+      confirmed_at: row.walk_key(),
+      allows_small_batch: state.source(source).allows_small_batch,
+    }
+  })
+}
