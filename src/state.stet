@@ -85,5 +85,55 @@ pub State is saved_state.Stored {
     )
 
     tx.guard_rule("a batch never changes", batches.all_old_rows(before.batches, _ => false))
+
+    (taken, released) = (taken_submissions(before, after, tx.user_id), new_batches(before, after))
+    tx.guard_rule(
+      "what's taken from its source was confirmed, and is just what's in the new batch",
+      released.size <= 1
+        and taken.all(((_, submission)) => submission.confirmed_at is not none)
+        and hashes(taken.map(((_, submission)) => copy submission.file))
+          == hashes(released.flat_map(batch => copy batch.documents)),
+    )
+
+    tx.guard_rule(
+      "a batch below the minimum has only long waits from sources who allowed it",
+      released.all(batch => meets_terms(before, taken, batch.terms, tx.now)),
+    )
   }
+}
+
+// Returns the submissions that a change removed, other than those that `user_id` withdrew.
+fn taken_submissions(before: State, after: State, user_id: Str) -> List<(SourceId, Submission)> {
+  var taken = List<(SourceId, Submission)>()
+  _ = after.submissions.all_changes(before.submissions, (key, was, now) => {
+    if was is some(submission) and now is none and key.0 != user_id {
+      taken.push((key.0, submission))
+    }
+
+    true
+  })
+
+  taken
+}
+
+fn new_batches(before: State, after: State) -> List<Batch> {
+  var added = List<Batch>()
+  _ = after.batches.all_changes(before.batches, (_, was, now) => {
+    if was is none and now is some(batch) { added.push(batch) }
+    true
+  })
+
+  added
+}
+
+fn hashes(files: [File]) -> List<Text> { files.map(file => copy file.sha256).sorted() }
+
+// This judges from the stored rows, so it also covers the code that feeds `release.choose_batch`.
+fn meets_terms(state: State, taken: [(SourceId, Submission)], terms: Terms, now: Moment) -> Bool {
+  Set.of(taken.map(((source, _)) => copy source)).size >= terms.min_sources
+    or taken.all(((source, submission)) => {
+      state.source(source).allows_small_batch
+        and submission.confirmed_at is some(moment)
+        and moment + terms.long_wait <= now
+    })
 }

@@ -1,0 +1,112 @@
+// These break each rule in `State.rules` on purpose, so that it's noticed if one is weakened.
+
+const terms = Terms { min_sources: 3, long_wait: 240h }
+const today = Moment.from_seconds(1_800_000_000)
+
+// A submission's file holds its id, whose first letter is its source. Only "a" allows small
+// batches.
+fn key_of(id: Str) -> SubmissionKey { (copy id[..1], copy id) }
+
+fn submission_for(id: Str, confirmed_at: Moment?) -> Submission {
+  Submission { file: attachments.fake_file(id), has_warnings: false, confirmed_at }
+}
+
+fn batch_of(ids: [Str]) -> Batch {
+  Batch {
+    released_on: time.date(today),
+    terms,
+    documents: ids.map(id => attachments.fake_file(id)),
+  }
+}
+
+fn box() -> State {
+  var state = State {}
+  for id in ["a", "b", "c"] {
+    state.sources.insert(id, Source { allows_small_batch: id == "a" })
+  }
+
+  for id in ["a-old", "b-old"] {
+    state.submissions.insert(key_of(id), submission_for(id, today - 240h))
+  }
+
+  for id in ["a-new", "c-new"] {
+    state.submissions.insert(key_of(id), submission_for(id, today - 239h))
+  }
+
+  state.submissions.insert(key_of("c-draft"), submission_for("c-draft", none))
+  state.batches.insert("earlier", batch_of(["x"]))
+  state
+}
+
+fn may(user_id: Str, change: fn(edit State)) -> Bool {
+  before = box()
+  var after = copy before, tx = saved_state.fake_tx(user_id, today)
+  change(edit after)
+  saved_state.run_rules(before, after, edit tx)
+  tx.broken_rule is none
+}
+
+fn may_move(removed: [Str], published: [Str]) -> Bool {
+  may("", state => {
+    for id in removed { state.submissions.remove(key_of(id)) }
+    state.batches.insert("new", batch_of(published))
+  })
+}
+
+fn may_release(ids: [Str]) -> Bool { may_move(ids, ids) }
+
+test "a batch needs enough sources, or else consent and a long wait" {
+  expect may_release(["a-new", "b-old", "c-new"]) and may_release(["a-old"])
+  expect not may_release(["a-old", "a-new", "b-old"])
+  expect not may_release(["a-old", "b-old"])
+  expect not may_release(["a-new"])
+}
+
+test "a draft is never released" { expect not may_release(["a-old", "b-old", "c-draft"]) }
+
+test "a release neither loses nor repeats a file" {
+  expect not may_move(["a-old"], [])
+  expect not may_move([], ["a-old"])
+  expect not may_move(["a-old"], ["a-old", "a-old"])
+  expect not may_move(["a-old"], ["c-draft"])
+}
+
+test "a full batch can't be split in two" {
+  expect not may("", state => {
+    for id in ["a-old", "b-old", "c-new"] {
+      state.submissions.remove(key_of(id))
+      state.batches.insert(id, batch_of([id]))
+    }
+  })
+}
+
+test "a batch never changes" {
+  expect not may("", state => state.batches.remove("earlier"))
+  expect not may("", state => state.batches.put("earlier", batch_of([])))
+}
+
+test "only its source can add, confirm or withdraw a submission, or change their choice" {
+  user = each("c", "b", "")
+  is_owner = user == "c"
+  expect may(user, state => state.submissions.put(key_of("c-2"), submission_for("c-2", none)))
+    == is_owner
+  expect may(
+    user,
+    state => state.submissions.put(key_of("c-draft"), submission_for("c-draft", today)),
+  ) == is_owner
+  expect may(user, state => state.submissions.remove(key_of("c-new"))) == is_owner
+  expect may(user, state => state.sources.put("c", Source { allows_small_batch: true })) == is_owner
+  expect not may(user, state => state.sources.remove("c"))
+}
+
+test "a submission can't skip being a draft, be backdated or have its file swapped" {
+  expect not may("c", state => state.submissions.put(key_of("c-2"), submission_for("c-2", today)))
+  expect not may(
+    "c",
+    state => state.submissions.put(key_of("c-draft"), submission_for("c-draft", today - 1h)),
+  )
+  expect not may(
+    "c",
+    state => state.submissions.put(key_of("c-draft"), submission_for("other", today)),
+  )
+}
