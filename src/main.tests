@@ -1,8 +1,9 @@
 // These tests run the real server on a simulated network, disk and clock.
 import multipart
+import tasks
 import server/scenarios {
   Reply, TestClient, anonymous, as_user, becomes_true, checkpoint, count_files_containing,
-  count_writes_containing, kill, move_clock, start, wait,
+  count_writes_containing, kill, move_clock, power_loss, start, wait,
 }
 
 with scenarios
@@ -278,5 +279,160 @@ test "only reporters read batches, and a reporter's token isn't a source's" {
 
     expect reporter().get("/submissions").status() == 401
     expect upload(reporter(), "padding").status() == 401
+  })
+}
+
+test "neither a batch's order nor its id follows the order of arrival" {
+  with_server(() => {
+    senders = ["ann", "bo", "cy"].map(name => new_source(name))
+    sent = List.filled_by(12, n => "memo {n.zero_pad(2)}")
+    var batch_ids = List<Text>()
+    for _ in 0..12 {
+      for n, contents in sent { submit(senders[n / 4], contents) }
+      pass_days(1)
+      batch_ids.push(batch_paths()[0])
+    }
+
+    orders = batch_ids.map(path => documents_in(path))
+    expect orders.all(order => order.sorted() == sent and order != sent)
+    expect Set.of(orders).size == 12
+    expect not batch_ids.is_sorted()
+  })
+}
+
+test "a submission that's withdrawn as a round runs is either withdrawn or released" {
+  with_server(() => {
+    (ann, bo, cy) = (new_source("ann"), new_source("bo"), new_source("cy"))
+    submit(ann, "a")
+    submit(bo, "b")
+    path = draft(cy, "c")
+    _ = confirm(cy, path)
+    midnight = Clock.now().round_up(24h)
+    move_clock(midnight - Clock.now() - 5s)
+    wait(midnight - Clock.now() + each(-1ms, 0ms, 1ms))
+    status = simulate(only: [], () => cy.delete(path).status())
+    wait(5s)
+    expect (status == 204 and released() == [])
+      or (status == 404 and released() == [["a", "b", "c"]])
+  })
+}
+
+test "sources who act at the same time are each counted once" {
+  with_server(() => {
+    senders = ["ann", "bo", "cy"].map(name => new_source(name))
+    paths = senders.map(source => draft(source, source.name))
+    simulate(only: [], () => {
+      statuses = tasks.map_index(6, i => confirm(senders[i % 3], paths[i % 3]).status())
+      expect statuses.all(status => status == 200)
+    })
+
+    pass_days(2)
+    expect released() == [["ann", "bo", "cy"]]
+  })
+}
+
+test "whatever fails during a round, each document is released once" {
+  set_time_limit(120s)
+  with_server(() => {
+    for name in ["ann", "bo", "cy"] { submit(new_source(name), name) }
+    simulate(() => pass_days(1))
+    wait(2m)
+    expect released() == [["ann", "bo", "cy"]]
+    power_loss()
+    start([])
+    pass_days(1)
+    expect released() == [["ann", "bo", "cy"]]
+  })
+}
+
+test "whatever fails during an upload, a source who tries again is released once" {
+  set_time_limit(120s)
+  with_server(() => {
+    for name in ["ann", "bo"] { submit(new_source(name), name) }
+    cy = new_source("cy")
+    first_try = simulate(() => upload(cy, "cy"))
+    id = (if first_try.end is :status(201) { first_try } else { upload(cy, "cy") }).text_at(
+      "submission.id"
+    )
+    expect confirm(cy, "/submissions/{id}").status() == 200
+    power_loss()
+    start([])
+    pass_days(1)
+    expect released() == [["ann", "bo", "cy"]]
+  })
+}
+
+type Person = ann | bo | cy
+
+type Action =
+  | send(Person)
+  | leave_draft(Person)
+  | withdraw(Person)
+  | allow(Person)
+  | forbid(Person)
+  | one_day
+  | three_days
+  | crash
+
+type Actions = List<Action> where it.size <= 20
+data Waiting { person: Person, path: Text, contents: Text, days: Int = 0 }
+
+// The spec's rules for a minimum of three sources and a long wait of three days.
+type Model {
+  waiting: List<Waiting> = [],
+  allowing: Set<Person> = Set(),
+  batches: List<List<Text>> = [],
+}
+
+fn Model.end_day(edit self) {
+  for edit each in @waiting { each.days += 1 }
+  has_everyone = Person.all.all(person => @waiting.any(each => each.person == person))
+  going = @waiting.filter(each => has_everyone or (each.days >= 3 and @allowing.has(each.person)))
+  @waiting.retain(each => not going.has(each))
+  if not going.is_empty() {
+    @batches.insert(0, going.map(each => copy each.contents).sorted())
+  }
+}
+
+test "reporters get just what a plain model of the spec releases" (actions: Actions) {
+  set_time_limit(120s)
+  with_server(() => {
+    clients = Person.all.map(person => new_source(person.name))
+    var model = Model {}
+    for step, action in actions + [Action.three_days] {
+      match action {
+        :send(person) => {
+          path = draft(clients[Int(person)], "memo {step}")
+          expect confirm(clients[Int(person)], path).status() == 200
+          model.waiting.push(Waiting { person, path, contents: "memo {step}" })
+        }
+        :leave_draft(person) => _ = draft(clients[Int(person)], "a draft")
+        :withdraw(person) => if model.waiting.first() is some(oldest) {
+          status = clients[Int(person)].delete(oldest.path).status()
+          expect status == if oldest.person == person { 204 } else { 404 }
+          if status == 204 { model.waiting.remove(0) }
+        }
+        :allow(person) => {
+          choose(clients[Int(person)], true)
+          model.allowing.add(person)
+        }
+        :forbid(person) => {
+          choose(clients[Int(person)], false)
+          model.allowing.swap_remove(person)
+        }
+        :one_day | :three_days => for _ in 0..(if action is :one_day { 1 } else { 3 }) {
+          pass_days(1)
+          model.end_day()
+        }
+        :crash => {
+          kill()
+          start([])
+        }
+      }
+
+      expect batch_paths().size == model.batches.size
+    }
+
+    expect released() == model.batches
   })
 }
