@@ -21,7 +21,7 @@ fn add_routes(edit router: http.Router<Text>, schedule: rounds.Schedule) {
     http.Options { caller_kinds: ["reporter"] },
     group => reporters.add_routes(edit group),
   )
-  rounds.add_rounds(edit router, schedule)
+  rounds.add_routes(edit router, schedule)
   router.health("/healthz", () => true)
 }
 

@@ -1,9 +1,11 @@
 // Releases batches in rounds, which keep to the clock. If a batch went out as soon as it had enough
 // sources, a reporter who was watching would learn the moment at which the last of them confirmed.
+import json { Json }
 import settings
 import time
 import server/http
 import server/jobs
+import server/verbs { Verbs }
 import ./ids
 import ./release { Held, Terms }
 import ./state { database, Batch, State }
@@ -30,7 +32,16 @@ pub fn schedule_from_settings() -> Schedule {
   Schedule { period, terms: Terms { min_sources, long_wait } }
 }
 
-pub fn add_rounds(edit router: http.Router<Text>, schedule: Schedule) {
+// A source needs these to choose well. How many others are waiting is never shown.
+data TermsView is Json { min_sources: Int, long_wait_seconds: Int, release_every_seconds: Int }
+
+pub fn add_routes(edit router: http.Router<Text>, schedule: Schedule) {
+  router.read("GET /terms", (_: http.Anyone) => TermsView {
+    min_sources: schedule.terms.min_sources,
+    long_wait_seconds: schedule.terms.long_wait.seconds(),
+    release_every_seconds: schedule.period.seconds(),
+  })
+
   router.background(() => jobs.every(database, "release", schedule.period, (state, tx) => {
     tx.allow_when_full()  // A round only moves files, and a flood of drafts mustn't stop it.
     run_round(edit state, schedule.terms, tx.now)
