@@ -54,9 +54,19 @@ pub fn warnings(contents: [u8], words: [Text]) -> List<Warning> {
 // Returns the first `limit` offsets at which `pattern` occurs, including those that overlap.
 fn occurrences(bytes: [u8], pattern: [u8], limit: Size) -> List<Int> {
   require pattern.size > 0
+  claim every place in result { appears_at(bytes, pattern, place) }
+  claim result.size == limit or every place in 0..bytes.size {
+    if appears_at(bytes, pattern, place) { result.has(place) }
+  }
 
   var offsets = List<Int>(), from = 0
   while offsets.size < limit {
+    invariant 0 <= from <= bytes.size and offsets.size <= limit
+    invariant every place in offsets { appears_at(bytes, pattern, place) }
+    invariant every place in 0..from {
+      if appears_at(bytes, pattern, place) { offsets.has(place) }
+    }
+
     at = from + (bytes[from..].find_bytes(pattern) else break)
     offsets.push(at)
     from = at + 1
