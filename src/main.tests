@@ -300,6 +300,24 @@ test "neither a batch's order nor its id follows the order of arrival" {
   })
 }
 
+test "a download's etag doesn't follow the order of arrival" {
+  with_server(() => {
+    senders = ["ann", "bo", "cy"].map(name => new_source(name))
+    for n in 0..12 {
+      submit(senders[n / 4], "memo {n.zero_pad(2)}")
+      wait(1s)
+    }
+
+    pass_days(1)
+    downloads = List.filled_by(12, at => reporter().get("{batch_paths()[0]}/document-{at + 1}"))
+    etags = downloads.sorted_by(reply => copy reply.body).map(reply => reply.header("etag"))
+    expect not etags.is_sorted() and not etags.reversed().is_sorted()
+
+    // A time anywhere in them would show as a digit that they all share.
+    for at in 1..etags[0].size - 1 { expect etags.any(etag => etag[at] != etags[0][at]) }
+  })
+}
+
 test "a submission that's withdrawn as a round runs is either withdrawn or released" {
   with_server(() => {
     (ann, bo, cy) = (new_source("ann"), new_source("bo"), new_source("cy"))
