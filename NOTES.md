@@ -14,3 +14,16 @@
 5. What I confirm isn't lost: it's released once, unchanged, in the first round that the rules allow.
 6. If a word that I listed is in my file's bytes, I'm told where before I can confirm.
 7. The words that I list, and my file's name, are never saved or logged.
+
+## Other rules
+- A round releases one batch at most. One that was missed while the server was down runs when it starts.
+- A wait counts from the confirmation. A source's choice covers all of their held submissions, and counts as it stands at the round. So do the operator's settings.
+- Words are listed with each upload, since they aren't kept. To search for others, withdraw the file and upload it again.
+- The file's own name is searched for as if it were a listed word.
+- A word matches inside longer ones, in any case, with its accents composed or not, in UTF-8, Latin-1 and UTF-16. Spaces around it are dropped, and those inside it have to match exactly. A Turkish İ in the file isn't matched by a listed i.
+- A warning lists a word's first 1,000 places. Each is the offset of a byte of its first character, counted from 0.
+- A form with a blank word or an unknown field is refused, so that a slip can't pass for a clean file.
+- A file may have 32 MiB, and a word 200 bytes. A token may have 100 unreleased submissions, and the box may hold 10,000 confirmed ones. An address may take 120 tokens a minute.
+- Idempotency keys are ignored, since they'd save addresses and replies. A repeated upload makes a second draft, and a repeated confirmation changes nothing.
+- Confirming or withdrawing a submission that has been released gets 404, since its link to the token is gone.
+- `LONG_WAIT` can't be shorter than `RELEASE_EVERY`, which is at least a second and gets a warning if it's under an hour.
