@@ -79,7 +79,8 @@ fn occurrences(bytes: [u8], pattern: [u8], limit: Size) -> List<Int> {
 // own, and another case may take other bytes than folding gives, as WEISS does for Weiß.
 fn patterns(word: Str, encoding: Encoding) -> List<List<u8>> {
   var result = List<List<u8>>()
-  for cased in [copy word, unicode.upper(word), unicode.lower_simple(word)] {
+  turkish_capitals = unicode.upper(word.replace("i", "İ"))
+  for cased in [copy word, unicode.upper(word), unicode.lower_simple(word), turkish_capitals] {
     for spelling in [copy cased, unicode.nfc(cased), unicode.nfd(cased)] {
       if encode(spelling, encoding) is some(bytes) {
         result.push_unique(fold_case(bytes, encoding, 0))

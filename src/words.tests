@@ -20,6 +20,7 @@ test "letters beyond ASCII match in any case and any normal form" {
   expect offsets("Renée", "Rene\u{301}e") == [0]
   expect offsets("Weiß WEISS weiss", "Weiß") == [0, 6, 12]
   expect offsets("YILMAZ", "Yılmaz") == [0]
+  expect offsets("İBRAHİM İbrahim ibrahim", "İbrahim") == [0, 10, 19]
 }
 
 test "a word is found in Latin-1, and in UTF-16 at any offset" {

@@ -72,7 +72,7 @@ def send_largest_files():
     expect(413, upload(token, bytes(MAX_FILE + 1)))
 
     # Each of these words has many spellings, and nearly matches at every offset.
-    near_misses = [f"{'a' * 90}éß{n:02}{'a' * 104}" for n in range(50)]
+    near_misses = [f"{'a' * 90}éßi{n:02}{'a' * 103}" for n in range(50)]
     assert timed_upload("near misses", token, b"a" * MAX_FILE, near_misses)["warnings"] == []
 
     receipt = timed_upload("hits everywhere", token, b"a" * MAX_FILE, ["a" * n for n in range(151, 201)])
