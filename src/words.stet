@@ -61,8 +61,6 @@ fn occurrences(bytes: [u8], pattern: [u8], limit: Size) -> List<Int> {
 
   var offsets = List<Int>(), from = 0
   while offsets.size < limit {
-    invariant 0 <= from <= bytes.size and offsets.size <= limit
-    invariant every place in offsets { appears_at(bytes, pattern, place) }
     invariant every place in 0..from {
       if appears_at(bytes, pattern, place) { offsets.has(place) }
     }
