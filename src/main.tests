@@ -3,7 +3,7 @@ import multipart
 import tasks
 import server/scenarios {
   Reply, TestClient, anonymous, as_user, becomes_true, checkpoint, count_files_containing,
-  count_writes_containing, kill, move_clock, power_loss, start, wait,
+  count_writes_containing, kill, move_clock, power_loss, start, stored_rows, wait,
 }
 
 with scenarios
@@ -459,5 +459,68 @@ test "anyone can read the terms, which by default are five sources, 30 days and 
   scenarios.run(main, settings: ["REPORTER_TOKENS=rita:{reporter_token}"], () => {
     expect anonymous().get("/terms").body
       == `{"min_sources":5,"long_wait_seconds":2592000,"release_every_seconds":86400}`
+  })
+}
+
+// Releases a batch in each of `count` hourly rounds, and returns the id of every batch on the disk.
+fn release_hourly(senders: [TestClient], count: Int) -> List<Text> {
+  for _ in 0..count {
+    for source in senders { submit(source, "memo") }
+    move_clock(1h)
+    wait(5s)
+  }
+
+  stored_rows("batches").map(row => copy row.key)
+}
+
+// Returns each batch on a page as its day and its id.
+fn listed_on(page: Reply) -> List<(Text, Text)> {
+  List.filled_by(page.int_at("batches.size"), at => {
+    (page.text_at("batches.{at}.released_on"), page.text_at("batches.{at}.id"))
+  })
+}
+
+fn page_after(page: Reply) -> Reply { reporter().get("/batches?from={page.text_at("next")}") }
+
+test "each batch is on one page, even if a page ends within a day or more are released meanwhile" {
+  set_time_limit(120s)
+  with_server(() => {
+    start(["RELEASE_EVERY=1h", "MIN_SOURCES=2"])
+    senders = ["ann", "bo"].map(name => new_source(name))
+    _ = release_hourly(senders, 100)
+    expect listed_on(reporter().get("/batches")).size == 100
+    expect not reporter().get("/batches").contains(`"next"`)
+
+    batch_ids = release_hourly(senders, 10)
+    first = reporter().get("/batches")
+    _ = release_hourly(senders, 3)
+    second = page_after(first)
+    expect not second.contains(`"next"`)
+
+    listed = listed_on(first) + listed_on(second)
+    expect listed.size == 110 and listed[99].0 == listed[100].0
+    expect listed.map(((_, id)) => copy id).sorted() == batch_ids.sorted()
+
+    // The latest day comes first, and within a day they go by their random ids.
+    expect listed.reversed().is_sorted()
+    expect reporter().get("/batches?from=nonsense").body == reporter().get("/batches").body
+  })
+}
+
+test "an address may take 120 tokens a minute, and the limit stops nothing else" {
+  with_server(() => {
+    since = checkpoint()
+    tokens = List.filled_by(120, _ => new_token())
+    expect Set.of(tokens).size == 120
+    expect anonymous().post("/tokens", "").status() == 429
+    expect stored_rows("sources").size == 120
+    submit(with_token("ann", tokens[119]), "memo")
+
+    wait(50s)
+    expect anonymous().post("/tokens", "").status() == 429
+    wait(15s)
+    expect anonymous().post("/tokens", "").status() == 201
+    wait(10m)
+    expect since.log_lines() == [] and count_writes_containing("127.0.0.1") == 0
   })
 }
