@@ -5,88 +5,13 @@ import server/scenarios {
   Reply, TestClient, anonymous, as_user, becomes_true, checkpoint, count_files_containing,
   count_writes_containing, kill, move_clock, power_loss, start, stored_rows, wait,
 }
+import ./scenes {
+  batch_paths, choose, confirm, count_submissions, documents_in, draft, file_name, new_source,
+  new_token, pass_days, post_form, released, reporter, reporter_token, submit, upload, with_server,
+  with_token,
+}
 
 with scenarios
-
-const reporter_token = "rita-0123456789abcdef0123"
-
-// A scene begins at 09:00 on 2027-03-01, and there's a round each midnight.
-fn with_server(scene: fn()) {
-  scenarios.run(
-    main,
-    settings: ["REPORTER_TOKENS=rita:{reporter_token}", "MIN_SOURCES=3", "LONG_WAIT=3d"],
-    scene,
-  )
-}
-
-fn pass_days(count: Int) {
-  for _ in 0..count {
-    move_clock(24h)
-    wait(5s)
-  }
-}
-
-fn with_token(name: Str, token: Str) -> TestClient {
-  as_user(name).with_header("authorization", "Bearer {token}")
-}
-
-fn new_token() -> Text { anonymous().post("/tokens", "").text_at("token") }
-
-fn new_source(name: Str) -> TestClient { with_token(name, new_token()) }
-
-fn choose(source: TestClient, allows_small_batch: Bool) {
-  expect source.put("/source", "\{\"allows_small_batch\":{allows_small_batch}}").status() == 200
-}
-
-fn post_form(source: TestClient, parts: [multipart.Part]) -> Reply {
-  form = multipart.encode(parts)
-  source.with_header("content-type", form.content_type)
-    .call_with_bytes("POST", "/submissions", form.body)
-}
-
-const file_name = "from-the-desk-of-ann.txt"
-
-fn upload(source: TestClient, contents: Str, listed: [Str] = []) -> Reply {
-  var parts: List<multipart.Part> = [:file("file", file_name, "text/plain", contents)]
-  for word in listed { parts.push(:field("word", word)) }
-  post_form(source, parts)
-}
-
-// Uploads a file, and returns the submission's path.
-fn draft(source: TestClient, contents: Str) -> Text {
-  "/submissions/{upload(source, contents).text_at("submission.id")}"
-}
-
-fn confirm(source: TestClient, path: Str) -> Reply { source.post("{path}/confirm", `{}`) }
-
-fn count_submissions(source: TestClient) -> Int {
-  source.get("/submissions").int_at("submissions.size")
-}
-
-fn submit(source: TestClient, contents: Str) {
-  expect confirm(source, draft(source, contents)).status() == 200
-}
-
-fn reporter() -> TestClient { with_token("rita", reporter_token) }
-
-// Returns each batch's path, with the newest first.
-fn batch_paths() -> List<Text> {
-  listed = reporter().get("/batches")
-  List.filled_by(
-    listed.int_at("batches.size"),
-    at => "/batches/{listed.text_at("batches.{at}.id")}",
-  )
-}
-
-fn documents_in(batch_path: Str) -> List<Text> {
-  batch = reporter().get(batch_path)
-  List.filled_by(batch.int_at("documents.size"), at => {
-    copy reporter().get("{batch_path}/{batch.text_at("documents.{at}.name")}").body
-  })
-}
-
-// Returns each batch's documents in sorted order, with the newest batch first.
-fn released() -> List<List<Text>> { batch_paths().map(path => documents_in(path).sorted()) }
 
 test "a source allows no small batch until they say so, and the choice outlasts a crash" {
   with_server(() => {
