@@ -17,7 +17,7 @@
 
 ## Other rules
 - A round releases one batch at most. One that was missed while the server was down runs when it starts.
-- A wait counts from the confirmation. A source's choice covers all of their held submissions, and counts as it stands at the round. So do the operator's settings.
+- A wait counts from the first round that's due after the confirmation, so that one round's arrivals finish waiting together. A source's choice covers all of their held submissions, and counts as it stands at the round. So do the operator's settings.
 - Words are listed with each upload, since they aren't kept. To search for others, withdraw the file and upload it again.
 - The file's own name is searched for as if it were a listed word.
 - A word matches inside longer ones, in any case, with its accents composed or not, in UTF-8, Latin-1 and UTF-16. Spaces around it are dropped, and those inside it have to match exactly. A listed i matches a Turkish İ only in a word that's all capitals.

@@ -8,13 +8,14 @@ import server/auth
 import server/config
 import server/http
 import server/saved_state
+import ./release { Schedule }
 import ./reporters
 import ./rounds
 import ./sources
 import ./state { database }
 import ./submissions
 
-fn add_routes(edit router: http.Router<Text>, schedule: rounds.Schedule) {
+fn add_routes(edit router: http.Router<Text>, schedule: Schedule) {
   sources.add_routes(edit router)
   submissions.add_routes(edit router)
   router.with(

@@ -159,7 +159,7 @@ test "a long wait releases only the sources who still allow a small batch" {
       submit(source, source.name)
     }
 
-    pass_days(2)
+    pass_days(3)
     choose(bo, false)
     submit(ann, "newer")
     expect released() == []
@@ -318,6 +318,8 @@ type Action =
   | crash
 
 type Actions = List<Action> where it.size <= 20
+
+// `days` counts whole days, from one midnight to the next.
 data Waiting { person: Person, path: Text, contents: Text, days: Int = 0 }
 
 // The spec's rules for a minimum of three sources and a long wait of three days.
@@ -328,10 +330,10 @@ type Model {
 }
 
 fn Model.end_day(edit self) {
-  for edit each in @waiting { each.days += 1 }
   has_everyone = Person.all.all(person => @waiting.any(each => each.person == person))
   going = @waiting.filter(each => has_everyone or (each.days >= 3 and @allowing.has(each.person)))
   @waiting.retain(each => not going.has(each))
+  for edit each in @waiting { each.days += 1 }
   if not going.is_empty() {
     @batches.insert(0, going.map(each => copy each.contents).sorted())
   }
@@ -342,7 +344,7 @@ test "reporters get just what a plain model of the spec releases" (actions: Acti
   with_server(() => {
     clients = Person.all.map(person => new_source(person.name))
     var model = Model {}
-    for step, action in actions + [Action.three_days] {
+    for step, action in actions + [Action.three_days, :one_day] {
       match action {
         :send(person) => {
           path = draft(clients[Int(person)], "memo {step}")

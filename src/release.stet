@@ -6,8 +6,17 @@ pub type MinSources = Int where 2 <= it <= 100
 
 pub data Terms { min_sources: MinSources, long_wait: Duration }
 
+// Rounds are due at each multiple of `period`.
+pub data Schedule { period: Duration, terms: Terms } where period >= 1s
+
+// A wait counts from the next round. If it counted from the confirmation itself, it could end for
+// the morning's submissions a round before the evening's, and so show which came first.
+pub fn Schedule.wait_begins(self, confirmed_at: Moment) -> Moment {
+  confirmed_at.round_down(@period) + @period
+}
+
 // A confirmed submission, with its source's present choice.
-pub data Held { source: Text, id: Text, confirmed_at: Moment, allows_small_batch: Bool }
+pub data Held { source: Text, id: Text, waiting_since: Moment, allows_small_batch: Bool }
 
 // Returns the submissions to release as one batch, which may be none of them.
 pub fn choose_batch(held: [Held], terms: Terms, now: Moment) -> List<Held> {
@@ -15,14 +24,15 @@ pub fn choose_batch(held: [Held], terms: Terms, now: Moment) -> List<Held> {
   claim if sources_of(held).size >= terms.min_sources {
     result == held
   } else {
-    result
-      == held.filter(each => each.allows_small_batch and now - each.confirmed_at >= terms.long_wait)
+    result == held.filter(
+      each => each.allows_small_batch and now - each.waiting_since >= terms.long_wait
+    )
   }
 
   // Nobody ends up in a batch below the minimum against their will, or before a long wait.
   claim every chosen in result {
     sources_of(result).size >= terms.min_sources
-      or (chosen.allows_small_batch and now - chosen.confirmed_at >= terms.long_wait)
+      or (chosen.allows_small_batch and now - chosen.waiting_since >= terms.long_wait)
   }
 
   // One source can't fill a batch, however much they send.
@@ -31,7 +41,7 @@ pub fn choose_batch(held: [Held], terms: Terms, now: Moment) -> List<Held> {
   }
 
   if Set.of(held.map(each => copy each.source)).size >= terms.min_sources { return copy held }
-  held.filter(each => each.allows_small_batch and now - each.confirmed_at >= terms.long_wait)
+  held.filter(each => each.allows_small_batch and now - each.waiting_since >= terms.long_wait)
 }
 
 spec fn sources_of(held: [Held]) -> Set<Text> { Set.of(held.map(each => copy each.source)) }

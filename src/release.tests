@@ -2,7 +2,7 @@ const terms = Terms { min_sources: 3, long_wait: 240h }
 const now = Moment.from_seconds(1_800_000_000)
 
 fn held(source: Text, waited: Duration, allows_small_batch: Bool = false) -> Held {
-  Held { source, id: "{waited}", confirmed_at: now - waited, allows_small_batch }
+  Held { source, id: "{waited}", waiting_since: now - waited, allows_small_batch }
 }
 
 expect choose_batch([], terms, now) == []
@@ -25,6 +25,12 @@ test "a small batch has only what has waited long, from sources who allow it" {
 
 test "a clock that was set back makes no wait look long" {
   expect choose_batch([held("ann", -999h, true)], terms, now) == []
+}
+
+test "a wait begins at the next round, whenever in the day it was confirmed" {
+  midnight = now.round_down(24h)
+  confirmed_at = midnight + each(0s, 1ms, 12h, 24h - 1ms)
+  expect Schedule { period: 24h, terms }.wait_begins(confirmed_at) == midnight + 24h
 }
 
 test "every order is about as likely as any other" {

@@ -7,10 +7,8 @@ import server/http
 import server/jobs
 import server/verbs { Verbs }
 import ./ids
-import ./release { Held, Terms }
+import ./release { Held, Schedule, Terms }
 import ./state { database, Batch, State }
-
-pub data Schedule { period: Duration, terms: Terms }
 
 pub fn schedule_from_settings() -> Schedule {
   period = settings.duration("RELEASE_EVERY") else 24h
@@ -44,17 +42,17 @@ pub fn add_routes(edit router: http.Router<Text>, schedule: Schedule) {
 
   router.background(() => jobs.every(database, "release", schedule.period, (state, tx) => {
     tx.allow_when_full()  // A round only moves files, and a flood of drafts mustn't stop it.
-    run_round(edit state, schedule.terms, tx.now)
+    run_round(edit state, schedule, tx.now)
   }))
 }
 
 // A submission's row is removed as its file joins the batch, so no row links the two afterward.
-pub fn run_round(edit state: State, terms: Terms, now: Moment) {
-  var chosen = release.choose_batch(all_held(state), terms, now)
+fn run_round(edit state: State, schedule: Schedule, now: Moment) {
+  var chosen = release.choose_batch(all_held(state, schedule), schedule.terms, now)
   if chosen.is_empty() { return }
 
   release.shuffle(edit chosen)
-  var batch = Batch { released_on: time.date(now), terms, documents: [] }
+  var batch = Batch { released_on: time.date(now), terms: schedule.terms, documents: [] }
   for held in chosen {
     submission = state.submissions.get((held.source, held.id)) else panic("it was just listed")
     batch.documents.push(submission.file)
@@ -64,13 +62,13 @@ pub fn run_round(edit state: State, terms: Terms, now: Moment) {
   state.batches.insert(ids.new(), batch)
 }
 
-fn all_held(state: State) -> List<Held> {
+fn all_held(state: State, schedule: Schedule) -> List<Held> {
   state.submissions.all_by(it => it.held).map(row => {
     (source, id) = row.key()
     Held {
       source,
       id,
-      confirmed_at: row.walk_key(),
+      waiting_since: schedule.wait_begins(row.walk_key()),
       allows_small_batch: state.source(source).allows_small_batch,
     }
   })

@@ -1,0 +1,143 @@
+// These tests run two boxes that differ only in something secret, and compare what others are sent.
+import multipart
+import server/scenarios { Reply, TestClient, kill, move_clock, start, wait }
+import ./scenes { batch_paths, choose, confirm, new_source, post_form, reporter, with_server }
+
+with scenarios
+
+type Person = ann | bo | cy
+type Hour = Int where 1 <= it <= 23
+type Box = first | second
+
+// A file that's confirmed on the same day in both boxes, but at an hour of its own in each.
+data Arrival { person: Person, hours: [Hour; 2] }
+
+type Arrivals = List<Arrival> where it.size <= 4
+type LongWaitHours = Int where 24 <= it <= 72
+
+// `late_round` is the hour until which the server is down, on the day after the last arrivals.
+data History {
+  long_wait_hours: LongWaitHours,
+  allows_small_batch: [Bool; 3],
+  days: [Arrivals; 2],
+  late_round: Hour?,
+}
+
+// It ends in the middle of a second, so that both boxes' next replies have the same date header.
+fn move_clock_to(moment: Moment) {
+  move_clock(moment - Clock.now())
+  wait(5.5s)
+}
+
+// Returns all of a reply but its etag, which is random, and `name`, which is up to the shuffle.
+fn without_chance(reply: Reply, name: Str) -> Text {
+  headers = reply.header_text.lines().filter(line => not line.starts_with("etag:"))
+  "{reply.status()} {headers} {reply.body}".replace(name, "?")
+}
+
+// Returns all that a reporter can read, with each batch's id left out and its documents sorted.
+fn reporters_view() -> List<Text> {
+  var view = List<Text>(), listing = without_chance(reporter().get("/batches"), "?")
+  for path in batch_paths() {
+    id = path.trim_prefix("/batches/")
+    listing = listing.replace(id, "?")
+
+    // Every file has the same size, so this reply doesn't show the shuffle.
+    batch = reporter().get(path)
+    view.push(without_chance(batch, id))
+    names =
+      List.filled_by(batch.int_at("documents.size"), at => batch.text_at("documents.{at}.name"))
+    view += names.map(name => without_chance(reporter().get("{path}/{name}"), name)).sorted()
+  }
+
+  view + [listing]
+}
+
+fn send(source: TestClient, box: Box, contents: Str) -> Text {
+  file: multipart.Part = match box {
+    :first => :file("file", "a.txt", "text/plain", contents)
+    :second => :file("file", "Minutes of the board.pdf", "application/pdf", contents)
+  }
+
+  path = "/submissions/{post_form(source, [file]).text_at("submission.id")}"
+  expect confirm(source, path).status() == 200
+  path
+}
+
+// Plays a history in a new box, and returns what reporters see after each round. The second box
+// also has a token that's never used, and for each arrival, one that's confirmed and withdrawn.
+fn play(history: History, box: Box) -> List<List<Text>> {
+  var views = List<List<Text>>()
+  with_server(() => {
+    start(["LONG_WAIT={history.long_wait_hours}h"])
+    if box is :second { _ = new_source("idle") }
+    sources = Person.all.map(person => new_source(person.name))
+    for at, source in sources { choose(source, history.allows_small_batch[at]) }
+
+    first_midnight = Clock.now().round_up(24h)
+    move_clock_to(first_midnight)
+    for day in 0..6 {
+      midnight = first_midnight + 24h * day
+      arrivals = copy history.days.get(day) else []
+      for hour in 1..24 {
+        for at, arrival in arrivals {
+          if arrival.hours[Int(box)] != hour { continue }
+          move_clock_to(max(midnight + 1h * hour, Clock.now()))
+          source = sources[Int(arrival.person)]
+          if box is :second {
+            expect source.delete(send(source, box, "gone")).status() == 204
+          }
+
+          _ = send(source, box, "memo {day}.{at}")
+        }
+      }
+
+      if day == history.days.size and history.late_round is some(hour) {
+        kill()
+        move_clock_to(midnight + 24h + 1h * hour)
+        start([])
+        move_clock_to(Clock.now().round_up(1m))
+      } else {
+        move_clock_to(midnight + 24h)
+      }
+
+      views.push(reporters_view())
+    }
+  })
+
+  views
+}
+
+test "reporters can't tell boxes apart by names, tokens, or times and order within a round" (
+  history: History,
+) {
+  set_time_limit(120s)
+  expect play(history, :first) == play(history, :second)
+}
+
+// Ann confirms in the morning and Bo in the evening, or the other way around.
+const morning_and_evening: Arrivals = [
+  Arrival { person: :ann, hours: [6, 18] },
+  Arrival { person: :bo, hours: [18, 6] },
+]
+
+fn expect_released_together(long_wait_hours: LongWaitHours, late_round: Hour?) {
+  history = History {
+    long_wait_hours,
+    allows_small_batch: [true, true, true],
+    days: [morning_and_evening, []],
+    late_round,
+  }
+
+  views = play(history, :first)
+  expect views == play(history, :second)
+  expect views[5].any(reply => reply.contains(`"document_count":2`))
+}
+
+test "a long wait that ends between two rounds doesn't show who came first" {
+  expect_released_together(long_wait_hours: 36, late_round: none)
+}
+
+test "a round that runs late doesn't show who came first" {
+  expect_released_together(long_wait_hours: 72, late_round: 12)
+}
