@@ -8,21 +8,20 @@ import server/auth
 import server/config
 import server/http
 import server/saved_state
-import ./release { Schedule }
 import ./reporters
 import ./rounds
 import ./sources
 import ./state { database }
 import ./submissions
 
-fn add_routes(edit router: http.Router<Text>, schedule: Schedule) {
+fn add_routes(edit router: http.Router<Text>) {
   sources.add_routes(edit router)
   submissions.add_routes(edit router)
   router.with(
     http.Options { caller_kinds: ["reporter"] },
     group => reporters.add_routes(edit group),
   )
-  rounds.add_routes(edit router, schedule)
+  rounds.add_routes(edit router)
   router.health("/healthz", () => true)
 }
 
@@ -54,7 +53,7 @@ fn main() {
 
   // Check the settings first, since opening the data may upgrade it, and that can't be undone.
   http_config.validate(host)
-  with saved_state.Store = database.open(store_options) {
+  with settings.Given = settings.give(schedule), saved_state.Store = database.open(store_options) {
     cores.each(config.core_count(port), _ => {
       http.serve(
         host,
@@ -62,7 +61,7 @@ fn main() {
         http_config,
         request => sign_in(request, reporter_tokens),
         http.coded_errors,
-        router => add_routes(edit router, schedule),
+        add_routes,
         store: database.upkeep(),
       )
     })

@@ -33,16 +33,22 @@ pub fn schedule_from_settings() -> Schedule {
 // A source needs these to choose well. How many others are waiting is never shown.
 data TermsView is Json { min_sources: Int, long_wait_seconds: Int, release_every_seconds: Int }
 
-pub fn add_routes(edit router: http.Router<Text>, schedule: Schedule) {
-  router.read("GET /terms", (_: http.Anyone) => TermsView {
+fn show_terms(_: http.Anyone) -> TermsView {
+  schedule = settings.Given<Schedule>.get()
+  TermsView {
     min_sources: schedule.terms.min_sources,
     long_wait_seconds: schedule.terms.long_wait.seconds(),
     release_every_seconds: schedule.period.seconds(),
-  })
+  }
+}
 
-  router.background(() => jobs.every(database, "release", schedule.period, (state, tx) => {
+pub fn add_routes(edit router: http.Router<Text>) {
+  router.read("GET /terms", show_terms)
+
+  period = settings.Given<Schedule>.get().period
+  router.background(() => jobs.every(database, "release", period, (state, tx) => {
     tx.allow_when_full()  // A round only moves files, and a flood of drafts mustn't stop it.
-    run_round(edit state, schedule, tx.now)
+    run_round(edit state, settings.Given<Schedule>.get(), tx.now)
   }))
 }
 

@@ -1,10 +1,11 @@
 // The stored data, and the rules that every change to it has to follow.
 import error
+import settings
 import time
 import server/attachments { File }
 import server/saved_state { Tx }
 import server/store
-import ./release { Terms }
+import ./release { Schedule, Terms }
 
 // A source is known only by the SHA-256 hash of their token, in hex.
 pub type SourceId = Text
@@ -95,9 +96,24 @@ pub State is saved_state.Stored {
           == hashes(released.flat_map(batch => copy batch.documents)),
     )
 
+    // The terms are the operator's. A batch that was judged by its own could make them up.
+    schedule = settings.Given<Schedule>.get()
     tx.guard_rule(
       "a batch below the minimum has only long waits from sources who allowed it",
-      released.all(batch => meets_terms(before, taken, batch.terms, tx.now)),
+      meets_terms(before, taken, schedule, tx.now),
+    )
+
+    is_plain_batch = batches.all_changes(before.batches, (_, _, now) => {
+      batch = now else return true
+      batch.released_on == time.date(tx.now)
+        and batch.terms == schedule.terms
+        and not batch.documents.is_empty()
+        and tx.user_id == ""
+    })
+
+    tx.guard_rule(
+      "a batch has documents, today's date and the operator's terms, and no source sets it off",
+      is_plain_batch,
     )
   }
 }
@@ -129,11 +145,16 @@ fn new_batches(before: State, after: State) -> List<Batch> {
 fn hashes(files: [File]) -> List<Text> { files.map(file => copy file.sha256).sorted() }
 
 // This judges from the stored rows, so it also covers the code that feeds `release.choose_batch`.
-fn meets_terms(state: State, taken: [(SourceId, Submission)], terms: Terms, now: Moment) -> Bool {
-  Set.of(taken.map(((source, _)) => copy source)).size >= terms.min_sources
+fn meets_terms(
+  state: State,
+  taken: [(SourceId, Submission)],
+  schedule: Schedule,
+  now: Moment,
+) -> Bool {
+  Set.of(taken.map(((source, _)) => copy source)).size >= schedule.terms.min_sources
     or taken.all(((source, submission)) => {
       state.source(source).allows_small_batch
         and submission.confirmed_at is some(moment)
-        and moment + terms.long_wait <= now
+        and moment < (now - schedule.terms.long_wait).round_down(schedule.period)
     })
 }

@@ -1,7 +1,9 @@
 // These break each rule in `State.rules` on purpose, so that it's noticed if one is weakened.
 
 const terms = Terms { min_sources: 3, long_wait: 240h }
-const today = Moment.from_seconds(1_800_000_000)
+const today = Moment.from_seconds(1_800_000_000)  // It's 08:00.
+
+with settings.Given = settings.give(Schedule { period: 24h, terms })
 
 // A submission's file holds its id, whose first letter is its source. Only "a" allows small
 // batches.
@@ -25,12 +27,13 @@ fn box() -> State {
     state.sources.insert(id, Source { allows_small_batch: id == "a" })
   }
 
+  // The old ones just made the round of ten days ago, and the new ones just missed it.
   for id in ["a-old", "b-old"] {
-    state.submissions.insert(key_of(id), submission_for(id, today - 240h))
+    state.submissions.insert(key_of(id), submission_for(id, today - 248h - 1ms))
   }
 
   for id in ["a-new", "c-new"] {
-    state.submissions.insert(key_of(id), submission_for(id, today - 239h))
+    state.submissions.insert(key_of(id), submission_for(id, today - 248h))
   }
 
   state.submissions.insert(key_of("c-draft"), submission_for("c-draft", none))
@@ -60,6 +63,24 @@ test "a batch needs enough sources, or else consent and a long wait" {
   expect not may_release(["a-old", "a-new", "b-old"])
   expect not may_release(["a-old", "b-old"])
   expect not may_release(["a-new"])
+}
+
+fn may_release_as(user_id: Str, id: Str, change: fn(edit Batch)) -> Bool {
+  var batch = batch_of([id])
+  change(edit batch)
+  may(user_id, state => {
+    state.submissions.remove(key_of(id))
+    state.batches.insert("new", batch)
+  })
+}
+
+test "a batch can't bring terms or a date of its own, be empty, or be set off by a source" {
+  expect may_release_as("", "a-old", _ => {})
+  expect not may_release_as("", "a-new", batch => batch.terms.long_wait = 0s)
+  expect not may_release_as("", "a-old", batch => batch.terms.min_sources = 2)
+  expect not may_release_as("", "a-old", batch => batch.released_on = time.date(today - 248h))
+  expect not may_release_as("b", "a-old", _ => {})
+  expect not may_release([])
 }
 
 test "a draft is never released" { expect not may_release(["a-old", "b-old", "c-draft"]) }
