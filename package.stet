@@ -8,5 +8,7 @@ limits src/main.stet
   may edit ($DATA or data) including $MORE_DATA
   // Those ids show when they were made. The library makes one for its own use as it stores a file.
   only src/submissions may use saved_state.Tx.new_id
+  // A change that skipped its proof would leave the rules in src/state.stet unproved.
+  nobody may use saved_state.Tx.skip_proof
   // No module that handles a source's request can log it.
   only src/rounds may use Log.line

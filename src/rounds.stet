@@ -59,7 +59,9 @@ fn run_round(edit state: State, schedule: Schedule, now: Moment) {
 
   release.shuffle(edit chosen)
   var batch = Batch { released_on: time.date(now), terms: schedule.terms, documents: [] }
-  for held in chosen {
+  for at, held in chosen {
+    invariant batch.documents.size == at
+
     submission = state.submissions.get((held.source, held.id)) else panic("it was just listed")
     batch.documents.push(submission.file)
     state.submissions.remove((held.source, held.id))

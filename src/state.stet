@@ -66,13 +66,18 @@ pub State is saved_state.Stored {
       now is not none and (was is none or id == tx.user_id)
     })
 
-    tx.guard_rule("a source stays, and only they can change their choice", is_own_choice)
+    kept_own_choice =
+      tx.keeps_rule("a source stays, and only they can change their choice", is_own_choice)
+    proved require kept_own_choice
 
+    // A round, which has no user, may remove anyone's. The rules on releases cover that.
     is_own_submission = submissions.all_changes(before.submissions, (key, _, now) => {
-      now is none or key.0 == tx.user_id
+      key.0 == tx.user_id or (tx.user_id == "" and now is none)
     })
 
-    tx.guard_rule("only its source can add or confirm a submission", is_own_submission)
+    kept_own_submission =
+      tx.keeps_rule("only its source can add, confirm or withdraw a submission", is_own_submission)
+    proved require kept_own_submission
 
     is_only_confirmed = submissions.all_changes(before.submissions, (_, was, now) => {
       edited = now else return true
@@ -80,12 +85,15 @@ pub State is saved_state.Stored {
       draft.confirmed_at is none and edited == Submission { ..draft, confirmed_at: tx.now }
     })
 
-    tx.guard_rule(
+    kept_only_confirmed = tx.keeps_rule(
       "a submission begins as a draft, and its one edit is to be confirmed",
       is_only_confirmed,
     )
+    proved require kept_only_confirmed
 
-    tx.guard_rule("a batch never changes", batches.all_old_rows(before.batches, _ => false))
+    kept_batches =
+      tx.keeps_rule("a batch never changes", batches.all_old_rows(before.batches, _ => false))
+    proved require kept_batches
 
     (taken, released) = (taken_submissions(before, after, tx.user_id), new_batches(before, after))
     tx.guard_rule(
@@ -111,10 +119,11 @@ pub State is saved_state.Stored {
         and tx.user_id == ""
     })
 
-    tx.guard_rule(
+    kept_plain_batch = tx.keeps_rule(
       "a batch has documents, today's date and the operator's terms, and no source sets it off",
       is_plain_batch,
     )
+    proved require kept_plain_batch
   }
 }
 
