@@ -18,10 +18,12 @@ pub fn Schedule.wait_begins(self, confirmed_at: Moment) -> Moment {
 // A confirmed submission, with its source's present choice.
 pub data Held { source: Text, id: Text, waiting_since: Moment, allows_small_batch: Bool }
 
+pub fn Held.key(self) -> (Text, Text) { (copy @source, copy @id) }
+
 // Returns the submissions to release as one batch, which may be none of them.
 pub fn choose_batch(held: [Held], terms: Terms, now: Moment) -> List<Held> {
   // With enough sources everything goes out, and otherwise just what may go in a small batch.
-  claim if sources_of(held).size >= terms.min_sources {
+  claim if sources_of(held).size() >= terms.min_sources {
     result == held
   } else {
     result == held.filter(
@@ -31,7 +33,7 @@ pub fn choose_batch(held: [Held], terms: Terms, now: Moment) -> List<Held> {
 
   // Nobody ends up in a batch below the minimum against their will, or before a long wait.
   claim every chosen in result {
-    sources_of(result).size >= terms.min_sources
+    sources_of(result).size() >= terms.min_sources
       or (chosen.allows_small_batch and now - chosen.waiting_since >= terms.long_wait)
   }
 
@@ -40,11 +42,14 @@ pub fn choose_batch(held: [Held], terms: Terms, now: Moment) -> List<Held> {
     chosen.allows_small_batch or any other in result { other.source != chosen.source }
   }
 
-  if Set.of(held.map(each => copy each.source)).size >= terms.min_sources { return copy held }
+  sources = Set.of(held.map(each => copy each.source))
+  proof pigeonhole(sources.keys(), source => source, sources_of(held).keys())
+  proof pigeonhole(sources_of(held).keys(), source => source, sources.keys())
+  if sources.size >= terms.min_sources { return copy held }
   held.filter(each => each.allows_small_batch and now - each.waiting_since >= terms.long_wait)
 }
 
-spec fn sources_of(held: [Held]) -> Set<Text> { Set.of(held.map(each => copy each.source)) }
+spec fn sources_of(held: [Held]) -> SpecSet<Text> { SpecSet.of(held.map(each => copy each.source)) }
 
 // A Fisher-Yates shuffle that draws each step from the system, so that there's no seed from which
 // a reporter could work out the order that it began with.

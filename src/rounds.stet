@@ -3,12 +3,14 @@
 import json { Json }
 import settings
 import time
+import server/attachments { File }
 import server/http
 import server/jobs
 import server/verbs { Verbs }
 import ./ids
+import ./promises
 import ./release { Held, Schedule, Terms }
-import ./state { database, Batch, State }
+import ./state { database, Batch, State, SubmissionKey }
 
 pub fn schedule_from_settings() -> Schedule {
   period = settings.duration("RELEASE_EVERY") else 24h
@@ -52,32 +54,103 @@ pub fn add_routes(edit router: http.Router<Text>) {
   }))
 }
 
-// A submission's row is removed as its file joins the batch, so no row links the two afterward.
+// What's released is fair, and nothing that could fairly be released stays behind.
 fn run_round(edit state: State, schedule: Schedule, now: Moment) {
-  var chosen = release.choose_batch(all_held(state, schedule), schedule.terms, now)
-  if chosen.is_empty() { return }
+  claim identical(state.sources, old state.sources)
+  claim identical(state, old state) or promises.is_fair_release(old state, state, schedule, now)
+  claim promises.leaves_nothing_due(old state, state, schedule, now)
 
-  release.shuffle(edit chosen)
-  var batch = Batch { released_on: time.date(now), terms: schedule.terms, documents: [] }
-  for at, held in chosen {
-    invariant batch.documents.size == at
-
-    submission = state.submissions.get((held.source, held.id)) else panic("it was just listed")
-    batch.documents.push(submission.file)
-    state.submissions.remove((held.source, held.id))
+  spec before = state
+  held = all_held(state, schedule)
+  var chosen = release.choose_batch(held, schedule.terms, now)
+  prove every due: List<SubmissionKey> {
+    if promises.is_due(before, due, schedule, now) {
+      every key in due {
+        any each in chosen { each.key() == key }
+      }
+    }
+  } by {
+    count_no_more(due.map(key => key.0), held.map(each => copy each.source))
   }
 
-  state.batches.insert(ids.new(), batch)
+  if chosen.is_empty() { return }
+
+  spec in_order = chosen
+  release.shuffle(edit chosen)
+  proof permutation_has_same_items(chosen, in_order)
+  spec keys = chosen.map(each => each.key())
+  prove promises.meets_terms(before, keys, schedule, now) by {
+    count_no_more(in_order.map(each => copy each.source), keys.map(key => key.0))
+  }
+
+  documents = take_files(edit state, chosen)
+  id = ids.new()
+  state.batches.insert(id, Batch { released_on: time.date(now), terms: schedule.terms, documents })
+  prove promises.moves_to_batch(before, state, keys, id)
 }
 
+// A submission's row is removed as its file joins the batch, so no row links the two afterward.
+// No file is taken twice, since its row would be gone the second time.
+fn take_files(edit state: State, chosen: [Held]) -> List<File> {
+  claim identical(state.sources, old state.sources) and identical(state.batches, old state.batches)
+  claim result.size == chosen.size and chosen.all_distinct(held => held.key())
+  claim every at, held in chosen { (old state).submissions.row(held.key())?.file == result[at] }
+
+  claim every key: SubmissionKey {
+    state.submissions.row(key)
+      == if chosen.any(held => held.key() == key) { none } else { (old state).submissions.row(key) }
+  }
+
+  var files = List<File>()
+  for at, held in chosen {
+    invariant every key: SubmissionKey {
+      state.submissions.row(key)
+        == if chosen[..at].any(each => each.key() == key) {
+          none
+        } else {
+          (old state).submissions.row(key)
+        }
+    }
+
+    submission = state.submissions.get(held.key()) else panic("it was just listed")
+    files.push(submission.file)
+    state.submissions.remove(held.key())
+  }
+
+  files
+}
+
+// Returns every confirmed submission, and no draft.
 fn all_held(state: State, schedule: Schedule) -> List<Held> {
-  state.submissions.all_by(it => it.held).map(row => {
-    (source, id) = row.key()
+  claim every held in result {
+    state.submissions.row(held.key())?.confirmed_at is some(confirmed_at)
+      and held.waiting_since == schedule.wait_begins(confirmed_at)
+      and state.sources.row(held.source)?.allows_small_batch == held.allows_small_batch
+  }
+
+  claim every key: SubmissionKey {
+    if promises.is_held(state, key) {
+      any held in result { held.key() == key }
+    }
+  }
+
+  state.submissions.all_by(it => it.held).to_list().map((((source, id), submission)) => {
+    confirmed_at = submission.confirmed_at else panic("the index has no drafts")
     Held {
       source,
       id,
-      waiting_since: schedule.wait_begins(row.walk_key()),
+      waiting_since: schedule.wait_begins(confirmed_at),
       allows_small_batch: state.source(source).allows_small_batch,
     }
   })
+}
+
+proof fn count_no_more(few: [Text], many: [Text]) {
+  claim if every source in few { many.has(source) } {
+    SpecSet.of(few).size() <= SpecSet.of(many).size()
+  }
+
+  if every source in few { many.has(source) } {
+    pigeonhole(SpecSet.of(few).keys(), source => source, SpecSet.of(many).keys())
+  }
 }

@@ -5,6 +5,7 @@ import time
 import server/attachments { File }
 import server/saved_state { Tx }
 import server/store
+import ./promises
 import ./release { Schedule, Terms }
 
 // A source is known only by the SHA-256 hash of their token, in hex.
@@ -124,6 +125,12 @@ pub State is saved_state.Stored {
       is_plain_batch,
     )
     proved require kept_plain_batch
+
+    // This is the proof of the two rules that are only guarded above. Only tests skip it.
+    if not tx.skips_proof {
+      proved require promises.releases_nothing(before, after, tx.user_id)
+        or promises.is_fair_release(before, after, schedule, tx.now)
+    }
   }
 }
 
