@@ -8,6 +8,7 @@ import server/auth
 import server/config
 import server/http
 import server/saved_state
+import ./privacy
 import ./reporters
 import ./rounds
 import ./sources

@@ -3,6 +3,12 @@
 import ./release { Schedule }
 import ./state { State, SubmissionKey }
 
+// What's released is fair, and nothing that could fairly be released stays behind.
+pub spec fn is_round(before: State, after: State, schedule: Schedule, now: Moment) -> Bool {
+  (identical(after, before) or is_fair_release(before, after, schedule, now))
+    and leaves_nothing_due(before, after, schedule, now)
+}
+
 // No batch has changed, and nor has any submission but those of `user_id`.
 pub spec fn releases_nothing(before: State, after: State, user_id: Str) -> Bool {
   identical(after.batches, before.batches) and every key: SubmissionKey {
@@ -47,13 +53,18 @@ pub spec fn meets_terms(
     or every key in keys { may_go_alone(state, key, schedule, now) }
 }
 
-spec fn has_enough_sources(keys: [SubmissionKey], schedule: Schedule) -> Bool {
+pub spec fn has_enough_sources(keys: [SubmissionKey], schedule: Schedule) -> Bool {
   SpecSet.of(keys.map(key => key.0)).size() >= schedule.terms.min_sources
 }
 
 // Whether a submission's source allows a small batch, and the long wait has passed since the first
 // round that was due after they confirmed it.
-spec fn may_go_alone(state: State, key: SubmissionKey, schedule: Schedule, now: Moment) -> Bool {
+pub spec fn may_go_alone(
+  state: State,
+  key: SubmissionKey,
+  schedule: Schedule,
+  now: Moment,
+) -> Bool {
   state.sources.row(key.0)?.allows_small_batch == true
     and state.submissions.row(key)?.confirmed_at is some(confirmed_at)
     and now - (confirmed_at.round_down(schedule.period) + schedule.period)
@@ -93,4 +104,14 @@ pub spec fn is_due(state: State, keys: [SubmissionKey], schedule: Schedule, now:
 
 pub spec fn is_held(state: State, key: SubmissionKey) -> Bool {
   state.submissions.row(key) is some(submission) and submission.confirmed_at is not none
+}
+
+pub proof fn count_no_more(few: [Text], many: [Text]) {
+  claim if every source in few { many.has(source) } {
+    SpecSet.of(few).size() <= SpecSet.of(many).size()
+  }
+
+  if every source in few { many.has(source) } {
+    pigeonhole(SpecSet.of(few).keys(), source => source, SpecSet.of(many).keys())
+  }
 }

@@ -54,11 +54,9 @@ pub fn add_routes(edit router: http.Router<Text>) {
   }))
 }
 
-// What's released is fair, and nothing that could fairly be released stays behind.
 fn run_round(edit state: State, schedule: Schedule, now: Moment) {
   claim identical(state.sources, old state.sources)
-  claim identical(state, old state) or promises.is_fair_release(old state, state, schedule, now)
-  claim promises.leaves_nothing_due(old state, state, schedule, now)
+  claim promises.is_round(old state, state, schedule, now)
 
   spec before = state
   held = all_held(state, schedule)
@@ -70,7 +68,7 @@ fn run_round(edit state: State, schedule: Schedule, now: Moment) {
       }
     }
   } by {
-    count_no_more(due.map(key => key.0), held.map(each => copy each.source))
+    promises.count_no_more(due.map(key => key.0), held.map(each => copy each.source))
   }
 
   if chosen.is_empty() { return }
@@ -80,7 +78,7 @@ fn run_round(edit state: State, schedule: Schedule, now: Moment) {
   proof permutation_has_same_items(chosen, in_order)
   spec keys = chosen.map(each => each.key())
   prove promises.meets_terms(before, keys, schedule, now) by {
-    count_no_more(in_order.map(each => copy each.source), keys.map(key => key.0))
+    promises.count_no_more(in_order.map(each => copy each.source), keys.map(key => key.0))
   }
 
   documents = take_files(edit state, chosen)
@@ -143,14 +141,4 @@ fn all_held(state: State, schedule: Schedule) -> List<Held> {
       allows_small_batch: state.source(source).allows_small_batch,
     }
   })
-}
-
-proof fn count_no_more(few: [Text], many: [Text]) {
-  claim if every source in few { many.has(source) } {
-    SpecSet.of(few).size() <= SpecSet.of(many).size()
-  }
-
-  if every source in few { many.has(source) } {
-    pigeonhole(SpecSet.of(few).keys(), source => source, SpecSet.of(many).keys())
-  }
 }

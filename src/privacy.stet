@@ -1,0 +1,110 @@
+// Proves that what a reporter or a source is sent doesn't depend on what's kept from them. Nothing
+// calls this code.
+import ./promises
+import ./release { Schedule }
+import ./state { State, SubmissionKey }
+
+// The stored data, with the keys of all that it holds.
+pub data DropBox { state: State, held: List<SubmissionKey> }
+
+spec fn DropBox.lists_all_held(self) -> Bool {
+  every key: SubmissionKey { @held.has(key) == promises.is_held(@state, key) }
+}
+
+// Whether two boxes' held submissions pair up: each has been confirmed in time for the same round,
+// under the same choice, and shares its token with the same others. The tokens, the ids, the times
+// within a round, the drafts and the earlier batches may all differ.
+pub spec fn look_alike(a: DropBox, b: DropBox, period: Duration) -> Bool {
+  a.lists_all_held()
+    and b.lists_all_held()
+    and same_grouping(a.held.map(key => key.0), b.held.map(key => key.0))
+    and every at, key in a.held {
+      other = b.held[at]
+      a.state.sources.row(key.0)?.allows_small_batch
+          == b.state.sources.row(other.0)?.allows_small_batch
+        and a.state.submissions.row(key)?.confirmed_at is some(one)
+        and b.state.submissions.row(other)?.confirmed_at is some(another)
+        and one.round_down(period) == another.round_down(period)
+    }
+}
+
+spec fn same_grouping(a: [Text], b: [Text]) -> Bool {
+  a.size == b.size and every i in 0..a.size {
+    every j in 0..i { (a[i] == a[j]) == (b[i] == b[j]) }
+  }
+}
+
+// Rule 3: a round releases the same submissions from two boxes that look alike.
+pub proof fn alike_boxes_release_alike(
+  a: DropBox,
+  a_after: State,
+  b: DropBox,
+  b_after: State,
+  schedule: Schedule,
+  now: Moment,
+) {
+  require look_alike(a, b, schedule.period)
+  require promises.is_round(a.state, a_after, schedule, now),
+    promises.is_round(b.state, b_after, schedule, now)
+  claim every at, key in a.held {
+    (a_after.submissions.row(key) is none) == (b_after.submissions.row(b.held[at]) is none)
+  }
+
+  same_grouping_counts_alike(a.held.map(key => key.0), b.held.map(key => key.0))
+  prove every key in a.held {
+    (a_after.submissions.row(key) is none) == goes_out(a, key, schedule, now)
+  } by {
+    round_releases(a, a_after, key, schedule, now)
+  }
+
+  prove every key in b.held {
+    (b_after.submissions.row(key) is none) == goes_out(b, key, schedule, now)
+  } by {
+    round_releases(b, b_after, key, schedule, now)
+  }
+}
+
+spec fn goes_out(box: DropBox, key: SubmissionKey, schedule: Schedule, now: Moment) -> Bool {
+  promises.has_enough_sources(box.held, schedule)
+    or promises.may_go_alone(box.state, key, schedule, now)
+}
+
+proof fn round_releases(
+  box: DropBox,
+  after: State,
+  key: SubmissionKey,
+  schedule: Schedule,
+  now: Moment,
+) {
+  require box.lists_all_held(),
+    box.held.has(key),
+    promises.is_round(box.state, after, schedule, now)
+  claim (after.submissions.row(key) is none) == goes_out(box, key, schedule, now)
+
+  prove if promises.has_enough_sources(box.held, schedule) {
+    promises.is_due(box.state, box.held, schedule, now)
+  }
+
+  prove if promises.may_go_alone(box.state, key, schedule, now) {
+    promises.is_due(box.state, [key], schedule, now)
+  }
+
+  prove every keys: List<SubmissionKey> {
+    if every each in keys { box.held.has(each) } and promises.has_enough_sources(keys, schedule) {
+      promises.has_enough_sources(box.held, schedule)
+    }
+  } by {
+    promises.count_no_more(keys.map(each => each.0), box.held.map(each => each.0))
+  }
+}
+
+proof fn same_grouping_counts_alike(a: [Text], b: [Text]) {
+  require same_grouping(a, b)
+  claim SpecSet.of(a).size() == SpecSet.of(b).size()
+
+  if a.size > 0 {
+    last = a.size - 1
+    same_grouping_counts_alike(a[..last], b[..last])
+    prove a[..last].has(a[last]) == b[..last].has(b[last])
+  }
+}
