@@ -1,8 +1,44 @@
 // Proves that what a reporter or a source is sent doesn't depend on what's kept from them. Nothing
 // calls this code.
+import error
 import ./promises
 import ./release { Schedule }
+import ./reporters
 import ./state { State, SubmissionKey }
+
+type Outcome<T> = replied(T) | refused(error.Error)
+
+fn outcome<T>(reply: fn() -> T fails error.Error) -> Outcome<T> {
+  :replied(reply() catch refusal { return :refused(refusal) })
+}
+
+// ## What reporters are sent
+
+// Rules 3 and 4: two boxes with the same batches give reporters the same replies and refusals,
+// whatever their sources, drafts and held submissions. Add a line for each new route.
+pub fn reporters_see_only_batches(
+  a: State,
+  edit b: State,
+  cursor: Str,
+  id: Str,
+  name: Str,
+) -> ProofOnly<Bool> fails nothing {
+  claim result
+
+  b.batches = copy a.batches
+  pages = (reporters.batch_page(a, cursor), reporters.batch_page(b, cursor))
+  contents =
+    (outcome(() => reporters.batch_contents(a, id)), outcome(() => reporters.batch_contents(b, id)))
+  files = (
+    outcome(() => reporters.document_file(a, id, name)),
+    outcome(() => reporters.document_file(b, id, name)),
+  )
+  proof_only(
+    identical(pages.0, pages.1)
+      and identical(contents.0, contents.1)
+      and identical(files.0, files.1)
+  )
+}
 
 // The stored data, with the keys of all that it holds.
 pub data DropBox { state: State, held: List<SubmissionKey> }

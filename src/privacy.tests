@@ -1,7 +1,11 @@
 // These tests run two boxes that differ only in something secret, and compare what others are sent.
 import multipart
-import server/scenarios { Reply, TestClient, kill, move_clock, start, wait }
-import ./scenes { batch_paths, choose, confirm, new_source, post_form, reporter, with_server }
+import server/scenarios { Reply, TestClient, anonymous, kill, move_clock, start, wait }
+import server/two_worlds
+import ./scenes {
+  draft, submit, released, pass_days, batch_paths, choose, confirm, new_source, post_form, reporter,
+  with_server,
+}
 
 with scenarios
 
@@ -140,4 +144,38 @@ test "a long wait that ends between two rounds doesn't show who came first" {
 
 test "a round that runs late doesn't show who came first" {
   expect_released_together(long_wait_hours: 72, late_round: 12)
+}
+
+// Both worlds draw the same random numbers, so this also compares the ids, the shuffle and the
+// etags, which mustn't be made from a time, a name, a token or a count of earlier uploads. What's
+// drawn depends on the step, so the memo is uploaded in the same step of each.
+test "reporters are sent the same bytes, whoever sent a document, when, and under what name" {
+  set_time_limit(120s)
+  two_worlds.run(with_server, worlds => {
+    (ann, bo, cy, di) = (new_source("ann"), new_source("bo"), new_source("cy"), new_source("di"))
+    _ = worlds.secretly_either(
+      owner: ann,
+      outsiders: [reporter(), anonymous()],
+      () => {
+        wait(5m)
+        _ = draft(ann, "a draft")
+        _ = send(ann, :first, "the memo")
+        wait(1m)
+        ann.get("/submissions")
+      },
+      () => {
+        wait(1m)
+        _ = di.get("/source")
+        _ = send(di, :second, "the memo")
+        wait(1m)
+        ann.get("/submissions")
+      },
+    )
+
+    submit(bo, "b")
+    submit(cy, "c")
+    expect released() == []
+    pass_days(1)
+    expect released() == [["b", "c", "the memo"]]
+  })
 }

@@ -1,4 +1,5 @@
-// The routes with which reporters read batches. They see no table but `batches`.
+// The routes with which reporters read batches. Each handler passes the stored data to one
+// function, and privacy.stet proves that those depend on no table but `batches`.
 import error
 import json { Json }
 import time
@@ -7,7 +8,7 @@ import server/auth
 import server/config
 import server/http { Request, Staff }
 import server/verbs { Verbs }
-import ./state { database }
+import ./state { database, State }
 
 pub const role = 1
 
@@ -24,43 +25,49 @@ pub fn sign_in(request: http.SignInRequest, tokens: config.Tokens) -> auth.SignI
 }
 
 data Cursor is http.Query { from: Text = "" }
-data Summary is Json { id: Text, released_on: time.Date, document_count: Int }
-data BatchPage is Json { batches: List<Summary>, next: Text? }
+pub data Summary is Json { id: Text, released_on: time.Date, document_count: Int }
+pub data BatchPage is Json { batches: List<Summary>, next: Text? }
 
 fn list(_: Staff<Text>, request: Request, cursor: Cursor) -> BatchPage {
-  database.read(request, state => {
-    newest_first = state.batches.all_by(it => it.released_on).reversed()
-    page = newest_first.page(cursor.from, 100, (id, batch) => {
-      some(Summary { id, released_on: batch.released_on, document_count: batch.documents.size })
-    })
-
-    BatchPage { batches: page.items, next: page.next }
-  })
+  database.read(request, state => batch_page(state, cursor.from))
 }
 
-data Document is Json { name: Text, size: Int }
-data Contents is Json { id: Text, released_on: time.Date, documents: List<Document> }
+pub fn batch_page(state: State, cursor: Str) -> BatchPage {
+  newest_first = state.batches.all_by(it => it.released_on).reversed()
+  page = newest_first.page(cursor, 100, (id, batch) => {
+    some(Summary { id, released_on: batch.released_on, document_count: batch.documents.size })
+  })
+
+  BatchPage { batches: page.items, next: page.next }
+}
+
+pub data Document is Json { name: Text, size: Int }
+pub data Contents is Json { id: Text, released_on: time.Date, documents: List<Document> }
 
 // A name has no extension, since that would be part of the original one.
 fn name_at(position: Int) -> Text { "document-{position + 1}" }
 
 fn show(_: Staff<Text>, request: Request, id: Str) -> Contents {
-  batch = error.found(database.read(request, state => state.batches.get(id)))
-  var documents = List<Document>()
-  for position, file in batch.documents {
-    documents.push(Document { name: name_at(position), size: file.blob.size })
-  }
+  database.read(request, state => batch_contents(state, id))
+}
+
+pub fn batch_contents(state: State, id: Str) -> Contents {
+  batch = error.found(state.batches.get(id))
+  documents = List.filled_by(batch.documents.size, position => {
+    Document { name: name_at(position), size: batch.documents[position].blob.size }
+  })
 
   Contents { id, released_on: batch.released_on, documents }
 }
 
-fn download(_: Staff<Text>, edit out: http.Stream, request: Request, id: Str, name: Str) {
+pub fn document_file(state: State, id: Str, name: Str) -> attachments.File {
   number = error.found(name.strip_prefix("document-")?.to_int())
   if number < 1 or name_at(number - 1) != name { fail error.not_found() }
-  file = database.read(request, state => {
-    error.found(state.batches.read(id, batch => error.found(copy batch.documents.get(number - 1))))
-  })
+  error.found(state.batches.read(id, batch => error.found(copy batch.documents.get(number - 1))))
+}
 
+fn download(_: Staff<Text>, edit out: http.Stream, request: Request, id: Str, name: Str) {
+  file = database.read(request, state => document_file(state, id, name))
   attachments.send(
     request,
     database.upload_folder(),
