@@ -1,6 +1,7 @@
 # Notes
 
 ## Open questions
+- **May a full box refuse a confirmation?** Today it does, and that's a known breach of rules 3 and 4. Someone with 100 tokens can fill the box, and so count the others' held submissions. By keeping one place free and trying it again and again, they can also learn the moment at which someone confirms. A full disk and the limit on tokens, where sources share an address, can be probed in the same way. The limit stays because without it a flood could make a round too large to save, which would stop every release. Closing this takes a limit on who may have a token, or rounds that release several batches.
 - **How are reporters' batches ever removed?** The spec doesn't say who may delete one, so nobody can, and the disk only fills. A draft that its source abandons stays too.
 - **Who may have a token?** Anyone, since tokens are unnamed. So one person with several tokens counts as several sources, and can pad a batch to single out someone else's document. The spec counts tokens, and so does the service.
 - **Whose wait has to be long?** The service takes the cautious reading: a batch below the minimum holds only submissions that have each waited the long wait. A newer one stays behind, even if its source allows small batches.

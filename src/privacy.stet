@@ -4,7 +4,8 @@ import error
 import ./promises
 import ./release { Schedule }
 import ./reporters
-import ./state { State, SubmissionKey }
+import ./state { Source, State, Submission, SubmissionKey }
+import ./submissions
 
 type Outcome<T> = replied(T) | refused(error.Error)
 
@@ -39,6 +40,65 @@ pub fn reporters_see_only_batches(
       and identical(files.0, files.1)
   )
 }
+
+// ## What a source is sent
+
+// Each route with which a source reads or changes the stored data. Add a case for each new one.
+// The list of submissions has claims of its own, on `submissions.list_own`.
+pub type SourceCall =
+  | show_choice
+  | upload(id: Text, draft: Submission)
+  | confirm(id: Text, accepts_warnings: Bool, now: Moment)
+  | withdraw(id: Text)
+
+type SourceReply = choice(Source) | submission(submissions.SubmissionView) | empty
+
+fn reply_to(edit state: State, source: Str, call: SourceCall) -> SourceReply {
+  match call {
+    :show_choice => :choice(state.source(source))
+    :upload(id, draft) => :submission(submissions.add_own(edit state, source, id, draft))
+    :confirm(id, accepts_warnings, now) =>
+      :submission(submissions.confirm_own(edit state, source, id, accepts_warnings, now))
+    :withdraw(id) => {
+      submissions.withdraw_own(edit state, source, id)
+      :empty
+    }
+  }
+}
+
+// Rule 4: adding, changing or removing another source's submission, and setting their choice, makes
+// no difference to a source's reply or refusal. The exception is a confirmation, if that change
+// fills the box or makes room in it.
+pub fn sources_see_only_their_own(
+  edit a: State,
+  edit b: State,
+  source: Str,
+  call: SourceCall,
+  other: SubmissionKey,
+  others_submission: Submission?,
+  others_choice: Source,
+) -> ProofOnly<Bool> fails nothing {
+  claim result
+
+  if other.0 == source { return proof_only(true) }
+  b = copy a
+  b.sources.put(other.0, others_choice)
+  if others_submission is some(submission) {
+    b.submissions.put(other, submission)
+  } else {
+    b.submissions.remove(other)
+  }
+
+  if call is :confirm(_, _, _) and submissions.is_full(a) != submissions.is_full(b) {
+    return proof_only(true)
+  }
+
+  first = outcome(() => reply_to(edit a, source, call))
+  second = outcome(() => reply_to(edit b, source, call))
+  proof_only(identical(first, second))
+}
+
+// ## What a round releases
 
 // The stored data, with the keys of all that it holds.
 pub data DropBox { state: State, held: List<SubmissionKey> }

@@ -3,8 +3,8 @@ import multipart
 import server/scenarios { Reply, TestClient, anonymous, kill, move_clock, start, wait }
 import server/two_worlds
 import ./scenes {
-  draft, submit, released, pass_days, batch_paths, choose, confirm, new_source, post_form, reporter,
-  with_server,
+  draft, submit, released, pass_days, batch_paths, upload, choose, confirm, new_source, post_form,
+  reporter, with_server,
 }
 
 with scenarios
@@ -177,5 +177,30 @@ test "reporters are sent the same bytes, whoever sent a document, when, and unde
     expect released() == []
     pass_days(1)
     expect released() == [["b", "c", "the memo"]]
+  })
+}
+
+// Bo has the same file as Ann, so that it would show if the two shared a place on the disk.
+test "until a release, nobody else can tell that a source has a submission" {
+  set_time_limit(120s)
+  is_confirmed = each(false, true)
+  two_worlds.run(with_server, worlds => {
+    (ann, bo) = (new_source("ann"), new_source("bo"))
+    submit(bo, "b")
+    receipt = worlds.secretly(owner: ann, outsiders: [bo, reporter(), anonymous()], () => {
+      choose(ann, true)
+      uploaded = upload(ann, "the memo")
+      if is_confirmed {
+        _ = confirm(ann, "/submissions/{uploaded.text_at("submission.id")}")
+      }
+
+      uploaded
+    })
+
+    anns_path = "/submissions/{receipt.text_at("submission.id")}"
+    expect confirm(bo, anns_path).status() == 404 and bo.delete(anns_path).status() == 404
+    submit(bo, "the memo")
+    _ = draft(bo, "a draft")
+    pass_days(1)
   })
 }

@@ -1,5 +1,6 @@
 // The routes with which a source uploads a file, and lists, confirms or withdraws their
-// submissions.
+// submissions. Each handler leaves the stored data to one `_own` function, and privacy.stet proves
+// that those don't depend on other sources.
 import error
 import json { Json }
 import multipart
@@ -30,8 +31,8 @@ pub fn add_routes(edit router: http.Router<Text>) {
   router.write("DELETE /submissions/:id", withdraw)
 }
 
-type Status = draft | held
-data SubmissionView is Json { id: Text, status: Status, size: Int, has_warnings: Bool }
+pub type Status = draft | held
+pub data SubmissionView is Json { id: Text, status: Status, size: Int, has_warnings: Bool }
 
 fn view(id: Str, submission: Submission) -> SubmissionView {
   status = if submission.confirmed_at is none { Status.draft } else { :held }
@@ -66,17 +67,21 @@ fn upload(caller: SignedIn<Text>, request: Request, form: multipart.Form) -> Cre
     [file.content[..]],
     database,
     (state, tx, files) => {
-      if state.submissions.count_under(tx.user_id) >= max_submissions_per_source {
-        fail error.conflict("This token has too many unreleased submissions.", code: "over_quota")
-      }
-
-      submission = Submission { file: files[0], has_warnings: not warnings.is_empty() }
-      state.submissions.insert((tx.user_id, id), submission)
-      view(id, submission)
+      draft = Submission { file: files[0], has_warnings: not warnings.is_empty() }
+      add_own(edit state, tx.user_id, id, draft)
     },
   )
 
   Created(Receipt { submission: saved, warnings, caution })
+}
+
+pub fn add_own(edit state: State, source: Str, id: Str, draft: Submission) -> SubmissionView {
+  if state.submissions.count_under(source) >= max_submissions_per_source {
+    fail error.conflict("This token has too many unreleased submissions.", code: "over_quota")
+  }
+
+  state.submissions.insert((source, id), draft)
+  view(id, draft)
 }
 
 fn only_file(form: multipart.Form) -> read multipart.UploadedFile {
@@ -112,13 +117,31 @@ fn words_to_search(fields: multipart.Fields, file_name: Str) -> List<Text> {
   searched
 }
 
-data SubmissionList is Json { submissions: List<SubmissionView> }
+pub data SubmissionList is Json { submissions: List<SubmissionView> }
 
 fn list(caller: SignedIn<Text>, request: Request) -> SubmissionList {
-  database.read(request, state => {
-    own = state.submissions.all().under(caller.id)
-    SubmissionList { submissions: own.map(row => view(row.key().1, row.value())) }
-  })
+  database.read(request, state => list_own(state, caller.id))
+}
+
+pub fn list_own(state: State, source: Str) -> SubmissionList {
+  // It has just the source's own rows, in the order of their ids, so no other row affects it.
+  claim every shown in result.submissions {
+    state.submissions.row((source, shown.id)) is some(submission)
+      and shown == view(shown.id, submission)
+  }
+
+  claim every id: Text {
+    if state.submissions.row((source, id)) is not none {
+      any shown in result.submissions { shown.id == id }
+    }
+  }
+
+  claim every at in 1..result.submissions.size {
+    result.submissions[at - 1].id < result.submissions[at].id
+  }
+
+  own = state.submissions.all().under(source).to_list()
+  SubmissionList { submissions: own.map(((key, submission)) => view(key.1, submission)) }
 }
 
 fn own_submission(state: State, source: Str, id: Str) -> Submission {
@@ -138,31 +161,51 @@ fn confirm(
   confirmation: Confirmation,
 ) -> Response {
   database.write(request, caller, (state, tx) => {
-    var submission = own_submission(state, tx.user_id, id)
-    if submission.confirmed_at is none {
-      if submission.has_warnings and not confirmation.accepts_warnings {
-        fail error.conflict(
-          "This file has warnings. Withdraw it, or send accepts_warnings.",
-          code: "has_warnings",
-        )
-      }
-
-      if state.submissions.all_by(it => it.held).count() >= max_held {
-        fail error.conflict("The box is full. Confirm this after the next round.", code: "box_full")
-      }
-
-      submission.confirmed_at = tx.now
-      state.submissions.put((tx.user_id, id), submission)
-    }
-
-    http.json_of(200, view(id, submission))
+    http.json_of(
+      200,
+      confirm_own(edit state, tx.user_id, id, confirmation.accepts_warnings, tx.now),
+    )
   })
 }
 
+pub fn confirm_own(
+  edit state: State,
+  source: Str,
+  id: Str,
+  accepts_warnings: Bool,
+  now: Moment,
+) -> SubmissionView {
+  var submission = own_submission(state, source, id)
+  if submission.confirmed_at is none {
+    if submission.has_warnings and not accepts_warnings {
+      fail error.conflict(
+        "This file has warnings. Withdraw it, or send accepts_warnings.",
+        code: "has_warnings",
+      )
+    }
+
+    if is_full(state) {
+      fail error.conflict("The box is full. Confirm this after the next round.", code: "box_full")
+    }
+
+    submission.confirmed_at = now
+    state.submissions.put((source, id), submission)
+  }
+
+  view(id, submission)
+}
+
+// This is the one thing that a source can learn about the others' submissions (see NOTES.md).
+pub fn is_full(state: State) -> Bool { state.submissions.all_by(it => it.held).count() >= max_held }
+
 fn withdraw(caller: SignedIn<Text>, request: Request, id: Str) -> Response {
   database.write(request, caller, (state, tx) => {
-    _ = own_submission(state, tx.user_id, id)
-    state.submissions.remove((tx.user_id, id))
+    withdraw_own(edit state, tx.user_id, id)
     http.empty(204)
   })
+}
+
+pub fn withdraw_own(edit state: State, source: Str, id: Str) {
+  _ = own_submission(state, source, id)
+  state.submissions.remove((source, id))
 }
