@@ -177,10 +177,6 @@ proof fn round_releases(
     promises.is_round(box.state, after, schedule, now)
   claim (after.submissions.row(key) is none) == goes_out(box, key, schedule, now)
 
-  prove if promises.has_enough_sources(box.held, schedule) {
-    promises.is_due(box.state, box.held, schedule, now)
-  }
-
   prove if promises.may_go_alone(box.state, key, schedule, now) {
     promises.is_due(box.state, [key], schedule, now)
   }

@@ -2,6 +2,8 @@
 //
 // A file may hold text in several encodings at once, as a PDF or a photo's metadata does. So it's
 // searched once for each, after its letters' case has been folded in a way that moves no byte.
+part word_places
+
 import json { Json }
 import unicode
 
@@ -23,44 +25,120 @@ const readings: List<(Encoding, Size)> = [
   (:utf16_be, 1),
 ]
 
+// Latin letters in UTF-16 match in both byte orders, one byte apart. Pointing at a character's low
+// byte in each makes that one offset.
+fn Encoding.low_byte(self) -> Size {
+  if self is :utf16_be { 1 } else { 0 }
+}
+
 // Returns a warning for each word that occurs in `contents`, in the order of `words`.
 pub fn warnings(contents: [u8], words: [Text]) -> List<Warning> {
-  var found = List.filled(words.size, List<Int>())
-  for (encoding, start) in readings {
-    folded = fold_case(contents, encoding, start)
-
-    // Latin letters in UTF-16 match in both byte orders, one byte apart. Pointing at a character's
-    // low byte in each makes that one offset.
-    shift = if encoding is :utf16_be { 1 } else { 0 }
-    for index, word in words {
-      for pattern in patterns(word, encoding) {
-        for at in occurrences(folded, pattern, max_offsets + 1) { found[index].push(at + shift) }
+  claim every warning in result { words.has(warning.word) and is_exact(warning, contents) }
+  claim every word in words {
+    every place: Int {
+      if is_place(contents, word, place) {
+        any warning in result { warning.word == word }
       }
     }
   }
 
+  found = first_places(contents, words)
   var result = List<Warning>()
   for index, word in words {
-    var offsets = found[index].sorted()
-    offsets.dedup()
-    has_more = offsets.size > max_offsets
-    offsets.truncate(max_offsets)
-    if not offsets.is_empty() { result.push(Warning { word, offsets, has_more }) }
+    invariant every i in 0..index {
+      found[i].is_empty() or any each in result { each.word == words[i] }
+    }
+
+    places = found[index]
+    if places.is_empty() { continue }
+    first = Warning {
+      word,
+      offsets: places.first_items(max_offsets),
+      has_more: places.size > max_offsets,
+    }
+
+    prove is_exact(first, contents)
+    result.push(first)
   }
 
   result
 }
 
+// Returns each word's first places, with one more than a warning lists if there are that many.
+fn first_places(contents: [u8], words: [Text]) -> List<List<Int>> {
+  claim result.size == words.size
+  claim every index, word in words {
+    has_first_places(result[index], contents, word, readings.size)
+  }
+
+  var found = List.filled(words.size, List<Int>())
+  for done, (encoding, start) in readings {
+    folded = fold_case(contents, encoding, start)
+    for index, word in words {
+      invariant every i in 0..index { has_first_places(found[i], contents, words[i], done + 1) }
+      invariant every i in index..words.size {
+        has_first_places(found[i], contents, words[i], done)
+      }
+
+      spellings = patterns(word, encoding)
+      found[index] = with_matches(found[index], folded, spellings, encoding.low_byte())
+    }
+  }
+
+  found
+}
+
+// Merges in the places where any of `spellings` occurs, each moved on by `shift`.
+fn with_matches(known: [Int], folded: [u8], spellings: [List<u8>], shift: Size) -> List<Int> {
+  proved require is_increasing(known)
+  claim is_increasing(result)
+  claim every place in result {
+    known.has(place) or matches(folded, spellings, place - shift)
+  }
+
+  claim every place: Int {
+    if covers(known, place) or matches(folded, spellings, place - shift) { covers(result, place) }
+  }
+
+  var places = copy known
+  for pattern in spellings {
+    offsets = occurrences(folded, pattern, max_offsets + 1)
+    places = merge(places, offsets.map(at => at + shift))
+  }
+
+  places
+}
+
+// Returns the first places of the two lists together.
+fn merge(a: [Int], b: [Int]) -> List<Int> {
+  proved require is_increasing(a) and is_increasing(b)
+  claim is_increasing(result) and every place in result { a.has(place) or b.has(place) }
+  claim every place: Int {
+    if covers(a, place) or covers(b, place) { covers(result, place) }
+  }
+
+  var merged = (a + b).sorted()
+  merged.dedup()
+  proof superset_is_ahead(a, merged, max_offsets)
+  proof superset_is_ahead(b, merged, max_offsets)
+  merged.truncate(max_offsets + 1)
+  merged
+}
+
 // Returns the first `limit` offsets at which `pattern` occurs, including those that overlap.
 fn occurrences(bytes: [u8], pattern: [u8], limit: Size) -> List<Int> {
   require pattern.size > 0
+  claim result.size <= limit and is_increasing(result)
   claim every place in result { appears_at(bytes, pattern, place) }
-  claim result.size == limit or every place in 0..bytes.size {
-    if appears_at(bytes, pattern, place) { result.has(place) }
+  claim every place in 0..bytes.size {
+    if appears_at(bytes, pattern, place) {
+      result.has(place) or (result.size == limit and every listed in result { listed < place })
+    }
   }
 
   var offsets = List<Int>(), from = 0
   while offsets.size < limit {
+    invariant is_increasing(offsets) and every listed in offsets { listed < from }
     invariant every place in 0..from {
       if appears_at(bytes, pattern, place) { offsets.has(place) }
     }

@@ -1,0 +1,70 @@
+// What it means for a word to be at a place in a file. Only proofs use this.
+part of words
+
+// Rule 6: a warning lists its word's places in order, and no others. It leaves out only those that
+// come after the first `max_offsets`, and says so just when it does.
+pub spec fn is_exact(warning: Warning, contents: [u8]) -> Bool {
+  last = warning.offsets.last() else return false
+  is_increasing(warning.offsets)
+    and warning.offsets.size <= max_offsets
+    and every place in warning.offsets { is_place(contents, warning.word, place) }
+    and every place: Int {
+      if is_place(contents, warning.word, place) {
+        warning.offsets.has(place) or (warning.has_more and place > last)
+      }
+    }
+    and if warning.has_more {
+      warning.offsets.size == max_offsets
+        and any place: Int { place > last and is_place(contents, warning.word, place) }
+    }
+}
+
+pub spec fn is_place(contents: [u8], word: Str, place: Int) -> Bool {
+  any reading in 0..readings.size { is_place_in(contents, word, reading, place) }
+}
+
+// Whether a spelling of the word is at `place`, once the file is folded as in one of `readings`.
+spec fn is_place_in(contents: [u8], word: Str, reading: Int, place: Int) -> Bool {
+  (encoding, start) = readings.get(reading) else return false
+  fold_case(contents, encoding, start) returns _
+    and patterns(word, encoding) returns _
+    and matches(
+      fold_case(contents, encoding, start),
+      patterns(word, encoding),
+      place - encoding.low_byte(),
+    )
+}
+
+spec fn matches(folded: [u8], spellings: [List<u8>], at: Int) -> Bool {
+  any pattern in spellings { appears_at(folded, pattern, at) }
+}
+
+// Whether `places` has the first of the word's places in the first `done` readings.
+spec fn has_first_places(places: [Int], contents: [u8], word: Str, done: Int) -> Bool {
+  is_increasing(places)
+    and every place in places { is_place(contents, word, place) }
+    and every reading in 0..done {
+      every place: Int {
+        if is_place_in(contents, word, reading, place) { covers(places, place) }
+      }
+    }
+}
+
+// Whether a place is listed, or else comes too late to be.
+spec fn covers(places: [Int], place: Int) -> Bool {
+  places.has(place) or (places.size > max_offsets and places[max_offsets] < place)
+}
+
+spec fn is_increasing(places: [Int]) -> Bool {
+  every later in 0..places.size {
+    every earlier in 0..later { places[earlier] < places[later] }
+  }
+}
+
+proof fn superset_is_ahead(few: [Int], many: [Int], at: Int) {
+  require is_increasing(few), is_increasing(many), every place in few { many.has(place) }
+  claim if 0 <= at < few.size { at < many.size and many[at] <= few[at] }
+  decreases max(at, 0)
+
+  if at > 0 { superset_is_ahead(few, many, at - 1) }
+}
