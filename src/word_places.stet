@@ -9,14 +9,18 @@ pub spec fn is_exact(warning: Warning, contents: [u8]) -> Bool {
     and warning.offsets.size <= max_offsets
     and every place in warning.offsets { is_place(contents, warning.word, place) }
     and every place: Int {
-      if is_place(contents, warning.word, place) {
-        warning.offsets.has(place) or (warning.has_more and place > last)
-      }
+      if is_place(contents, warning.word, place) { tells_of(warning, place) }
     }
     and if warning.has_more {
       warning.offsets.size == max_offsets
         and any place: Int { place > last and is_place(contents, warning.word, place) }
     }
+}
+
+// Whether a warning lists a place, or has listed all that it may before it and says so.
+pub spec fn tells_of(warning: Warning, place: Int) -> Bool {
+  warning.offsets.has(place)
+    or (warning.has_more and every listed in warning.offsets { listed < place })
 }
 
 pub spec fn is_place(contents: [u8], word: Str, place: Int) -> Bool {
@@ -67,4 +71,74 @@ proof fn superset_is_ahead(few: [Int], many: [Int], at: Int) {
   decreases max(at, 0)
 
   if at > 0 { superset_is_ahead(few, many, at - 1) }
+}
+
+// Whether each UTF-8 character in `bytes` has been folded by itself, whatever is around it.
+spec fn is_folded_utf8(bytes: [u8], folded: [u8]) -> Bool {
+  folded.size == bytes.size and every at in 0..bytes.size { is_folded_at(bytes, folded, at) }
+}
+
+spec fn is_folded_at(bytes: [u8], folded: [u8], at: Int) -> Bool {
+  (char, size) = bytes.decode_char(at) else return true
+  appears_at(folded, folded_char(bytes[at..at + size], char), at)
+}
+
+spec fn folded_char(written: [u8], char: Char) -> [u8] {
+  if written.size == 1 { return [written[0].lower_ascii()] }
+  small = unicode.fold_char(char)
+  if small != char and small.utf8_size() == written.size { utf8_of(Int(small)) } else { written }
+}
+
+spec fn finds_own_bytes(contents: [u8], word: Str) -> Bool {
+  every at: Int {
+    if appears_at(contents, word.bytes, at) { is_place(contents, word, at) }
+  }
+}
+
+proof fn own_bytes_are_a_place(contents: [u8], word: Str) {
+  require fold_case(contents, :utf8, 0) returns _, patterns(word, :utf8) returns _
+  claim finds_own_bytes(contents, word)
+
+  folded = fold_case(contents, :utf8, 0)
+  prove every pattern in patterns(word, :utf8) {
+    every at: Int {
+      if is_folded_utf8(word.bytes, pattern) and appears_at(contents, word.bytes, at) {
+        appears_at(folded, pattern, at)
+      }
+    }
+  } by {
+    folding_keeps_match(contents, folded, word.bytes, pattern, at, 0)
+  }
+
+  prove every at: Int {
+    if appears_at(contents, word.bytes, at) { is_place_in(contents, word, 0, at) }
+  }
+}
+
+// Folding keeps a match, from any character of the word on.
+proof fn folding_keeps_match(
+  contents: [u8],
+  folded: [u8],
+  word: [u8],
+  pattern: [u8],
+  at: Int,
+  from: Int,
+) {
+  require is_folded_utf8(contents, folded),
+    is_folded_utf8(word, pattern),
+    appears_at(contents, word, at)
+  require 0 <= from <= word.size, is_utf8(word[from..])
+  claim every i in from..word.size { folded[at + i] == pattern[i] }
+  decreases word.size - from
+
+  if from < word.size {
+    utf8_rest(word[from..])
+    size = utf8_width(word[from])
+    prove utf8_whole(word, from) and utf8_whole(contents, at + from)
+    prove word[from..from + size] == contents[at + from..at + from + size]
+    prove word.decode_char(from) == contents.decode_char(at + from)
+    prove is_folded_at(word, pattern, from) and is_folded_at(contents, folded, at + from)
+    prove every i in from..from + size { folded[at + i] == pattern[i] }
+    folding_keeps_match(contents, folded, word, pattern, at, from + size)
+  }
 }

@@ -42,6 +42,15 @@ pub fn warnings(contents: [u8], words: [Text]) -> List<Warning> {
     }
   }
 
+  // Whatever spellings and folding count as a place, a word's own bytes are never missed.
+  claim every word in words {
+    every at: Int {
+      if appears_at(contents, word.bytes, at) {
+        any warning in result { warning.word == word and tells_of(warning, at) }
+      }
+    }
+  }
+
   found = first_places(contents, words)
   var result = List<Warning>()
   for index, word in words {
@@ -71,16 +80,25 @@ fn first_places(contents: [u8], words: [Text]) -> List<List<Int>> {
     has_first_places(result[index], contents, word, readings.size)
   }
 
+  claim every word in words { finds_own_bytes(contents, word) }
+
   var found = List.filled(words.size, List<Int>())
   for done, (encoding, start) in readings {
+    invariant done == 0 or every word in words { finds_own_bytes(contents, word) }
+
     folded = fold_case(contents, encoding, start)
     for index, word in words {
+      invariant every i in 0..index { finds_own_bytes(contents, words[i]) }
       invariant every i in 0..index { has_first_places(found[i], contents, words[i], done + 1) }
       invariant every i in index..words.size {
         has_first_places(found[i], contents, words[i], done)
       }
 
       spellings = patterns(word, encoding)
+      prove if done == 0 { finds_own_bytes(contents, word) } by {
+        own_bytes_are_a_place(contents, word)
+      }
+
       found[index] = with_matches(found[index], folded, spellings, encoding.low_byte())
     }
   }
@@ -154,6 +172,10 @@ fn occurrences(bytes: [u8], pattern: [u8], limit: Size) -> List<Int> {
 // Returns the ways that a word may appear in a folded file. An accent may be a character of its
 // own, and another case may take other bytes than folding gives, as WEISS does for Weiß.
 fn patterns(word: Str, encoding: Encoding) -> List<List<u8>> {
+  claim if encoding is :utf8 {
+    any pattern in result { is_folded_utf8(word.bytes, pattern) }
+  }
+
   var result = List<List<u8>>()
   turkish_capitals = unicode.upper(word.replace("i", "İ"))
   for cased in [copy word, unicode.upper(word), unicode.lower_simple(word), turkish_capitals] {
@@ -198,9 +220,11 @@ fn utf16_units(text: Str) -> List<u16> {
 // Folds the case of whatever reads as a letter from `start` on. A letter is left alone if its
 // folded form would take a different number of bytes.
 fn fold_case(bytes: [u8], encoding: Encoding, start: Size) -> List<u8> {
+  claim if encoding is :utf8 { is_folded_utf8(bytes, result) }
+
   var folded = copy bytes
   match encoding {
-    :utf8 => fold_utf8(edit folded)
+    :utf8 => fold_utf8(bytes, edit folded)
     :latin1 => for edit byte in folded {
       byte = u8.of(Int(unicode.fold_char(Char(byte)))) else byte
     }
@@ -215,14 +239,25 @@ fn fold_case(bytes: [u8], encoding: Encoding, start: Size) -> List<u8> {
   folded
 }
 
-fn fold_utf8(edit bytes: [u8]) {
+// `folded` begins as a copy of `bytes`.
+fn fold_utf8(bytes: [u8], edit folded: [u8]) {
+  proved require folded == bytes
+  claim is_folded_utf8(bytes, folded)
+
   for at in 0..bytes.size {
+    invariant every start in 0..at { is_folded_at(bytes, folded, start) }
+    invariant every i in at..bytes.size {
+      folded[i] == bytes[i] or any start in 0..at {
+        utf8_whole(bytes, start) and i < start + utf8_width(bytes[start])
+      }
+    }
+
     if bytes[at] < 0x80 {
-      bytes[at] = bytes[at].lower_ascii()
+      folded[at] = bytes[at].lower_ascii()
     } else if bytes.decode_char(at) is some((char, size)) {
-      folded = unicode.fold_char(char)
-      if folded != char and folded.utf8_size() == size {
-        for offset, byte in "{folded}".bytes { bytes[at + offset] = byte }
+      small = unicode.fold_char(char)
+      if small != char and small.utf8_size() == size {
+        for offset, byte in "{small}".bytes { folded[at + offset] = byte }
       }
     }
   }
