@@ -9,6 +9,7 @@ import server/attachments
 import server/http { Created, Request, Response, SignedIn }
 import server/verbs { Verbs }
 import ./ids
+import ./promises
 import ./state { database, State, Submission }
 import ./words { Warning }
 
@@ -51,6 +52,19 @@ const caution: Literal = "Only the file's raw bytes were searched. A word can st
 // The words and the file's name are used here and then forgotten, since they'd identify the source
 // to anyone who got hold of the server's disk.
 fn upload(caller: SignedIn<Text>, request: Request, form: multipart.Form) -> Created<Receipt> {
+  // Rule 6: the reply tells of each place where a listed word's bytes are in the file.
+  claim if succeeds {
+    form.files.size == 1 and every (_, listed) in form.fields.all {
+      every at: Int {
+        if appears_at(form.files[0].content, unicode.trim(listed).bytes, at) {
+          any warning in result.value.warnings {
+            warning.word == unicode.trim(listed) and words.tells_of(warning, at)
+          }
+        }
+      }
+    }
+  }
+
   file = only_file(form)
   searched = words_to_search(form.fields, file.header.client_file_name)
   warnings = request.compute(() => words.warnings(file.content, searched))
@@ -98,6 +112,11 @@ fn only_file(form: multipart.Form) -> read multipart.UploadedFile {
 
 // The file's name is searched for too, since many formats keep a copy of it in their bytes.
 fn words_to_search(fields: multipart.Fields, file_name: Str) -> List<Text> {
+  claim if succeeds {
+    every (_, value) in fields.all { result.has(unicode.trim(value)) }
+      and (file_name.is_empty() or result.has(file_name))
+  }
+
   if fields.all.size > max_words { fail error.bad_request("List {max_words} words at most.") }
 
   var searched = List<Text>()
@@ -175,6 +194,19 @@ pub fn confirm_own(
   accepts_warnings: Bool,
   now: Moment,
 ) -> SubmissionView {
+  // A source can confirm their own draft unless the box is full, but has to accept any warnings.
+  claim if (old state).submissions.row((source, id)) is some(was) {
+    succeeds
+      == (was.confirmed_at is not none
+        or ((accepts_warnings or not was.has_warnings) and not is_full(old state)))
+  } else {
+    fails
+  }
+
+  // Once they're told that it's held, it is, and their other submissions are as they were.
+  claim if succeeds { promises.is_held(state, (source, id)) }
+  claim state.submissions.differs_only_at(old state.submissions, (source, id))
+
   var submission = own_submission(state, source, id)
   if submission.confirmed_at is none {
     if submission.has_warnings and not accepts_warnings {
@@ -206,6 +238,11 @@ fn withdraw(caller: SignedIn<Text>, request: Request, id: Str) -> Response {
 }
 
 pub fn withdraw_own(edit state: State, source: Str, id: Str) {
+  // A source can always withdraw what hasn't been released, and loses nothing else by it.
+  claim succeeds == ((old state).submissions.row((source, id)) is not none)
+  claim state.submissions.row((source, id)) is none
+  claim state.submissions.differs_only_at(old state.submissions, (source, id))
+
   _ = own_submission(state, source, id)
   state.submissions.remove((source, id))
 }
