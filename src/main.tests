@@ -1,9 +1,11 @@
 // These tests run the real server on a simulated network, disk and clock.
 import multipart
 import tasks
+import server/access_test { Customer }
+import server/request_search
 import server/scenarios {
   Reply, TestClient, anonymous, as_user, becomes_true, checkpoint, count_files_containing,
-  count_writes_containing, kill, move_clock, power_loss, start, stored_rows, wait,
+  count_writes_containing, kill, move_clock, power_loss, set_disk_fault, start, stored_rows, wait,
 }
 import ./scenes {
   batch_paths, choose, confirm, count_submissions, documents_in, draft, file_name, new_source,
@@ -450,4 +452,32 @@ test "an address may take 120 tokens a minute, and the limit stops nothing else"
     wait(10m)
     expect since.log_lines() == [] and count_writes_containing("127.0.0.1") == 0
   })
+}
+
+test "an upload that the disk can't save logs neither its words nor its file's name" {
+  with_server(() => {
+    ann = new_source("ann")
+    since = checkpoint()
+    (fault, status) = each((scenarios.DiskFault.full, 507), (:error, 503))
+    set_disk_fault(fault)
+    expect upload(ann, "signed, ANNABEL", ["Annabel"]).status() == status
+    set_disk_fault(:ok)
+    wait(1m)
+    expect not since.log_lines().is_empty()
+    for secret in ["Annabel", file_name] {
+      expect count_writes_containing(secret) == 0 and since.places_reached(secret) == []
+    }
+  })
+}
+
+fn set_up_source(name: Str) -> Customer {
+  source = new_source(name)
+  submit(source, "memo from {name}")
+  _ = draft(source, "draft from {name}")
+  Customer { people: [source] }
+}
+
+test "no sequence of requests breaks a rule or gets a 500" (seed: request_search.Seed) {
+  set_time_limit(5m)
+  request_search.run(with_server, seed, set_up_source)
 }

@@ -1,6 +1,8 @@
 // These tests run two boxes that differ only in something secret, and compare what others are sent.
 import multipart
-import server/scenarios { Reply, TestClient, anonymous, kill, move_clock, start, wait }
+import server/scenarios {
+  Reply, TestClient, anonymous, kill, move_clock, served_routes, start, wait,
+}
 import server/two_worlds
 import ./scenes {
   draft, submit, released, pass_days, batch_paths, upload, choose, confirm, new_source, post_form,
@@ -202,5 +204,25 @@ test "until a release, nobody else can tell that a source has a submission" {
     submit(bo, "the memo")
     _ = draft(bo, "a draft")
     pass_days(1)
+  })
+}
+
+// The proofs in privacy.stet name each route, so a new one has to be added there and then here.
+test "the server has no route that the proofs of privacy leave out" {
+  with_server(() => {
+    expect served_routes().map(((method, path)) => "{method} {path}").sorted() == [
+      "DELETE /submissions/:id",
+      "GET /batches",
+      "GET /batches/:id",
+      "GET /batches/:id/:name",
+      "GET /healthz",
+      "GET /source",
+      "GET /submissions",
+      "GET /terms",
+      "POST /submissions",
+      "POST /submissions/:id/confirm",
+      "POST /tokens",
+      "PUT /source",
+    ]
   })
 }

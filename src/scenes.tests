@@ -34,7 +34,7 @@ pub fn choose(source: TestClient, allows_small_batch: Bool) {
 }
 
 pub fn post_form(source: TestClient, parts: [multipart.Part]) -> Reply {
-  form = multipart.encode(parts)
+  form = multipart.encode(parts) catch _ { panic("the test made a bad form") }
   source.with_header("content-type", form.content_type)
     .call_with_bytes("POST", "/submissions", form.body)
 }
