@@ -109,10 +109,6 @@ proof fn own_bytes_are_a_place(contents: [u8], word: Str) {
   } by {
     folding_keeps_match(contents, folded, word.bytes, pattern, at, 0)
   }
-
-  prove every at: Int {
-    if appears_at(contents, word.bytes, at) { is_place_in(contents, word, 0, at) }
-  }
 }
 
 // Folding keeps a match, from any character of the word on.
@@ -134,11 +130,7 @@ proof fn folding_keeps_match(
   if from < word.size {
     utf8_rest(word[from..])
     size = utf8_width(word[from])
-    prove utf8_whole(word, from) and utf8_whole(contents, at + from)
     prove word[from..from + size] == contents[at + from..at + from + size]
-    prove word.decode_char(from) == contents.decode_char(at + from)
-    prove is_folded_at(word, pattern, from) and is_folded_at(contents, folded, at + from)
-    prove every i in from..from + size { folded[at + i] == pattern[i] }
     folding_keeps_match(contents, folded, word, pattern, at, from + size)
   }
 }

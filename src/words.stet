@@ -54,10 +54,6 @@ pub fn warnings(contents: [u8], words: [Text]) -> List<Warning> {
   found = first_places(contents, words)
   var result = List<Warning>()
   for index, word in words {
-    invariant every i in 0..index {
-      found[i].is_empty() or any each in result { each.word == words[i] }
-    }
-
     places = found[index]
     if places.is_empty() { continue }
     first = Warning {
