@@ -12,7 +12,7 @@ An HTTP drop box for a newsroom's confidential sources. A source uploads a file 
 |-|-|-|
 | `REPORTER_TOKENS` | required | Pairs of `name:token`, separated by commas |
 | `MIN_SOURCES` | 5 | The different tokens that a batch needs, from 2 to 100 |
-| `LONG_WAIT` | `30d` | The wait after which a source may let the minimum be overridden |
+| `LONG_WAIT` | `30d` | The wait after which a source may let the minimum be overridden. It counts from the first round after they confirm |
 | `RELEASE_EVERY` | `24h` | The time between rounds, which by default are at midnight UTC. Reporters can place an arrival this closely, so keep it long |
 | `HOST`, `PORT`, `DATA` | `127.0.0.1`, 8080, `data` | Where it listens, and where it saves |
 
@@ -48,17 +48,35 @@ The upload's reply has `"warnings":[{"word":"Ann","offsets":[11],"has_more":fals
 ## What it can't hide
 - **What's in the file.** Its bytes go out unchanged, with any dates and names inside. The search doesn't see into pictures or compressed data, which includes most PDF, Word and ZIP files.
 - **Anything from its operator.** The data folder shows when each file arrived, and which token sent one that's still held or was released in the last day. Keep it and its backups from reporters, on an encrypted disk.
-- **Who is connecting.** Serve it over TLS or as an onion service, behind a proxy that keeps no log. It keeps no request log itself, but it does log the time of a server error, and of an overload along with an alias of the busiest tokens.
+- **Who is connecting.** Serve it over TLS or as an onion service, behind a proxy that keeps no log. It keeps no request log itself, but it does log the time of a server error, of a source's call to a reporters' route or the reverse, and of an overload along with an alias of the busiest tokens.
 - **A source from someone who pads a batch.** One person can take many tokens.
+- **The moment of a confirmation from someone who fills the box.** They can watch for its last place to be taken (see NOTES.md).
 
 ## What's checked
-**Proved,** of the functions that choose and shuffle a batch and that search bytes:
-- With enough different tokens, everything that's held is chosen. Otherwise, just what has waited the long wait and whose source allows a small batch. So nobody is in a batch below the minimum against their will, and one token can't fill a batch. Gathering what's held, and saving the batch, are checked and tested as below.
-- Shuffling neither loses nor repeats a submission. That every order is as likely as any other is only tested.
-- The search for a sequence of bytes reports only real places, and all of them unless it reaches its limit. Turning a word into those sequences, folding case and merging the places are only tested.
+The numbers are those of the rules in NOTES.md. The proofs take the store's word for what its tables and indexes do. They say nothing of timing, or of a call that panics, which saves nothing.
 
-**Checked on every change** to the stored data, which is refused otherwise:
-- A batch has exactly the confirmed files that were taken for it, meets the minimum or has everyone's consent and long wait, and never changes afterward.
-- Only a source can add, confirm or withdraw their submissions, or change their choice.
+**Proved of every change to the stored data,** by any route or job, and also checked as each is saved:
+- A batch has the operator's minimum of different tokens, or else only submissions whose sources allow a small batch and that have had the long wait (1, 2).
+- A batch's documents are just the confirmed files that were taken from their sources in the same change, once each. It has nothing else but the day of its release and the terms, and never changes afterward (3, 4, 5).
+- Only a source can add, confirm or withdraw their submissions, or change their choice. A submission begins as a draft, and its one edit is to be confirmed (4).
 
-**Only tested:** what reporters' replies show, who may read what, that words and file names are never saved or logged, and that a document is released once despite crashes, a bad disk and races. The whole server is compared with a plain model, and test/largest.py runs the largest file and a full box through the built program.
+**Proved of a round:**
+- Whatever the terms would let out together goes out (5). That the store lists no submission twice is checked in each round.
+- Two boxes that differ only in tokens, ids, drafts, and the times and order of confirmation within a round release the same submissions (3). That the shuffle makes every order as likely as any other is only tested.
+
+**Proved of the functions that make the replies:**
+- What a reporter is sent, including a refusal, depends on nothing that's stored but the batches (3, 4).
+- What a source is sent doesn't depend on another source's submissions or choice, **except that a confirmation is refused if the box is full** (4). That it's full only at 10,000 is tested. A source can also see their own submission go when others complete a batch.
+- A source can always withdraw what hasn't been released, and can confirm a draft unless the box is full or they don't accept its warnings (5, 6).
+- These proofs stop at the handlers. That each passes on the real caller and adds nothing is only tested, and so are signing in and the headers.
+
+**Proved of the search for words** (6):
+- If a listed word's UTF-8 bytes are in the file, the reply to an upload that succeeds has a warning that gives that place, or else gives 1,000 earlier ones and says that there are more.
+- The search does the same for each other spelling and encoding that it tries. A warning's places are in order, with none repeated and none where no spelling matches. That those are the right spellings, and that case is folded rightly, is only tested. So is that a draft remembers having had warnings.
+
+**Only tested:**
+- That rounds run on time, and that a document is released once and its bytes are unchanged despite crashes, a bad disk and races (5). The whole server is compared with a plain model, and searched for requests that break a rule.
+- That reporters get the same replies, up to the shuffle and the random ids, from boxes that differ in file names, tokens, and the times and order of arrival. With the same random numbers and order they get the same bytes, including etags (3).
+- That nobody else can tell from any route that a source has an unreleased submission, in a box that isn't full (4).
+- That words and file names are never saved or logged (7).
+- That each batch is on just one page of the list, and that the limits hold. test/largest.py runs the largest file and a full box through the built program.

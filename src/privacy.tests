@@ -5,8 +5,8 @@ import server/scenarios {
 }
 import server/two_worlds
 import ./scenes {
-  draft, submit, released, pass_days, batch_paths, upload, choose, confirm, new_source, post_form,
-  reporter, with_server,
+  batch_paths, choose, confirm, draft, new_source, pass_days, post_form, released, reporter, submit,
+  upload, with_server,
 }
 
 with scenarios
