@@ -23,6 +23,22 @@ test "letters beyond ASCII match in any case and any normal form" {
   expect offsets("İBRAHİM İbrahim ibrahim", "İbrahim") == [0, 10, 19]
 }
 
+test "a name is found where its other case has other letters, or its accents are typed another way" {
+  (written, listed) = each(
+    ("Yılmaz", "YILMAZ"),
+    ("Işık", "ışık"),
+    ("İbrahim", "ibrahim"),
+    ("Jürgen Weiß", "JÜRGEN WEISS"),
+    ("WEIẞ", "Weiß"),
+    ("ΠΑΠΑΔΟΠΟΥΛΟΣ", "Παπαδόπουλος"),
+    ("Nguy\u{ea}\u{303}n", "Nguy\u{1ec5}n"),
+    ("Annabel", "\u{feff}Annabel"),
+    ("Anna\u{ad}bel", "Annabel"),
+  )
+
+  expect offsets("by {written}", listed) == [3]
+}
+
 test "a word is found in Latin-1, and in UTF-16 at any offset" {
   expect offsets([0xff, 'J', 'O', 'S', 0xc9, 0x92], "josé") == [1]
   expect offsets(['B', 0, 'O', 0], "bo") == [0]
