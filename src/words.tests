@@ -65,6 +65,88 @@ test "every character matches its capital and its small form" {
   }
 }
 
+// Returns a file that has one other byte and then `text`, with the offset at which a word in it is
+// reported. It's none if the encoding lacks one of the characters.
+fn file_with(text: Str, encoding: Encoding) -> (List<u8>, Int)? {
+  var contents: List<u8> = ['.']
+  for char in text.chars {
+    code = Int(char)
+    units: List<Int> = if code < 0x1_0000 {
+      [code]
+    } else {
+      [0xd7c0 + code / 0x400, 0xdc00 + code % 0x400]
+    }
+
+    match encoding {
+      :utf8 => contents.extend("{char}")
+      :latin1 => contents.push(try u8.of(code))
+      :utf16_le => for unit in units { contents.put_le16(u16(unit)) }
+      :utf16_be => for unit in units { contents.put_be16(u16(unit)) }
+    }
+  }
+
+  (contents, if encoding is :utf16_be { 2 } else { 1 })
+}
+
+fn is_found(written: Str, listed: Str, encoding: Encoding) -> Bool {
+  (contents, place) = file_with(written, encoding) else return true
+  offsets(contents, listed).has(place)
+}
+
+test "any case or normal form of any character matches any other, in the middle of a word" {
+  set_time_limit(120s)
+  for code in 1..0x2_0000 {
+    char = Char.of(u32(code)) else continue
+    text = "{char}"
+    forms = Set.of([
+      copy text,
+      "{unicode.upper_char(char)}",
+      "{unicode.lower_char(char)}",
+      "{unicode.title_char(char)}",
+      unicode.upper(text),
+      unicode.lower(text),
+      unicode.nfd(text),
+    ])
+
+    if forms.size == 1 { continue }
+    for written in forms {
+      for listed in forms {
+        expect is_found("x{written}{char}x", "x{listed}{written}x", :utf8)
+      }
+    }
+  }
+}
+
+// Each row has ways to write what a reader takes for the same letter.
+const alike: List<List<Text>> = [
+  ["k", "K", "\u{212a}", "k\u{ad}", "K\u{200b}"],
+  ["ss", "SS", "ß", "ẞ"],
+  ["i", "I", "ı", "İ", "I\u{307}"],
+  ["é", "É", "e\u{301}", "E\u{301}"],
+  ["\u{1ec5}", "\u{1ec4}", "\u{ea}\u{303}", "e\u{302}\u{303}"],
+  ["ό", "Ό", "Ο", "ο\u{301}"],
+  ["σ", "ς", "Σ"],
+  ["й", "Й", "и\u{306}"],
+  ["\u{1e900}", "\u{1e922}"],
+  ["\u{d55c}", "\u{1112}\u{1161}\u{11ab}"],
+]
+
+// One letter of a name. The numbers choose its row, and its form in the file and in the list.
+data Forms { row: u8, written: u8, listed: u8 }
+
+type Name = List<Forms> where 1 <= it.size <= 6
+
+fn form_of(row: u8, choice: u8) -> Text {
+  forms = alike[Int(row) % alike.size]
+  forms[Int(choice) % forms.size]
+}
+
+test "a name is found however each letter is written in the file and in the list" (name: Name) {
+  written = name.map(letter => form_of(letter.row, letter.written)).join("")
+  listed = name.map(letter => form_of(letter.row, letter.listed)).join("")
+  expect is_found(written, listed, each(Encoding.all))
+}
+
 test "a file may hold any UTF-16 unit" {
   var contents = List<u8>()
   for unit in 0..=0xffff { contents.put_le16(u16(unit)) }
