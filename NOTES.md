@@ -21,7 +21,7 @@
 - A wait counts from the first round that's due after the confirmation, so that one round's arrivals finish waiting together. A source's choice covers all of their held submissions, and counts as it stands at the round. So do the operator's settings.
 - Words are listed with each upload, since they aren't kept. To search for others, withdraw the file and upload it again.
 - The file's own name is searched for as if it were a listed word.
-- A word matches inside longer ones, in any case, with its accents composed or not, in UTF-8, Latin-1 and UTF-16. Spaces around it are dropped, and those inside it have to match exactly. A listed i matches a Turkish İ only in a word that's all capitals.
+- A word matches inside longer ones, in UTF-8, Latin-1 and UTF-16. Case, accents and invisible characters such as a soft hyphen make no difference, except that an accent in Latin-1 text has to be in the word as it's listed. Spaces around a word are dropped, and those inside it have to match exactly.
 - A warning lists a word's first 1,000 places. Each is the offset of a byte of its first character, counted from 0.
 - A form with a blank word or an unknown field is refused, so that a slip can't pass for a clean file.
 - A file may have 32 MiB, and a word 200 bytes. A token may have 100 unreleased submissions, and the box may hold 10,000 confirmed ones. An address may take 120 tokens a minute.

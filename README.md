@@ -72,7 +72,7 @@ The numbers are those of the rules in NOTES.md. The proofs take the store's word
 
 **Proved of the search for words** (6):
 - If a listed word's UTF-8 bytes are in the file, the reply to an upload that succeeds has a warning that gives that place, or else gives 1,000 earlier ones and says that there are more.
-- The search does the same for each other spelling and encoding that it tries. A warning's places are in order, with none repeated and none where no spelling matches. That those are the right spellings, and that case is folded rightly, is only tested. So is that a draft remembers having had warnings.
+- The search does the same for each match in the file's folded text, which has no case or accents. A warning's places are in order, with none repeated and none where nothing matches. That the whole file is folded rightly, in each encoding, is only tested. So is that a draft remembers having had warnings.
 
 **Only tested:**
 - That rounds run on time, and that a document is released once and its bytes are unchanged despite crashes, a bad disk and races (5). The whole server is compared with a plain model, and searched for requests that break a rule.

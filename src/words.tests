@@ -1,3 +1,6 @@
+import unicode
+import ./folding { Encoding }
+
 fn offsets(contents: [u8], word: Text) -> List<Int> {
   warnings(contents, [word]).flat_map(warning => copy warning.offsets)
 }
@@ -47,6 +50,25 @@ test "a word is found in Latin-1, and in UTF-16 at any offset" {
   expect offsets([9, 0x2f, 0x04, 0x1d, 0x04], "ян") == [1]
   expect offsets([0x04, 0x2f, 0x04, 0x1d], "ян") == [1]
   expect offsets([0x42, 0xd8, 0xb7, 0xdf, 0x30, 0x75], "𠮷田") == [0]
+}
+
+test "a name is found without its accents, but an accent's own bytes don't make one" {
+  expect offsets("RENEE Renée", "Renée") == [0, 6]
+  expect offsets("RENEE Renée", "Renee") == [0, 6]
+  expect offsets("cette année", "Anna") == []
+}
+
+test "a letter that folds to two is one place, and a word that folds to nothing is still found" {
+  expect offsets("ß".repeat(1_000), "s") == List.filled_by(1_000, n => 2 * n)
+  expect warnings("ß".repeat(1_001), ["s"])[0].has_more
+  expect offsets("a\u{200b}b", "\u{200b}") == [1]
+}
+
+test "a word is found once where two windows of a large file meet" {
+  (written, place) = file_with("ZOË", each(Encoding.all)) else panic("each has these letters")
+  padding = folding.window_bytes - each(0..9)
+  contents = List.filled(padding, u8(0xff)) + written + List.filled(100_000, u8(0xff))
+  expect offsets(contents, "Zoë") == [padding + place]
 }
 
 test "a warning says when it leaves offsets out" {
@@ -111,7 +133,9 @@ test "any case or normal form of any character matches any other, in the middle 
     if forms.size == 1 { continue }
     for written in forms {
       for listed in forms {
-        expect is_found("x{written}{char}x", "x{listed}{written}x", :utf8)
+        for encoding in Encoding.all {
+          expect is_found("x{written}{char}x", "x{listed}{written}x", encoding)
+        }
       }
     }
   }
@@ -150,7 +174,9 @@ test "a name is found however each letter is written in the file and in the list
 test "a file may hold any UTF-16 unit" {
   var contents = List<u8>()
   for unit in 0..=0xffff { contents.put_le16(u16(unit)) }
-  expect offsets(contents, "xyz") == [2 * Int('X'), 2 * Int('x')]
+
+  // The units from 0xad58 read in Latin-1 as XYZ with soft hyphens, and those from 0xad78 as xyz.
+  expect offsets(contents, "xyz") == [2 * Int('X'), 2 * Int('x'), 2 * 0xad58, 2 * 0xad78]
 }
 
 type Letter = a | b | capital_a | capital_b

@@ -1,0 +1,124 @@
+// Turns a file and a word into text that's the same for every way of writing a name: in any case,
+// with or without accents, and with or without invisible characters.
+import unicode
+
+pub type Encoding = utf8 | latin1 | utf16_le | utf16_be
+
+// A file may hold text in several encodings at once, as a PDF or a photo's metadata does. So it's
+// read in each, and as UTF-16 from both an even offset and an odd one.
+const alignments: List<(Encoding, Size)> = [
+  (:utf8, 0),
+  (:latin1, 0),
+  (:utf16_le, 0),
+  (:utf16_le, 1),
+  (:utf16_be, 0),
+  (:utf16_be, 1),
+]
+
+// Folded text takes many times the memory of its bytes, so a file is read a window at a time. Each
+// overlaps the next by more than the longest file name takes in UTF-16.
+pub const window_bytes = 512 << 10
+const overlap_bytes = 32 << 10
+
+// The characters that begin between two offsets of a file, taken to be in one encoding.
+pub data Reading { encoding: Encoding, from: Int, to: Int }
+
+pub fn readings(contents: [u8]) -> List<Reading> {
+  var result = List<Reading>()
+  for from in 0..contents.size by window_bytes {
+    to = min(from + window_bytes + overlap_bytes, contents.size)
+    for (encoding, skip) in alignments { result.push(Reading { encoding, from: from + skip, to }) }
+  }
+
+  result
+}
+
+// For each byte of `text`, `places` has the offset in the file of the character that it came from.
+pub data Folded { text: List<u8>, places: List<Int> }
+
+pub fn fold(contents: [u8], reading: Reading) -> Folded {
+  claim result.places.size == result.text.size and result.places.is_sorted()
+
+  // Latin letters in UTF-16 match in both byte orders, one byte apart. Pointing at a character's
+  // low byte in each makes that one place.
+  low_byte = if reading.encoding is :utf16_be { 1 } else { 0 }
+
+  var text = List<u8>(), places = List<Int>(), at = reading.from
+  while at < reading.to {
+    invariant places.is_sorted() and every place in places { place <= at + low_byte }
+
+    (char, size) = decode(contents, at, reading.encoding) else break
+    push_folded(edit text, char, reading.encoding)
+    places.grow_to(text.size, at + low_byte)
+    at += size
+  }
+
+  Folded { text, places }
+}
+
+// Returns what a word may look like in folded text. Its normal forms can differ there, in the order
+// of a letter's marks, or in Latin-1's accents.
+pub fn patterns(word: Str, encoding: Encoding) -> List<List<u8>> {
+  var result = List<List<u8>>()
+  small = unicode.lower_simple(word)  // Latin-1 has a ÿ, but not its capital.
+  for spelling in [copy small, unicode.nfc(small), unicode.nfd(small)] {
+    var pattern = List<u8>()
+    for char in spelling.chars { push_folded(edit pattern, char, encoding) }
+    if not pattern.is_empty() { result.push_unique(pattern) }
+  }
+
+  result
+}
+
+// This stands for bytes that aren't a character.
+const unreadable: Char = '\u{fffd}'
+
+// Returns the character at an offset and its size, or none at the end of the file.
+fn decode(contents: [u8], at: Int, encoding: Encoding) -> (Char, Size)? {
+  byte = try contents.get(at)
+  match encoding {
+    :utf8 => contents.decode_char(at) else (unreadable, 1)
+    :latin1 => (Char(byte), 1)
+    :utf16_le => decode_utf16(try contents.le16(at), contents.le16(at + 2))
+    :utf16_be => decode_utf16(try contents.be16(at), contents.be16(at + 2))
+  }
+}
+
+fn decode_utf16(unit: u16, next: u16?) -> (Char, Size) {
+  if unit is 0xd800..=0xdbff and next is some(low) and low is 0xdc00..=0xdfff {
+    code = 0x1_0000 + u32(unit - 0xd800) * 0x400 + u32(low - 0xdc00)
+    return (Char.of(code) else panic("a surrogate pair is a character"), 4)
+  }
+
+  (Char.of(u32(unit)) else unreadable, 2)
+}
+
+fn push_folded(edit text: List<u8>, char: Char, encoding: Encoding) {
+  code = Int(char)
+  if code < 0x80 {
+    text.push(u8(code).lower_ascii())
+  } else if encoding is :latin1 and code is 0xc0..=0xff {
+    // These keep their accents. The é of UTF-8 reads as Ã© here, so "année" would have an Anna.
+    text.extend(latin1_letters[code - 0xc0])
+  } else if code < common_chars.size {
+    text.extend(common_chars[code])
+  } else {
+    text.extend(fold_char(char))
+  }
+}
+
+// These are worked out as the program is built, since a large file has 100 million to look up.
+const latin1_letters = List.filled_by(0x40, n => unicode.fold_full("{Char(u8(0xc0 + n))}"))
+const common_chars = List.filled_by(0x1_0000, code => fold_char(Char.of(u32(code)) else unreadable))
+
+// Accents are dropped, since a change of case can add or remove one, as in Turkish and Greek.
+fn fold_char(char: Char) -> Text {
+  var folded = ""
+  for part in unicode.nfd(unicode.fold_full("{char}")).chars {
+    is_accent = part is '\u{300}'..='\u{36f}'
+    if is_accent or unicode.is_default_ignorable(part) { continue }
+    folded.push_char(if part == 'ı' { 'i' } else { part })  // Its capital is a plain I.
+  }
+
+  folded
+}
