@@ -21,3 +21,13 @@ test "the box is full at 10,000 held submissions, and drafts don't count" {
   withdraw_own(edit state, "0", "0")
   expect confirm_own(edit state, "ann", "b", false, now).status == :held
 }
+
+test "someone who floods the box can't tell when another source confirms" {
+  var state = State {}
+  held = Submission { ..new_draft(), confirmed_at: now }
+  for n in 0..9_999 { state.submissions.insert(("{n / 100}", "{n}"), held) }
+  for source in ["ann", "eve"] { _ = add_own(edit state, source, "memo", new_draft()) }
+
+  if each(false, true) { _ = confirm_own(edit state, "ann", "memo", false, now) }
+  expect confirm_own(edit state, "eve", "memo", false, now).status == :held
+}
