@@ -67,8 +67,7 @@ fn reply_to(edit state: State, source: Str, call: SourceCall) -> SourceReply {
 }
 
 // Rule 4: adding, changing or removing another source's submission, and setting their choice, makes
-// no difference to a source's reply or refusal. The exception is a confirmation, if that change
-// fills the box or makes room in it.
+// no difference to a source's reply or refusal.
 pub fn sources_see_only_their_own(
   edit a: State,
   edit b: State,
@@ -87,10 +86,6 @@ pub fn sources_see_only_their_own(
     b.submissions.put(other, submission)
   } else {
     b.submissions.remove(other)
-  }
-
-  if call is :confirm(_, _, _) and submissions.is_full(a) != submissions.is_full(b) {
-    return proof_only(true)
   }
 
   first = outcome(() => reply_to(edit a, source, call))

@@ -194,11 +194,9 @@ pub fn confirm_own(
   accepts_warnings: Bool,
   now: Moment,
 ) -> SubmissionView {
-  // A source can confirm their own draft unless the box is full, but has to accept any warnings.
+  // A source can confirm their own draft whatever others have sent, but has to accept any warnings.
   claim if (old state).submissions.row((source, id)) is some(was) {
-    succeeds
-      == (was.confirmed_at is not none
-        or ((accepts_warnings or not was.has_warnings) and not is_full(old state)))
+    succeeds == (was.confirmed_at is not none or accepts_warnings or not was.has_warnings)
   } else {
     fails
   }
