@@ -1,7 +1,7 @@
 # Notes
 
 ## Open questions
-- **May a full box refuse a confirmation?** Today it does, and that's a known breach of rules 3 and 4. Someone with 100 tokens can fill the box, and so count the others' held submissions. By keeping one place free and trying it again and again, they can also learn the moment at which someone confirms. A full disk and the limit on tokens, where sources share an address, can be probed in the same way. The limit stays because without it a flood could make a round too large to save, which would stop every release. Closing this takes a limit on who may have a token, or rounds that release several batches.
+- **May sources share a limit?** A full disk and the limit on tokens, where sources share an address, can be probed to learn when someone else used them, which breaks rules 3 and 4. Closing this takes a limit on who may have a token.
 - **How are reporters' batches ever removed?** The spec doesn't say who may delete one, so nobody can, and the disk only fills. A draft that its source abandons stays too.
 - **Who may have a token?** Anyone, since tokens are unnamed. So one person with several tokens counts as several sources, and can pad a batch to single out someone else's document. The spec counts tokens, and so does the service.
 - **Whose wait has to be long?** The service takes the cautious reading: a batch below the minimum holds only submissions that have each waited the long wait. A newer one stays behind, even if its source allows small batches.
@@ -17,14 +17,14 @@
 7. The words that I list, and my file's name, are never saved or logged.
 
 ## Other rules
-- A round releases one batch at most. One that was missed while the server was down runs when it starts.
+- A round releases one batch at most, unless 20,000 or more submissions are held. It then releases 10,000 at a time, chosen at random, until one batch can take the rest. What's confirmed or withdrawn in those seconds counts. A round that was missed while the server was down runs when it starts.
 - A wait counts from the first round that's due after the confirmation, so that one round's arrivals finish waiting together. A source's choice covers all of their held submissions, and counts as it stands at the round. So do the operator's settings.
 - Words are listed with each upload, since they aren't kept. To search for others, withdraw the file and upload it again.
 - The file's own name is searched for as if it were a listed word.
 - A word matches inside longer ones, in UTF-8, Latin-1 and UTF-16. Case, accents and invisible characters such as a soft hyphen make no difference, except that an accent in Latin-1 text has to be in the word as it's listed. Spaces around a word are dropped, and those inside it have to match exactly.
 - A warning lists a word's first 1,000 places. Each is the offset of a byte of its first character, counted from 0.
 - A form with a blank word or an unknown field is refused, so that a slip can't pass for a clean file.
-- A file may have 32 MiB, and a word 200 bytes. A token may have 100 unreleased submissions, and the box may hold 10,000 confirmed ones. An address may take 120 tokens a minute.
+- A file may have 32 MiB, and a word 200 bytes. A token may have 100 unreleased submissions. An address may take 120 tokens a minute.
 - Idempotency keys are ignored, since they'd save addresses and replies. A repeated upload makes a second draft, and a repeated confirmation changes nothing.
 - Confirming or withdrawing a submission that has been released gets 404, since its link to the token is gone.
 - `LONG_WAIT` can't be shorter than `RELEASE_EVERY`, which is at least a second and gets a warning if it's under an hour.

@@ -50,7 +50,6 @@ The upload's reply has `"warnings":[{"word":"Ann","offsets":[11],"has_more":fals
 - **Anything from its operator.** The data folder shows when each file arrived, and which token sent one that's still held or was released in the last day. Keep it and its backups from reporters, on an encrypted disk.
 - **Who is connecting.** Serve it over TLS or as an onion service, behind a proxy that keeps no log. It keeps no request log itself, but it does log the time of a server error, of a source's call to a reporters' route or the reverse, and of an overload along with an alias of the busiest tokens.
 - **A source from someone who pads a batch.** One person can take many tokens.
-- **The moment of a confirmation from someone who fills the box.** They can watch for its last place to be taken (see NOTES.md).
 
 ## What's checked
 The numbers are those of the rules in NOTES.md. The proofs take the store's word for what its tables and indexes do. They say nothing of timing, or of a call that panics, which saves nothing.
@@ -61,13 +60,13 @@ The numbers are those of the rules in NOTES.md. The proofs take the store's word
 - Only a source can add, confirm or withdraw their submissions, or change their choice. A submission begins as a draft, and its one edit is to be confirmed (4).
 
 **Proved of a round:**
-- Whatever the terms would let out together goes out (5). That the store lists no submission twice is checked in each round.
-- Two boxes that differ only in tokens, ids, drafts, and the times and order of confirmation within a round release the same submissions (3). That the shuffle makes every order as likely as any other is only tested.
+- Whatever the terms would let out together goes out, unless the box is flooded (5). That a flood is 20,000 submissions, and goes out in one round too, is only tested. That the store lists no submission twice is checked in each round.
+- Two boxes that differ only in tokens, ids, drafts, and the times and order of confirmation within a round release the same submissions, unless they're flooded (3). That the shuffle makes every order as likely as any other is only tested.
 
 **Proved of the functions that make the replies:**
 - What a reporter is sent, including a refusal, depends on nothing that's stored but the batches (3, 4).
-- What a source is sent doesn't depend on another source's submissions or choice, **except that a confirmation is refused if the box is full** (4). That it's full only at 10,000 is tested. A source can also see their own submission go when others complete a batch.
-- A source can always withdraw what hasn't been released, and can confirm a draft unless the box is full or they don't accept its warnings (5, 6).
+- What a source is sent doesn't depend on another source's submissions or choice (4). But a source can see their own submission go when others complete a batch.
+- A source can always withdraw what hasn't been released, and can confirm a draft unless they don't accept its warnings (5, 6).
 - These proofs stop at the handlers. That each passes on the real caller and adds nothing is only tested, and so are signing in and the headers.
 
 **Proved of the search for words** (6):
@@ -77,6 +76,6 @@ The numbers are those of the rules in NOTES.md. The proofs take the store's word
 **Only tested:**
 - That rounds run on time, and that a document is released once and its bytes are unchanged despite crashes, a bad disk and races (5). The whole server is compared with a plain model, and searched for requests that break a rule.
 - That reporters get the same replies, up to the shuffle and the random ids, from boxes that differ in file names, tokens, and the times and order of arrival. With the same random numbers and order they get the same bytes, including etags (3).
-- That nobody else can tell from any route that a source has an unreleased submission, in a box that isn't full (4).
+- That nobody else can tell from any route that a source has an unreleased submission, while the server has room (4).
 - That words and file names are never saved or logged (7).
-- That each batch is on just one page of the list, and that the limits hold. test/largest.py runs the largest file and a full box through the built program.
+- That each batch is on just one page of the list, and that the limits hold. test/largest.py runs the largest file and a flood through the built program.

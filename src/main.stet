@@ -9,6 +9,7 @@ import server/config
 import server/http
 import server/saved_state
 import ./privacy
+import ./release { Schedule }
 import ./reporters
 import ./rounds
 import ./sources
@@ -45,12 +46,13 @@ const http_config = http.Config {
 // An idempotency key is saved with its response, and with an anonymous caller's address.
 const store_options = saved_state.Options { idempotency_key_ttl: 0s }
 
-fn main() {
+fn main() { serve(rounds.schedule_from_settings()) }
+
+pub fn serve(schedule: Schedule) {
   system.private_file_modes()  // so that this machine's other users can't read what it saves
   host = settings.host("HOST") else "127.0.0.1"
   port = settings.port("PORT") else 8080
   reporter_tokens = config.tokens_from_env("REPORTER_TOKENS")
-  schedule = rounds.schedule_from_settings()
 
   // Check the settings first, since opening the data may upgrade it, and that can't be undone.
   http_config.validate(host)

@@ -12,6 +12,7 @@ import ./scenes {
   new_token, pass_days, post_form, released, reporter, reporter_token, submit, upload, with_server,
   with_token,
 }
+import ./small_box
 
 with scenarios
 
@@ -287,6 +288,24 @@ test "whatever fails during a round, each document is released once" {
     start([])
     pass_days(1)
     expect released() == [["ann", "bo", "cy"]]
+  })
+}
+
+test "whatever fails, a flood is released in one round, and what comes after it waits for the next" {
+  set_time_limit(120s)
+  scenarios.run(small_box.main, settings: ["REPORTER_TOKENS=rita:{reporter_token}"], () => {
+    names = List.filled_by(10, n => "s{n}")
+    for name in names { submit(new_source(name), name) }
+    simulate(() => pass_days(1))
+    wait(5m)
+    expect released().map(batch => batch.size).sorted() == [3, 3, 4]
+    expect released().flat_map(batch => copy batch).sorted() == names
+
+    for name in ["ann", "bo", "cy"] { submit(new_source(name), name) }
+    wait(1h)
+    expect released().size == 3
+    pass_days(1)
+    expect released()[0] == ["ann", "bo", "cy"]
   })
 }
 

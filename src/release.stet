@@ -1,13 +1,14 @@
 // Decides which of the held submissions go out in a round, and in what order.
 
-// A batch of one source is what the minimum is there to prevent. At the upper end, a full box
-// always has enough sources, so it can't stay full.
+// A batch of one source is what the minimum is there to prevent. At the upper end, half of a
+// flood always has enough sources.
 pub type MinSources = Int where 2 <= it <= 100
 
 pub data Terms { min_sources: MinSources, long_wait: Duration }
 
-// Rounds are due at each multiple of `period`.
-pub data Schedule { period: Duration, terms: Terms } where period >= 1s
+// Rounds are due at each multiple of `period`. `flood_size` held submissions are too many to
+// release in one change, so a round then takes half that many at a time.
+pub data Schedule { period: Duration, terms: Terms, flood_size: Size = 20_000 } where period >= 1s
 
 // A wait counts from the next round. If it counted from the confirmation itself, it could end for
 // the morning's submissions a round before the evening's, and so show which came first.

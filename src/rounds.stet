@@ -6,11 +6,12 @@ import time
 import server/attachments { File }
 import server/http
 import server/jobs
+import server/saved_state { Tx }
 import server/verbs { Verbs }
 import ./ids
 import ./promises
 import ./release { Held, Schedule, Terms }
-import ./state { database, Batch, State, SubmissionKey }
+import ./state { database, Batch, State, SubmissionKey, UnfinishedRound }
 
 pub fn schedule_from_settings() -> Schedule {
   period = settings.duration("RELEASE_EVERY") else 24h
@@ -48,21 +49,47 @@ pub fn add_routes(edit router: http.Router<Text>) {
   router.read("GET /terms", show_terms)
 
   period = settings.Given<Schedule>.get().period
-  router.background(() => jobs.every(database, "release", period, (state, tx) => {
-    tx.allow_when_full()  // A round only moves files, and a flood of drafts mustn't stop it.
-    run_round(edit state, settings.Given<Schedule>.get(), tx.now)
-  }))
+  router.background(() => jobs.every(database, "release", period, advance_round))
+  router.background(
+    () => jobs.when_due(
+      database,
+      state => state.unfinished_rounds.times(it => it.resumes),
+      (state, tx, _) => advance_round(edit state, edit tx),
+    )
+  )
 }
 
-fn run_round(edit state: State, schedule: Schedule, now: Moment) {
+// Releases a round's next batch, which is its only one unless the box is flooded. The box has no
+// limit, since whoever filled it could watch for its last place to be taken.
+fn advance_round(edit state: State, edit tx: Tx) {
+  tx.allow_when_full()  // A round only moves files, and a flood of drafts mustn't stop it.
+  schedule = settings.Given<Schedule>.get()
+  if is_flooded(state, schedule) {
+    state.unfinished_rounds.put("release", UnfinishedRound { resumes_at: tx.now + 1ms })
+  } else {
+    state.unfinished_rounds.remove("release")
+  }
+
+  release_batch(edit state, schedule, tx.now)
+}
+
+fn is_flooded(state: State, schedule: Schedule) -> Bool {
+  state.submissions.all_by(it => it.held).count() >= schedule.flood_size
+}
+
+fn release_batch(edit state: State, schedule: Schedule, now: Moment) {
   claim identical(state.sources, old state.sources)
-  claim promises.is_round(old state, state, schedule, now)
+  claim if is_flooded(old state, schedule) {
+    promises.is_fair_release(old state, state, schedule, now)
+  } else {
+    promises.is_round(old state, state, schedule, now)
+  }
 
   spec before = state
-  held = all_held(state, schedule)
+  held = candidates(state, schedule)
   var chosen = release.choose_batch(held, schedule.terms, now)
   prove every due: List<SubmissionKey> {
-    if promises.is_due(before, due, schedule, now) {
+    if not is_flooded(before, schedule) and promises.is_due(before, due, schedule, now) {
       every key in due {
         any each in chosen { each.key() == key }
       }
@@ -71,7 +98,10 @@ fn run_round(edit state: State, schedule: Schedule, now: Moment) {
     promises.count_no_more(due.map(key => key.0), held.map(each => copy each.source))
   }
 
-  if chosen.is_empty() { return }
+  if chosen.is_empty() {
+    if is_flooded(state, schedule) { panic("half of a flood has enough sources") }
+    return
+  }
 
   spec in_order = chosen
   release.shuffle(edit chosen)
@@ -118,8 +148,9 @@ fn take_files(edit state: State, chosen: [Held]) -> List<File> {
   files
 }
 
-// Returns every confirmed submission, and no draft.
-fn all_held(state: State, schedule: Schedule) -> List<Held> {
+// Returns every confirmed submission, and no draft. In a flood it returns a random part of them,
+// and leaves at least as many, so that the round's last batch has enough sources too.
+fn candidates(state: State, schedule: Schedule) -> List<Held> {
   claim every held in result {
     state.submissions.row(held.key())?.confirmed_at is some(confirmed_at)
       and held.waiting_since == schedule.wait_begins(confirmed_at)
@@ -127,12 +158,19 @@ fn all_held(state: State, schedule: Schedule) -> List<Held> {
   }
 
   claim every key: SubmissionKey {
-    if promises.is_held(state, key) {
+    if promises.is_held(state, key) and not is_flooded(state, schedule) {
       any held in result { held.key() == key }
     }
   }
 
-  state.submissions.all_by(it => it.held).to_list().map((((source, id), submission)) => {
+  all_held = state.submissions.all_by(it => it.held)
+  rows = if is_flooded(state, schedule) {
+    all_held.limit(schedule.flood_size / 2).to_list()
+  } else {
+    all_held.to_list()
+  }
+
+  rows.map((((source, id), submission)) => {
     confirmed_at = submission.confirmed_at else panic("the index has no drafts")
     Held {
       source,

@@ -19,11 +19,12 @@ pub type SubmissionKey = (SourceId, Text)
 // A file that reporters can't see yet. It's a draft until it's confirmed, and is then held.
 pub data Submission { file: File, has_warnings: Bool, confirmed_at: Moment? = none }
 
-pub data SubmissionIndexes { held: store.Index<Moment> }
+// `held` goes by the random ids, so any part of it says nothing of tokens or times.
+pub data SubmissionIndexes { held: store.Index<Text> }
 
 SubmissionIndexes is store.Indexes<SubmissionKey, Submission> {
-  fn add_keys(edit self, _key: SubmissionKey, submission: Submission) {
-    if submission.confirmed_at is some(moment) { @held.add(moment) }
+  fn add_keys(edit self, key: SubmissionKey, submission: Submission) {
+    if submission.confirmed_at is not none { @held.add(key.1) }
   }
 }
 
@@ -36,11 +37,22 @@ BatchIndexes is store.Indexes<Text, Batch> {
   fn add_keys(edit self, _id: Text, batch: Batch) { @released_on.add(batch.released_on) }
 }
 
+// A round that has more batches to release. There's one at most.
+pub data UnfinishedRound { resumes_at: Moment }
+
+pub data RoundIndexes { resumes: store.Due }
+
+pub RoundIndexes is store.Indexes<Text, UnfinishedRound> {
+  fn add_keys(edit self, _id: Text, round: UnfinishedRound) { @resumes.add(round.resumes_at) }
+}
+
 pub type State {
   pub sources: store.Table<SourceId, Source> = store.Table(),
   pub submissions: store.Table<SubmissionKey, Submission, store.InMemory, SubmissionIndexes> =
     store.Table(),
   pub batches: store.Table<Text, Batch, store.InMemory, BatchIndexes> = store.Table(),
+  pub unfinished_rounds: store.Table<Text, UnfinishedRound, store.InMemory, RoundIndexes> =
+    store.Table(),
 }
 
 pub State is store.Tables
@@ -61,7 +73,7 @@ pub State is saved_state.Stored {
 
   fn rules(before: State, after: State, edit tx: Tx) {
     // A new table won't compile until it's listed here.
-    State { sources, submissions, batches } = after
+    State { sources, submissions, batches, unfinished_rounds } = after
 
     is_own_choice = sources.all_changes(before.sources, (id, was, now) => {
       now is not none and (was is none or id == tx.user_id)
@@ -95,6 +107,11 @@ pub State is saved_state.Stored {
     kept_batches =
       tx.keeps_rule("a batch never changes", batches.all_old_rows(before.batches, _ => false))
     proved require kept_batches
+
+    is_rounds_own =
+      unfinished_rounds.all_changes(before.unfinished_rounds, (_, _, _) => tx.user_id == "")
+    kept_rounds_own = tx.keeps_rule("no source can start or stop a round", is_rounds_own)
+    proved require kept_rounds_own
 
     (taken, released) = (taken_submissions(before, after, tx.user_id), new_batches(before, after))
     tx.guard_rule(

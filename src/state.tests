@@ -106,6 +106,12 @@ test "a batch never changes" {
   expect not may("", state => state.batches.put("earlier", batch_of([])))
 }
 
+test "no source can start a round" {
+  user = each("c", "")
+  round = UnfinishedRound { resumes_at: today }
+  expect may(user, state => state.unfinished_rounds.put("release", round)) == (user == "")
+}
+
 test "only its source can add, confirm or withdraw a submission, or change their choice" {
   user = each("c", "b", "")
   is_owner = user == "c"

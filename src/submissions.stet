@@ -16,10 +16,7 @@ import ./words { Warning }
 const max_file_bytes = 32 << 20
 const max_words = 50
 const max_word_bytes = 200
-const max_submissions_per_source = 100
-
-// A round releases all that's held in one change, so this keeps that change small enough to save.
-const max_held = 10_000
+pub const max_submissions_per_source = 100
 
 pub fn add_routes(edit router: http.Router<Text>) {
   // The body has room for the words and the form's own lines.
@@ -214,19 +211,12 @@ pub fn confirm_own(
       )
     }
 
-    if is_full(state) {
-      fail error.conflict("The box is full. Confirm this after the next round.", code: "box_full")
-    }
-
     submission.confirmed_at = now
     state.submissions.put((source, id), submission)
   }
 
   view(id, submission)
 }
-
-// This is the one thing that a source can learn about the others' submissions (see NOTES.md).
-pub fn is_full(state: State) -> Bool { state.submissions.all_by(it => it.held).count() >= max_held }
 
 fn withdraw(caller: SignedIn<Text>, request: Request, id: Str) -> Response {
   database.write(request, caller, (state, tx) => {

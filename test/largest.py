@@ -1,5 +1,5 @@
 #!/usr/bin/env python3
-"""Runs the largest upload and the fullest box through the built program."""
+"""Runs the largest upload and a flood through the built program."""
 import http.client
 import json
 import os
@@ -85,7 +85,7 @@ def send_largest_files():
     return contents
 
 
-def fill_box(count):
+def submit_10_000():
     tokens = [new_token() for _ in range(100)]
 
     def submit(n):
@@ -93,16 +93,15 @@ def fill_box(count):
         expect(200, confirm(token, expect(201, upload(token, b"memo %d" % n))))
 
     with ThreadPoolExecutor(32) as pool:
-        list(pool.map(submit, range(count)))
+        list(pool.map(submit, range(10_000)))
 
 
-def wait_for_batch():
+def wait_for_batches(count):
     deadline = time.monotonic() + 30
-    while not (batches := expect(200, call("GET", "/batches", REPORTER))["batches"]):
-        assert time.monotonic() < deadline, "no batch was released"
+    while len(batches := expect(200, call("GET", "/batches", REPORTER))["batches"]) < count:
+        assert time.monotonic() < deadline, "the batches weren't released"
         time.sleep(0.1)
-    [batch] = batches
-    return f"/batches/{batch['id']}"
+    return batches
 
 
 def headers_of(response):
@@ -114,17 +113,21 @@ for unsafe in [{"MIN_SOURCES": "1"}, {"MIN_SOURCES": "101"}, {"RELEASE_EVERY": "
 
 with server(NO_ROUNDS):
     largest = send_largest_files()
-    fill_box(9_999)
-    latecomer = new_token()
-    late = expect(201, upload(latecomer, b"late"))
-    assert expect(409, confirm(latecomer, late))["error"] == "box_full"
+    submit_10_000()
+
+with server(NO_ROUNDS):  # A restart lifts the limit on new tokens.
+    submit_10_000()
 
 with server(QUICK_ROUNDS):
-    batch = wait_for_batch()
-    documents = expect(200, call("GET", batch, REPORTER))["documents"]
-    assert len(documents) == 10_000
-    [name] = [document["name"] for document in documents if document["size"] == MAX_FILE]
-    first = call("GET", f"{batch}/{name}", REPORTER)
+    batches = wait_for_batches(2)
+    assert sorted(batch["document_count"] for batch in batches) == [10_000, 10_001]
+    [path] = [
+        f"/batches/{batch['id']}/{document['name']}"
+        for batch in batches
+        for document in expect(200, call("GET", f"/batches/{batch['id']}", REPORTER))["documents"]
+        if document["size"] == MAX_FILE
+    ]
+    first = call("GET", path, REPORTER)
     assert first.body == largest
 
     # A file's time on disk is when it arrived, so no header may depend on it, even through a hash.
@@ -132,7 +135,5 @@ with server(QUICK_ROUNDS):
     assert len(large_files) == 3
     for file in large_files:
         os.utime(file, (1e9, 1e9))
-    assert headers_of(call("GET", f"{batch}/{name}", REPORTER)) == headers_of(first)
+    assert headers_of(call("GET", path, REPORTER)) == headers_of(first)
     assert first.getheader("last-modified") is None
-
-    expect(200, confirm(latecomer, late))
