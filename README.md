@@ -48,7 +48,7 @@ The upload's reply has `"warnings":[{"word":"Ann","offsets":[11],"has_more":fals
 ## What it can't hide
 - **What's in the file.** Its bytes go out unchanged, with any dates and names inside. The search doesn't see into pictures or compressed data, which includes most PDF, Word and ZIP files.
 - **Anything from its operator.** The data folder shows when each file arrived, and which token sent one that's still held or was released in the last day. Keep it and its backups from reporters, on an encrypted disk.
-- **Who is connecting.** Serve it over TLS or as an onion service, behind a proxy that keeps no log. It keeps no request log itself, but it does log the time of a server error, of a source's call to a reporters' route or the reverse, and of an overload along with an alias of the busiest tokens.
+- **Who is connecting.** Serve it over TLS or as an onion service, behind a proxy that keeps no log. It keeps no request log itself, but it does log a server error, an upload that's cut off, a call that can't be read or is to the wrong kind of route, and an overload along with an alias of the busiest tokens. Those lines have no times, so send them to a plain file, and not to a journal that adds its own.
 - **A source from someone who pads a batch.** One person can take many tokens.
 
 ## What's checked
@@ -77,5 +77,5 @@ The numbers are those of the rules in NOTES.md. The proofs take the store's word
 - That rounds run on time, and that a document is released once and its bytes are unchanged despite crashes, a bad disk and races (5). The whole server is compared with a plain model, and searched for requests that break a rule.
 - That reporters get the same replies, up to the shuffle and the random ids, from boxes that differ in file names, tokens, and the times and order of arrival. With the same random numbers and order they get the same bytes, including etags (3).
 - That nobody else can tell from any route that a source has an unreleased submission, while the server has room (4).
-- That words and file names are never saved or logged (7).
+- That words and file names are never saved or logged (7), and that the log has no time of a call.
 - That each batch is on just one page of the list, and that the limits hold. test/largest.py runs the largest file and a flood through the built program.

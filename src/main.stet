@@ -41,6 +41,9 @@ const http_config = http.Config {
   audit_before_write: false,
   audit_public_writes: false,
   quiet: true,
+
+  // The library still logs some calls, such as an upload that's cut off.
+  log_times: false,
 }
 
 // An idempotency key is saved with its response, and with an anonymous caller's address.
