@@ -5,6 +5,7 @@ import json
 import os
 import pathlib
 import subprocess
+import threading
 import time
 from concurrent.futures import ThreadPoolExecutor
 from contextlib import contextmanager
@@ -13,6 +14,9 @@ REPORTER = "rita-0123456789abcdef0123"
 MAX_FILE = 32 << 20
 NO_ROUNDS = {"RELEASE_EVERY": "36500d", "LONG_WAIT": "36500d"}
 QUICK_ROUNDS = {"RELEASE_EVERY": "1s"}
+
+# Each thread keeps its connection, since one for each call would use up the machine's ports.
+kept = threading.local()
 
 
 def environment(settings):
@@ -26,16 +30,17 @@ def server(settings):
             assert process.stdout.readline().startswith(b"ready")
             yield
         finally:
+            kept.connection = None
             process.terminate()
 
 
 def call(method, path, token=None, body=None, content_type="application/json"):
-    connection = http.client.HTTPConnection("127.0.0.1", int(os.environ["PORT"]), timeout=150)
+    if not getattr(kept, "connection", None):
+        kept.connection = http.client.HTTPConnection("127.0.0.1", int(os.environ["PORT"]), timeout=150)
     headers = {"content-type": content_type, **({"authorization": f"Bearer {token}"} if token else {})}
-    connection.request(method, path, body, headers)
-    response = connection.getresponse()
+    kept.connection.request(method, path, body, headers)
+    response = kept.connection.getresponse()
     response.body = response.read()
-    connection.close()
     return response
 
 
