@@ -57,7 +57,7 @@ The numbers are those of the rules in NOTES.md. The proofs take the store's word
 **Proved of every change to the stored data,** by any route or job, and also checked as each is saved:
 - A batch has the operator's minimum of different tokens, or else only submissions whose sources allow a small batch and that have had the long wait (1, 2).
 - A batch's documents are just the confirmed files that were taken from their sources in the same change, once each. It has nothing else but the day of its release and the terms, and never changes afterward (3, 4, 5).
-- Only a source can add, confirm or withdraw their submissions, or change their choice. A submission begins as a draft, and its one edit is to be confirmed (4).
+- Only a source can add, confirm or withdraw their submissions, or change their choice, which begins as no small batch. A submission begins as a draft, and its one edit is to be confirmed (4).
 
 **Proved of a round:**
 - Whatever the terms would let out together goes out, unless the box is flooded (5). That a flood is 20,000 submissions, and goes out in one round too, is only tested. That the store lists no submission twice is checked in each round.

@@ -493,7 +493,12 @@ fn set_up_source(name: Str) -> Customer {
   source = new_source(name)
   submit(source, "memo from {name}")
   _ = draft(source, "draft from {name}")
-  Customer { people: [source] }
+  Customer { people: [source], staff: [reporter()], staff_only: ["/batches/*"] }
+}
+
+test "each route keeps sources apart" {
+  set_time_limit(5m)
+  access_test.run(with_server, set_up_source)
 }
 
 test "no sequence of requests breaks a rule or gets a 500" (seed: request_search.Seed) {

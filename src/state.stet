@@ -76,11 +76,14 @@ pub State is saved_state.Stored {
     State { sources, submissions, batches, unfinished_rounds } = after
 
     is_own_choice = sources.all_changes(before.sources, (id, was, now) => {
-      now is not none and (was is none or id == tx.user_id)
+      source = now else return false
+      id == tx.user_id or (was is none and not source.allows_small_batch)
     })
 
-    kept_own_choice =
-      tx.keeps_rule("a source stays, and only they can change their choice", is_own_choice)
+    kept_own_choice = tx.keeps_rule(
+      "a source stays, and only they can allow or forbid a small batch",
+      is_own_choice,
+    )
     proved require kept_own_choice
 
     // A round, which has no user, may remove anyone's. The rules on releases cover that.

@@ -106,6 +106,12 @@ test "a batch never changes" {
   expect not may("", state => state.batches.put("earlier", batch_of([])))
 }
 
+test "a new source can't begin by allowing a small batch" {
+  allows_small_batch = each(false, true)
+  expect may("", state => state.sources.insert("d", Source { allows_small_batch }))
+    == not allows_small_batch
+}
+
 test "no source can start a round" {
   user = each("c", "")
   round = UnfinishedRound { resumes_at: today }

@@ -17,10 +17,13 @@ pub spec fn is_exact(warning: Warning, contents: [u8]) -> Bool {
     }
 }
 
-// Whether a warning lists a place, or has listed all that it may before it and says so.
+// Whether a warning lists a place, or has listed 1,000 before it and says so.
 pub spec fn tells_of(warning: Warning, place: Int) -> Bool {
   warning.offsets.has(place)
-    or (warning.has_more and every listed in warning.offsets { listed < place })
+    or (warning.has_more
+      and warning.offsets.size == 1_000
+      and is_increasing(warning.offsets)
+      and every listed in warning.offsets { listed < place })
 }
 
 pub spec fn is_place(contents: [u8], word: Str, place: Int) -> Bool {
