@@ -1,8 +1,10 @@
 # Notes
 
 ## Open questions
-- **May sources share a limit?** A full disk and the limit on tokens, where sources share an address, can be probed to learn when someone else used them, which breaks rules 3 and 4. Closing this takes a limit on who may have a token.
-- **How are reporters' batches ever removed?** The spec doesn't say who may delete one, so nobody can, and the disk only fills. A draft that its source abandons stays too.
+- **Should the limit on new tokens stay where sources share an address,** as behind an onion service? Today it does, and that's a known breach of rule 3. Anyone who takes tokens until they're refused learns how many others were taken in the last minute, and from `retry-after`, the second of the first. Most sources upload just after that. Two requests a second also keep all new sources out. The limit stays because it's the only brake on a flood of rows, which would fill memory about ten times as fast without it. The alternatives are to drop it, or to make a token cost something, such as a proof of work.
+- **May anyone fill the server?** Today they can, with drafts that never expire, and then no one can upload until the operator adds room. Whoever keeps it nearly full may also notice others' uploads, and its 507 replies have an `x-request-id` that counts requests, which breaks rules 3 and 4. Closing this takes a limit on who may have a token. Expiring drafts would at least let it recover.
+- **May an operator weaken the terms for what's already held?** Today a lower `MIN_SOURCES` or `LONG_WAIT` applies at the next round, even to a source who confirmed under the old ones. The alternative is to save the terms with each submission.
+- **How are reporters' batches ever removed?** The spec doesn't say who may delete one, so nobody can, and the disk only fills.
 - **Who may have a token?** Anyone, since tokens are unnamed. So one person with several tokens counts as several sources, and can pad a batch to single out someone else's document. The spec counts tokens, and so does the service.
 - **Whose wait has to be long?** The service takes the cautious reading: a batch below the minimum holds only submissions that have each waited the long wait. A newer one stays behind, even if its source allows small batches.
 - **Which dates are "coarse dates"?** A batch shows the day of its release, and a document has no date of its own, since one would put a batch's documents back in order.
