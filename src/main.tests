@@ -473,6 +473,20 @@ test "an address may take 120 tokens a minute, and the limit stops nothing else"
   })
 }
 
+test "one address may take 500 tokens in a minute, and isn't saved or logged" {
+  with_server(() => {
+    since = checkpoint()
+    replies = List.filled_by(500, _ => anonymous().post("/tokens", ""))
+    expect checkpoint().at - since.at < 60_000
+    expect replies.all(reply => reply.status() == 201 and not reply.contains("retry-after"))
+    expect Set.of(replies.map(reply => reply.text_at("token"))).size == 500
+    submit(with_token("ann", replies[499].text_at("token")), "memo")
+
+    wait(10m)
+    expect since.log_lines() == [] and count_writes_containing("127.0.0.1") == 0
+  })
+}
+
 test "an upload that the disk can't save logs neither its words nor its file's name" {
   with_server(() => {
     ann = new_source("ann")
