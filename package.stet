@@ -12,3 +12,6 @@ limits src/main.stet
   nobody may use saved_state.Tx.skip_proof
   // No module that handles a source's request can log it.
   only src/rounds may use Log.line
+  // No route may have a rate limit. Sources may share an address, so whoever used one up could
+  // watch for the others. `http.serve` only limits wrong tokens that are too short to be a source's.
+  only src/main may use rate.Rates

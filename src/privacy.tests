@@ -6,7 +6,7 @@ import server/scenarios {
 import server/two_worlds
 import ./scenes {
   batch_paths, choose, confirm, draft, new_source, pass_days, post_form, released, reporter, submit,
-  upload, with_server,
+  upload, with_server, with_token,
 }
 
 with scenarios
@@ -205,6 +205,31 @@ test "until a release, nobody else can tell that a source has a submission" {
     _ = draft(bo, "a draft")
     pass_days(1)
   })
+}
+
+type Burst = Int where 0 <= it <= 150
+type Pause = Int where 0 <= it <= 90
+
+// Every client in a scene has the same address, as behind an onion service.
+test "taking tokens tells nothing of how many others did, or when" (others: Burst, pause: Pause) {
+  set_time_limit(120s)
+  with_server(() => {
+    alone = take_token()
+    for _ in 0..others {
+      _ = new_source("other").get("/submissions")
+      _ = with_token("guesser", "guess").get("/source")
+    }
+
+    wait(1s * pause)
+    for _ in 0..150 { expect take_token() == alone }
+  })
+}
+
+// Returns all of the reply but the token and the date.
+fn take_token() -> Text {
+  reply = anonymous().post("/tokens", "")
+  expect reply.status() == 201
+  without_chance(reply, reply.text_at("token")).replace(reply.header("date"), "?")
 }
 
 // The proofs in privacy.stet name each route, so a new one has to be added there and then here.
