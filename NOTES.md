@@ -1,7 +1,6 @@
 # Notes
 
 ## Open questions
-- **Should the limit on new tokens stay where sources share an address,** as behind an onion service? Today it does, and that's a known breach of rule 3. Anyone who takes tokens until they're refused learns how many others were taken in the last minute, and from `retry-after`, the second of the first. Most sources upload just after that. Two requests a second also keep all new sources out. The limit stays because it's the only brake on a flood of rows, which would fill memory about ten times as fast without it. The alternatives are to drop it, or to make a token cost something, such as a proof of work.
 - **May anyone fill the server?** Today they can, with drafts that never expire, and then no one can upload until the operator adds room. Whoever keeps it nearly full may also notice others' uploads, and its 507 replies have an `x-request-id` that counts requests, which breaks rules 3 and 4. Closing this takes a limit on who may have a token. Expiring drafts would at least let it recover.
 - **May an operator weaken the terms for what's already held?** Today a lower `MIN_SOURCES` or `LONG_WAIT` applies at the next round, even to a source who confirmed under the old ones. The alternative is to save the terms with each submission.
 - **How are reporters' batches ever removed?** The spec doesn't say who may delete one, so nobody can, and the disk only fills.
@@ -17,6 +16,7 @@
 5. What I confirm isn't lost: it's released once, unchanged, in the first round that the rules allow.
 6. If a word that I listed is in my file's bytes, I'm told where before I can confirm.
 7. The words that I list, and my file's name, are never saved or logged.
+8. While the server has room, taking a token tells me nothing about other sources.
 
 ## Other rules
 - A round releases one batch at most, unless 20,000 or more submissions are held. It then releases 10,000 at a time, chosen at random, until one batch can take the rest. What's confirmed or withdrawn in those seconds counts. A round that was missed while the server was down runs when it starts.
@@ -26,7 +26,7 @@
 - A word matches inside longer ones, in UTF-8, Latin-1 and UTF-16. Case, accents and invisible characters such as a soft hyphen make no difference, except that an accent in Latin-1 text has to be in the word as it's listed. Spaces around a word are dropped, and those inside it have to match exactly.
 - A warning lists a word's first 1,000 places. Each is the offset of a byte of its first character, counted from 0.
 - A form with a blank word or an unknown field is refused, so that a slip can't pass for a clean file.
-- A file may have 32 MiB, and a word 200 bytes. A token may have 100 unreleased submissions. An address may take 120 tokens a minute.
+- A file may have 32 MiB, and a word 200 bytes. A token may have 100 unreleased submissions. There's no limit on new tokens.
 - Idempotency keys are ignored, since they'd save addresses and replies. A repeated upload makes a second draft, and a repeated confirmation changes nothing.
 - Confirming or withdrawing a submission that has been released gets 404, since its link to the token is gone.
 - `LONG_WAIT` can't be shorter than `RELEASE_EVERY`, which is at least a second and gets a warning if it's under an hour.

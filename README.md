@@ -18,7 +18,7 @@ An HTTP drop box for a newsroom's confidential sources. A source uploads a file 
 
 An upload of the largest size, 32 MiB, takes about 100 MB of memory and a few seconds to search. Give the server at least 2 GB: a round takes up to 50 MB, and if a flood has filled a smaller server's memory, rounds stop until it has more.
 
-Behind a proxy that passes on each client's address, set `STET_BEHIND_PROXY` to `https` or `http`. Otherwise all sources share one limit on new tokens.
+Behind a proxy, set `STET_BEHIND_PROXY` to `https` or `http`.
 
 A source gets a token, uploads a file, reads the warnings and confirms:
 
@@ -52,7 +52,7 @@ The upload's reply has `"warnings":[{"word":"Ann","offsets":[11],"has_more":fals
 - **Anything from its operator.** The data folder shows when each file arrived, and which token sent one that's still held or was released in the last day. Keep it and its backups from reporters, on an encrypted disk.
 - **Who is connecting.** Serve it over TLS or as an onion service, behind a proxy that keeps no log. It keeps no request log itself, but it does log a server error, an upload that's cut off, a call that can't be read or is to the wrong kind of route, and an overload along with an alias of the busiest tokens. Those lines have no times, so send them to a plain file, and not to a journal that adds its own.
 - **A source from someone who pads a batch.** One person can take many tokens.
-- **When a token was taken, from someone at the same address,** which behind an onion service is everyone. So tell sources to take theirs on an earlier day than they upload. Someone who fills the server's disk or memory may notice uploads too (see NOTES.md).
+- **Uploads, from someone who fills the server's disk or memory** (see NOTES.md).
 
 ## What's checked
 The numbers are those of the rules in NOTES.md. The proofs take the store's word for what its tables and indexes do. They say nothing of timing, or of a call that panics, which saves nothing.
@@ -80,5 +80,6 @@ The numbers are those of the rules in NOTES.md. The proofs take the store's word
 - That rounds run on time, and that a document is released once and its bytes are unchanged despite crashes, a bad disk and races (5). The whole server is compared with a plain model, and searched for requests that break a rule.
 - That reporters get the same replies, up to the shuffle and the random ids, from boxes that differ in file names, tokens, and the times and order of arrival. With the same random numbers and order they get the same bytes, including etags (3).
 - That nobody else can tell from any route that a source has an unreleased submission, while the server has room (4).
+- That taking a token gets the same reply whatever others have done, while the server has room (8). The compiler also refuses a rate limit on any route.
 - That words and file names are never saved or logged (7), and that the log has no time of a call.
 - That each batch is on just one page of the list, and that the limits hold. test/largest.py runs the largest file and a flood through the built program.

@@ -455,24 +455,6 @@ test "each batch is on one page, even if a page ends within a day or more are re
   })
 }
 
-test "an address may take 120 tokens a minute, and the limit stops nothing else" {
-  with_server(() => {
-    since = checkpoint()
-    tokens = List.filled_by(120, _ => new_token())
-    expect Set.of(tokens).size == 120
-    expect anonymous().post("/tokens", "").status() == 429
-    expect stored_rows("sources").size == 120
-    submit(with_token("ann", tokens[119]), "memo")
-
-    wait(50s)
-    expect anonymous().post("/tokens", "").status() == 429
-    wait(15s)
-    expect anonymous().post("/tokens", "").status() == 201
-    wait(10m)
-    expect since.log_lines() == [] and count_writes_containing("127.0.0.1") == 0
-  })
-}
-
 test "one address may take 500 tokens in a minute, and isn't saved or logged" {
   with_server(() => {
     since = checkpoint()

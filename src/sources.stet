@@ -3,7 +3,6 @@ import codec
 import json { Json }
 import server/auth
 import server/http { Anyone, Request, Response, SignedIn }
-import server/rate
 import server/rules
 import server/verbs { Verbs }
 import ./state { database, Source }
@@ -21,11 +20,8 @@ pub fn sign_in(request: http.SignInRequest) -> auth.SignIn<Text> {
   })
 }
 
-// Behind an onion service all sources share one address, so the limit is high and soon forgotten.
-type NewTokens {}
-NewTokens is http.Limit { rate = rate.Rate { name: "new_tokens", n: 120, per: 1m } }
-
-fn issue_token(_: Anyone<NewTokens>, request: Request) -> Response {
+// There's no limit, since sources may share an address, and its refusals would tell of the others.
+fn issue_token(_: Anyone<http.NoLimit>, request: Request) -> Response {
   token = auth.new_token()
   database.write(request, rules.no_caller(), (state, _) => {
     state.sources.insert(codec.hex(token.hash), Source { allows_small_batch: false })

@@ -119,8 +119,6 @@ for unsafe in [{"MIN_SOURCES": "1"}, {"MIN_SOURCES": "101"}, {"RELEASE_EVERY": "
 with server(NO_ROUNDS):
     largest = send_largest_files()
     submit_10_000()
-
-with server(NO_ROUNDS):  # A restart lifts the limit on new tokens.
     submit_10_000()
 
 with server(QUICK_ROUNDS):
