@@ -1,5 +1,6 @@
 // The steps that tests take on the real server, with a simulated network, disk and clock.
 import multipart
+import time
 import server/scenarios { Reply, TestClient, anonymous, as_user, move_clock, wait }
 import ./main
 
@@ -19,6 +20,16 @@ pub fn pass_days(count: Int) {
     move_clock(24h)
     wait(5s)
   }
+}
+
+pub fn pass_midnight() {
+  move_clock(Clock.now().round_up(24h) - Clock.now())
+  wait(5s)
+}
+
+// Ends just after the round with which `date` begins.
+pub fn pass_midnights_to(date: Str) {
+  while "{time.date(Clock.now())}" < date { pass_midnight() }
 }
 
 pub fn with_token(name: Str, token: Str) -> TestClient {
@@ -56,6 +67,15 @@ pub fn confirm(source: TestClient, path: Str) -> Reply { source.post("{path}/con
 
 pub fn count_submissions(source: TestClient) -> Int {
   source.get("/submissions").int_at("submissions.size")
+}
+
+// Returns the minimum and the long wait that a source is shown for each held submission.
+pub fn terms_shown(source: TestClient) -> List<(Int, Duration)> {
+  listed = source.get("/submissions")
+  paths = List.filled_by(listed.int_at("submissions.size"), at => "submissions.{at}")
+  paths.filter(path => listed.text_at("{path}.status") == "held").map(path => {
+    (listed.int_at("{path}.min_sources"), 1s * listed.int_at("{path}.long_wait_seconds"))
+  })
 }
 
 pub fn submit(source: TestClient, contents: Str) {
