@@ -9,8 +9,8 @@ import server/scenarios {
 }
 import ./scenes {
   batch_paths, choose, confirm, count_submissions, documents_in, draft, file_name, new_source,
-  new_token, pass_days, post_form, released, reporter, reporter_token, submit, upload, with_server,
-  with_token,
+  new_token, pass_days, post_form, released, reporter, reporter_token, submit, terms_shown, upload,
+  with_server, with_token,
 }
 import ./small_box
 
@@ -327,6 +327,10 @@ test "whatever fails during an upload, a source who tries again is released once
 }
 
 type Person = ann | bo | cy
+type Minimum = Int where 2 <= it <= 4
+type Days = Int where 1 <= it <= 3
+
+data Settings { minimum: Minimum, long_wait: Days }
 
 type Action =
   | send(Person)
@@ -337,22 +341,40 @@ type Action =
   | one_day
   | three_days
   | crash
+  | restart(Settings)
 
 type Actions = List<Action> where it.size <= 20
 
 // `days` counts whole days, from one midnight to the next.
-data Waiting { person: Person, path: Text, contents: Text, days: Int = 0 }
+data Waiting { person: Person, path: Text, contents: Text, kept: Settings, days: Int = 0 }
 
-// The spec's rules for a minimum of three sources and a long wait of three days.
+// The spec's rules, for daily rounds.
 type Model {
+  present: Settings = Settings { minimum: 3, long_wait: 3 },
   waiting: List<Waiting> = [],
   allowing: Set<Person> = Set(),
   batches: List<List<Text>> = [],
 }
 
+fn Model.own_terms(self, each: Waiting) -> (Int, Int) {
+  (max(each.kept.minimum, @present.minimum), max(each.kept.long_wait, @present.long_wait))
+}
+
+// Returns the largest set that may go out together and has just these people in it, if there's one.
+fn Model.batch_of(self, people: [Person]) -> List<Waiting>? {
+  going = @waiting.filter(each => {
+    (minimum, long_wait) = @own_terms(each)
+    people.has(each.person)
+      and (people.size >= minimum or (each.days >= long_wait and @allowing.has(each.person)))
+  })
+
+  if people.all(person => going.any(each => each.person == person)) { going } else { none }
+}
+
 fn Model.end_day(edit self) {
-  has_everyone = Person.all.all(person => @waiting.any(each => each.person == person))
-  going = @waiting.filter(each => has_everyone or (each.days >= 3 and @allowing.has(each.person)))
+  groups = List.filled_by(8, bits => Person.all.filter(person => ((bits >> Int(person)) & 1) == 1))
+  allowed = groups.filter_map(people => @batch_of(people))
+  going = copy allowed.max_by(batch => batch.size) else panic("the empty set is always allowed")
   @waiting.retain(each => not going.has(each))
   for edit each in @waiting { each.days += 1 }
   if not going.is_empty() {
@@ -370,7 +392,7 @@ test "reporters get just what a plain model of the spec releases" (actions: Acti
         :send(person) => {
           path = draft(clients[Int(person)], "memo {step}")
           expect confirm(clients[Int(person)], path).status() == 200
-          model.waiting.push(Waiting { person, path, contents: "memo {step}" })
+          model.waiting.push(Waiting { person, path, contents: "memo {step}", kept: model.present })
         }
         :leave_draft(person) => _ = draft(clients[Int(person)], "a draft")
         :withdraw(person) => if model.waiting.first() is some(oldest) {
@@ -394,12 +416,21 @@ test "reporters get just what a plain model of the spec releases" (actions: Acti
           kill()
           start([])
         }
+        :restart(given) => {
+          start(["MIN_SOURCES={given.minimum}", "LONG_WAIT={given.long_wait}d"])
+          model.present = given
+        }
       }
 
       expect batch_paths().size == model.batches.size
     }
 
     expect released() == model.batches
+    for person in Person.all {
+      own = model.waiting.filter(each => each.person == person).map(each => model.own_terms(each))
+      expect terms_shown(clients[Int(person)]).sorted()
+        == own.map(((minimum, days)) => (minimum, 24h * days)).sorted()
+    }
   })
 }
 

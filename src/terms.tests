@@ -93,3 +93,37 @@ test "more frequent rounds don't move the start of a wait" {
     expect released() == [["a"]]
   })
 }
+
+type Hours = Int where 1 <= it <= 12
+
+// The long wait can't be shorter than the time between rounds.
+data Timing { period_hours: Hours, extra_hours: Hours }
+
+fn Timing.period(self) -> Duration { 1h * @period_hours }
+fn Timing.long_wait(self) -> Duration { @period() + 1h * (@extra_hours - 1) }
+
+fn Timing.apply(self) {
+  start(["RELEASE_EVERY={@period().seconds()}s", "LONG_WAIT={@long_wait().seconds()}s"])
+}
+
+test "however the timing changes, a wait ends in the first round that keeps the promise" (
+  first: Timing,
+  second: Timing,
+) {
+  set_time_limit(120s)
+  with_server(() => {
+    first.apply()
+    submit_and_allow_small_batch("a")
+    waited = Clock.now().round_up(first.period()) + max(first.long_wait(), second.long_wait())
+    due = waited.round_up(second.period())
+
+    second.apply()
+    while Clock.now() < due {
+      expect released() == []
+      move_clock(Clock.now().round_up(second.period()) - Clock.now())
+      wait(5s)
+    }
+
+    expect released() == [["a"]]
+  })
+}
