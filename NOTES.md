@@ -2,14 +2,13 @@
 
 ## Open questions
 - **May anyone fill the server?** Today they can, with drafts that never expire, and then no one can upload until the operator adds room. Whoever keeps it nearly full may also notice others' uploads, and its 507 replies have an `x-request-id` that counts requests, which breaks rules 3 and 4. Closing this takes a limit on who may have a token. Expiring drafts would at least let it recover.
-- **May an operator weaken the terms for what's already held?** Today a lower `MIN_SOURCES` or `LONG_WAIT` applies at the next round, even to a source who confirmed under the old ones. The alternative is to save the terms with each submission.
 - **How are reporters' batches ever removed?** The spec doesn't say who may delete one, so nobody can, and the disk only fills.
 - **Who may have a token?** Anyone, since tokens are unnamed. So one person with several tokens counts as several sources, and can pad a batch to single out someone else's document. The spec counts tokens, and so does the service.
 - **Whose wait has to be long?** The service takes the cautious reading: a batch below the minimum holds only submissions that have each waited the long wait. A newer one stays behind, even if its source allows small batches.
 - **Which dates are "coarse dates"?** A batch shows the day of its release, and a document has no date of its own, since one would put a batch's documents back in order.
 
 ## Rules that must always hold
-1. My document goes out in a batch below the minimum only if I, and every other source in it, allowed that, and only after a long wait.
+1. My document goes out in a batch below its own minimum only if I allowed that, and only after its own long wait. A batch is below the operator's present minimum only if every source in it allowed that.
 2. However many files I send under one token, I count as one source.
 3. Reporters never get my file's name, the time that it arrived, its place in the order of arrival, or anything that ties it to my token.
 4. Reporters get nothing that I haven't confirmed, or that I've withdrawn, and no other source can see or touch my submissions.
@@ -17,10 +16,12 @@
 6. If a word that I listed is in my file's bytes, I'm told where before I can confirm.
 7. The words that I list, and my file's name, are never saved or logged.
 8. While the server has room, taking a token tells me nothing about other sources.
+9. My document never goes out under a lower minimum or a shorter wait than I confirmed it under.
 
 ## Other rules
 - A round releases one batch at most, unless 20,000 or more submissions are held. It then releases 10,000 at a time, chosen at random, until one batch can take the rest. What's confirmed or withdrawn in those seconds counts. A round that was missed while the server was down runs when it starts.
-- A wait counts from the first round that's due after the confirmation, so that one round's arrivals finish waiting together. A source's choice covers all of their held submissions, and counts as it stands at the round. So do the operator's settings.
+- A wait counts from the first round that's due after the confirmation, so that one round's arrivals finish waiting together. A source's choice covers all of their held submissions, and counts as it stands at the round.
+- Which round a wait counts from is fixed by `RELEASE_EVERY` as it was at the confirmation, so a later change moves it neither way. For what an earlier version held, that's the setting with which this one first opened the data.
 - Words are listed with each upload, since they aren't kept. To search for others, withdraw the file and upload it again.
 - The file's own name is searched for as if it were a listed word.
 - A word matches inside longer ones, in UTF-8, Latin-1 and UTF-16. Case, accents and invisible characters such as a soft hyphen make no difference, except that an accent in Latin-1 text has to be in the word as it's listed. Spaces around a word are dropped, and those inside it have to match exactly.

@@ -16,6 +16,8 @@ An HTTP drop box for a newsroom's confidential sources. A source uploads a file 
 | `RELEASE_EVERY` | `24h` | The time between rounds, which by default are at midnight UTC. Reporters can place an arrival this closely, so keep it long |
 | `HOST`, `PORT`, `DATA` | `127.0.0.1`, 8080, `data` | Where it listens, and where it saves |
 
+A submission keeps the minimum and the long wait that were in force when it was first confirmed. Its *own* minimum is the greater of that one and the present one, and so is its own long wait. A round releases the largest set in which each submission either has its own minimum of different tokens, or has had its own long wait and is from a source who allows small batches. What an earlier version held keeps the settings with which this one first opens the data, so start it first with the settings that those sources were shown.
+
 An upload of the largest size, 32 MiB, takes about 100 MB of memory and a few seconds to search. Give the server at least 2 GB: a round takes up to 50 MB, and if a flood has filled a smaller server's memory, rounds stop until it has more.
 
 Behind a proxy, set `STET_BEHIND_PROXY` to `https` or `http`.
@@ -40,8 +42,8 @@ The upload's reply has `"warnings":[{"word":"Ann","offsets":[11],"has_more":fals
 | Anyone | `POST /tokens` | Issues a token, which is shown only once |
 | Source | `GET /source`, `PUT /source` | Shows or sets `allows_small_batch`, which begins as false |
 | Source | `POST /submissions` | Takes a form with one `file` and up to 50 `word` fields, and saves a draft |
-| Source | `GET /submissions` | Lists the token's drafts and held submissions. Released ones are gone from it |
-| Source | `POST /submissions/:id/confirm` | Holds a draft for release. Send `{}`, or `{"accepts_warnings": true}` if it had any |
+| Source | `GET /submissions` | Lists the token's drafts and held submissions, the latter with their own `min_sources` and `long_wait_seconds`. Released ones are gone from it |
+| Source | `POST /submissions/:id/confirm` | Holds a draft for release, and shows its terms as the list does. Send `{}`, or `{"accepts_warnings": true}` if it had any |
 | Source | `DELETE /submissions/:id` | Withdraws a submission that hasn't been released, and deletes its file |
 | Reporter | `GET /batches` | Lists batches, latest day first. For the next page, pass `next` as `?from=` |
 | Reporter | `GET /batches/:id` | Lists a batch's documents, which are `document-1`, `document-2` and so on |
@@ -58,7 +60,8 @@ The upload's reply has `"warnings":[{"word":"Ann","offsets":[11],"has_more":fals
 The numbers are those of the rules in NOTES.md. The proofs take the store's word for what its tables and indexes do. They say nothing of timing, or of a call that panics, which saves nothing.
 
 **Proved of every change to the stored data,** by any route or job, and also checked as each is saved:
-- A batch has the operator's minimum of different tokens, or else only submissions whose sources allow a small batch and that have had the long wait (1, 2).
+- Each submission in a batch has its own minimum of different tokens there, or else has had its own long wait and is from a source who allows a small batch (1, 2, 9).
+- A confirmation saves the operator's settings of that moment, and they never change afterward. Nor do those of the first opening, which older rows go by (9).
 - A batch's documents are just the confirmed files that were taken from their sources in the same change, once each. It has nothing else but the day of its release and the terms, and never changes afterward (3, 4, 5).
 - Only a source can add, confirm or withdraw their submissions, or change their choice, which begins as no small batch. A submission begins as a draft, and its one edit is to be confirmed (4).
 
@@ -78,6 +81,7 @@ The numbers are those of the rules in NOTES.md. The proofs take the store's word
 
 **Only tested:**
 - That rounds run on time, and that a document is released once and its bytes are unchanged despite crashes, a bad disk and races (5). The whole server is compared with a plain model, and searched for requests that break a rule.
+- That a source is shown the right terms, and that data from the version before opens and keeps its terms (9). test/old_data is such data.
 - That reporters get the same replies, up to the shuffle and the random ids, from boxes that differ in file names, tokens, and the times and order of arrival. With the same random numbers and order they get the same bytes, including etags (3).
 - That nobody else can tell from any route that a source has an unreleased submission, while the server has room (4).
 - That taking a token gets the same reply whatever others have done, while the server has room (8). The compiler also refuses a rate limit on any route.

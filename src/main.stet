@@ -60,6 +60,7 @@ pub fn serve(schedule: Schedule) {
   // Check the settings first, since opening the data may upgrade it, and that can't be undone.
   http_config.validate(host)
   with settings.Given = settings.give(schedule), saved_state.Store = database.open(store_options) {
+    state.save_first_opening()
     cores.each(config.core_count(port), _ => {
       http.serve(
         host,

@@ -48,7 +48,7 @@ pub fn reporters_see_only_batches(
 pub type SourceCall =
   | show_choice
   | upload(id: Text, draft: Submission)
-  | confirm(id: Text, accepts_warnings: Bool, now: Moment)
+  | confirm(id: Text, accepts_warnings: Bool, schedule: Schedule, now: Moment)
   | withdraw(id: Text)
 
 type SourceReply = choice(Source) | submission(submissions.SubmissionView) | empty
@@ -57,8 +57,8 @@ fn reply_to(edit state: State, source: Str, call: SourceCall) -> SourceReply {
   match call {
     :show_choice => :choice(state.source(source))
     :upload(id, draft) => :submission(submissions.add_own(edit state, source, id, draft))
-    :confirm(id, accepts_warnings, now) =>
-      :submission(submissions.confirm_own(edit state, source, id, accepts_warnings, now))
+    :confirm(id, accepts_warnings, schedule, now) =>
+      :submission(submissions.confirm_own(edit state, source, id, accepts_warnings, schedule, now))
     :withdraw(id) => {
       submissions.withdraw_own(edit state, source, id)
       :empty
@@ -103,9 +103,9 @@ spec fn DropBox.lists_all_held(self) -> Bool {
 }
 
 // Whether two boxes' held submissions pair up: each has been confirmed in time for the same round,
-// under the same choice, and shares its token with the same others. The tokens, the ids, the times
-// within a round, the drafts and the earlier batches may all differ.
-pub spec fn look_alike(a: DropBox, b: DropBox, period: Duration) -> Bool {
+// under the same settings and choice, and shares its token with the same others. The tokens, the
+// ids, the times within a round, the drafts and the earlier batches may all differ.
+pub spec fn look_alike(a: DropBox, b: DropBox) -> Bool {
   a.lists_all_held()
     and b.lists_all_held()
     and same_grouping(a.held.map(key => key.0), b.held.map(key => key.0))
@@ -115,7 +115,9 @@ pub spec fn look_alike(a: DropBox, b: DropBox, period: Duration) -> Bool {
           == b.state.sources.row(other.0)?.allows_small_batch
         and a.state.submissions.row(key)?.confirmed_at is some(one)
         and b.state.submissions.row(other)?.confirmed_at is some(another)
-        and one.round_down(period) == another.round_down(period)
+        and promises.promise_to(a.state, key) is some(kept)
+        and promises.promise_to(b.state, other) == kept
+        and one.round_down(kept.period) == another.round_down(kept.period)
     }
 }
 
@@ -134,55 +136,78 @@ pub proof fn alike_boxes_release_alike(
   schedule: Schedule,
   now: Moment,
 ) {
-  require look_alike(a, b, schedule.period)
+  require look_alike(a, b)
   require promises.is_round(a.state, a_after, schedule, now),
     promises.is_round(b.state, b_after, schedule, now)
   claim every at, key in a.held {
     (a_after.submissions.row(key) is none) == (b_after.submissions.row(b.held[at]) is none)
   }
 
-  same_grouping_counts_alike(a.held.map(key => key.0), b.held.map(key => key.0))
-  prove every key in a.held {
-    (a_after.submissions.row(key) is none) == goes_out(a, key, schedule, now)
-  } by {
-    round_releases(a, a_after, key, schedule, now)
-  }
-
-  prove every key in b.held {
-    (b_after.submissions.row(key) is none) == goes_out(b, key, schedule, now)
-  } by {
-    round_releases(b, b_after, key, schedule, now)
-  }
+  releases_no_less(a, a_after, b, b_after, schedule, now)
+  releases_no_less(b, b_after, a, a_after, schedule, now)
 }
 
-spec fn goes_out(box: DropBox, key: SubmissionKey, schedule: Schedule, now: Moment) -> Bool {
-  promises.has_enough_sources(box.held, schedule)
-    or promises.may_go_alone(box.state, key, schedule, now)
-}
-
-proof fn round_releases(
-  box: DropBox,
-  after: State,
-  key: SubmissionKey,
+// The partners of what `a` releases may go out together, so `b` doesn't leave them behind.
+proof fn releases_no_less(
+  a: DropBox,
+  a_after: State,
+  b: DropBox,
+  b_after: State,
   schedule: Schedule,
   now: Moment,
 ) {
-  require box.lists_all_held(),
-    box.held.has(key),
-    promises.is_round(box.state, after, schedule, now)
-  claim (after.submissions.row(key) is none) == goes_out(box, key, schedule, now)
-
-  prove if promises.may_go_alone(box.state, key, schedule, now) {
-    promises.is_due(box.state, [key], schedule, now)
+  require look_alike(a, b)
+  require promises.is_round(a.state, a_after, schedule, now),
+    promises.is_round(b.state, b_after, schedule, now)
+  claim every at, key in a.held {
+    if a_after.submissions.row(key) is none { b_after.submissions.row(b.held[at]) is none }
   }
 
   prove every keys: List<SubmissionKey> {
-    if every each in keys { box.held.has(each) } and promises.has_enough_sources(keys, schedule) {
-      promises.has_enough_sources(box.held, schedule)
+    if promises.is_due(a.state, keys, schedule, now) {
+      every at, key in a.held {
+        if keys.has(key) { b_after.submissions.row(b.held[at]) is none }
+      }
     }
   } by {
-    promises.count_no_more(keys.map(each => each.0), box.held.map(each => each.0))
+    partners_go_out(a, b, b_after, keys, schedule, now)
   }
+}
+
+proof fn partners_go_out(
+  a: DropBox,
+  b: DropBox,
+  b_after: State,
+  keys: [SubmissionKey],
+  schedule: Schedule,
+  now: Moment,
+) {
+  require look_alike(a, b), promises.is_due(a.state, keys, schedule, now)
+  require promises.leaves_nothing_due(b.state, b_after, schedule, now)
+  claim every at, key in a.held {
+    if keys.has(key) { b_after.submissions.row(b.held[at]) is none }
+  }
+
+  places = places_of(keys, a.held)
+  (own, partners) = (places.map(at => a.held[at]), places.map(at => b.held[at]))
+  prove every key in keys { own.has(key) }
+  promises.count_no_more(keys.map(key => key.0), own.map(key => key.0))
+  same_grouping_counts_alike(own.map(key => key.0), partners.map(key => key.0))
+  prove promises.is_due(b.state, partners, schedule, now)
+  prove every key in partners { b_after.submissions.row(key) is none }
+  prove every at in places { b_after.submissions.row(b.held[at]) is none }
+}
+
+spec fn places_of(keys: [SubmissionKey], held: [SubmissionKey]) -> [Int] {
+  claim result.size <= held.size
+  claim every at in result { 0 <= at < held.size and keys.has(held[at]) }
+  claim every at, key in held {
+    if keys.has(key) { result.has(at) }
+  }
+
+  last = held.last() else return []
+  earlier = places_of(keys, held[..held.size - 1])
+  if keys.has(last) { earlier + [held.size - 1] } else { earlier }
 }
 
 proof fn same_grouping_counts_alike(a: [Text], b: [Text]) {

@@ -1,6 +1,6 @@
 // What a release promises its sources, in terms of the stored rows. Only proofs use this, and it
 // shares no function with the code that it judges.
-import ./release { Schedule }
+import ./release { Promise, Schedule }
 import ./state { State, SubmissionKey }
 
 // What's released is fair, and nothing that could fairly be released stays behind.
@@ -49,39 +49,64 @@ pub spec fn meets_terms(
   schedule: Schedule,
   now: Moment,
 ) -> Bool {
-  has_enough_sources(keys, schedule)
-    or every key in keys { may_go_alone(state, key, schedule, now) }
+  every key in keys {
+    has_enough_sources(state, key, count_sources(keys), schedule)
+      or may_go_alone(state, key, schedule, now)
+  }
 }
 
-pub spec fn has_enough_sources(keys: [SubmissionKey], schedule: Schedule) -> Bool {
-  SpecSet.of(keys.map(key => key.0)).size() >= schedule.terms.min_sources
+pub spec fn count_sources(keys: [SubmissionKey]) -> Int {
+  SpecSet.of(keys.map(key => key.0)).size()
 }
 
-// Whether a submission's source allows a small batch, and the long wait has passed since the first
-// round that was due after they confirmed it.
+// The settings at a submission's confirmation, or for an earlier version's, at the first opening.
+pub spec fn promise_to(state: State, key: SubmissionKey) -> Promise? {
+  submission = state.submissions.row(key) else return none
+  submission.promise else state.first_opening?.promise
+}
+
+pub spec fn has_enough_sources(
+  state: State,
+  key: SubmissionKey,
+  source_count: Int,
+  schedule: Schedule,
+) -> Bool {
+  promise_to(state, key) is some(kept)
+    and source_count >= kept.terms.min_sources
+    and source_count >= schedule.terms.min_sources
+}
+
+// Whether a submission's source allows a small batch, and both the promised long wait and the
+// present one have passed since the first round that was due when they confirmed it.
 pub spec fn may_go_alone(
   state: State,
   key: SubmissionKey,
   schedule: Schedule,
   now: Moment,
 ) -> Bool {
+  confirmed_at = state.submissions.row(key)?.confirmed_at else return false
+  kept = promise_to(state, key) else return false
+  waited = now - (confirmed_at.round_down(kept.period) + kept.period)
   state.sources.row(key.0)?.allows_small_batch == true
-    and state.submissions.row(key)?.confirmed_at is some(confirmed_at)
-    and now - (confirmed_at.round_down(schedule.period) + schedule.period)
-      >= schedule.terms.long_wait
+    and waited >= kept.terms.long_wait
+    and waited >= schedule.terms.long_wait
 }
 
-// Counting from a round cuts nobody's wait short.
-pub proof fn wait_is_never_short(
-  state: State,
-  key: SubmissionKey,
-  schedule: Schedule,
-  now: Moment,
-) {
-  claim if may_go_alone(state, key, schedule, now) {
-    state.submissions.row(key)?.confirmed_at is some(confirmed_at)
-      and now - confirmed_at >= schedule.terms.long_wait
+// Rule 9: whatever the settings are now, nothing goes out on weaker terms than it was promised, and
+// counting from a round cuts nobody's wait short.
+pub proof fn promise_is_kept(state: State, keys: [SubmissionKey], schedule: Schedule, now: Moment) {
+  require meets_terms(state, keys, schedule, now)
+  claim every key in keys {
+    promise_to(state, key) is some(kept)
+      and (count_sources(keys) >= kept.terms.min_sources
+        or (state.sources.row(key.0)?.allows_small_batch == true
+          and state.submissions.row(key)?.confirmed_at is some(confirmed_at)
+          and now - confirmed_at >= kept.terms.long_wait))
   }
+
+  // Rule 1: a batch that's below the operator's minimum needs everyone's consent.
+  claim count_sources(keys) >= schedule.terms.min_sources
+    or every key in keys { state.sources.row(key.0)?.allows_small_batch == true }
 }
 
 // Rule 5: whatever the terms would have let out together has gone.

@@ -79,6 +79,7 @@ fn is_flooded(state: State, schedule: Schedule) -> Bool {
 
 fn release_batch(edit state: State, schedule: Schedule, now: Moment) {
   claim identical(state.sources, old state.sources)
+  claim state.first_opening == old state.first_opening
   claim if is_flooded(old state, schedule) {
     promises.is_fair_release(old state, state, schedule, now)
   } else {
@@ -87,7 +88,7 @@ fn release_batch(edit state: State, schedule: Schedule, now: Moment) {
 
   spec before = state
   held = candidates(state, schedule)
-  var chosen = release.choose_batch(held, schedule.terms, now)
+  var chosen = release.choose_batch(held, now)
   prove every due: List<SubmissionKey> {
     if not is_flooded(before, schedule) and promises.is_due(before, due, schedule, now) {
       every key in due {
@@ -95,7 +96,9 @@ fn release_batch(edit state: State, schedule: Schedule, now: Moment) {
       }
     }
   } by {
-    promises.count_no_more(due.map(key => key.0), held.map(each => copy each.source))
+    prove if not is_flooded(before, schedule) and promises.is_due(before, due, schedule, now) {
+      release.may_go_together(due.map(key => key.0), held, now)
+    }
   }
 
   if chosen.is_empty() {
@@ -121,6 +124,7 @@ fn release_batch(edit state: State, schedule: Schedule, now: Moment) {
 // No file is taken twice, since its row would be gone the second time.
 fn take_files(edit state: State, chosen: [Held]) -> List<File> {
   claim identical(state.sources, old state.sources) and identical(state.batches, old state.batches)
+  claim state.first_opening == old state.first_opening
   claim result.size == chosen.size and chosen.all_distinct(held => held.key())
   claim every at, held in chosen { (old state).submissions.row(held.key())?.file == result[at] }
 
@@ -153,7 +157,9 @@ fn take_files(edit state: State, chosen: [Held]) -> List<File> {
 fn candidates(state: State, schedule: Schedule) -> List<Held> {
   claim every held in result {
     state.submissions.row(held.key())?.confirmed_at is some(confirmed_at)
-      and held.waiting_since == schedule.wait_begins(confirmed_at)
+      and promises.promise_to(state, held.key()) is some(kept)
+      and held.terms == kept.own_terms(schedule.terms)
+      and held.waiting_since == kept.wait_begins(confirmed_at)
       and state.sources.row(held.source)?.allows_small_batch == held.allows_small_batch
   }
 
@@ -172,10 +178,12 @@ fn candidates(state: State, schedule: Schedule) -> List<Held> {
 
   rows.map((((source, id), submission)) => {
     confirmed_at = submission.confirmed_at else panic("the index has no drafts")
+    kept = submission.kept_promise(state.first_opening)
     Held {
       source,
       id,
-      waiting_since: schedule.wait_begins(confirmed_at),
+      terms: kept.own_terms(schedule.terms),
+      waiting_since: kept.wait_begins(confirmed_at),
       allows_small_batch: state.source(source).allows_small_batch,
     }
   })

@@ -12,7 +12,13 @@ with settings.Given = settings.give(strictest)
 // the box has as few sources as it can.
 fn box_with(count: Int) -> State {
   var state = State {}
-  held = Submission { file: attachments.fake_file("memo"), has_warnings: false, confirmed_at: now }
+  held = Submission {
+    file: attachments.fake_file("memo"),
+    has_warnings: false,
+    confirmed_at: now,
+    promise: strictest.promise(),
+  }
+
   for n in 0..count {
     source = "{n / max_submissions_per_source}"
     state.sources.put(source, Source { allows_small_batch: false })

@@ -3,10 +3,11 @@ import error
 import settings
 import time
 import server/attachments { File }
+import server/rules
 import server/saved_state { Tx }
 import server/store
 import ./promises
-import ./release { Schedule, Terms }
+import ./release { Promise, Schedule, Terms }
 
 // A source is known only by the SHA-256 hash of their token, in hex.
 pub type SourceId = Text
@@ -17,7 +18,21 @@ pub data Source { allows_small_batch: Bool }
 pub type SubmissionKey = (SourceId, Text)
 
 // A file that reporters can't see yet. It's a draft until it's confirmed, and is then held.
-pub data Submission { file: File, has_warnings: Bool, confirmed_at: Moment? = none }
+// `promise` is saved as it's confirmed. Read it with `kept_promise`, since older rows have none.
+pub data Submission {
+  file: File,
+  has_warnings: Bool,
+  confirmed_at: Moment? = none,
+  promise: Promise? = none,
+}
+
+// What stands in for the fields that an earlier version's rows lack. It's saved once, in place of
+// rewriting those rows, for which a full server would have no room.
+pub data FirstOpening { promise: Promise }
+
+pub fn Submission.kept_promise(self, first_opening: FirstOpening?) -> Promise {
+  @promise else first_opening?.promise else panic("main saves the first opening")
+}
 
 // `held` goes by the random ids, so any part of it says nothing of tokens or times.
 pub data SubmissionIndexes { held: store.Index<Text> }
@@ -53,11 +68,21 @@ pub type State {
   pub batches: store.Table<Text, Batch, store.InMemory, BatchIndexes> = store.Table(),
   pub unfinished_rounds: store.Table<Text, UnfinishedRound, store.InMemory, RoundIndexes> =
     store.Table(),
+  pub first_opening: FirstOpening? = none,
 }
 
 pub State is store.Tables
 
 pub const database = saved_state.Database<State>.new()
+
+pub fn save_first_opening() {
+  database.change(rules.no_caller(), (state, tx) => {
+    tx.allow_when_full()
+    if state.first_opening is none {
+      state.first_opening = FirstOpening { promise: settings.Given<Schedule>.get().promise() }
+    }
+  })
+}
 
 pub fn State.source(self, id: Str) -> Source {
   @sources.get(id) else panic("a source is never removed")
@@ -73,7 +98,18 @@ pub State is saved_state.Stored {
 
   fn rules(before: State, after: State, edit tx: Tx) {
     // A new table won't compile until it's listed here.
-    State { sources, submissions, batches, unfinished_rounds } = after
+    State { sources, submissions, batches, unfinished_rounds, first_opening } = after
+
+    // The terms are the operator's. A change that was judged by its own could make them up.
+    schedule = settings.Given<Schedule>.get()
+
+    kept_first_opening = tx.keeps_rule(
+      "the first opening has the operator's settings, and never changes",
+      first_opening == before.first_opening
+        or (before.first_opening is none
+          and first_opening == FirstOpening { promise: schedule.promise() }),
+    )
+    proved require kept_first_opening
 
     is_own_choice = sources.all_changes(before.sources, (id, was, now) => {
       source = now else return false
@@ -98,11 +134,12 @@ pub State is saved_state.Stored {
     is_only_confirmed = submissions.all_changes(before.submissions, (_, was, now) => {
       edited = now else return true
       draft = was else return edited.confirmed_at is none
-      draft.confirmed_at is none and edited == Submission { ..draft, confirmed_at: tx.now }
+      draft.confirmed_at is none
+        and edited == Submission { ..draft, confirmed_at: tx.now, promise: schedule.promise() }
     })
 
     kept_only_confirmed = tx.keeps_rule(
-      "a submission begins as a draft, and its one edit is to be confirmed",
+      "a submission begins as a draft, and its one edit is to be confirmed under the operator's settings",
       is_only_confirmed,
     )
     proved require kept_only_confirmed
@@ -125,10 +162,8 @@ pub State is saved_state.Stored {
           == hashes(released.flat_map(batch => copy batch.documents)),
     )
 
-    // The terms are the operator's. A batch that was judged by its own could make them up.
-    schedule = settings.Given<Schedule>.get()
     tx.guard_rule(
-      "a batch below the minimum has only long waits from sources who allowed it",
+      "a submission goes out below its minimum only after its long wait, if its source allowed it",
       meets_terms(before, taken, schedule, tx.now),
     )
 
@@ -187,10 +222,14 @@ fn meets_terms(
   schedule: Schedule,
   now: Moment,
 ) -> Bool {
-  Set.of(taken.map(((source, _)) => copy source)).size >= schedule.terms.min_sources
-    or taken.all(((source, submission)) => {
-      state.source(source).allows_small_batch
-        and submission.confirmed_at is some(moment)
-        and moment < (now - schedule.terms.long_wait).round_down(schedule.period)
-    })
+  source_count = Set.of(taken.map(((source, _)) => copy source)).size
+  taken.all(((source, submission)) => {
+    confirmed_at = submission.confirmed_at else return false
+    kept = submission.kept_promise(state.first_opening)
+    [kept.terms, schedule.terms].all(terms => source_count >= terms.min_sources)
+      or (state.source(source).allows_small_batch
+        and [kept.terms, schedule.terms].all(
+          terms => confirmed_at < (now - terms.long_wait).round_down(kept.period)
+        ))
+  })
 }

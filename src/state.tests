@@ -2,6 +2,7 @@
 
 const terms = Terms { min_sources: 3, long_wait: 240h }
 const today = Moment.from_seconds(1_800_000_000)  // It's 08:00.
+const promise = Promise { period: 24h, terms }
 
 with settings.Given = settings.give(Schedule { period: 24h, terms })
 
@@ -10,7 +11,12 @@ with settings.Given = settings.give(Schedule { period: 24h, terms })
 fn key_of(id: Str) -> SubmissionKey { (copy id[..1], copy id) }
 
 fn submission_for(id: Str, confirmed_at: Moment?) -> Submission {
-  Submission { file: attachments.fake_file(id), has_warnings: false, confirmed_at }
+  Submission {
+    file: attachments.fake_file(id),
+    has_warnings: false,
+    confirmed_at,
+    promise: confirmed_at.map(_ => promise),
+  }
 }
 
 fn batch_of(ids: [Str]) -> Batch {
@@ -22,7 +28,7 @@ fn batch_of(ids: [Str]) -> Batch {
 }
 
 fn box() -> State {
-  var state = State {}
+  var state = State { first_opening: FirstOpening { promise } }
   for id in ["a", "b", "c"] {
     state.sources.insert(id, Source { allows_small_batch: id == "a" })
   }
@@ -41,8 +47,9 @@ fn box() -> State {
   state
 }
 
-fn may(user_id: Str, change: fn(edit State)) -> Bool {
-  before = box()
+fn may(user_id: Str, change: fn(edit State)) -> Bool { may_from(box(), user_id, change) }
+
+fn may_from(before: State, user_id: Str, change: fn(edit State)) -> Bool {
   var after = copy before, tx = saved_state.fake_tx(user_id, today)
   change(edit after)
   saved_state.run_rules(before, after, edit tx)
@@ -63,6 +70,57 @@ test "a batch needs enough sources, or else consent and a long wait" {
   expect not may_release(["a-old", "a-new", "b-old"])
   expect not may_release(["a-old", "b-old"])
   expect not may_release(["a-new"])
+}
+
+// The first of `ids` was confirmed under `kept`, by this version or an earlier one.
+fn may_release_under(kept: Promise, ids: [Str]) -> Bool {
+  var before = box()
+  is_older = each(false, true)
+  if is_older { before.first_opening = FirstOpening { promise: kept } }
+  _ = before.submissions.update(key_of(ids[0]), submission => {
+    submission.promise = if is_older { none } else { kept }
+  })
+
+  may_from(before, "", state => {
+    for id in ids { state.submissions.remove(key_of(id)) }
+    state.batches.insert("new", batch_of(ids))
+  })
+}
+
+test "a release has to meet both the kept settings and the present ones" {
+  (min_sources, long_wait, period, ids, is_allowed) = each(
+    (3, 240h, 24h, "b-old a-new c-new", true),
+    (4, 240h, 24h, "b-old a-new c-new", false),
+    (2, 240h, 24h, "b-old a-old", false),
+    (4, 240h, 24h, "a-old b-old c-new", true),
+    (3, 264h, 24h, "a-old", false),
+    (3, 24h, 24h, "a-new", false),
+    (3, 240h, 168h, "a-old", false),
+  )
+
+  terms_then = Terms { min_sources, long_wait }
+  expect may_release_under(Promise { period, terms: terms_then }, ids.split(' ').list())
+    == is_allowed
+}
+
+test "a promise is the operator's settings, and never changes" {
+  weaker = Promise { ..promise, period: 1h }
+  id = each("c-draft", "c-new")
+  expect not may("c", state => {
+    _ = state.submissions.update(key_of(id), submission => {
+      submission.confirmed_at = submission.confirmed_at else today
+      submission.promise = weaker
+    })
+  })
+
+  expect not may("", state => state.first_opening = none)
+  expect may_from(State {}, "", state => state.first_opening = box().first_opening)
+  expect not may_from(State {}, "", state => state.first_opening = FirstOpening { promise: weaker })
+  expect not may_from(
+    State { first_opening: FirstOpening { promise: weaker } },
+    "",
+    state => state.first_opening = box().first_opening,
+  )
 }
 
 fn may_release_as(user_id: Str, id: Str, change: fn(edit Batch)) -> Bool {

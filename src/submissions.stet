@@ -4,13 +4,15 @@
 import error
 import json { Json }
 import multipart
+import settings
 import unicode
 import server/attachments
 import server/http { Created, Request, Response, SignedIn }
 import server/verbs { Verbs }
 import ./ids
 import ./promises
-import ./state { database, State, Submission }
+import ./release { Schedule, Terms }
+import ./state { database, FirstOpening, State, Submission }
 import ./words { Warning }
 
 const max_file_bytes = 32 << 20
@@ -30,15 +32,39 @@ pub fn add_routes(edit router: http.Router<Text>) {
 }
 
 pub type Status = draft | held
-pub data SubmissionView is Json { id: Text, status: Status, size: Int, has_warnings: Bool }
 
-fn view(id: Str, submission: Submission) -> SubmissionView {
-  status = if submission.confirmed_at is none { Status.draft } else { :held }
+// Only a held submission has terms.
+pub data SubmissionView is Json {
+  id: Text,
+  status: Status,
+  size: Int,
+  has_warnings: Bool,
+  min_sources: Int? = none,
+  long_wait_seconds: Int? = none,
+}
+
+fn draft_view(id: Str, draft: Submission) -> SubmissionView {
   SubmissionView {
     id,
-    status,
-    size: submission.file.blob.size,
-    has_warnings: submission.has_warnings,
+    status: :draft,
+    size: draft.file.blob.size,
+    has_warnings: draft.has_warnings,
+  }
+}
+
+fn view(
+  id: Str,
+  submission: Submission,
+  first_opening: FirstOpening?,
+  present: Terms,
+) -> SubmissionView {
+  if submission.confirmed_at is none { return draft_view(id, submission) }
+  terms = submission.kept_promise(first_opening).own_terms(present)
+  SubmissionView {
+    ..draft_view(id, submission),
+    status: :held,
+    min_sources: terms.min_sources,
+    long_wait_seconds: terms.long_wait.seconds(),
   }
 }
 
@@ -92,7 +118,7 @@ pub fn add_own(edit state: State, source: Str, id: Str, draft: Submission) -> Su
   }
 
   state.submissions.insert((source, id), draft)
-  view(id, draft)
+  draft_view(id, draft)
 }
 
 fn only_file(form: multipart.Form) -> read multipart.UploadedFile {
@@ -136,14 +162,15 @@ fn words_to_search(fields: multipart.Fields, file_name: Str) -> List<Text> {
 pub data SubmissionList is Json { submissions: List<SubmissionView> }
 
 fn list(caller: SignedIn<Text>, request: Request) -> SubmissionList {
-  database.read(request, state => list_own(state, caller.id))
+  present = settings.Given<Schedule>.get().terms
+  database.read(request, state => list_own(state, caller.id, present))
 }
 
-pub fn list_own(state: State, source: Str) -> SubmissionList {
+pub fn list_own(state: State, source: Str, present: Terms) -> SubmissionList {
   // It has just the source's own rows, in the order of their ids, so no other row affects it.
   claim every shown in result.submissions {
     state.submissions.row((source, shown.id)) is some(submission)
-      and shown == view(shown.id, submission)
+      and shown == view(shown.id, submission, state.first_opening, present)
   }
 
   claim every id: Text {
@@ -157,7 +184,11 @@ pub fn list_own(state: State, source: Str) -> SubmissionList {
   }
 
   own = state.submissions.all().under(source).to_list()
-  SubmissionList { submissions: own.map(((key, submission)) => view(key.1, submission)) }
+  SubmissionList {
+    submissions: own.map(
+      ((key, submission)) => view(key.1, submission, state.first_opening, present)
+    ),
+  }
 }
 
 fn own_submission(state: State, source: Str, id: Str) -> Submission {
@@ -177,9 +208,10 @@ fn confirm(
   confirmation: Confirmation,
 ) -> Response {
   database.write(request, caller, (state, tx) => {
+    schedule = settings.Given<Schedule>.get()
     http.json_of(
       200,
-      confirm_own(edit state, tx.user_id, id, confirmation.accepts_warnings, tx.now),
+      confirm_own(edit state, tx.user_id, id, confirmation.accepts_warnings, schedule, tx.now),
     )
   })
 }
@@ -189,6 +221,7 @@ pub fn confirm_own(
   source: Str,
   id: Str,
   accepts_warnings: Bool,
+  schedule: Schedule,
   now: Moment,
 ) -> SubmissionView {
   // A source can confirm their own draft whatever others have sent, but has to accept any warnings.
@@ -212,10 +245,11 @@ pub fn confirm_own(
     }
 
     submission.confirmed_at = now
+    submission.promise = schedule.promise()
     state.submissions.put((source, id), submission)
   }
 
-  view(id, submission)
+  view(id, submission, state.first_opening, schedule.terms)
 }
 
 fn withdraw(caller: SignedIn<Text>, request: Request, id: Str) -> Response {

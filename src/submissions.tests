@@ -1,4 +1,5 @@
 const now = Moment.from_seconds(1_800_000_000)
+const schedule = Schedule { period: 24h, terms: Terms { min_sources: 3, long_wait: 72h } }
 
 fn new_draft() -> Submission {
   Submission { file: attachments.fake_file("memo"), has_warnings: false }
@@ -10,6 +11,9 @@ test "someone who floods the box can't tell when another source confirms" {
   for n in 0..9_999 { state.submissions.insert(("{n / 100}", "{n}"), held) }
   for source in ["ann", "eve"] { _ = add_own(edit state, source, "memo", new_draft()) }
 
-  if each(false, true) { _ = confirm_own(edit state, "ann", "memo", false, now) }
-  expect confirm_own(edit state, "eve", "memo", false, now).status == :held
+  if each(false, true) {
+    _ = confirm_own(edit state, "ann", "memo", false, schedule, now)
+  }
+
+  expect confirm_own(edit state, "eve", "memo", false, schedule, now).status == :held
 }

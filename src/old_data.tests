@@ -1,0 +1,56 @@
+// These tests open data that the version before kept terms wrote on 2027-01-09, under the default
+// settings. Ann and Bo each have a held submission, Cy has a draft, and Di has only a token.
+import server/scenarios { TestClient, move_clock, start, wait }
+import ./main
+import ./scenes {
+  choose, count_submissions, pass_midnight, pass_midnights_to, released, reporter_token,
+  terms_shown, with_token,
+}
+
+with scenarios
+
+const old_data = embed "../test/old_data/"
+
+fn ann() -> TestClient { with_token("ann", "580b8868582b238b0185fb6606bed9d1") }
+fn bo() -> TestClient { with_token("bo", "0162bca6240263ebe831c6ea1a3da341") }
+fn cy() -> TestClient { with_token("cy", "dd92a021f9f3dd851e29319f15acb8f6") }
+
+// The scene begins on 2027-03-10, when the data is 60 days old, and has to start the server.
+fn with_old_data(scene: fn()) {
+  paths = old_data.map(((name, _)) => "data/{name}")
+  scenarios.run(
+    main.main,
+    autostart: false,
+    settings: ["REPORTER_TOKENS=rita:{reporter_token}"],
+    files: List.filled_by(paths.size, at => (paths[at][..], old_data[at].1[..])),
+    () => {
+      move_clock(24h * 9)
+      scene()
+    },
+  )
+}
+
+test "what's held in old data keeps the minimum with which it was first opened" {
+  with_old_data(() => {
+    start([])
+    start(["MIN_SOURCES=2"])
+    pass_midnight()
+    expect released() == []
+    for source in [ann(), bo()] { expect terms_shown(source) == [(5, 720h)] }
+    expect count_submissions(cy()) == 1
+  })
+}
+
+test "a wait in old data still counts from the round after the confirmation" {
+  with_old_data(() => {
+    start(["LONG_WAIT=62d"])
+    choose(ann(), true)
+    start(["LONG_WAIT=1h", "RELEASE_EVERY=1h"])
+    pass_midnights_to("2027-03-12")
+    move_clock(23h)
+    wait(5s)
+    expect released() == []
+    pass_midnight()
+    expect released() == [["a"]]
+  })
+}

@@ -1,0 +1,2 @@
+
+743263033 5352 14 2 2747
