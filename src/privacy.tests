@@ -1,5 +1,6 @@
 // These tests run two boxes that differ only in something secret, and compare what others are sent.
 import multipart
+import runtime
 import server/scenarios {
   Reply, TestClient, anonymous, kill, move_clock, served_routes, start, wait,
 }
@@ -229,7 +230,21 @@ test "taking tokens tells nothing of how many others did, or when" (others: Burs
 fn take_token() -> Text {
   reply = anonymous().post("/tokens", "")
   expect reply.status() == 201
-  without_chance(reply, reply.text_at("token")).replace(reply.header("date"), "?")
+  without_date(reply).replace(reply.text_at("token"), "?")
+}
+
+test "two 507s don't show how many requests came between them" {
+  with_server(() => {
+    runtime.simulate_memory_shortage(true)
+    first = anonymous().post("/tokens", "")
+    for _ in 0..7 { _ = anonymous().get("/terms") }
+    second = anonymous().post("/tokens", "")
+    expect first.status() == 507 and without_date(second) == without_date(first)
+  })
+}
+
+fn without_date(reply: Reply) -> Text {
+  "{reply.status()} {reply.header_text} {reply.body}".replace(reply.header("date"), "?")
 }
 
 // The proofs in privacy.stet name each route, so a new one has to be added there and then here.
