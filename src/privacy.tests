@@ -2,7 +2,7 @@
 import multipart
 import runtime
 import server/scenarios {
-  Reply, TestClient, anonymous, kill, move_clock, served_routes, start, wait,
+  Reply, TestClient, anonymous, kill, move_clock, served_routes, set_disk_fault, start, wait,
 }
 import server/two_worlds
 import ./scenes {
@@ -240,6 +240,44 @@ test "two 507s don't show how many requests came between them" {
     for _ in 0..7 { _ = anonymous().get("/terms") }
     second = anonymous().post("/tokens", "")
     expect first.status() == 507 and without_date(second) == without_date(first)
+  })
+}
+
+type Trouble = nothing_wrong | full_memory | full_disk | bad_disk
+
+// Returns the reply from each route. `path` is a draft to confirm, and no submission is withdrawn.
+fn probe_every_route(source: TestClient, path: Text) -> List<Text> {
+  served_routes().map(((method, route)) => {
+    client = if route.starts_with("/batches") { reporter() } else { copy source }
+    reply = match (method[..], route[..]) {
+      ("GET", _) => client.get(route)
+      ("POST", "/submissions") => upload(client, "memo")
+      ("POST", _) => client.post(route.replace("/submissions/:id", path), `{}`)
+      ("PUT", _) => client.put(route, `{"allows_small_batch":true}`)
+      else => client.delete(route)
+    }
+
+    if reply.status() == 201 { "it has a new id" } else { without_date(reply) }
+  })
+}
+
+test "no reply on any route counts requests, whatever is wrong with the server" {
+  trouble = each(Trouble.all)
+  with_server(() => {
+    eve = new_source("eve")
+    path = draft(eve, "memo")
+    match trouble {
+      :nothing_wrong => for _ in 1..100 { _ = draft(eve, "memo") }
+      :full_memory => runtime.simulate_memory_shortage(true)
+      :full_disk => set_disk_fault(:full)
+      :bad_disk => set_disk_fault(:error)
+    }
+
+    _ = probe_every_route(eve, path)
+    first = probe_every_route(eve, path)
+    expect first.any(reply => reply.starts_with("50")) == (trouble is not :nothing_wrong)
+    for _ in 0..7 { _ = anonymous().get("/terms") }
+    expect probe_every_route(eve, path) == first
   })
 }
 
