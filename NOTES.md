@@ -1,7 +1,7 @@
 # Notes
 
 ## Open questions
-- **May anyone fill the server?** Today they can, with drafts that never expire, and then no one can upload until the operator adds room. Whoever keeps it nearly full may also notice others' uploads, and its 507 replies have an `x-request-id` that counts requests, which breaks rules 3 and 4. Closing this takes a limit on who may have a token. Expiring drafts would at least let it recover.
+- **May anyone fill the server?** Today they can, with drafts that never expire, and then no one can upload until the operator adds room. Whoever keeps it nearly full may also notice others' uploads, which breaks rules 3 and 4. Closing this takes a limit on who may have a token. Expiring drafts would at least let it recover.
 - **How are reporters' batches ever removed?** The spec doesn't say who may delete one, so nobody can, and the disk only fills.
 - **Who may have a token?** Anyone, since tokens are unnamed. So one person with several tokens counts as several sources, and can pad a batch to single out someone else's document. The spec counts tokens, and so does the service.
 - **Whose wait has to be long?** The service takes the cautious reading: a batch below the minimum holds only submissions that have each waited the long wait. A newer one stays behind, even if its source allows small batches.
@@ -17,6 +17,7 @@
 7. The words that I list, and my file's name, are never saved or logged.
 8. While the server has room, taking a token tells me nothing about other sources.
 9. My document never goes out under a lower minimum or a shorter wait than I confirmed it under.
+10. No reply carries a count of requests.
 
 ## Other rules
 - A round releases one batch at most, unless 20,000 or more submissions are held. It then releases 10,000 at a time, chosen at random, until one batch can take the rest. What's confirmed or withdrawn in those seconds counts. A round that was missed while the server was down runs when it starts.
@@ -29,5 +30,6 @@
 - A form with a blank word or an unknown field is refused, so that a slip can't pass for a clean file.
 - A file may have 32 MiB, and a word 200 bytes. A token may have 100 unreleased submissions. There's no limit on new tokens.
 - Idempotency keys are ignored, since they'd save addresses and replies. A repeated upload makes a second draft, and a repeated confirmation changes nothing.
+- A 5xx has `x-request-id: none`, so it can't be matched to its line in the log.
 - Confirming or withdrawing a submission that has been released gets 404, since its link to the token is gone.
 - `LONG_WAIT` can't be shorter than `RELEASE_EVERY`, which is at least a second and gets a warning if it's under an hour.

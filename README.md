@@ -85,5 +85,6 @@ The numbers are those of the rules in NOTES.md. The proofs take the store's word
 - That reporters get the same replies, up to the shuffle and the random ids, from boxes that differ in file names, tokens, and the times and order of arrival. With the same random numbers and order they get the same bytes, including etags (3).
 - That nobody else can tell from any route that a source has an unreleased submission, while the server has room (4).
 - That taking a token gets the same reply whatever others have done, while the server has room (8). The compiler also refuses a rate limit on any route.
+- That no reply counts requests, even when memory is full or the disk fails (10).
 - That words and file names are never saved or logged (7), and that the log has no time of a call.
 - That each batch is on just one page of the list, and that the limits hold. test/largest.py runs the largest file and a flood through the built program.

@@ -2,6 +2,7 @@
 // and README.md says what checks each of them.
 
 import cores
+import error
 import settings
 import system
 import server/auth
@@ -30,6 +31,12 @@ fn add_routes(edit router: http.Router<Text>) {
 // A reporter is a kind of caller that the sources' routes don't accept, and the other way around.
 fn sign_in(request: http.SignInRequest, reporter_tokens: config.Tokens) -> auth.SignIn<Text> {
   reporters.sign_in(request, reporter_tokens) else sources.sign_in(request)
+}
+
+// The library would give a 5xx an id that counts everyone's requests, unless it has one already.
+fn error_reply(request: http.Request, failure: error.Error) -> http.Response {
+  reply = http.coded_errors(request, failure)
+  if reply.status >= 500 { reply.header("x-request-id", "none") } else { reply }
 }
 
 const http_config = http.Config {
@@ -67,7 +74,7 @@ pub fn serve(schedule: Schedule) {
         port,
         http_config,
         request => sign_in(request, reporter_tokens),
-        http.coded_errors,
+        error_reply,
         add_routes,
         store: database.upkeep(),
       )
