@@ -3,8 +3,8 @@
 import server/scenarios { TestClient, move_clock, start, wait }
 import ./main
 import ./scenes {
-  choose, count_submissions, pass_midnight, pass_midnights_to, released, reporter_token,
-  terms_shown, with_token,
+  choose, count_submissions, draft, new_source, pass_midnight, pass_midnights_to, released,
+  reporter_token, terms_shown, with_token,
 }
 
 with scenarios
@@ -14,6 +14,7 @@ const old_data = embed "../test/old_data/"
 fn ann() -> TestClient { with_token("ann", "580b8868582b238b0185fb6606bed9d1") }
 fn bo() -> TestClient { with_token("bo", "0162bca6240263ebe831c6ea1a3da341") }
 fn cy() -> TestClient { with_token("cy", "dd92a021f9f3dd851e29319f15acb8f6") }
+fn di() -> TestClient { with_token("di", "18867ed7642c983de5ea54aa9d3f1604") }
 
 // The scene begins on 2027-03-10, when the data is 60 days old, and has to start the server.
 fn with_old_data(scene: fn()) {
@@ -52,5 +53,23 @@ test "a wait in old data still counts from the round after the confirmation" {
     expect released() == []
     pass_midnight()
     expect released() == [["a"]]
+  })
+}
+
+test "drafts and tokens in old data count from its first opening, and newer ones from their own round" {
+  with_old_data(() => {
+    start([])
+    start(["RELEASE_EVERY=1h", "KEEP_UNUSED=1h"])
+    ed = new_source("ed")
+    _ = draft(ed, "newer")
+    wait(3h)
+    expect ed.get("/source").status() == 401
+
+    start(["RELEASE_EVERY=24h", "KEEP_UNUSED=30d"])
+    pass_midnights_to("2027-04-09")
+    expect count_submissions(cy()) == 1 and di().get("/source").status() == 200
+    pass_midnight()
+    for source in [cy(), di()] { expect source.get("/source").status() == 401 }
+    for source in [ann(), bo()] { expect count_submissions(source) == 1 }
   })
 }

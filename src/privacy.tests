@@ -7,7 +7,7 @@ import server/scenarios {
 import server/two_worlds
 import ./scenes {
   batch_paths, choose, confirm, draft, new_source, pass_days, post_form, released, reporter, submit,
-  upload, with_server, with_token,
+  upload, with_server, with_token, without_date,
 }
 
 with scenarios
@@ -279,10 +279,6 @@ test "no reply on any route counts requests, whatever is wrong with the server" 
     for _ in 0..7 { _ = anonymous().get("/terms") }
     expect probe_every_route(eve, path) == first
   })
-}
-
-fn without_date(reply: Reply) -> Text {
-  "{reply.status()} {reply.header_text} {reply.body}".replace(reply.header("date"), "?")
 }
 
 // The proofs in privacy.stet name each route, so a new one has to be added there and then here.

@@ -82,6 +82,10 @@ pub fn submit(source: TestClient, contents: Str) {
   expect confirm(source, draft(source, contents)).status() == 200
 }
 
+pub fn without_date(reply: Reply) -> Text {
+  "{reply.status()} {reply.header_text} {reply.body}".replace(reply.header("date"), "?")
+}
+
 pub fn reporter() -> TestClient { with_token("rita", reporter_token) }
 
 // Returns each batch's path, with the newest first.
