@@ -1,11 +1,7 @@
 # Notes
 
 ## Open questions
-- **May anyone fill the server?** Today they can, with drafts that never expire, and then no one can upload until the operator adds room. Whoever keeps it nearly full may also notice others' uploads, which breaks rules 3 and 4. Closing this takes a limit on who may have a token. Expiring drafts would at least let it recover.
-- **How are reporters' batches ever removed?** The spec doesn't say who may delete one, so nobody can, and the disk only fills.
-- **Who may have a token?** Anyone, since tokens are unnamed. So one person with several tokens counts as several sources, and can pad a batch to single out someone else's document. The spec counts tokens, and so does the service.
-- **Whose wait has to be long?** The service takes the cautious reading: a batch below the minimum holds only submissions that have each waited the long wait. A newer one stays behind, even if its source allows small batches.
-- **Which dates are "coarse dates"?** A batch shows the day of its release, and a document has no date of its own, since one would put a batch's documents back in order.
+None.
 
 ## Rules that must always hold
 1. My document goes out in a batch below its own minimum only if I allowed that, and only after its own long wait. A batch is below the operator's present minimum only if every source in it allowed that.
@@ -18,11 +14,14 @@
 8. While the server has room, taking a token tells me nothing about other sources.
 9. My document never goes out under a lower minimum or a shorter wait than I confirmed it under.
 10. No reply carries a count of requests.
+11. Expiry never takes what I've confirmed, or the token with which I could withdraw it.
 
 ## Other rules
 - A round releases one batch at most, unless 20,000 or more submissions are held. It then releases 10,000 at a time, chosen at random, until one batch can take the rest. What's confirmed or withdrawn in those seconds counts. A round that was missed while the server was down runs when it starts.
+- Each submission waits its own long wait, so a newer one stays behind even if its source allows small batches.
 - A wait counts from the first round that's due after the confirmation, so that one round's arrivals finish waiting together. A source's choice covers all of their held submissions, and counts as it stands at the round.
 - Which round a wait counts from is fixed by `RELEASE_EVERY` as it was at the confirmation, so a later change moves it neither way. For what an earlier version held, that's the setting with which this one first opened the data.
+- A batch shows the day of its release, and a document has no date of its own. Nobody can delete a batch.
 - Words are listed with each upload, since they aren't kept. To search for others, withdraw the file and upload it again.
 - The file's own name is searched for as if it were a listed word.
 - A word matches inside longer ones, in UTF-8, Latin-1 and UTF-16. Case, accents and invisible characters such as a soft hyphen make no difference, except that an accent in Latin-1 text has to be in the word as it's listed. Spaces around a word are dropped, and those inside it have to match exactly.
@@ -32,4 +31,5 @@
 - Idempotency keys are ignored, since they'd save addresses and replies. A repeated upload makes a second draft, and a repeated confirmation changes nothing.
 - A 5xx has `x-request-id: none`, so it can't be matched to its line in the log.
 - Confirming or withdrawing a submission that has been released gets 404, since its link to the token is gone.
-- `LONG_WAIT` can't be shorter than `RELEASE_EVERY`, which is at least a second and gets a warning if it's under an hour.
+- Expiry goes by the present `KEEP_UNUSED`, and counts from the round that was due next when the draft or token was made, even if `RELEASE_EVERY` has changed since. Using a token doesn't restart its count. A request whose body is still arriving when its token is forgotten gets 503, and its retry gets 401.
+- `LONG_WAIT` and `KEEP_UNUSED`, even at their defaults, can't be shorter than `RELEASE_EVERY`, which is at least a second and gets a warning if it's under an hour.

@@ -13,10 +13,13 @@ An HTTP drop box for a newsroom's confidential sources. A source uploads a file 
 | `REPORTER_TOKENS` | required | Pairs of `name:token`, separated by commas |
 | `MIN_SOURCES` | 5 | The different tokens that a batch needs, from 2 to 100 |
 | `LONG_WAIT` | `30d` | The wait after which a source may let the minimum be overridden. It counts from the first round after they confirm |
+| `KEEP_UNUSED` | `30d` | How long a draft or an unused token lasts, counted from the first round after it was made |
 | `RELEASE_EVERY` | `24h` | The time between rounds, which by default are at midnight UTC. Reporters can place an arrival this closely, so keep it long |
 | `HOST`, `PORT`, `DATA` | `127.0.0.1`, 8080, `data` | Where it listens, and where it saves |
 
 A submission keeps the minimum and the long wait that were in force when it was first confirmed. Its *own* minimum is the greater of that one and the present one, and so is its own long wait. A round releases the largest set in which each submission either has its own minimum of different tokens, or has had its own long wait and is from a source who allows small batches. What an earlier version held keeps the settings with which this one first opens the data, so start it first with the settings that those sources were shown.
+
+After its release, a round deletes each draft whose `KEEP_UNUSED` has passed. It then forgets each token whose own has passed, unless that still has a draft or a held submission, and the token gets 401 from then on. An earlier version's drafts and tokens count from when this one first opens the data.
 
 An upload of the largest size, 32 MiB, takes about 100 MB of memory and a few seconds to search. Give the server at least 2 GB: a round takes up to 50 MB, and if a flood has filled a smaller server's memory, rounds stop until it has more.
 
@@ -38,7 +41,7 @@ The upload's reply has `"warnings":[{"word":"Ann","offsets":[11],"has_more":fals
 
 | Who | Route | What it does |
 |-|-|-|
-| Anyone | `GET /terms` | Shows the minimum, the long wait and the time between rounds |
+| Anyone | `GET /terms` | Shows the minimum, the long wait, the time between rounds and `keep_unused_seconds` |
 | Anyone | `POST /tokens` | Issues a token, which is shown only once |
 | Source | `GET /source`, `PUT /source` | Shows or sets `allows_small_batch`, which begins as false |
 | Source | `POST /submissions` | Takes a form with one `file` and up to 50 `word` fields, and saves a draft |

@@ -1,19 +1,25 @@
+import tasks
 import server/scenarios {
-  TestClient, anonymous, becomes_true, count_files_containing, kill, move_clock, start, stored_rows,
-  wait,
+  Reply, TestClient, anonymous, becomes_true, count_files_containing, kill, move_clock,
+  set_disk_fault, start, stored_rows, wait, write,
 }
 import ./scenes {
-  confirm, count_submissions, draft, new_source, pass_midnight, pass_midnights_to, upload,
-  with_server, with_token, without_date,
+  confirm, count_submissions, draft, new_source, new_token, pass_midnight, pass_midnights_to,
+  released, submit, upload, reporter_token, with_server, with_token, without_date,
 }
+import ./small_box
 
 with scenarios
 
 fn is_known(source: TestClient) -> Bool {
   reply = source.get("/source")
-  made_up = with_token("eve", "0123456789abcdef0123456789abcdef").get("/source")
-  expect reply.status() == 200 or without_date(reply) == without_date(made_up)
+  expect reply.status() == 200 or is_like_made_up(reply)
   reply.status() == 200
+}
+
+fn is_like_made_up(reply: Reply) -> Bool {
+  made_up = with_token("eve", "0123456789abcdef0123456789abcdef").get("/source")
+  without_date(reply) == without_date(made_up)
 }
 
 test "an unused token and a draft expire, counting from the round after each was made" {
@@ -59,6 +65,67 @@ test "a held submission never expires, and keeps its token until it's withdrawn"
     expect is_known(v)
     pass_midnight()
     expect not is_known(v)
+  })
+}
+
+test "whatever fails, one round expires any number of drafts and tokens, and keeps those in use" {
+  set_time_limit(120s)
+  scenarios.run(small_box.main, settings: ["REPORTER_TOKENS=rita:{reporter_token}"], () => {
+    sources = List.filled_by(9, n => new_source("s{n}"))
+    for source in sources[..5] { _ = draft(source, "abandoned") }
+    pass_midnights_to("2027-03-03")
+    for source in sources[..3] { _ = draft(source, "newer") }
+
+    // The first of these keeps a draft, and the others' tokens are free once they're released.
+    for source in [sources[0], sources[4], sources[8]] { submit(source, source.name) }
+    simulate(() => pass_midnight())
+    wait(5m)
+    expect released() == [["s0", "s4", "s8"]]
+    for at, source in sources { expect is_known(source) == (at < 3) }
+    for source in sources[..3] { expect count_submissions(source) == 1 }
+  })
+}
+
+test "a draft that's confirmed as it expires is either held under its token, or refused" {
+  with_server(() => {
+    start(["KEEP_UNUSED=1d"])
+    (ann, bo) = (new_source("ann"), new_source("bo"))
+    path = draft(ann, "memo")
+    pass_midnight()
+    midnight = Clock.now().round_up(24h)
+    move_clock(midnight - Clock.now() - 5s)
+
+    // A slow disk spreads out the round's changes, so that the calls fall between them.
+    set_disk_fault(:slow(100ms))
+    wait(midnight - Clock.now() + 100ms * each(-3..5))
+    (confirmed, uploaded, shown) = simulate(only: [], () => {
+      tasks.all(() => confirm(ann, path), () => upload(bo, "memo"), () => bo.get("/source"))
+    })
+
+    wait(5s)
+    expect confirmed.status() is 200 | 404 or is_like_made_up(confirmed)
+    expect uploaded.status() == 201 or is_like_made_up(uploaded)
+    expect shown.status() == 200 or is_like_made_up(shown)
+    expect is_known(ann) == (confirmed.status() == 200)
+    expect is_known(bo) == (uploaded.status() == 201)
+    expect stored_rows("submissions").size == [ann, bo].count(source => is_known(source))
+  })
+}
+
+// The library refuses a request whose token ends while its body arrives, and asks for a retry.
+test "a request that's still arriving when its token is forgotten doesn't bring it back" {
+  with_server(() => {
+    start(["KEEP_UNUSED=1d"])
+    token = new_token()
+    pass_midnight()
+    move_clock(Clock.now().round_up(24h) - Clock.now() - 5s)
+    body = `{"allows_small_batch":true}`
+    headers = "host: 127.0.0.1\r\ncontent-length: {body.size}\r\nauthorization: Bearer {token}"
+    _ = write("slow", "PUT /source HTTP/1.1\r\n{headers}\r\n\r\n", 1s)
+    wait(10s)
+    late = write("slow", body, 1s)[0]
+    expect late.status() == 503 and late.header("retry-after") == "1"
+    expect not is_known(with_token("ann", token))
   })
 }
 

@@ -33,10 +33,18 @@ fn sign_in(request: http.SignInRequest, reporter_tokens: config.Tokens) -> auth.
   reporters.sign_in(request, reporter_tokens) else sources.sign_in(request)
 }
 
-// The library would give a 5xx an id that counts everyone's requests, unless it has one already.
 fn error_reply(request: http.Request, failure: error.Error) -> http.Response {
-  reply = http.coded_errors(request, failure)
-  if reply.status >= 500 { reply.header("x-request-id", "none") } else { reply }
+  var reply = http.coded_errors(request, failure)
+
+  // The library would give it an id that counts everyone's requests.
+  if reply.status >= 500 { reply.set_header("x-request-id", "none") }
+
+  // This is from `State.caller`, and gets the header that the library gives a made-up token.
+  if reply.status == 401 and http.refusal_of(failure) is none {
+    reply.set_header("www-authenticate", `Bearer realm="api", error="invalid_token"`)
+  }
+
+  reply
 }
 
 const http_config = http.Config {

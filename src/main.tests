@@ -437,7 +437,8 @@ test "reporters get just what a plain model of the spec releases" (actions: Acti
 test "anyone can read the terms, which by default are five sources, 30 days and a daily round" {
   scenarios.run(main, settings: ["REPORTER_TOKENS=rita:{reporter_token}"], () => {
     expect anonymous().get("/terms").body
-      == `{"min_sources":5,"long_wait_seconds":2592000,"release_every_seconds":86400}`
+      == `{"min_sources":5,"long_wait_seconds":2592000,"release_every_seconds":86400,`
+        + `"keep_unused_seconds":2592000}`
   })
 }
 

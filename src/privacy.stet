@@ -55,7 +55,7 @@ type SourceReply = choice(Source) | submission(submissions.SubmissionView) | emp
 
 fn reply_to(edit state: State, source: Str, call: SourceCall) -> SourceReply {
   match call {
-    :show_choice => :choice(state.source(source))
+    :show_choice => :choice(state.caller(source))
     :upload(id, draft) => :submission(submissions.add_own(edit state, source, id, draft))
     :confirm(id, accepts_warnings, schedule, now) =>
       :submission(submissions.confirm_own(edit state, source, id, accepts_warnings, schedule, now))

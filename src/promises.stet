@@ -9,10 +9,12 @@ pub spec fn is_round(before: State, after: State, schedule: Schedule, now: Momen
     and leaves_nothing_due(before, after, schedule, now)
 }
 
-// No batch has changed, and nor has any submission but those of `user_id`.
+// No batch has changed, and nor has any held submission but those of `user_id`.
 pub spec fn releases_nothing(before: State, after: State, user_id: Str) -> Bool {
   identical(after.batches, before.batches) and every key: SubmissionKey {
-    key.0 == user_id or identical(after.submissions.row(key), before.submissions.row(key))
+    key.0 == user_id
+      or identical(after.submissions.row(key), before.submissions.row(key))
+      or (not is_held(before, key) and after.submissions.row(key) is none)
   }
 }
 

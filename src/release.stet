@@ -9,7 +9,16 @@ pub data Terms { min_sources: MinSources, long_wait: Duration }
 
 // Rounds are due at each multiple of `period`. `flood_size` held submissions are too many to
 // release in one change, so a round then takes half that many at a time.
-pub data Schedule { period: Duration, terms: Terms, flood_size: Size = 20_000 } where period >= 1s
+// A change expires at most `sweep_size` drafts or tokens.
+pub data Schedule {
+  period: Duration,
+  terms: Terms,
+  keep_unused: Duration,
+  flood_size: Size = 20_000,
+  sweep_size: Size = 1_000,
+} where period >= 1s
+
+pub fn Schedule.next_round(self, now: Moment) -> Moment { now.round_down(@period) + @period }
 
 // The settings that a source confirmed under, which later ones can't weaken.
 pub data Promise { period: Duration, terms: Terms } where period >= 1s

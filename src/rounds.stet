@@ -8,10 +8,11 @@ import server/http
 import server/jobs
 import server/saved_state { Tx }
 import server/verbs { Verbs }
+import ./expiry
 import ./ids
 import ./promises
 import ./release { Held, Schedule, Terms }
-import ./state { database, Batch, State, SubmissionKey, UnfinishedRound }
+import ./state { database, Batch, Stage, State, SubmissionKey, UnfinishedRound }
 
 pub fn schedule_from_settings() -> Schedule {
   period = settings.duration("RELEASE_EVERY") else 24h
@@ -28,13 +29,23 @@ pub fn schedule_from_settings() -> Schedule {
     fail settings.invalid("LONG_WAIT", "can't be shorter than RELEASE_EVERY")
   }
 
+  keep_unused = settings.duration("KEEP_UNUSED") else (30 * 24h)
+  if keep_unused < period {
+    fail settings.invalid("KEEP_UNUSED", "can't be shorter than RELEASE_EVERY")
+  }
+
   min_sources = release.MinSources.of(settings.int("MIN_SOURCES", min: 0) else 5)
     else fail settings.invalid("MIN_SOURCES", "has to be from 2 to 100")
-  Schedule { period, terms: Terms { min_sources, long_wait } }
+  Schedule { period, terms: Terms { min_sources, long_wait }, keep_unused }
 }
 
 // A source needs these to choose well. How many others are waiting is never shown.
-data TermsView is Json { min_sources: Int, long_wait_seconds: Int, release_every_seconds: Int }
+data TermsView is Json {
+  min_sources: Int,
+  long_wait_seconds: Int,
+  release_every_seconds: Int,
+  keep_unused_seconds: Int,
+}
 
 fn show_terms(_: http.Anyone) -> TermsView {
   schedule = settings.Given<Schedule>.get()
@@ -42,6 +53,7 @@ fn show_terms(_: http.Anyone) -> TermsView {
     min_sources: schedule.terms.min_sources,
     long_wait_seconds: schedule.terms.long_wait.seconds(),
     release_every_seconds: schedule.period.seconds(),
+    keep_unused_seconds: schedule.keep_unused.seconds(),
   }
 }
 
@@ -49,28 +61,51 @@ pub fn add_routes(edit router: http.Router<Text>) {
   router.read("GET /terms", show_terms)
 
   period = settings.Given<Schedule>.get().period
-  router.background(() => jobs.every(database, "release", period, advance_round))
+  router.background(() => jobs.every(database, "release", period, begin_round))
   router.background(
     () => jobs.when_due(
       database,
       state => state.unfinished_rounds.times(it => it.resumes),
-      (state, tx, _) => advance_round(edit state, edit tx),
+      resume_round,
     )
   )
 }
 
-// Releases a round's next batch, which is its only one unless the box is flooded. The box has no
-// limit, since whoever filled it could watch for its last place to be taken.
-fn advance_round(edit state: State, edit tx: Tx) {
-  tx.allow_when_full()  // A round only moves files, and a flood of drafts mustn't stop it.
+// This takes the place of any round that's unfinished, since it does all that that one had left.
+fn begin_round(edit state: State, edit tx: Tx) { advance_round(edit state, edit tx, :releasing) }
+
+fn resume_round(edit state: State, edit tx: Tx, id: Str) {
+  round = state.unfinished_rounds.get(id) else panic("a row that's due is there")
+  advance_round(edit state, edit tx, round.stage)
+}
+
+// A round releases one batch, unless the box is flooded. The box has no limit, since whoever filled
+// it could watch for its last place to be taken.
+fn advance_round(edit state: State, edit tx: Tx, stage: Stage) {
+  tx.allow_when_full()  // A round only moves and removes, and a flood of drafts mustn't stop it.
   schedule = settings.Given<Schedule>.get()
-  if is_flooded(state, schedule) {
-    state.unfinished_rounds.put("release", UnfinishedRound { resumes_at: tx.now + 1ms })
+  next: Stage? = match stage {
+    :releasing => {
+      has_more = is_flooded(state, schedule)
+      release_batch(edit state, schedule, tx.now)
+      if has_more { :releasing } else { :deleting_drafts }
+    }
+    :deleting_drafts => {
+      has_more = expiry.delete_drafts(edit state, schedule, tx.now)
+      if has_more { :deleting_drafts } else { :forgetting_tokens("") }
+    }
+    :forgetting_tokens(cursor) => expiry.forget_tokens(edit state, cursor, schedule, tx.now)
+      .map(rest => Stage.forgetting_tokens(rest))
+  }
+
+  if next is some(rest) {
+    state.unfinished_rounds.put("release", UnfinishedRound {
+      resumes_at: tx.now + 1ms,
+      stage: rest,
+    })
   } else {
     state.unfinished_rounds.remove("release")
   }
-
-  release_batch(edit state, schedule, tx.now)
 }
 
 fn is_flooded(state: State, schedule: Schedule) -> Bool {
@@ -184,7 +219,7 @@ fn candidates(state: State, schedule: Schedule) -> List<Held> {
       id,
       terms: kept.own_terms(schedule.terms),
       waiting_since: kept.wait_begins(confirmed_at),
-      allows_small_batch: state.source(source).allows_small_batch,
+      allows_small_batch: state.allows_small_batch(source),
     }
   })
 }

@@ -1,10 +1,12 @@
 // The routes with which a source gets a token, and chooses whether to allow small batches.
 import codec
 import json { Json }
+import settings
 import server/auth
 import server/http { Anyone, Request, Response, SignedIn }
 import server/rules
 import server/verbs { Verbs }
+import ./release { Schedule }
 import ./state { database, Source }
 
 pub fn add_routes(edit router: http.Router<Text>) {
@@ -23,8 +25,9 @@ pub fn sign_in(request: http.SignInRequest) -> auth.SignIn<Text> {
 // There's no limit, since sources may share an address, and its refusals would tell of the others.
 fn issue_token(_: Anyone<http.NoLimit>, request: Request) -> Response {
   token = auth.new_token()
-  database.write(request, rules.no_caller(), (state, _) => {
-    state.sources.insert(codec.hex(token.hash), Source { allows_small_batch: false })
+  database.write(request, rules.no_caller(), (state, tx) => {
+    first_round = settings.Given<Schedule>.get().next_round(tx.now)
+    state.sources.insert(codec.hex(token.hash), Source { allows_small_batch: false, first_round })
     http.empty(201).with_token("token", token)
   })
 }
@@ -32,12 +35,17 @@ fn issue_token(_: Anyone<http.NoLimit>, request: Request) -> Response {
 data Choice is Json { allows_small_batch: Bool }
 
 fn show(caller: SignedIn<Text>) -> Choice {
-  Choice { allows_small_batch: database.state().source(caller.id).allows_small_batch }
+  Choice { allows_small_batch: database.state().caller(caller.id).allows_small_batch }
 }
 
 fn choose(caller: SignedIn<Text>, request: Request, choice: Choice) -> Response {
   database.write(request, caller, (state, tx) => {
-    state.sources.put(tx.user_id, Source { allows_small_batch: choice.allows_small_batch })
+    source = state.caller(tx.user_id)
+    state.sources.put(tx.user_id, Source {
+      ..source,
+      allows_small_batch: choice.allows_small_batch,
+    })
+
     http.json_of(200, choice)
   })
 }

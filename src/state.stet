@@ -12,7 +12,20 @@ import ./release { Promise, Schedule, Terms }
 // A source is known only by the SHA-256 hash of their token, in hex.
 pub type SourceId = Text
 
-pub data Source { allows_small_batch: Bool }
+// Here and in a submission, `first_round` is the first that was due after it was made, from which
+// its expiry counts. An earlier version's rows have none.
+pub data Source { allows_small_batch: Bool, first_round: Moment? = none }
+
+// The index key of a row that has no `first_round`.
+pub const earlier_version = Moment.epoch()
+
+pub data SourceIndexes { first_round: store.Index<Moment> }
+
+SourceIndexes is store.Indexes<SourceId, Source> {
+  fn add_keys(edit self, _id: SourceId, source: Source) {
+    @first_round.add(source.first_round else earlier_version)
+  }
+}
 
 // A submission's source and its id.
 pub type SubmissionKey = (SourceId, Text)
@@ -24,22 +37,31 @@ pub data Submission {
   has_warnings: Bool,
   confirmed_at: Moment? = none,
   promise: Promise? = none,
+  first_round: Moment? = none,
 }
 
 // What stands in for the fields that an earlier version's rows lack. It's saved once, in place of
 // rewriting those rows, for which a full server would have no room.
-pub data FirstOpening { promise: Promise }
+pub data FirstOpening { promise: Promise, first_round: Moment }
+
+fn FirstOpening.new(schedule: Schedule, now: Moment) -> FirstOpening {
+  FirstOpening { promise: schedule.promise(), first_round: schedule.next_round(now) }
+}
 
 pub fn Submission.kept_promise(self, first_opening: FirstOpening?) -> Promise {
   @promise else first_opening?.promise else panic("main saves the first opening")
 }
 
 // `held` goes by the random ids, so any part of it says nothing of tokens or times.
-pub data SubmissionIndexes { held: store.Index<Text> }
+pub data SubmissionIndexes { held: store.Index<Text>, drafts: store.Index<Moment> }
 
 SubmissionIndexes is store.Indexes<SubmissionKey, Submission> {
   fn add_keys(edit self, key: SubmissionKey, submission: Submission) {
-    if submission.confirmed_at is not none { @held.add(key.1) }
+    if submission.confirmed_at is none {
+      @drafts.add(submission.first_round else earlier_version)
+    } else {
+      @held.add(key.1)
+    }
   }
 }
 
@@ -52,8 +74,11 @@ BatchIndexes is store.Indexes<Text, Batch> {
   fn add_keys(edit self, _id: Text, batch: Batch) { @released_on.add(batch.released_on) }
 }
 
-// A round that has more batches to release. There's one at most.
-pub data UnfinishedRound { resumes_at: Moment }
+// A round goes through these in order, with one or more changes for each.
+pub type Stage = releasing | deleting_drafts | forgetting_tokens(cursor: Text)
+
+// A round that has more to do. There's one at most.
+pub data UnfinishedRound { resumes_at: Moment, stage: Stage = :releasing }
 
 pub data RoundIndexes { resumes: store.Due }
 
@@ -62,7 +87,7 @@ pub RoundIndexes is store.Indexes<Text, UnfinishedRound> {
 }
 
 pub type State {
-  pub sources: store.Table<SourceId, Source> = store.Table(),
+  pub sources: store.Table<SourceId, Source, store.InMemory, SourceIndexes> = store.Table(),
   pub submissions: store.Table<SubmissionKey, Submission, store.InMemory, SubmissionIndexes> =
     store.Table(),
   pub batches: store.Table<Text, Batch, store.InMemory, BatchIndexes> = store.Table(),
@@ -79,22 +104,30 @@ pub fn save_first_opening() {
   database.change(rules.no_caller(), (state, tx) => {
     tx.allow_when_full()
     if state.first_opening is none {
-      state.first_opening = FirstOpening { promise: settings.Given<Schedule>.get().promise() }
+      state.first_opening = FirstOpening(settings.Given<Schedule>.get(), tx.now)
     }
   })
 }
 
-pub fn State.source(self, id: Str) -> Source {
-  @sources.get(id) else panic("a source is never removed")
+// A token may be forgotten after its request was signed in, so that gets the same refusal.
+pub fn State.caller(self, id: Str) -> Source {
+  @sources.get(id) else fail error.new(401, "sign in to do this", code: "bad_key")
+}
+
+pub fn State.allows_small_batch(self, id: Str) -> Bool {
+  @sources.get(id)?.allows_small_batch else panic("a source stays while they have a submission")
+}
+
+pub fn State.has_expired(self, first_round: Moment?, schedule: Schedule, now: Moment) -> Bool {
+  since = first_round else @first_opening?.first_round else panic("main saves the first opening")
+  since <= now - schedule.keep_unused
 }
 
 pub State is saved_state.Stored {
   keeps_files = true
   keeps_jobs = true
 
-  fn check_caller(self, user: saved_state.AppUser, _now: Moment) {
-    if not @sources.has(user.id) { fail error.new(401) }
-  }
+  fn check_caller(self, user: saved_state.AppUser, _now: Moment) { _ = @caller(user.id) }
 
   fn rules(before: State, after: State, edit tx: Tx) {
     // A new table won't compile until it's listed here.
@@ -106,23 +139,49 @@ pub State is saved_state.Stored {
     kept_first_opening = tx.keeps_rule(
       "the first opening has the operator's settings, and never changes",
       first_opening == before.first_opening
-        or (before.first_opening is none
-          and first_opening == FirstOpening { promise: schedule.promise() }),
+        or (before.first_opening is none and first_opening == FirstOpening(schedule, tx.now)),
     )
     proved require kept_first_opening
 
     is_own_choice = sources.all_changes(before.sources, (id, was, now) => {
-      source = now else return false
-      id == tx.user_id or (was is none and not source.allows_small_batch)
+      source = now else return true
+      earlier = was
+        else return source
+          == Source { allows_small_batch: false, first_round: schedule.next_round(tx.now) }
+
+      id == tx.user_id and source.first_round == earlier.first_round
     })
 
     kept_own_choice = tx.keeps_rule(
-      "a source stays, and only they can allow or forbid a small batch",
+      "a token counts from the next round, and only its source can allow or forbid a small batch",
       is_own_choice,
     )
     proved require kept_own_choice
 
-    // A round, which has no user, may remove anyone's. The rules on releases cover that.
+    is_unused_token = sources.all_changes(before.sources, (id, was, now) => {
+      now is not none
+        or (tx.user_id == ""
+          and before.has_expired(was?.first_round, schedule, tx.now)
+          and submissions.count_under(id) == 0)
+    })
+
+    kept_unused_token =
+      tx.keeps_rule("a token stays until it has expired and has no submission", is_unused_token)
+    proved require kept_unused_token
+
+    is_expired_draft = submissions.all_changes(before.submissions, (key, was, now) => {
+      submission = was else return true
+      now is not none
+        or key.0 == tx.user_id
+        or submission.confirmed_at is not none
+        or before.has_expired(submission.first_round, schedule, tx.now)
+    })
+
+    kept_expired_draft =
+      tx.keeps_rule("a draft stays until it's withdrawn or has expired", is_expired_draft)
+    proved require kept_expired_draft
+
+    // A round, which has no user, may remove anyone's. The rules on drafts and releases cover that.
     is_own_submission = submissions.all_changes(before.submissions, (key, _, now) => {
       key.0 == tx.user_id or (tx.user_id == "" and now is none)
     })
@@ -133,7 +192,9 @@ pub State is saved_state.Stored {
 
     is_only_confirmed = submissions.all_changes(before.submissions, (_, was, now) => {
       edited = now else return true
-      draft = was else return edited.confirmed_at is none
+      draft = was
+        else return edited.confirmed_at is none
+          and edited.first_round == schedule.next_round(tx.now)
       draft.confirmed_at is none
         and edited == Submission { ..draft, confirmed_at: tx.now, promise: schedule.promise() }
     })
@@ -155,9 +216,8 @@ pub State is saved_state.Stored {
 
     (taken, released) = (taken_submissions(before, after, tx.user_id), new_batches(before, after))
     tx.guard_rule(
-      "what's taken from its source was confirmed, and is just what's in the new batch",
+      "the held submissions that are taken from their sources are just what's in the new batch",
       released.size <= 1
-        and taken.all(((_, submission)) => submission.confirmed_at is not none)
         and hashes(taken.map(((_, submission)) => copy submission.file))
           == hashes(released.flat_map(batch => copy batch.documents)),
     )
@@ -189,11 +249,14 @@ pub State is saved_state.Stored {
   }
 }
 
-// Returns the submissions that a change removed, other than those that `user_id` withdrew.
+// Returns the held submissions that a change removed, other than those that `user_id` withdrew.
 fn taken_submissions(before: State, after: State, user_id: Str) -> List<(SourceId, Submission)> {
   var taken = List<(SourceId, Submission)>()
   _ = after.submissions.all_changes(before.submissions, (key, was, now) => {
-    if was is some(submission) and now is none and key.0 != user_id {
+    if was is some(submission)
+        and submission.confirmed_at is not none
+        and now is none
+        and key.0 != user_id {
       taken.push((key.0, submission))
     }
 
@@ -227,7 +290,7 @@ fn meets_terms(
     confirmed_at = submission.confirmed_at else return false
     kept = submission.kept_promise(state.first_opening)
     [kept.terms, schedule.terms].all(terms => source_count >= terms.min_sources)
-      or (state.source(source).allows_small_batch
+      or (state.allows_small_batch(source)
         and [kept.terms, schedule.terms].all(
           terms => confirmed_at < (now - terms.long_wait).round_down(kept.period)
         ))

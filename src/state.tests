@@ -3,8 +3,10 @@
 const terms = Terms { min_sources: 3, long_wait: 240h }
 const today = Moment.from_seconds(1_800_000_000)  // It's 08:00.
 const promise = Promise { period: 24h, terms }
+const tonight = today + 16h
+const opening = FirstOpening { promise, first_round: tonight }
 
-with settings.Given = settings.give(Schedule { period: 24h, terms })
+with settings.Given = settings.give(Schedule { period: 24h, terms, keep_unused: 48h })
 
 // A submission's file holds its id, whose first letter is its source. Only "a" allows small
 // batches.
@@ -16,6 +18,7 @@ fn submission_for(id: Str, confirmed_at: Moment?) -> Submission {
     has_warnings: false,
     confirmed_at,
     promise: confirmed_at.map(_ => promise),
+    first_round: tonight,
   }
 }
 
@@ -28,7 +31,7 @@ fn batch_of(ids: [Str]) -> Batch {
 }
 
 fn box() -> State {
-  var state = State { first_opening: FirstOpening { promise } }
+  var state = State { first_opening: opening }
   for id in ["a", "b", "c"] {
     state.sources.insert(id, Source { allows_small_batch: id == "a" })
   }
@@ -76,7 +79,10 @@ test "a batch needs enough sources, or else consent and a long wait" {
 fn may_release_under(kept: Promise, ids: [Str]) -> Bool {
   var before = box()
   is_older = each(false, true)
-  if is_older { before.first_opening = FirstOpening { promise: kept } }
+  if is_older {
+    before.first_opening = FirstOpening { ..opening, promise: kept }
+  }
+
   _ = before.submissions.update(key_of(ids[0]), submission => {
     submission.promise = if is_older { none } else { kept }
   })
@@ -115,9 +121,13 @@ test "a promise is the operator's settings, and never changes" {
 
   expect not may("", state => state.first_opening = none)
   expect may_from(State {}, "", state => state.first_opening = box().first_opening)
-  expect not may_from(State {}, "", state => state.first_opening = FirstOpening { promise: weaker })
+  expect not may_from(State {}, "", state => state.first_opening = FirstOpening {
+    ..opening,
+    promise: weaker,
+  })
+
   expect not may_from(
-    State { first_opening: FirstOpening { promise: weaker } },
+    State { first_opening: FirstOpening { ..opening, promise: weaker } },
     "",
     state => state.first_opening = box().first_opening,
   )
@@ -166,8 +176,50 @@ test "a batch never changes" {
 
 test "a new source can't begin by allowing a small batch" {
   allows_small_batch = each(false, true)
-  expect may("", state => state.sources.insert("d", Source { allows_small_batch }))
-    == not allows_small_batch
+  expect may("", state => state.sources.insert("d", Source {
+    allows_small_batch,
+    first_round: tonight,
+  })) == not allows_small_batch
+}
+
+test "a token or a draft counts from the next round, and that never changes" {
+  first_round: Moment? = each(none, some(today), some(tonight - 24h), some(tonight))
+  source = Source { allows_small_batch: false, first_round }
+  draft = Submission { ..submission_for("c-2", none), first_round }
+  expect may("", state => state.sources.insert("d", source)) == (first_round == tonight)
+  expect may("c", state => state.submissions.insert(key_of("c-2"), draft))
+    == (first_round == tonight)
+  expect may("c", state => state.sources.put("c", source)) == (first_round is none)
+}
+
+test "expiry takes only a draft or a token whose time is up, and never what's held or its token" {
+  (is_expired, is_older) = (each(false, true), each(false, true))
+  since = today - 48h + if is_expired { 0ms } else { 1ms }
+  first_round: Moment? = if is_older { none } else { since }
+  var before = box()
+  if is_older {
+    before.first_opening = FirstOpening { promise, first_round: since }
+  }
+
+  for id in ["a", "d", "e"] {
+    before.sources.put(id, Source { allows_small_batch: false, first_round })
+  }
+
+  for id in ["a-old", "e-draft"] {
+    confirmed_at = before.submissions.get(key_of(id))?.confirmed_at
+    before.submissions.put(key_of(id), Submission {
+      ..submission_for(id, confirmed_at),
+      first_round,
+    })
+  }
+
+  expect may_from(before, "", state => state.submissions.remove(key_of("e-draft"))) == is_expired
+  expect may_from(before, "", state => state.sources.remove("d")) == is_expired
+  expect not may_from(before, "b", state => state.sources.remove("d"))
+  expect not may_from(before, "", state => state.submissions.remove(key_of("a-old")))
+  for id in ["a", "e"] {
+    expect not may_from(before, "", state => state.sources.remove(id))
+  }
 }
 
 test "no source can start a round" {

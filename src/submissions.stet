@@ -104,7 +104,8 @@ fn upload(caller: SignedIn<Text>, request: Request, form: multipart.Form) -> Cre
     [file.content[..]],
     database,
     (state, tx, files) => {
-      draft = Submission { file: files[0], has_warnings: not warnings.is_empty() }
+      first_round = settings.Given<Schedule>.get().next_round(tx.now)
+      draft = Submission { file: files[0], has_warnings: not warnings.is_empty(), first_round }
       add_own(edit state, tx.user_id, id, draft)
     },
   )

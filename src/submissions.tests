@@ -1,5 +1,10 @@
 const now = Moment.from_seconds(1_800_000_000)
-const schedule = Schedule { period: 24h, terms: Terms { min_sources: 3, long_wait: 72h } }
+
+const schedule = Schedule {
+  period: 24h,
+  terms: Terms { min_sources: 3, long_wait: 72h },
+  keep_unused: 72h,
+}
 
 fn new_draft() -> Submission {
   Submission { file: attachments.fake_file("memo"), has_warnings: false }

@@ -12,7 +12,7 @@ from contextlib import contextmanager
 
 REPORTER = "rita-0123456789abcdef0123"
 MAX_FILE = 32 << 20
-NO_ROUNDS = {"RELEASE_EVERY": "36500d", "LONG_WAIT": "36500d"}
+NO_ROUNDS = {"RELEASE_EVERY": "36500d", "LONG_WAIT": "36500d", "KEEP_UNUSED": "36500d"}
 QUICK_ROUNDS = {"RELEASE_EVERY": "1s"}
 
 # Each thread keeps its connection, since one for each call would use up the machine's ports.
@@ -113,7 +113,13 @@ def headers_of(response):
     return [header for header in response.getheaders() if header[0] != "date"]
 
 
-for unsafe in [{"MIN_SOURCES": "1"}, {"MIN_SOURCES": "101"}, {"RELEASE_EVERY": "0s"}, {"LONG_WAIT": "1h"}]:
+for unsafe in [
+    {"MIN_SOURCES": "1"},
+    {"MIN_SOURCES": "101"},
+    {"RELEASE_EVERY": "0s"},
+    {"LONG_WAIT": "1h"},
+    {"KEEP_UNUSED": "1h"},
+]:
     assert subprocess.run([os.environ["PROGRAM"]], env=environment(unsafe), timeout=30).returncode == 2
 
 with server(NO_ROUNDS):
