@@ -113,36 +113,41 @@ def headers_of(response):
     return [header for header in response.getheaders() if header[0] != "date"]
 
 
-for unsafe in [
-    {"MIN_SOURCES": "1"},
-    {"MIN_SOURCES": "101"},
-    {"RELEASE_EVERY": "0s"},
-    {"LONG_WAIT": "1h"},
-    {"KEEP_UNUSED": "1h"},
-]:
-    assert subprocess.run([os.environ["PROGRAM"]], env=environment(unsafe), timeout=30).returncode == 2
+def main():
+    for unsafe in [
+        {"MIN_SOURCES": "1"},
+        {"MIN_SOURCES": "101"},
+        {"RELEASE_EVERY": "0s"},
+        {"LONG_WAIT": "1h"},
+        {"KEEP_UNUSED": "1h"},
+    ]:
+        assert subprocess.run([os.environ["PROGRAM"]], env=environment(unsafe), timeout=30).returncode == 2
 
-with server(NO_ROUNDS):
-    largest = send_largest_files()
-    submit_10_000()
-    submit_10_000()
+    with server(NO_ROUNDS):
+        largest = send_largest_files()
+        submit_10_000()
+        submit_10_000()
 
-with server(QUICK_ROUNDS):
-    batches = wait_for_batches(2)
-    assert sorted(batch["document_count"] for batch in batches) == [10_000, 10_001]
-    [path] = [
-        f"/batches/{batch['id']}/{document['name']}"
-        for batch in batches
-        for document in expect(200, call("GET", f"/batches/{batch['id']}", REPORTER))["documents"]
-        if document["size"] == MAX_FILE
-    ]
-    first = call("GET", path, REPORTER)
-    assert first.body == largest
+    with server(QUICK_ROUNDS):
+        batches = wait_for_batches(2)
+        assert sorted(batch["document_count"] for batch in batches) == [10_000, 10_001]
+        [path] = [
+            f"/batches/{batch['id']}/{document['name']}"
+            for batch in batches
+            for document in expect(200, call("GET", f"/batches/{batch['id']}", REPORTER))["documents"]
+            if document["size"] == MAX_FILE
+        ]
+        first = call("GET", path, REPORTER)
+        assert first.body == largest
 
-    # A file's time on disk is when it arrived, so no header may depend on it, even through a hash.
-    large_files = [f for f in pathlib.Path("data/blobs").iterdir() if f.stat().st_size >= MAX_FILE]
-    assert len(large_files) == 3
-    for file in large_files:
-        os.utime(file, (1e9, 1e9))
-    assert headers_of(call("GET", path, REPORTER)) == headers_of(first)
-    assert first.getheader("last-modified") is None
+        # A file's time on disk is when it arrived, so no header may depend on it, even through a hash.
+        large_files = [f for f in pathlib.Path("data/blobs").iterdir() if f.stat().st_size >= MAX_FILE]
+        assert len(large_files) == 3
+        for file in large_files:
+            os.utime(file, (1e9, 1e9))
+        assert headers_of(call("GET", path, REPORTER)) == headers_of(first)
+        assert first.getheader("last-modified") is None
+
+
+if __name__ == "__main__":
+    main()
