@@ -15,6 +15,7 @@ None.
 9. My document never goes out under a lower minimum or a shorter wait than I confirmed it under.
 10. No reply carries a count of requests.
 11. Expiry never takes what I've confirmed, or the token with which I could withdraw it.
+12. However many drafts and tokens have filled the server, rounds go on releasing and expiring, and uploads then work again unaided.
 
 ## Other rules
 - A round releases one batch at most, unless 20,000 or more submissions are held. It then releases 10,000 at a time, chosen at random, until one batch can take the rest. What's confirmed or withdrawn in those seconds counts. A round that was missed while the server was down runs when it starts.
@@ -29,6 +30,7 @@ None.
 - A form with a blank word or an unknown field is refused, so that a slip can't pass for a clean file.
 - A file may have 32 MiB, and a word 200 bytes. A token may have 100 unreleased submissions. There's no limit on new tokens.
 - Idempotency keys are ignored, since they'd save addresses and replies. A repeated upload makes a second draft, and a repeated confirmation changes nothing.
+- The room that's kept for rounds stops only new tokens and uploads, so a source can still confirm, withdraw and change their choice. Expiry runs even if the round's release fails.
 - A 5xx has `x-request-id: none`, so it can't be matched to its line in the log.
 - Confirming or withdrawing a submission that has been released gets 404, since its link to the token is gone.
 - Expiry goes by the present `KEEP_UNUSED`, and counts from the round that was due next when the draft or token was made, even if `RELEASE_EVERY` has changed since. Using a token doesn't restart its count. A request whose body is still arriving when its token is forgotten gets 503, and its retry gets 401.

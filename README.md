@@ -21,7 +21,7 @@ A submission keeps the minimum and the long wait that were in force when it was 
 
 After its release, a round deletes each draft whose `KEEP_UNUSED` has passed. It then forgets each token whose own has passed, unless that still has a draft or a held submission, and the token gets 401 from then on. An earlier version's drafts and tokens count from when this one first opens the data.
 
-An upload of the largest size, 32 MiB, takes about 100 MB of memory and a few seconds to search. Give the server at least 2 GB: a round takes up to 50 MB, and if a flood has filled a smaller server's memory, rounds stop until it has more.
+The server refuses to start with less than 256 MiB of memory, which is `STET_MEMORY` if that's set, and otherwise the container's or the machine's. It keeps room for a round, so new tokens and uploads get 507 once its data takes two thirds of that less 64 MiB, which is about 150,000 submissions at the least, or once the disk has less free than twice the store's size. They work again when enough has expired. An upload of the largest size, 32 MiB, takes about 100 MB more and a few seconds to search, so give a real server 1 GB or more. If an earlier version had filled its memory, give this one a quarter more, or a large batch may wait until the flood expires.
 
 Behind a proxy, set `STET_BEHIND_PROXY` to `https` or `http`.
 
@@ -57,7 +57,11 @@ The upload's reply has `"warnings":[{"word":"Ann","offsets":[11],"has_more":fals
 - **Anything from its operator.** The data folder shows when each file arrived, and which token sent one that's still held or was released in the last day. Keep it and its backups from reporters, on an encrypted disk.
 - **Who is connecting.** Serve it over TLS or as an onion service, behind a proxy that keeps no log. It keeps no request log itself, but it does log a server error, an upload that's cut off, a call that can't be read or is to the wrong kind of route, and an overload along with an alias of the busiest tokens. Those lines have no times, so send them to a plain file, and not to a journal that adds its own.
 - **A source from someone who pads a batch.** One person can take many tokens.
-- **Uploads, from someone who fills the server's disk or memory** (see NOTES.md).
+- **Others' uploads, from someone who keeps the server full.** They may notice when its last room is taken or freed.
+
+## Limits that remain
+- **Confirmed junk or a continuing flood can fill the server.** Anyone may have tokens, what's confirmed never expires, and nobody deletes batches. A flood that has stopped keeps new uploads out until it expires.
+- **Settings are best changed just after a round.** Otherwise one round's arrivals have different terms, and may go out apart, which shows who confirmed before the change.
 
 ## What's checked
 The numbers are those of the rules in NOTES.md. The proofs take the store's word for what its tables and indexes do. They say nothing of timing, or of a call that panics, which saves nothing.
@@ -90,4 +94,5 @@ The numbers are those of the rules in NOTES.md. The proofs take the store's word
 - That taking a token gets the same reply whatever others have done, while the server has room (8). The compiler also refuses a rate limit on any route.
 - That no reply counts requests, even when memory is full or the disk fails (10).
 - That words and file names are never saved or logged (7), and that the log has no time of a call.
+- That a round expires all that's due, and that rounds go on and uploads work again after a flood has filled the disk or the least memory (12). The test of memory is slow/full_memory.py, which the gate doesn't run.
 - That each batch is on just one page of the list, and that the limits hold. test/largest.py runs the largest file and a flood through the built program.

@@ -12,6 +12,7 @@ import server/saved_state
 import ./privacy
 import ./release { Schedule }
 import ./reporters
+import ./room
 import ./rounds
 import ./sources
 import ./state { database }
@@ -74,6 +75,7 @@ pub fn serve(schedule: Schedule) {
 
   // Check the settings first, since opening the data may upgrade it, and that can't be undone.
   http_config.validate(host)
+  room.check_memory_limit()
   with settings.Given = settings.give(schedule), saved_state.Store = database.open(store_options) {
     state.save_first_opening()
     cores.each(config.core_count(port), _ => {

@@ -62,6 +62,9 @@ pub fn add_routes(edit router: http.Router<Text>) {
 
   period = settings.Given<Schedule>.get().period
   router.background(() => jobs.every(database, "release", period, begin_round))
+
+  // Expiry follows each release. This starts it even if the release fails, as for lack of room.
+  router.background(() => jobs.every(database, "expire", period, begin_expiry))
   router.background(
     () => jobs.when_due(
       database,
@@ -71,8 +74,11 @@ pub fn add_routes(edit router: http.Router<Text>) {
   )
 }
 
-// This takes the place of any round that's unfinished, since it does all that that one had left.
 fn begin_round(edit state: State, edit tx: Tx) { advance_round(edit state, edit tx, :releasing) }
+
+fn begin_expiry(edit state: State, edit tx: Tx) {
+  advance_round(edit state, edit tx, :deleting_drafts)
+}
 
 fn resume_round(edit state: State, edit tx: Tx, id: Str) {
   round = state.unfinished_rounds.get(id) else panic("a row that's due is there")
@@ -98,14 +104,18 @@ fn advance_round(edit state: State, edit tx: Tx, stage: Stage) {
       .map(rest => Stage.forgetting_tokens(rest))
   }
 
+  state.unfinished_rounds.remove(row_of(stage))
   if next is some(rest) {
-    state.unfinished_rounds.put("release", UnfinishedRound {
+    state.unfinished_rounds.put(row_of(rest), UnfinishedRound {
       resumes_at: tx.now + 1ms,
       stage: rest,
     })
-  } else {
-    state.unfinished_rounds.remove("release")
   }
+}
+
+// An expiry that begins takes the place of one that's under way, and does all that it had left.
+fn row_of(stage: Stage) -> Str {
+  if stage is :releasing { "release" } else { "expire" }
 }
 
 fn is_flooded(state: State, schedule: Schedule) -> Bool {

@@ -43,6 +43,6 @@ test "a round empties a box of any size, in batches of under 20,000, even at the
 
   var state = box_with(count), tx = saved_state.fake_tx("", now)
   begin_round(edit state, edit tx)
-  while state.unfinished_rounds.size() > 0 { resume_round(edit state, edit tx, "release") }
+  while state.unfinished_rounds.all().keys() is [id, ..] { resume_round(edit state, edit tx, id) }
   expect "{state.batches.all().values().map(batch => batch.documents.size).sorted()}" == sizes
 }

@@ -7,6 +7,7 @@ import server/http { Anyone, Request, Response, SignedIn }
 import server/rules
 import server/verbs { Verbs }
 import ./release { Schedule }
+import ./room
 import ./state { database, Source }
 
 pub fn add_routes(edit router: http.Router<Text>) {
@@ -24,6 +25,7 @@ pub fn sign_in(request: http.SignInRequest) -> auth.SignIn<Text> {
 
 // There's no limit, since sources may share an address, and its refusals would tell of the others.
 fn issue_token(_: Anyone<http.NoLimit>, request: Request) -> Response {
+  room.check()
   token = auth.new_token()
   database.write(request, rules.no_caller(), (state, tx) => {
     first_round = settings.Given<Schedule>.get().next_round(tx.now)

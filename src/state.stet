@@ -77,7 +77,7 @@ BatchIndexes is store.Indexes<Text, Batch> {
 // A round goes through these in order, with one or more changes for each.
 pub type Stage = releasing | deleting_drafts | forgetting_tokens(cursor: Text)
 
-// A round that has more to do. There's one at most.
+// A round that has more to do. There's one at most for releasing, and one for expiring.
 pub data UnfinishedRound { resumes_at: Moment, stage: Stage = :releasing }
 
 pub data RoundIndexes { resumes: store.Due }

@@ -12,6 +12,7 @@ import server/verbs { Verbs }
 import ./ids
 import ./promises
 import ./release { Schedule, Terms }
+import ./room
 import ./state { database, FirstOpening, State, Submission }
 import ./words { Warning }
 
@@ -90,6 +91,7 @@ fn upload(caller: SignedIn<Text>, request: Request, form: multipart.Form) -> Cre
 
   file = only_file(form)
   searched = words_to_search(form.fields, file.header.client_file_name)
+  room.check()
   warnings = request.compute(() => words.warnings(file.content, searched))
 
   // The store remembers a file's owner for as long as it has the file. So that's a throwaway name,
