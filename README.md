@@ -71,10 +71,12 @@ The numbers are those of the rules in NOTES.md. The proofs take the store's word
 - A confirmation saves the operator's settings of that moment, and they never change afterward. Nor do those of the first opening, which older rows go by (9).
 - A batch's documents are just the confirmed files that were taken from their sources in the same change, once each. It has nothing else but the day of its release and the terms, and never changes afterward (3, 4, 5).
 - Only a source can add, confirm or withdraw their submissions, or change their choice, which begins as no small batch. A submission begins as a draft, and its one edit is to be confirmed (4).
+- A held submission goes only into a batch or by its source's withdrawal, and a token is forgotten only if it has no submission left (11).
+- A draft or a token is saved with the round that's due next, and expires no sooner than `KEEP_UNUSED` after that. For a token, the proof rests on the round's testing each one that the index gives it.
 
 **Proved of a round:**
-- Whatever the terms would let out together goes out, unless the box is flooded (5). That a flood is 20,000 submissions, and goes out in one round too, is only tested. That the store lists no submission twice is checked in each round.
-- Two boxes that differ only in tokens, ids, drafts, and the times and order of confirmation within a round release the same submissions, unless they're flooded (3). That the shuffle makes every order as likely as any other is only tested.
+- Whatever its submissions' own terms would let out together goes out, unless the box is flooded (5). That a flood is 20,000 submissions, and goes out in one round too, is only tested. That the store lists no submission twice is checked in each round.
+- Two boxes that differ only in tokens, ids, drafts, and the times and order of confirmation within a round release the same submissions, unless they're flooded (3). That takes each submission to have been confirmed under the same settings in both. That the shuffle makes every order as likely as any other is only tested.
 
 **Proved of the functions that make the replies:**
 - What a reporter is sent, including a refusal, depends on nothing that's stored but the batches (3, 4).

@@ -24,6 +24,10 @@ pub fn forget_tokens(edit state: State, cursor: Str, schedule: Schedule, now: Mo
     .through(now - schedule.keep_unused)
     .page(cursor, schedule.sweep_size, (id, _) => some(copy id))
   for id in page.items {
+    if not state.has_expired(state.sources.get(id)?.first_round, schedule, now) {
+      panic("the page has only expired tokens")
+    }
+
     if state.submissions.count_under(id) == 0 { state.sources.remove(id) }
   }
 

@@ -125,6 +125,14 @@ fn is_flooded(state: State, schedule: Schedule) -> Bool {
 fn release_batch(edit state: State, schedule: Schedule, now: Moment) {
   claim identical(state.sources, old state.sources)
   claim state.first_opening == old state.first_opening
+  claim every id: Text {
+    if state.batches.row(id) is some(batch) and (old state).batches.row(id) is none {
+      batch.released_on == time.date(now)
+        and batch.terms == schedule.terms
+        and not batch.documents.is_empty()
+    }
+  }
+
   claim if is_flooded(old state, schedule) {
     promises.is_fair_release(old state, state, schedule, now)
   } else {
