@@ -17,7 +17,7 @@ An HTTP drop box for a newsroom's confidential sources. A source uploads a file 
 | `RELEASE_EVERY` | `24h` | The time between rounds, which by default are at midnight UTC. Reporters can place an arrival this closely, so keep it long |
 | `HOST`, `PORT`, `DATA` | `127.0.0.1`, 8080, `data` | Where it listens, and where it saves |
 
-A submission keeps the minimum and the long wait that were in force when it was first confirmed. Its *own* minimum is the greater of that one and the present one, and so is its own long wait. A round releases the largest set in which each submission either has its own minimum of different tokens, or has had its own long wait and is from a source who allows small batches. What an earlier version held keeps the settings with which this one first opens the data, so start it first with the settings that those sources were shown.
+A submission keeps the minimum and the long wait that were in force when it was first confirmed. Its *own* minimum is the greater of that one and the present one, and so is its own long wait. A round releases the largest set in which each submission either has its own minimum of different tokens, or has had its own long wait and is from a source who allows small batches. What an earlier version held keeps the settings with which this one first opens the data, so start it first with the settings that those sources were shown. An earlier version can't open the data after that.
 
 After its release, a round deletes each draft whose `KEEP_UNUSED` has passed. It then forgets each token whose own has passed, unless that still has a draft or a held submission, and the token gets 401 from then on. An earlier version's drafts and tokens count from when this one first opens the data.
 

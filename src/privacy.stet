@@ -194,8 +194,6 @@ proof fn partners_go_out(
   promises.count_no_more(keys.map(key => key.0), own.map(key => key.0))
   same_grouping_counts_alike(own.map(key => key.0), partners.map(key => key.0))
   prove promises.is_due(b.state, partners, schedule, now)
-  prove every key in partners { b_after.submissions.row(key) is none }
-  prove every at in places { b_after.submissions.row(b.held[at]) is none }
 }
 
 spec fn places_of(keys: [SubmissionKey], held: [SubmissionKey]) -> [Int] {

@@ -111,15 +111,10 @@ pub spec fn may_go_together(group: [Text], held: [Held], now: Moment) -> Bool {
 fn count_sources(held: [Held]) -> Size {
   claim result == sources_of(held).size()
 
-  sources = Set.of(held.map(each => copy each.source))
-  proof pigeonhole(sources.keys(), source => source, sources_of(held).keys())
-  proof pigeonhole(sources_of(held).keys(), source => source, sources.keys())
-  sources.size
+  Set.of(held.map(each => copy each.source)).size
 }
 
-pub spec fn sources_of(held: [Held]) -> SpecSet<Text> {
-  SpecSet.of(held.map(each => copy each.source))
-}
+spec fn sources_of(held: [Held]) -> SpecSet<Text> { SpecSet.of(held.map(each => copy each.source)) }
 
 // A Fisher-Yates shuffle that draws each step from the system, so that there's no seed from which
 // a reporter could work out the order that it began with.
