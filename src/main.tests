@@ -385,6 +385,7 @@ fn Model.end_day(edit self) {
 test "reporters get just what a plain model of the spec releases" (actions: Actions) {
   set_time_limit(120s)
   with_server(() => {
+    start(["KEEP_UNUSED=90d"])  // No run is that long. Expiry has its own model, in expiry.tests.
     clients = Person.all.map(person => new_source(person.name))
     var model = Model {}
     for step, action in actions + [Action.three_days, :one_day] {
