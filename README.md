@@ -21,7 +21,7 @@ A submission keeps the minimum and the long wait that were in force when it was 
 
 After its release, a round deletes each draft whose `KEEP_UNUSED` has passed. It then forgets each token whose own has passed, unless that still has a draft or a held submission, and the token gets 401 from then on. An earlier version's drafts and tokens count from when this one first opens the data.
 
-The server refuses to start with less than 256 MiB of memory, which is `STET_MEMORY` if that's set, and otherwise the container's or the machine's. It keeps room for a round, so new tokens and uploads get 507 once its data takes two thirds of that less 64 MiB, which is about 150,000 submissions at the least, or once the disk has less free than twice the store's size. They work again when enough has expired. An upload of the largest size, 32 MiB, takes about 100 MB more and a few seconds to search, so give a real server 1 GB or more. If an earlier version had filled its memory, give this one a quarter more, or a large batch may wait until the flood expires.
+The server refuses to start with less than 320 MiB of memory, which is `STET_MEMORY` if that's set, and otherwise the container's or the machine's. It keeps room for a round, so new tokens and uploads get 507 once its data takes two thirds of that less 64 MiB, which is about 200,000 submissions at the least, or once the disk has less free than twice the store's size. They work again when enough has expired. An upload of the largest size, 32 MiB, takes up to 160 MB more and a few seconds to search, so give a real server 1 GB or more. If an earlier version had filled its memory, give this one a quarter more, or a large batch may wait until the flood expires.
 
 Behind a proxy, set `STET_BEHIND_PROXY` to `https` or `http`.
 

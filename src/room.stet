@@ -9,14 +9,14 @@ import ./state { database }
 // Releasing the largest batch takes about 45 MB.
 const round_memory = 64 << 20
 
-// This leaves room for about 150,000 submissions.
-const least_memory = 256 << 20
+// With less, the largest upload, which takes up to 160 MB, may not fit once a flood has expired.
+const least_memory = 320 << 20
 
 pub fn check_memory_limit() {
   if runtime.read(:memory_limit) is some(limit) and limit < least_memory {
     fail settings.invalid(
       "STET_MEMORY",
-      "has to be at least 256M, so that a flood can't stop rounds",
+      "has to be at least 320M, so that it can recover from a flood",
     )
   }
 }

@@ -120,7 +120,7 @@ def main():
         {"RELEASE_EVERY": "0s"},
         {"LONG_WAIT": "1h"},
         {"KEEP_UNUSED": "1h"},
-        {"STET_MEMORY": "255M"},
+        {"STET_MEMORY": "319M"},
     ]:
         assert subprocess.run([os.environ["PROGRAM"]], env=environment(unsafe), timeout=30).returncode == 2
 
