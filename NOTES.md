@@ -1,7 +1,8 @@
 # Notes
 
 ## Open questions
-None.
+- Is a 7z, RAR, xz or tar file `unreadable`, as "packed in a way not given above", or `not_text`? It's `not_text`, since the server doesn't tell it from a picture. `unreadable` is for such a packing inside a ZIP or a mail.
+- Which part of a damaged gzip is `unreadable`? It's the gzip itself, as with `limit`, and what came before the damage is searched as `contents`.
 
 ## Rules that must always hold
 1. My document goes out in a batch below its own minimum only if I allowed that, and only after its own long wait. A batch is below the operator's present minimum only if every source in it allowed that.
@@ -16,6 +17,9 @@ None.
 10. No reply carries a count of requests.
 11. Expiry never takes what I've confirmed, or the token with which I could withdraw it.
 12. However many drafts and tokens have filled the server, rounds go on releasing and expiring, and uploads then work again unaided.
+13. If a part of my file has a word that I listed, or couldn't be searched, I'm told which before I can confirm.
+14. The names of my file's parts, and what's unpacked from them, are never saved or logged.
+15. No packed file, however it's made, stops the server or its rounds.
 
 ## Other rules
 - A round releases one batch at most, unless 20,000 or more submissions are held. It then releases 10,000 at a time, chosen at random, until one batch can take the rest. What's confirmed or withdrawn in those seconds counts. A round that was missed while the server was down runs when it starts.
@@ -25,8 +29,14 @@ None.
 - A batch shows the day of its release, and a document has no date of its own. Nobody can delete a batch.
 - Words are listed with each upload, since they aren't kept. To search for others, withdraw the file and upload it again.
 - The file's own name is searched for as if it were a listed word.
-- A word matches inside longer ones, in UTF-8, Latin-1 and UTF-16. Case, accents and invisible characters such as a soft hyphen make no difference, except that an accent in Latin-1 text has to be in the word as it's listed. Spaces around a word are dropped, and those inside it have to match exactly.
+- A word matches inside longer ones, in UTF-8, Latin-1, Windows-1252 and UTF-16. Case, accents and invisible characters such as a soft hyphen make no difference, except that an accent in plain Latin-1 or Windows-1252 text has to be in the word as it's listed. Any run of white space matches any other, and `'`, `‘` and `’` match each other.
+- Spaces around a word are dropped. A word with a line break inside it is refused, since it may be two words.
 - A warning lists a word's first 1,000 places. Each is the offset of a byte of its first character, counted from 0.
+- Parts are opened in the file's order, each with all that's in it before the next. Every ZIP entry, body, attachment and Flate stream counts toward the 1,000 parts, and toward the 64 MiB even if it wasn't compressed. What comes before a limit or any damage is still searched.
+- A ZIP is `unreadable` if it has bytes that its directory doesn't account for, and any entries there are searched too. One that doesn't begin the file isn't opened. An entry's name is read as UTF-8, or else as code page 437.
+- A mail may begin with a mailbox's `From ` line. A word in any of its encoded headers, including an attachment's name, is reported for the mail itself. An attached mail is a part like any other.
+- A mail is `unreadable` if it's cut short, has a header in an unknown charset, or has parts that no boundary leads to, as a mailbox of several does. It's `limit` if a header has over 1 MiB, or its multiparts nest over 100 deep.
+- In XML or HTML, a comment and CDATA's brackets count as tags, and what's inside them is searched too. White space between two tags is white space.
 - A form with a blank word or an unknown field is refused, so that a slip can't pass for a clean file.
 - A file may have 32 MiB, and a word 200 bytes. A token may have 100 unreleased submissions. There's no limit on new tokens.
 - Idempotency keys are ignored, since they'd save addresses and replies. A repeated upload makes a second draft, and a repeated confirmation changes nothing.
