@@ -1,5 +1,5 @@
 // Turns a file and a word into text that's the same for every way of writing a name: in any case,
-// with or without accents, and with or without invisible characters.
+// with or without accents or invisible characters, and with any white space.
 import unicode
 
 pub type Encoding = utf8 | latin1 | utf16_le | utf16_be
@@ -16,7 +16,7 @@ const alignments: List<(Encoding, Size)> = [
 ]
 
 // Folded text takes many times the memory of its bytes, so a file is read a window at a time. Each
-// overlaps the next by more than the longest file name takes in UTF-16.
+// overlaps the next by more folded text than the longest file name has.
 pub const window_bytes = 512 << 10
 const overlap_bytes = 32 << 10
 
@@ -25,12 +25,29 @@ pub data Reading { encoding: Encoding, from: Int, to: Int }
 
 pub fn readings(contents: [u8]) -> List<Reading> {
   var result = List<Reading>()
-  for from in 0..contents.size by window_bytes {
-    to = min(from + window_bytes + overlap_bytes, contents.size)
-    for (encoding, skip) in alignments { result.push(Reading { encoding, from: from + skip, to }) }
+  for (encoding, skip) in alignments {
+    var from: Int = skip, to = 0
+    while to < contents.size {
+      // A long run of white space makes a long overlap, and the next window takes all of it.
+      next = max(from + window_bytes, to)
+      to = end_of_overlap(contents, next, encoding)
+      result.push(Reading { encoding, from, to })
+      from = next
+    }
   }
 
   result
+}
+
+fn end_of_overlap(contents: [u8], from: Int, encoding: Encoding) -> Int {
+  var text = List<u8>(), at = from
+  while text.size < overlap_bytes {
+    (char, size) = decode(contents, at, encoding) else return contents.size
+    push_folded(edit text, char, encoding)
+    at += size
+  }
+
+  at
 }
 
 // For each byte of `text`, `places` has the offset in the file of the character that it came from.
@@ -95,8 +112,12 @@ fn decode_utf16(unit: u16, next: u16?) -> (Char, Size) {
 
 fn push_folded(edit text: List<u8>, char: Char, encoding: Encoding) {
   code = Int(char)
-  if code < 0x80 {
+  if ' ' < char < '\u{80}' {
     text.push(u8(code).lower_ascii())
+  } else if char.is_space() {
+    if text.last() != ' ' { text.push(' ') }
+  } else if code < ' ' {
+    text.push(u8(code))
   } else if encoding is :latin1 and code is 0xc0..=0xff {
     // These keep their accents. The é of UTF-8 reads as Ã© here, so "année" would have an Anna.
     text.extend(latin1_letters[code - 0xc0])

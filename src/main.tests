@@ -51,7 +51,7 @@ test "a token is never saved, and a source's requests are never logged" {
 
 test "an upload is answered with the places of the source's words, and of the file's name" {
   with_server(() => {
-    reply = upload(new_source("ann"), "By ANN. Saved as {file_name}", [" Ann ", "Bo", "Ann"])
+    reply = upload(new_source("ann"), "By ANN. Saved as {file_name}", [" Ann ", "Bo\n", "Ann"])
     expect reply.status() == 201
     expect reply.json_at("submission.has_warnings") == "true"
     expect reply.int_at("warnings.size") == 2
@@ -69,6 +69,10 @@ test "a form that can't be searched as its source meant is refused" {
     expect post_form(ann, [file, :file("word", "words.txt", "text/plain", "Ann")]).status() == 400
     expect post_form(ann, [:field("word", "Ann")]).status() == 400
     expect upload(ann, "memo", [" "]).status() == 400
+    for line_break in ["\n", "\r\n", "\r", "\u{b}", "\u{c}", "\u{85}", "\u{2028}", "\u{2029}"] {
+      expect upload(ann, "memo", ["Ann{line_break}Smith"]).status() == 400
+    }
+
     expect upload(ann, "memo", ["a".repeat(201)]).status() == 400
     expect upload(ann, "memo", List.filled(51, "Ann")).status() == 400
     expect count_submissions(ann) == 0

@@ -155,12 +155,18 @@ fn words_to_search(fields: multipart.Fields, file_name: Str) -> List<Text> {
       fail error.bad_request("A word has to have 1 to {max_word_bytes} bytes.")
     }
 
+    if word.chars.any(char => is_line_break(char)) {
+      fail error.bad_request("A word can't have a line break. Send each in a field of its own.")
+    }
+
     searched.push_unique(copy word)
   }
 
   if not file_name.is_empty() { searched.push_unique(copy file_name) }
   searched
 }
+
+fn is_line_break(char: Char) -> Bool { char is '\n'..='\r' | '\u{85}' | '\u{2028}' | '\u{2029}' }
 
 pub data SubmissionList is Json { submissions: List<SubmissionView> }
 

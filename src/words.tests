@@ -71,6 +71,21 @@ test "a word is found once where two windows of a large file meet" {
   expect offsets(contents, "Zoë") == [padding + place]
 }
 
+test "any run of white space matches any other, but not the lack of one" {
+  runs = [" ", "\t", "\r\n  ", "\u{a0}", "\u{85}", "\u{2028}\u{3000}", " \u{200b} "]
+  expect is_found("Ann{each(runs)}Smith", "Ann{each(runs)}Smith", each(Encoding.all))
+  expect offsets("AnnSmith", "Ann Smith") == [] and offsets("Ann Smith", "AnnSmith") == []
+}
+
+test "a run of white space may be longer than a window" {
+  gap = " \n".repeat(folding.window_bytes + 20_000)
+  (written, place) = file_with("Ann{gap}Smith. Ann Smith", each(Encoding.utf8, :utf16_be))
+    else panic("each has these letters")
+  padding = folding.window_bytes - 10
+  found = offsets(List.filled(padding, u8('.')) + written, "Ann Smith")
+  expect found.size == 2 and found[0] == padding + place
+}
+
 test "a warning says when it leaves offsets out" {
   count = each(1_000, 1_001)
   expect warnings("a".repeat(count), ["a"])
