@@ -1,7 +1,8 @@
 // Turns a file and a word into text that's the same for every way of writing a name: in any case,
-// with or without accents or invisible characters, and with any white space.
+// with or without accents or invisible characters, and with any white space or apostrophe.
 import unicode
 
+// `latin1` includes the letters and marks that Windows-1252 has in place of control characters.
 pub type Encoding = utf8 | latin1 | utf16_le | utf16_be
 
 // A file may hold text in several encodings at once, as a PDF or a photo's metadata does. So it's
@@ -78,7 +79,9 @@ pub fn fold(contents: [u8], reading: Reading) -> Folded {
 pub fn patterns(word: Str, encoding: Encoding) -> List<List<u8>> {
   var result = List<List<u8>>()
   small = unicode.lower_simple(word)  // Latin-1 has a ÿ, but not its capital.
-  for spelling in [copy small, unicode.nfc(small), unicode.nfd(small)] {
+  composed = unicode.nfc(small)
+  without_carons = composed.replace("š", "s").replace("ž", "z")  // Latin-1 itself has neither.
+  for spelling in [copy small, composed, without_carons, unicode.nfd(small)] {
     var pattern = List<u8>()
     for char in spelling.chars { push_folded(edit pattern, char, encoding) }
     if not pattern.is_empty() { result.push_unique(pattern) }
@@ -90,12 +93,15 @@ pub fn patterns(word: Str, encoding: Encoding) -> List<List<u8>> {
 // This stands for bytes that aren't a character.
 const unreadable: Char = '\u{fffd}'
 
+// The characters from 0x80 on. 0x85 stays Latin-1's line break, and isn't taken for an ellipsis.
+const windows_1252 = "€\u{81}‚ƒ„\u{85}†‡ˆ‰Š‹Œ\u{8d}Ž\u{8f}\u{90}‘’“”•–—˜™š›œ\u{9d}žŸ".char_list()
+
 // Returns the character at an offset and its size, or none at the end of the file.
 fn decode(contents: [u8], at: Int, encoding: Encoding) -> (Char, Size)? {
   byte = try contents.get(at)
   match encoding {
     :utf8 => contents.decode_char(at) else (unreadable, 1)
-    :latin1 => (Char(byte), 1)
+    :latin1 => (if byte is 0x80..=0x9f { windows_1252[byte - 0x80] } else { Char(byte) }, 1)
     :utf16_le => decode_utf16(try contents.le16(at), contents.le16(at + 2))
     :utf16_be => decode_utf16(try contents.be16(at), contents.be16(at + 2))
   }
@@ -121,6 +127,8 @@ fn push_folded(edit text: List<u8>, char: Char, encoding: Encoding) {
   } else if encoding is :latin1 and code is 0xc0..=0xff {
     // These keep their accents. The é of UTF-8 reads as Ã© here, so "année" would have an Anna.
     text.extend(latin1_letters[code - 0xc0])
+  } else if encoding is :latin1 and char is 'Š' | 'š' | 'Ž' | 'ž' | 'Ÿ' {
+    text.extend(if char is 'Š' | 'š' { "š" } else if char is 'Ž' | 'ž' { "ž" } else { "ÿ" })
   } else if code < common_chars.size {
     text.extend(common_chars[code])
   } else {
@@ -138,7 +146,11 @@ fn fold_char(char: Char) -> Text {
   for part in unicode.nfd(unicode.fold_full("{char}")).chars {
     is_accent = part is '\u{300}'..='\u{36f}'
     if is_accent or unicode.is_default_ignorable(part) { continue }
-    folded.push_char(if part == 'ı' { 'i' } else { part })  // Its capital is a plain I.
+    folded.push_char(match part {
+      'ı' => 'i'  // Its capital is a plain I.
+      '‘' | '’' => '\''
+      else => part
+    })
   }
 
   folded

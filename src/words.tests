@@ -77,6 +77,33 @@ test "any run of white space matches any other, but not the lack of one" {
   expect offsets("AnnSmith", "Ann Smith") == [] and offsets("Ann Smith", "AnnSmith") == []
 }
 
+test "straight and curly apostrophes match each other" {
+  marks = ["'", "‘", "’"]
+  listed = "O{each(marks)}Brien"
+  expect is_found("O{each(marks)}Brien", listed, each(Encoding.all))
+  expect offsets(concat(["O", [each(u8(0x91), 0x92)], "Brien"]), listed) == [0]
+  expect offsets("OBrien", listed) == []
+}
+
+test "Windows-1252's letters are found as Latin-1's are" {
+  (byte, letter) = each(
+    (u8(0x8a), "š"),
+    (0x9a, "Š"),
+    (0x8c, "œ"),
+    (0x9c, "Œ"),
+    (0x8e, "ž"),
+    (0x9e, "Z\u{30c}"),
+    (0x9f, "ÿ"),
+    (0xff, "Ÿ"),
+    (0x83, "Ƒ"),
+  )
+
+  expect offsets(['.', byte, 0xe1, 'R', 'K', 'A'], "{letter}árka") == [1]
+}
+
+expect offsets(['S', 0xe1, 'r', 'k', 'a'], "Šárka") == [0]
+expect offsets("Úimon", "Simon") == []  // The second byte of Ú is Windows-1252's š.
+
 test "a run of white space may be longer than a window" {
   gap = " \n".repeat(folding.window_bytes + 20_000)
   (written, place) = file_with("Ann{gap}Smith. Ann Smith", each(Encoding.utf8, :utf16_be))
