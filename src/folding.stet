@@ -5,6 +5,20 @@ import unicode
 // `latin1` includes the letters and marks that Windows-1252 has in place of control characters.
 pub type Encoding = utf8 | latin1 | utf16_le | utf16_be
 
+// Returns the kind of UTF-16 that a file's byte order mark says it's in, if it has one.
+pub fn marked_utf16(contents: [u8]) -> Encoding? {
+  match try contents.be16(0) {
+    0xfffe => :utf16_le
+    0xfeff => :utf16_be
+    else => none
+  }
+}
+
+pub fn is_text(contents: [u8]) -> Bool {
+  marked_utf16(contents) is not none
+    or contents.all(byte => byte >= ' ' or byte is '\t' | '\n' | 0x0c | '\r')
+}
+
 // A file may hold text in several encodings at once, as a PDF or a photo's metadata does. So it's
 // read in each, and as UTF-16 from both an even offset and an odd one.
 const alignments: List<(Encoding, Size)> = [

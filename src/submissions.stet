@@ -10,6 +10,7 @@ import server/attachments
 import server/http { Created, Request, Response, SignedIn }
 import server/verbs { Verbs }
 import ./ids
+import ./parts { Unsearched }
 import ./promises
 import ./release { Schedule, Terms }
 import ./room
@@ -69,7 +70,12 @@ fn view(
   }
 }
 
-data Receipt is Json { submission: SubmissionView, warnings: List<Warning>, caution: Literal }
+data Receipt is Json {
+  submission: SubmissionView,
+  warnings: List<Warning>,
+  unsearched: List<Unsearched>,
+  caution: Literal,
+}
 
 const caution: Literal = "Only the file's raw bytes were searched. A word can still be hidden in a picture or in compressed data, as in most PDF, Word and ZIP files."
 
@@ -93,6 +99,8 @@ fn upload(caller: SignedIn<Text>, request: Request, form: multipart.Form) -> Cre
   searched = words_to_search(form.fields, file.header.client_file_name)
   room.check()
   warnings = request.compute(() => words.warnings(file.content, searched))
+  report = request.compute(() => parts.inspect(file.content))
+  has_warnings = not (warnings.is_empty() and report.is_empty())
 
   // The store remembers a file's owner for as long as it has the file. So that's a throwaway name,
   // and not the source, who would otherwise stay linked to the document after its release.
@@ -107,12 +115,12 @@ fn upload(caller: SignedIn<Text>, request: Request, form: multipart.Form) -> Cre
     database,
     (state, tx, files) => {
       first_round = settings.Given<Schedule>.get().next_round(tx.now)
-      draft = Submission { file: files[0], has_warnings: not warnings.is_empty(), first_round }
+      draft = Submission { file: files[0], has_warnings, first_round }
       add_own(edit state, tx.user_id, id, draft)
     },
   )
 
-  Created(Receipt { submission: saved, warnings, caution })
+  Created(Receipt { submission: saved, warnings, unsearched: report.unsearched, caution })
 }
 
 pub fn add_own(edit state: State, source: Str, id: Str, draft: Submission) -> SubmissionView {
