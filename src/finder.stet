@@ -1,0 +1,59 @@
+// Finds which of a source's words occur in a part of their file. It finds the same ones as
+// words.stet, which also says where, but takes a pass for each word. An upload may unpack to too
+// much for that.
+import ./automaton { Automaton, State }
+import ./folding { Encoding }
+
+// For each word, whether it has been found.
+pub type Found = List<Bool>
+
+// `owners` has the index of the word that each of the automaton's patterns spells.
+type Spellings { automaton: Automaton, owners: List<Int> }
+
+fn Spellings.new(words: [Text], encoding: Encoding) -> Spellings {
+  var patterns = List<List<u8>>(), owners = List<Int>()
+  for index, word in words {
+    patterns.append(folding.patterns(word, encoding))
+    owners.grow_to(patterns.size, index)
+  }
+
+  Spellings { automaton: Automaton(patterns), owners }
+}
+
+// Words fold alike in every encoding but Latin-1.
+pub type Finder { pub readonly words: [Text], unicode: Spellings, latin1: Spellings }
+
+pub fn Finder.new(words: [Text]) -> Finder {
+  Finder { words, unicode: Spellings(words, :utf8), latin1: Spellings(words, :latin1) }
+}
+
+pub fn Finder.find_in_bytes(self, contents: [u8]) -> Found {
+  var found = @words.map(word => contents.contains(word))
+  for reading in folding.readings(contents) {
+    var scan = Scan(if reading.encoding is :latin1 { @latin1 } else { @unicode })
+    for byte in folding.fold(contents, reading).text { scan.push(byte) }
+    scan.mark(edit found)
+  }
+
+  found
+}
+
+// A pass over folded text. `reached` says which of the automaton's endings it has come to.
+type Scan { spellings: read Spellings, state: State, reached: List<Bool> }
+
+fn Scan.new(spellings: Spellings) -> Scan {
+  reached = List.filled(spellings.automaton.endings.size, false)
+  Scan { spellings, state: automaton.start, reached }
+}
+
+inline fn Scan.push(edit self, byte: u8) {
+  @state = @spellings.automaton.step(@state, byte)
+  @reached[@spellings.automaton.ending(@state)] = true
+}
+
+fn Scan.mark(self, edit found: Found) {
+  for at, patterns in @spellings.automaton.endings {
+    if not @reached[at] { continue }
+    for pattern in patterns { found[@spellings.owners[pattern]] = true }
+  }
+}
