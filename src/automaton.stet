@@ -77,7 +77,8 @@ fn Automaton.link(edit self, parent: State, byte: u8) -> State {
   if own == 0 {
     @nodes[state].ending = inherited
   } else {
-    @endings[own] = @endings[own] + @endings[inherited]
+    shorter = @endings[inherited]
+    @endings[own].extend(shorter)
   }
 
   state

@@ -1,7 +1,7 @@
 // What the real server tells a source about a file's parts.
 import multipart
 import server/scenarios { Reply, TestClient }
-import ./samples { jpeg }
+import ./samples { gzipped, jpeg, note }
 import ./scenes { confirm, new_source, post_form, with_server }
 
 with scenarios
@@ -17,11 +17,18 @@ fn send(source: TestClient, contents: [u8], listed: [Str] = ["Ann Smith"]) -> Re
 fn path_of(reply: Reply) -> Text { "/submissions/{reply.text_at("submission.id")}" }
 
 // Checks the reply's lists, and that the draft needs `accepts_warnings` just if one has an entry.
-fn expect_told(source: TestClient, reply: Reply, warnings: Str = "[]", unsearched: Str = "[]") {
+fn expect_told(
+  source: TestClient,
+  reply: Reply,
+  warnings: Str = "[]",
+  inside: Str = "[]",
+  unsearched: Str = "[]",
+) {
   expect reply.json_at("warnings") == warnings
+  expect reply.json_at("inside") == inside
   expect reply.json_at("unsearched") == unsearched
 
-  has_warnings = [warnings, unsearched].any(list => list != "[]")
+  has_warnings = [warnings, inside, unsearched].any(list => list != "[]")
   expect reply.json_at("submission.has_warnings") == "{has_warnings}"
   expect confirm(source, path_of(reply)).status() == if has_warnings { 409 } else { 200 }
 }
@@ -48,6 +55,26 @@ test "names are matched as people write them" {
       ann,
       send(ann, [0x8a, 'i', 'm', 'o', 'n'], ["Šimon"]),
       warnings: `[{"word":"Šimon","offsets":[0],"has_more":false}]`,
+    )
+  })
+}
+
+test "opening stops at four levels" {
+  with_server(() => {
+    ann = new_source("ann")
+    part = `"part":["contents","contents","contents","contents"]`
+    expect_told(ann, send(ann, gzipped(note, 4)), inside: "[\{{part},\"words\":[\"Ann Smith\"]}]")
+    expect_told(ann, send(ann, gzipped(note, 5)), unsearched: "[\{{part},\"reason\":\"limit\"}]")
+  })
+}
+
+test "the file's name is searched for in its parts, after the listed words" {
+  with_server(() => {
+    ann = new_source("ann")
+    expect_told(
+      ann,
+      send(ann, gzipped("Saved as upload.bin. {note}")),
+      inside: `[{"part":["contents"],"words":["Ann Smith","upload.bin"]}]`,
     )
   })
 }

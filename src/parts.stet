@@ -1,17 +1,94 @@
-// Says which parts of a file couldn't be searched.
+// Opens a file, and the parts inside it in turn. It says which have a source's words, and which
+// couldn't be searched.
 import json { Json }
+import ./finder { Finder, Found }
 import ./folding
+import ./packing { Entry, Listing, Reason }
 
-pub type Reason = not_text
+const max_levels = 4
+const max_parts = 1_000
+const max_unpacked_bytes = 64 << 20
+const max_name_bytes = 200
 
 // A `part` has the names that lead to it, outermost first. The file itself has none.
+pub data Inside is Json { part: List<Text>, words: List<Text> }
 pub data Unsearched is Json { part: List<Text>, reason: Reason }
 
-pub data Report { unsearched: List<Unsearched> = [] }
+pub data Report { inside: List<Inside> = [], unsearched: List<Unsearched> = [] }
 
-pub fn Report.is_empty(self) -> Bool { @unsearched.is_empty() }
+pub fn Report.is_empty(self) -> Bool { @inside.is_empty() and @unsearched.is_empty() }
 
-pub fn inspect(contents: [u8]) -> Report {
-  if folding.is_text(contents) { return Report {} }
-  Report { unsearched: [Unsearched { part: [], reason: :not_text }] }
+// The file's own bytes aren't searched here, since `words.warnings` has done that.
+pub fn inspect(contents: [u8], words: [Text], max_bytes: Size = max_unpacked_bytes) -> Report {
+  finder = Finder(words)
+  file = Part { path: [], found: words.map(_ => false) }
+  var walk = Walk { finder, parts: [file], bytes_left: max_bytes }
+  walk.open(0, contents)
+
+  var report = Report {}
+  for part in walk.parts {
+    var found = List<Text>()
+    for index, word in words {
+      if part.found[index] { found.push(word) }
+    }
+
+    if not found.is_empty() { report.inside.push(Inside { part: part.path, words: found }) }
+    if part.reason is some(reason) {
+      report.unsearched.push(Unsearched { part: part.path, reason })
+    }
+  }
+
+  report
+}
+
+type Part { path: List<Text>, found: Found, reason: Reason? = none }
+
+// `parts` begins with the file itself, and has each container before what's in it. `has_run_out`
+// says that a part didn't fit in `bytes_left`.
+type Walk { finder: read Finder, parts: List<Part>, bytes_left: Size, has_run_out: Bool = false }
+
+fn Walk.flag(edit self, at: Int, reason: Reason) {
+  edit part = @parts[at]
+  if part.reason is some(earlier) and Int(earlier) <= Int(reason) { return }
+  part.reason = reason
+}
+
+type Format = gzip
+
+fn format_of(contents: [u8]) -> Format? {
+  if contents.starts_with([0x1f, 0x8b]) { :gzip } else { none }
+}
+
+fn Walk.open(edit self, at: Int, contents: [u8]) {
+  format = format_of(contents) else {
+    if not folding.is_text(contents) { @flag(at, :not_text) }
+    return
+  }
+
+  if @parts[at].path.size == max_levels or @has_run_out { return @flag(at, :limit) }
+
+  listing = match format {
+    :gzip => Listing { entries: [Entry { name: "contents", packing: :gzip, packed: contents }] }
+  }
+
+  if listing.flaw is some(reason) { @flag(at, reason) }
+  for entry in listing.entries {
+    if @parts.size > max_parts or @has_run_out { return @flag(at, :limit) }
+    @open_entry(at, entry)
+  }
+}
+
+fn Walk.open_entry(edit self, container: Int, entry: Entry) {
+  unpacked = entry.unpack(@bytes_left)
+  @bytes_left -= unpacked.bytes.size
+  if unpacked.is_cut {
+    @has_run_out = true
+    @flag(container, :limit)
+  }
+
+  at = @parts.size
+  path = @parts[container].path + [copy entry.name.first_bytes(max_name_bytes)]
+  @parts.push(Part { path, found: @finder.find_in_bytes(unpacked.bytes) })
+  if unpacked.is_damaged { @flag(container, :unreadable) }
+  @open(at, unpacked.bytes)
 }

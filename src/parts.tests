@@ -1,6 +1,40 @@
+import ./samples { gzipped, jpeg, note, told }
+
 test "text has a UTF-16 byte order mark, or no control byte but a tab or the end of a line" {
   byte = u8(each(0..256))
   is_text = byte >= 32 or byte is 9 | 10 | 12 | 13
-  expect inspect(['a', byte]).is_empty() == is_text
-  expect inspect([0xff, 0xfe, byte, 0]).is_empty() and inspect([0xfe, 0xff, 0, byte]).is_empty()
+  expect told(['a', byte]) == if is_text { [] } else { [": not_text"] }
+  expect told([0xff, 0xfe, byte, 0]) == [] and told([0xfe, 0xff, 0, byte]) == []
+}
+
+test "a part is searched as the file is, and its words are in the order listed" {
+  expect told(gzipped(note), ["this", "Bo", "ANN"]) == ["contents: this, ANN"]
+  expect told(gzipped(concat([jpeg, note]))) == ["contents: Ann Smith", "contents: not_text"]
+}
+
+test "every member of a gzip is searched" {
+  expect told(gzipped("memo ") + gzipped(note)) == ["contents: Ann Smith"]
+}
+
+test "a damaged gzip is unreadable, and what came before the damage is searched" {
+  whole = gzipped(note)
+  damaged = each(copy whole[..whole.size - 3], whole + jpeg, whole[..whole.size - 8] + [0; 8])
+  expect told(damaged) == ["contents: Ann Smith", ": unreadable"]
+  expect told(whole[..each(2, 10)]) == [": unreadable"]
+}
+
+test "a gzip is limited just if it has more than may be unpacked, and its start is searched" {
+  expect told(gzipped(note), max_bytes: note.size) == ["contents: Ann Smith"]
+  expect told(gzipped(note), max_bytes: note.size - 1) == ["contents: Ann Smith", ": limit"]
+}
+
+test "every level counts toward what may be unpacked" {
+  both = gzipped(note).size + note.size
+  expect told(gzipped(note, 2), max_bytes: both) == ["contents > contents: Ann Smith"]
+  expect told(gzipped(note, 2), max_bytes: both - 1)
+    == ["contents > contents: Ann Smith", "contents: limit"]
+}
+
+test "a container that the limit cuts short isn't called damaged" {
+  expect told(gzipped(note, 2), max_bytes: 12) == [": limit", "contents: limit"]
 }

@@ -10,7 +10,7 @@ import server/attachments
 import server/http { Created, Request, Response, SignedIn }
 import server/verbs { Verbs }
 import ./ids
-import ./parts { Unsearched }
+import ./parts { Inside, Unsearched }
 import ./promises
 import ./release { Schedule, Terms }
 import ./room
@@ -73,6 +73,7 @@ fn view(
 data Receipt is Json {
   submission: SubmissionView,
   warnings: List<Warning>,
+  inside: List<Inside>,
   unsearched: List<Unsearched>,
   caution: Literal,
 }
@@ -99,7 +100,7 @@ fn upload(caller: SignedIn<Text>, request: Request, form: multipart.Form) -> Cre
   searched = words_to_search(form.fields, file.header.client_file_name)
   room.check()
   warnings = request.compute(() => words.warnings(file.content, searched))
-  report = request.compute(() => parts.inspect(file.content))
+  report = request.compute(() => parts.inspect(file.content, searched))
   has_warnings = not (warnings.is_empty() and report.is_empty())
 
   // The store remembers a file's owner for as long as it has the file. So that's a throwaway name,
@@ -120,7 +121,13 @@ fn upload(caller: SignedIn<Text>, request: Request, form: multipart.Form) -> Cre
     },
   )
 
-  Created(Receipt { submission: saved, warnings, unsearched: report.unsearched, caution })
+  Created(Receipt {
+    submission: saved,
+    warnings,
+    inside: report.inside,
+    unsearched: report.unsearched,
+    caution,
+  })
 }
 
 pub fn add_own(edit state: State, source: Str, id: Str, draft: Submission) -> SubmissionView {
