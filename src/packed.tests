@@ -1,7 +1,7 @@
 // What the real server tells a source about a file's parts.
 import multipart
-import server/scenarios { Reply, TestClient }
-import ./samples { gzipped, jpeg, note }
+import server/scenarios { Reply, TestClient, checkpoint, count_writes_containing, wait }
+import ./samples { Zipped, deflated, gzipped, jpeg, note, zip }
 import ./scenes { confirm, new_source, post_form, with_server }
 
 with scenarios
@@ -76,5 +76,61 @@ test "the file's name is searched for in its parts, after the listed words" {
       send(ann, gzipped("Saved as upload.bin. {note}")),
       inside: `[{"part":["contents"],"words":["Ann Smith","upload.bin"]}]`,
     )
+  })
+}
+
+test "a ZIP's picture, encrypted entry and damaged entry are named, and the rest is searched" {
+  with_server(() => {
+    ann = new_source("ann")
+    var bad = deflated("bad.txt", note)
+    bad.packed[0] = 0xff
+    secret = Zipped { ..deflated("secret.txt", note), flags: 1 }
+    expect_told(
+      ann,
+      send(ann, zip([deflated("photo.jpg", jpeg), secret, bad, deflated("notes.txt", note)])),
+      inside: `[{"part":["notes.txt"],"words":["Ann Smith"]}]`,
+      unsearched: `[{"part":["photo.jpg"],"reason":"not_text"},`
+        + `{"part":["secret.txt"],"reason":"encrypted"},{"part":["bad.txt"],"reason":"unreadable"}]`,
+    )
+  })
+}
+
+fn zip_ending_in_note(count: Int) -> List<u8> {
+  zip(
+    List.filled_by(count, n => deflated("{n + 1}.txt", if n == count - 1 { note } else { "memo" }))
+  )
+}
+
+test "opening stops at 1,000 parts" {
+  with_server(() => {
+    ann = new_source("ann")
+    expect_told(
+      ann,
+      send(ann, zip_ending_in_note(1_000)),
+      inside: `[{"part":["1000.txt"],"words":["Ann Smith"]}]`,
+    )
+    expect_told(
+      ann,
+      send(ann, zip_ending_in_note(1_001)),
+      unsearched: `[{"part":[],"reason":"limit"}]`,
+    )
+  })
+}
+
+test "neither a part's name nor its contents are saved or logged" {
+  with_server(() => {
+    ann = new_source("ann")
+    since = checkpoint()
+    reply = send(ann, gzipped(zip([deflated("my-own-plan.txt", note)])))
+    expect_told(
+      ann,
+      reply,
+      inside: `[{"part":["contents","my-own-plan.txt"],"words":["Ann Smith"]}]`,
+    )
+    expect ann.get("/submissions").json_at("submissions") == "[{reply.json_at("submission")}]"
+    wait(10m)
+    for secret in ["my-own-plan", "Ann Smith", "wrote this"] {
+      expect count_writes_containing(secret) == 0 and since.places_reached(secret) == []
+    }
   })
 }

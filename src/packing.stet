@@ -1,21 +1,28 @@
 // What a container holds, whatever its format, and how to unpack one of its entries.
+import crc
 import gzip
 import system
 
 // Why a part couldn't be searched. If several apply, the source is told the first.
-pub type Reason = unreadable | limit | not_text
+pub type Reason = encrypted | unreadable | limit | not_text
 
-pub type Packing = gzip
+pub type Packing = stored | deflated | gzip | encrypted | unreadable
+
+const max_name_bytes = 200
+
+pub type Name = Text where it.size <= max_name_bytes
+
+pub fn cut_name(full: Str) -> Name { full.first_bytes(max_name_bytes) }
 
 // `packed` borrows from the container, and no two of its entries share a byte of it. So an upload's
 // limits bound the bytes that are read, as well as those that are unpacked.
-pub data Entry { name: Text, packing: Packing, packed: [u8] }
+pub data Entry { name: Name, packing: Packing, packed: [u8], checksum: u32? = none }
 
 // `flaw` is the container's own, and the entries are those that were found despite it.
 pub data Listing { entries: List<Entry> = [], flaw: Reason? = none }
 
 // `bytes` has what came before any damage, or before the limit.
-pub data Unpacked { bytes: List<u8> = [], is_damaged: Bool = false, is_cut: Bool = false }
+pub data Unpacked { bytes: List<u8> = [], flaw: Reason? = none, is_cut: Bool = false }
 
 const chunk_bytes = 64 << 10
 
@@ -23,21 +30,27 @@ pub fn Entry.unpack(self, max_bytes: Size) -> Unpacked {
   claim result.bytes.size <= max_bytes
 
   var out = Unpacked {}
-  var decompressor = gzip.Decompressor.new(:gzip, system.no_limit)
-  inflate(edit decompressor, @packed, edit out, max_bytes) catch _ { out.is_damaged = true }
+  match @packing {
+    :stored => out.add(@packed, max_bytes)
+    :deflated | :gzip => inflate(self, edit out, max_bytes) catch _ { out.flaw = :unreadable }
+    :encrypted => return Unpacked { flaw: :encrypted }
+    :unreadable => return Unpacked { flaw: :unreadable }
+  }
+
+  if @checksum is some(expected) and not out.is_cut and crc.crc32(0, out.bytes) != expected {
+    out.flaw = :unreadable
+  }
+
   out
 }
 
-fn inflate(
-  edit decompressor: gzip.Decompressor,
-  packed: [u8],
-  edit out: Unpacked,
-  max_bytes: Size,
-) {
+fn inflate(entry: Entry, edit out: Unpacked, max_bytes: Size) {
   require out.bytes.size <= max_bytes
   claim out.bytes.size <= max_bytes
 
-  for chunk in packed.chunks(chunk_bytes) {
+  var decompressor =
+    gzip.Decompressor.new(if entry.packing is :gzip { :gzip } else { :raw }, system.no_limit)
+  for chunk in entry.packed.chunks(chunk_bytes) {
     decompressor.push(chunk)
     loop {
       bytes = decompressor.read(chunk_bytes)

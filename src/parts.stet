@@ -4,11 +4,11 @@ import json { Json }
 import ./finder { Finder, Found }
 import ./folding
 import ./packing { Entry, Listing, Reason }
+import ./zips
 
 const max_levels = 4
 const max_parts = 1_000
 const max_unpacked_bytes = 64 << 20
-const max_name_bytes = 200
 
 // A `part` has the names that lead to it, outermost first. The file itself has none.
 pub data Inside is Json { part: List<Text>, words: List<Text> }
@@ -53,10 +53,12 @@ fn Walk.flag(edit self, at: Int, reason: Reason) {
   part.reason = reason
 }
 
-type Format = gzip
+type Format = zip | gzip
 
 fn format_of(contents: [u8]) -> Format? {
-  if contents.starts_with([0x1f, 0x8b]) { :gzip } else { none }
+  if zips.is_zip(contents) { return :zip }
+  if contents.starts_with([0x1f, 0x8b]) { return :gzip }
+  none
 }
 
 fn Walk.open(edit self, at: Int, contents: [u8]) {
@@ -67,7 +69,10 @@ fn Walk.open(edit self, at: Int, contents: [u8]) {
 
   if @parts[at].path.size == max_levels or @has_run_out { return @flag(at, :limit) }
 
+  // One entry more than can be opened shows that there are too many.
+  max_entries = max_parts + 1
   listing = match format {
+    :zip => zips.list(contents, max_entries)
     :gzip => Listing { entries: [Entry { name: "contents", packing: :gzip, packed: contents }] }
   }
 
@@ -87,8 +92,13 @@ fn Walk.open_entry(edit self, container: Int, entry: Entry) {
   }
 
   at = @parts.size
-  path = @parts[container].path + [copy entry.name.first_bytes(max_name_bytes)]
+  path = @parts[container].path + [entry.name]
   @parts.push(Part { path, found: @finder.find_in_bytes(unpacked.bytes) })
-  if unpacked.is_damaged { @flag(container, :unreadable) }
+
+  // A gzip has nothing but its part, so damage to that is its own.
+  if unpacked.flaw is some(reason) {
+    @flag(if entry.packing is :gzip { container } else { at }, reason)
+  }
+
   @open(at, unpacked.bytes)
 }

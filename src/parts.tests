@@ -1,4 +1,4 @@
-import ./samples { gzipped, jpeg, note, told }
+import ./samples { deflated, gzipped, jpeg, note, told, zip }
 
 test "text has a UTF-16 byte order mark, or no control byte but a tab or the end of a line" {
   byte = u8(each(0..256))
@@ -37,4 +37,16 @@ test "every level counts toward what may be unpacked" {
 
 test "a container that the limit cuts short isn't called damaged" {
   expect told(gzipped(note, 2), max_bytes: 12) == [": limit", "contents: limit"]
+}
+
+test "the parts of every container count toward the 1,000" {
+  first = deflated("a.zip", zip(List.filled(998, deflated("memo", ""))))
+  expect told(zip([first, deflated("b", note)])) == ["b: Ann Smith"]
+  expect told(zip([first, deflated("b.gz", gzipped(note))])) == ["b.gz: limit"]
+  expect told(zip([first, deflated("b.gz", gzipped(note)), deflated("c", note)]))
+    == [": limit", "b.gz: limit"]
+}
+
+test "a part's name is cut to 200 bytes of whole characters" {
+  expect told(zip([deflated("a{"é".repeat(150)}", note)])) == ["a{"é".repeat(99)}: Ann Smith"]
 }

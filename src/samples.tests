@@ -1,4 +1,5 @@
 // Files of each kind, and what's found in them, for tests.
+import crc
 import gzip
 import ./parts
 
@@ -10,6 +11,70 @@ pub fn gzipped(contents: [u8], times: Int = 1) -> List<u8> {
   var packed = copy contents
   for _ in 0..times { packed = gzip.compress(packed) }
   packed
+}
+
+// An entry as a ZIP stores it.
+pub data Zipped {
+  name: List<u8>,
+  packed: List<u8>,
+  size: Int,
+  checksum: u32,
+  method: u16,
+  flags: u16 = 0,
+}
+
+pub fn stored(name: [u8], contents: [u8]) -> Zipped {
+  Zipped {
+    name,
+    packed: contents,
+    size: contents.size,
+    checksum: crc.crc32(0, contents),
+    method: 0,
+  }
+}
+
+pub fn deflated(name: [u8], contents: [u8]) -> Zipped {
+  framed = gzipped(contents)
+  Zipped { ..stored(name, contents), packed: framed[10..framed.size - 8], method: 8 }
+}
+
+// The fields that a local header shares with a central one.
+fn shared_fields(entry: Zipped) -> List<u8> {
+  var bytes = List<u8>()
+  for field in [20, entry.flags, entry.method, 0, 0] { bytes.put_le16(field) }
+  for field in [entry.checksum, u32(entry.packed.size), u32(entry.size)] { bytes.put_le32(field) }
+  bytes.put_le32(u32(entry.name.size))
+  bytes
+}
+
+pub fn local_entry(entry: Zipped) -> List<u8> {
+  concat(["PK\u{3}\u{4}", shared_fields(entry), entry.name, entry.packed])
+}
+
+// Returns `body` with a directory that lists each entry at its offset.
+pub fn with_directory(body: [u8], listed: [(Zipped, Int)]) -> List<u8> {
+  var bytes = copy body
+  for (entry, offset) in listed {
+    bytes.extend(concat(["PK\u{1}\u{2}", [20, 0], shared_fields(entry), [0; 10]]))
+    bytes.put_le32(u32(offset))
+    bytes.extend(entry.name)
+  }
+
+  directory_size = bytes.size - body.size
+  bytes.extend("PK\u{5}\u{6}")
+  for field in [0, 0, listed.size, listed.size] { bytes.put_le16(u16(field)) }
+  for field in [directory_size, body.size] { bytes.put_le32(u32(field)) }
+  bytes + [0, 0]
+}
+
+pub fn zip(entries: [Zipped]) -> List<u8> {
+  var body = List<u8>(), listed = List<(Zipped, Int)>()
+  for entry in entries {
+    listed.push((entry, body.size))
+    body.extend(local_entry(entry))
+  }
+
+  with_directory(body, listed)
 }
 
 // Returns a line such as "a > b: Ann Smith" for each entry of `inside`, and then of `unsearched`.

@@ -1,0 +1,45 @@
+import ./samples { Zipped, deflated, jpeg, local_entry, note, stored, told, with_directory, zip }
+
+// Python wrote this to a pipe, so its sizes follow its data. Its comment looks like a last record.
+const streamed: [u8] = embed "../test/samples/streamed.zip"
+
+// This is from `zip -fz`.
+const zip64: [u8] = embed "../test/samples/zip64.zip"
+
+expect told(streamed) == ["a/notes.txt: Ann Smith"]
+expect told(zip64) == ["a/notes.txt: Ann Smith"]
+expect told(zip([])) == []
+expect told(zip([stored("a", note)]) + [0; 100]) == ["a: Ann Smith"]
+expect told(zip([deflated(['J', 'o', 's', 0x82], note)])) == ["José: Ann Smith"]
+
+test "an entry with a wrong checksum or an unknown method is unreadable" {
+  bad = Zipped { ..stored("bad", note), checksum: 1 }
+  bzip2 = Zipped { ..deflated("bzip2", note), method: 12 }
+  expect told(zip([bad, bzip2, deflated("c", note)]))
+    == ["bad: Ann Smith", "c: Ann Smith", "bad: unreadable", "bzip2: unreadable"]
+}
+
+test "only the first reason that applies is given" {
+  secret = Zipped { ..deflated("secret", note), method: 99, flags: 1 }
+  expect told(zip([secret, Zipped { ..stored("photo", jpeg), checksum: 1 }]))
+    == ["secret: encrypted", "photo: unreadable"]
+}
+
+test "an entry whose header is damaged is unreadable, and the next is searched" {
+  var contents = zip([deflated("a", note), deflated("b", note), deflated("c", note)])
+  contents[local_entry(deflated("a", note)).size] = 'X'
+  expect told(contents) == ["a: Ann Smith", "c: Ann Smith", "b: unreadable"]
+}
+
+test "entries are in the file's order, whatever the directory's" {
+  (a, b) = (deflated("a", note), deflated("b", note))
+  expect told(with_directory(local_entry(a) + local_entry(b), [(b, local_entry(a).size), (a, 0)]))
+    == ["a: Ann Smith", "b: Ann Smith"]
+}
+
+test "bytes that several entries share are unpacked once" {
+  (a, b) = (deflated("a", note), deflated("b", note))
+  expect told(with_directory(local_entry(b), [(a, 0), (b, 0)])) == ["b: Ann Smith", "a: unreadable"]
+}
+
+expect told(zip([deflated("a", note)]) + jpeg) == ["a: Ann Smith", ": unreadable"]
