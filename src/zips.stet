@@ -2,6 +2,7 @@
 import ./packing { Entry, Listing, Name, Packing, cut_name }
 
 const local_mark = "PK\u{3}\u{4}"
+const descriptor_mark = "PK\u{7}\u{8}"
 const central_mark = "PK\u{1}\u{2}"
 const end_mark = "PK\u{5}\u{6}"
 const zip64_locator_mark = "PK\u{6}\u{7}"
@@ -15,26 +16,62 @@ pub fn is_zip(contents: [u8]) -> Bool {
 }
 
 pub fn list(contents: [u8], max_entries: Int) -> Listing {
-  directory = read_directory(contents, max_entries) else return Listing { flaw: :unreadable }
-  headers = directory.headers.sorted_by(header => header.offset)
   var listing = Listing {}
-  add_unlisted(edit listing, directory.trailing)
+  directory = read_directory(contents, max_entries) else {
+    add_unlisted(edit listing, contents, max_entries)
+    return listing
+  }
 
   // An entry may only have the bytes up to the next, since a bomb makes many share the same ones.
+  headers = directory.headers.sorted_by(header => header.offset)
   starts = headers.map(header => min(header.offset, directory.start)) + [directory.start]
-  if directory.is_whole { add_unlisted(edit listing, contents[..starts[0]]) }
+  if directory.is_whole {
+    add_unlisted(edit listing, contents[..starts[0]], max_entries)
+  }
+
   for at, header in headers {
     (entry, rest) = read_entry(contents[starts[at]..starts[at + 1]], header)
     listing.entries.push(entry)
-    if directory.is_whole { add_unlisted(edit listing, rest) }
+    if directory.is_whole { add_unlisted(edit listing, rest, max_entries) }
   }
 
+  add_unlisted(edit listing, directory.trailing, max_entries)
   listing
 }
 
-// Bytes that the directory doesn't account for may be a deleted entry, or another file.
-fn add_unlisted(edit listing: Listing, bytes: [u8]) {
+// Bytes that no directory accounts for may be another file, or entries that were deleted or whose
+// directory was cut off. Those can still be found by their own headers.
+fn add_unlisted(edit listing: Listing, bytes: [u8], max_entries: Int) {
+  from bytes
+
   if bytes.any(byte => byte != 0) { listing.flaw = :unreadable }
+
+  var rest = bytes
+  while listing.entries.size < max_entries {
+    rest = rest[(rest.find_bytes(local_mark) else break)..]
+    header = read_header(rest, is_central: false) else {
+      rest = rest[local_mark.size..]
+      continue
+    }
+
+    rest = rest[header.size..]
+    packed =
+      rest.first_items(if header.has_descriptor { next_mark(rest) } else { header.packed_size })
+    checksum: u32? = if header.has_descriptor { none } else { header.checksum }
+    listing.entries.push(Entry { ..header.entry(packed), checksum })
+    rest = rest[packed.size..]
+  }
+}
+
+// Returns where the data ends of an entry whose size is only given after it.
+fn next_mark(bytes: [u8]) -> Int {
+  for at in 0..bytes.size {
+    if [descriptor_mark, local_mark, central_mark].any(mark => bytes[at..].starts_with(mark)) {
+      return at
+    }
+  }
+
+  bytes.size
 }
 
 // Returns the entry with which `bytes` begin, and what follows it.

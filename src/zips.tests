@@ -43,3 +43,34 @@ test "bytes that several entries share are unpacked once" {
 }
 
 expect told(zip([deflated("a", note)]) + jpeg) == ["a: Ann Smith", ": unreadable"]
+
+test "a ZIP that has lost its directory is unreadable, and its entries are still searched" {
+  whole = each(copy streamed, copy zip64)
+  expect told(whole[..whole.find_bytes(central_mark) else 0])
+    == ["a/notes.txt: Ann Smith", ": unreadable"]
+}
+
+test "an entry that the directory leaves out is searched too" {
+  (a, b) = (deflated("a", note), deflated("b", note))
+  body = local_entry(a) + local_entry(b)
+  contents = each(
+    with_directory(body, [(a, 0)]),
+    with_directory(body, [(b, local_entry(a).size)]),
+    zip([a]) + zip([b]),
+    zip([a]) + local_entry(b),
+  )
+
+  expect told(contents) == ["a: Ann Smith", "b: Ann Smith", ": unreadable"]
+}
+
+test "no change of a byte, and no loss of its end, makes a ZIP with the word look clean" {
+  whole = each(copy streamed, copy zip64, zip([deflated("a", "memo"), deflated("b", note)]))
+  for at in 0..whole.size {
+    if at > 2 { expect told(whole[..at]) != [] }
+    for byte in [0, 0xff, whole[at] ^ 1, whole[at] ^ 8] {
+      var contents = copy whole
+      contents[at] = byte
+      expect told(contents) != []
+    }
+  }
+}
