@@ -1,7 +1,7 @@
 // What the real server tells a source about a file's parts.
 import multipart
 import server/scenarios { Reply, TestClient, checkpoint, count_writes_containing, wait }
-import ./samples { Zipped, deflated, gzipped, jpeg, note, zip }
+import ./samples { Zipped, deflated, gzipped, jpeg, note, pdf, stream, zip, zlib }
 import ./scenes { confirm, new_source, post_form, with_server }
 
 with scenarios
@@ -132,5 +132,18 @@ test "neither a part's name nor its contents are saved or logged" {
     for secret in ["my-own-plan", "Ann Smith", "wrote this"] {
       expect count_writes_containing(secret) == 0 and since.places_reached(secret) == []
     }
+  })
+}
+
+test "a PDF's streams are searched, and it's still listed as unsearched" {
+  with_server(() => {
+    ann = new_source("ann")
+    pages = ["BT (A memo) Tj ET ", "BT (Ann Smith) Tj ET "]
+    expect_told(
+      ann,
+      send(ann, pdf(pages.map(page => stream("/Filter /FlateDecode", zlib(page.repeat(3)))))),
+      inside: `[{"part":["stream-2"],"words":["Ann Smith"]}]`,
+      unsearched: `[{"part":[],"reason":"pdf"}]`,
+    )
   })
 }

@@ -4,9 +4,9 @@ import gzip
 import system
 
 // Why a part couldn't be searched. If several apply, the source is told the first.
-pub type Reason = encrypted | unreadable | limit | not_text
+pub type Reason = pdf | encrypted | unreadable | limit | not_text
 
-pub type Packing = stored | deflated | gzip | encrypted | unreadable
+pub type Packing = stored | deflated | gzip | zlib | encrypted | unreadable
 
 const max_name_bytes = 200
 
@@ -32,7 +32,9 @@ pub fn Entry.unpack(self, max_bytes: Size) -> Unpacked {
   var out = Unpacked {}
   match @packing {
     :stored => out.add(@packed, max_bytes)
-    :deflated | :gzip => inflate(self, edit out, max_bytes) catch _ { out.flaw = :unreadable }
+    :deflated | :gzip | :zlib => inflate(self, edit out, max_bytes) catch _ {
+      out.flaw = :unreadable
+    }
     :encrypted => return Unpacked { flaw: :encrypted }
     :unreadable => return Unpacked { flaw: :unreadable }
   }
@@ -48,8 +50,15 @@ fn inflate(entry: Entry, edit out: Unpacked, max_bytes: Size) {
   require out.bytes.size <= max_bytes
   claim out.bytes.size <= max_bytes
 
-  var decompressor =
-    gzip.Decompressor.new(if entry.packing is :gzip { :gzip } else { :raw }, system.no_limit)
+  var decompressor = gzip.Decompressor.new(
+    match entry.packing {
+      :gzip => :gzip
+      :zlib => :zlib
+      else => :raw
+    },
+    system.no_limit,
+  )
+
   for chunk in entry.packed.chunks(chunk_bytes) {
     decompressor.push(chunk)
     loop {

@@ -4,6 +4,7 @@ import json { Json }
 import ./finder { Finder, Found }
 import ./folding
 import ./packing { Entry, Listing, Reason }
+import ./pdfs
 import ./zips
 
 const max_levels = 4
@@ -53,11 +54,12 @@ fn Walk.flag(edit self, at: Int, reason: Reason) {
   part.reason = reason
 }
 
-type Format = zip | gzip
+type Format = zip | gzip | pdf
 
 fn format_of(contents: [u8]) -> Format? {
   if zips.is_zip(contents) { return :zip }
   if contents.starts_with([0x1f, 0x8b]) { return :gzip }
+  if pdfs.is_pdf(contents) { return :pdf }
   none
 }
 
@@ -67,6 +69,7 @@ fn Walk.open(edit self, at: Int, contents: [u8]) {
     return
   }
 
+  if format is :pdf { @flag(at, :pdf) }
   if @parts[at].path.size == max_levels or @has_run_out { return @flag(at, :limit) }
 
   // One entry more than can be opened shows that there are too many.
@@ -74,16 +77,17 @@ fn Walk.open(edit self, at: Int, contents: [u8]) {
   listing = match format {
     :zip => zips.list(contents, max_entries)
     :gzip => Listing { entries: [Entry { name: "contents", packing: :gzip, packed: contents }] }
+    :pdf => pdfs.list(contents, max_entries)
   }
 
   if listing.flaw is some(reason) { @flag(at, reason) }
   for entry in listing.entries {
     if @parts.size > max_parts or @has_run_out { return @flag(at, :limit) }
-    @open_entry(at, entry)
+    @open_entry(at, format, entry)
   }
 }
 
-fn Walk.open_entry(edit self, container: Int, entry: Entry) {
+fn Walk.open_entry(edit self, container: Int, format: Format, entry: Entry) {
   unpacked = entry.unpack(@bytes_left)
   @bytes_left -= unpacked.bytes.size
   if unpacked.is_cut {
@@ -94,10 +98,11 @@ fn Walk.open_entry(edit self, container: Int, entry: Entry) {
   at = @parts.size
   path = @parts[container].path + [entry.name]
   @parts.push(Part { path, found: @finder.find_in_bytes(unpacked.bytes) })
+  if format is :pdf { return }  // Its streams are only searched as bytes.
 
   // A gzip has nothing but its part, so damage to that is its own.
   if unpacked.flaw is some(reason) {
-    @flag(if entry.packing is :gzip { container } else { at }, reason)
+    @flag(if format is :gzip { container } else { at }, reason)
   }
 
   @open(at, unpacked.bytes)

@@ -77,6 +77,22 @@ pub fn zip(entries: [Zipped]) -> List<u8> {
   with_directory(body, listed)
 }
 
+pub fn zlib(contents: [u8]) -> List<u8> {
+  var low = 1, high = 0
+  for byte in contents {
+    low = (low + byte) % 65_521
+    high = (high + low) % 65_521
+  }
+
+  concat([[0x78, 0x9c], deflated("", contents).packed, u32(high * 65_536 + low).be_bytes()])
+}
+
+pub fn stream(keys: Str, data: [u8]) -> List<u8> {
+  concat(["1 0 obj\n<< {keys} /Length {data.size} >>\nstream\n", data, "\nendstream\nendobj\n"])
+}
+
+pub fn pdf(objects: [List<u8>]) -> List<u8> { concat(["%PDF-1.4\n", objects.join([]), "%%EOF\n"]) }
+
 // Returns a line such as "a > b: Ann Smith" for each entry of `inside`, and then of `unsearched`.
 pub fn told(
   contents: [u8],
