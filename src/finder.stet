@@ -3,6 +3,7 @@
 // much for that.
 import ./automaton { Automaton, State }
 import ./folding { Encoding }
+import ./xml_text { Document }
 
 // For each word, whether it has been found.
 pub type Found = List<Bool>
@@ -38,8 +39,17 @@ pub fn Finder.find_in_bytes(self, contents: [u8]) -> Found {
   found
 }
 
+pub fn Finder.find_in_document(self, document: Document, edit found: Found) {
+  var scan = @scan()
+  document.each_char(char => scan.push_char(char))
+  scan.mark(edit found)
+}
+
+// Begins a search of text that has been decoded.
+fn Finder.scan(self) -> Scan { Scan(@unicode) }
+
 // A pass over folded text. `reached` says which of the automaton's endings it has come to.
-type Scan { spellings: read Spellings, state: State, reached: List<Bool> }
+type Scan { spellings: read Spellings, state: State, reached: List<Bool>, folded: List<u8> = [] }
 
 fn Scan.new(spellings: Spellings) -> Scan {
   reached = List.filled(spellings.automaton.endings.size, false)
@@ -49,6 +59,15 @@ fn Scan.new(spellings: Spellings) -> Scan {
 inline fn Scan.push(edit self, byte: u8) {
   @state = @spellings.automaton.step(@state, byte)
   @reached[@spellings.automaton.ending(@state)] = true
+}
+
+fn Scan.push_char(edit self, char: Char) {
+  // A space is kept, so that folding adds no other after it.
+  kept = if @folded.last() == ' ' { 1 } else { 0 }
+  @folded.truncate(kept)
+  @folded.fill(' ')
+  folding.push_folded(edit @folded, char, :utf8)
+  for at in kept..@folded.size { @push(@folded[at]) }
 }
 
 fn Scan.mark(self, edit found: Found) {

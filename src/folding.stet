@@ -111,7 +111,7 @@ const unreadable: Char = '\u{fffd}'
 const windows_1252 = "€\u{81}‚ƒ„\u{85}†‡ˆ‰Š‹Œ\u{8d}Ž\u{8f}\u{90}‘’“”•–—˜™š›œ\u{9d}žŸ".char_list()
 
 // Returns the character at an offset and its size, or none at the end of the file.
-fn decode(contents: [u8], at: Int, encoding: Encoding) -> (Char, Size)? {
+pub fn decode(contents: [u8], at: Int, encoding: Encoding) -> (Char, Size)? {
   byte = try contents.get(at)
   match encoding {
     :utf8 => contents.decode_char(at) else (unreadable, 1)
@@ -130,7 +130,7 @@ fn decode_utf16(unit: u16, next: u16?) -> (Char, Size) {
   (Char.of(u32(unit)) else unreadable, 2)
 }
 
-fn push_folded(edit text: List<u8>, char: Char, encoding: Encoding) {
+pub fn push_folded(edit text: List<u8>, char: Char, encoding: Encoding) {
   code = Int(char)
   if ' ' < char < '\u{80}' {
     text.push(u8(code).lower_ascii())

@@ -5,6 +5,8 @@ import ./finder { Finder, Found }
 import ./folding
 import ./packing { Entry, Listing, Reason }
 import ./pdfs
+import ./words { Warning }
+import ./xml_text
 import ./zips
 
 const max_levels = 4
@@ -19,18 +21,24 @@ pub data Report { inside: List<Inside> = [], unsearched: List<Unsearched> = [] }
 
 pub fn Report.is_empty(self) -> Bool { @inside.is_empty() and @unsearched.is_empty() }
 
-// The file's own bytes aren't searched here, since `words.warnings` has done that.
-pub fn inspect(contents: [u8], words: [Text], max_bytes: Size = max_unpacked_bytes) -> Report {
-  finder = Finder(words)
-  file = Part { path: [], found: words.map(_ => false) }
+// `warnings` has the words that are in the file's own bytes, which aren't searched again.
+pub fn inspect(
+  contents: [u8],
+  searched: [Text],
+  warnings: [Warning],
+  max_bytes: Size = max_unpacked_bytes,
+) -> Report {
+  finder = Finder(searched)
+  file = Part { path: [], found: searched.map(_ => false) }
   var walk = Walk { finder, parts: [file], bytes_left: max_bytes }
   walk.open(0, contents)
 
   var report = Report {}
   for part in walk.parts {
     var found = List<Text>()
-    for index, word in words {
-      if part.found[index] { found.push(word) }
+    for index, word in searched {
+      is_warned = part.path.is_empty() and warnings.any(warning => warning.word == word)
+      if part.found[index] and not is_warned { found.push(word) }
     }
 
     if not found.is_empty() { report.inside.push(Inside { part: part.path, words: found }) }
@@ -64,6 +72,10 @@ fn format_of(contents: [u8]) -> Format? {
 }
 
 fn Walk.open(edit self, at: Int, contents: [u8]) {
+  for document in xml_text.documents(contents) {
+    @finder.find_in_document(document, edit @parts[at].found)
+  }
+
   format = format_of(contents) else {
     if not folding.is_text(contents) { @flag(at, :not_text) }
     return

@@ -50,3 +50,7 @@ test "the parts of every container count toward the 1,000" {
 test "a part's name is cut to 200 bytes of whole characters" {
   expect told(zip([deflated("a{"é".repeat(150)}", note)])) == ["a{"é".repeat(99)}: Ann Smith"]
 }
+
+test "the file itself is only listed for words that have no warning" {
+  expect told("<p>Ann Smith of R&amp;D", ["Ann Smith", "R&D"]) == [": R&D"]
+}

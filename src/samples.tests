@@ -2,6 +2,7 @@
 import crc
 import gzip
 import ./parts
+import ./words
 
 pub const note = "Ann Smith wrote this. ".repeat(5)
 
@@ -96,10 +97,10 @@ pub fn pdf(objects: [List<u8>]) -> List<u8> { concat(["%PDF-1.4\n", objects.join
 // Returns a line such as "a > b: Ann Smith" for each entry of `inside`, and then of `unsearched`.
 pub fn told(
   contents: [u8],
-  words: [Text] = ["Ann Smith"],
+  listed: [Text] = ["Ann Smith"],
   max_bytes: Size = 1 << 20,
 ) -> List<Text> {
-  report = parts.inspect(contents, words, max_bytes)
+  report = parts.inspect(contents, listed, words.warnings(contents, listed), max_bytes)
   report.inside.map(each => "{each.part.join(" > ")}: {each.words.join(", ")}")
     + report.unsearched.map(each => "{each.part.join(" > ")}: {each.reason.name}")
 }

@@ -100,7 +100,7 @@ fn upload(caller: SignedIn<Text>, request: Request, form: multipart.Form) -> Cre
   searched = words_to_search(form.fields, file.header.client_file_name)
   room.check()
   warnings = request.compute(() => words.warnings(file.content, searched))
-  report = request.compute(() => parts.inspect(file.content, searched))
+  report = request.compute(() => parts.inspect(file.content, searched, warnings))
   has_warnings = not (warnings.is_empty() and report.is_empty())
 
   // The store remembers a file's owner for as long as it has the file. So that's a throwaway name,

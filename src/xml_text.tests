@@ -1,0 +1,39 @@
+import ./samples { gzipped, told }
+
+// Returns `text` in an encoding, after its byte order mark if it has one.
+fn encoded(text: Str, encoding: Encoding) -> List<u8> {
+  if encoding is :utf8 { return copy text.bytes }
+  var bytes = List<u8>()
+  for char in (if encoding is :latin1 { copy text } else { "\u{feff}{text}" }).chars {
+    match encoding {
+      :utf16_le => bytes.put_le16(u16(Int(char)))
+      :utf16_be => bytes.put_be16(u16(Int(char)))
+      else => bytes.push(u8(Int(char)))
+    }
+  }
+
+  bytes
+}
+
+test "character references are decoded, in text and in tags" {
+  (written, listed) = each(
+    ("<p>&#65;nn&nbsp;&#x53;mith</p>", "Ann Smith"),
+    ("<p>Ann&#10; &#9;Smith</p>", "Ann Smith"),
+    ("<p>Ann&#{"0".repeat(100)}32;Smith</p>", "Ann Smith"),
+    (`<w:ins w:author="R&amp;D"/>`, "R&D"),
+    (" \r\n<p>Zoë O&rsquo;Brien", "Zoë O'Brien"),
+    ("<p>Zo&euml; <zoe@example.org>", "Zoë <zoe@example.org>"),
+    ("<p>R&D &amp Co", "R&D & Co"),
+  )
+
+  expect told(encoded(written, each(Encoding.all)), [listed]) == [": {listed}"]
+}
+
+expect told("\u{feff} <p>Ann&#32;Smith") == [": Ann Smith"]
+expect told(gzipped("<p>Ann&#32;Smith")) == ["contents: Ann Smith"]
+expect told("<p>Ann&amp;#32;Smith") == []
+
+test "only text that begins with a tag is decoded" {
+  expect told("A <p>Ann&#32;Smith") == []
+  expect told("<p>Ann&#32;Smith\u{0}") == [": not_text"]
+}
