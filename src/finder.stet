@@ -3,6 +3,7 @@
 // much for that.
 import ./automaton { Automaton, State }
 import ./folding { Encoding }
+import ./spacing { Shapes }
 import ./xml_text { Document }
 
 // For each word, whether it has been found.
@@ -22,10 +23,20 @@ fn Spellings.new(words: [Text], encoding: Encoding) -> Spellings {
 }
 
 // Words fold alike in every encoding but Latin-1.
-pub type Finder { pub readonly words: [Text], unicode: Spellings, latin1: Spellings }
+pub type Finder {
+  pub readonly words: [Text],
+  unicode: Spellings,
+  latin1: Spellings,
+  shapes: Shapes,
+}
 
 pub fn Finder.new(words: [Text]) -> Finder {
-  Finder { words, unicode: Spellings(words, :utf8), latin1: Spellings(words, :latin1) }
+  Finder {
+    words,
+    unicode: Spellings(words, :utf8),
+    latin1: Spellings(words, :latin1),
+    shapes: Shapes(words),
+  }
 }
 
 pub fn Finder.find_in_bytes(self, contents: [u8]) -> Found {
@@ -43,6 +54,23 @@ pub fn Finder.find_in_document(self, document: Document, edit found: Found) {
   var scan = @scan()
   document.each_char(char => scan.push_char(char))
   scan.mark(edit found)
+  @find_across_tags(document, edit found)
+}
+
+fn Finder.find_across_tags(self, document: Document, edit found: Found) {
+  var scan = spacing.Scan(@shapes), at = 0
+  while document.piece_at(at) is some((piece, end)) {
+    match piece {
+      :text(text) => text.each_char(char => scan.push_char(char, edit found))
+      :tag => scan.push_tag()
+      :comment(inner) => {
+        scan.push_tag()
+        @find_across_tags(inner, edit found)
+      }
+    }
+
+    at = end
+  }
 }
 
 // Begins a search of text that has been decoded.

@@ -1,8 +1,12 @@
 // What the real server tells a source about a file's parts.
 import multipart
-import server/scenarios { Reply, TestClient, checkpoint, count_writes_containing, wait }
-import ./samples { Zipped, deflated, gzipped, jpeg, note, pdf, stream, zip, zlib }
-import ./scenes { confirm, new_source, post_form, with_server }
+import server/scenarios {
+  Reply, TestClient, checkpoint, count_writes_containing, kill, start, wait,
+}
+import ./samples { Zipped, deflated, gzipped, jpeg, note, pdf, stream, word_file, zip, zlib }
+import ./scenes {
+  batch_paths, confirm, new_source, pass_days, post_form, reporter, submit, with_server,
+}
 
 with scenarios
 
@@ -145,5 +149,30 @@ test "a PDF's streams are searched, and it's still listed as unsearched" {
       inside: `[{"part":["stream-2"],"words":["Ann Smith"]}]`,
       unsearched: `[{"part":[],"reason":"pdf"}]`,
     )
+  })
+}
+
+test "a Word file's author and text are found, and it goes out unchanged once that's accepted" {
+  with_server(() => {
+    ann = new_source("ann")
+    reply = send(ann, word_file(), ["Ann Smith", "R&D"])
+    expect_told(
+      ann,
+      reply,
+      inside: `[{"part":["docProps/core.xml"],"words":["Ann Smith"]},`
+        + `{"part":["word/document.xml"],"words":["Ann Smith","R&D"]}]`,
+    )
+    kill()
+    start([])
+    expect confirm(ann, path_of(reply)).status() == 409
+    expect ann.post("{path_of(reply)}/confirm", `{"accepts_warnings":true}`).text_at("status")
+      == "held"
+
+    for name in ["bo", "cy"] { submit(new_source(name), name) }
+    pass_days(1)
+    expect [1, 2, 3].any(
+      n => reporter().get("{batch_paths()[0]}/document-{n}").bytes() == word_file()
+    )
+    expect_told(ann, send(ann, word_file(), ["Bo Jones"]))
   })
 }

@@ -78,6 +78,19 @@ pub fn zip(entries: [Zipped]) -> List<u8> {
   with_directory(body, listed)
 }
 
+pub fn word_file() -> List<u8> {
+  zip([
+    deflated(
+      "docProps/core.xml",
+      "<cp:coreProperties><dc:creator>Ann Smith</dc:creator></cp:coreProperties>",
+    ),
+    deflated(
+      "word/document.xml",
+      "<w:p><w:t>An</w:t><w:t>n</w:t><w:tab/><w:t>Smith of R&amp;D</w:t></w:p>",
+    ),
+  ])
+}
+
 pub fn zlib(contents: [u8]) -> List<u8> {
   var low = 1, high = 0
   for byte in contents {

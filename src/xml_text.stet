@@ -1,8 +1,9 @@
-// Reads the characters of XML or HTML.
+// Reads the characters and the tags of XML or HTML. What isn't clearly a tag is taken for text, so
+// that a stray `<` or quote can't hide the rest of a file.
 import html
 import ./folding { Encoding }
 
-pub type Document { bytes: [u8], encoding: Encoding }
+pub type Document { bytes: [u8], encoding: Encoding, is_comment: Bool = false }
 
 // Returns the file in each encoding that it may be in, or nothing if it isn't XML or HTML.
 pub fn documents(contents: [u8]) -> List<Document> {
@@ -53,6 +54,69 @@ fn Document.reference(self, from: Int) -> (Text, Int)? {
   }
 
   html.parse_reference(name, false)
+}
+
+pub type Piece = text(Document) | tag | comment(Document)
+
+// Returns the piece that begins at an offset, and where it ends.
+pub fn Document.piece_at(self, from: Int) -> (Piece, Int)? {
+  if from >= @bytes.size { return none }
+  if (@after(from, "<![CDATA[") else @after(from, "]]>")) is some(end) { return (:tag, end) }
+  if not @is_comment and @after(from, "<!--") is some(start) {
+    var end = start
+    while end < @bytes.size and @after(end, "-->") is none { end += @width() }
+    inner = Document { ..@between(start, end), is_comment: true }
+    return (:comment(inner), @after(end, "-->") else end)
+  }
+
+  var end = from + @width()
+  if @ascii(from) == '<' and @ascii(end) is some(first) and begins_name(first) {
+    end = @end_of_attributes(end)
+    if @after(end, ">") is some(next) { return (:tag, next) }
+  }
+
+  while @ascii(end) is some(byte) and byte is not '<' | ']' { end += @width() }
+  (:text(@between(from, end)), end)
+}
+
+fn begins_name(byte: u8) -> Bool {
+  byte.is_letter() or byte is '/' | '!' | '?' | '_' | ':' or byte == not_ascii
+}
+
+// Returns where the next `<` or `>` is that isn't in a quoted value, or else the end.
+fn Document.end_of_attributes(self, from: Int) -> Int {
+  var at = from, follows_equals = false
+  while @ascii(at) is some(byte) and byte is not '<' | '>' {
+    at += @width()
+    if follows_equals and byte is '"' | '\'' { at = @after_value(at, byte) else at }
+    if not byte.is_space() { follows_equals = byte == '=' }
+  }
+
+  at
+}
+
+// Returns what follows the closing quote, if that ends a value.
+fn Document.after_value(self, from: Int, quote: u8) -> Int? {
+  var at = from
+  while (try @ascii(at)) != quote { at += @width() }
+  next = try @ascii(at + @width())
+  if next.is_space() or next is '/' | '>' | '?' { at + @width() } else { none }
+}
+
+// Returns where `mark` ends, if it begins at an offset.
+inline fn Document.after(self, from: Int, mark: Str) -> Int? {
+  var at = from
+  for byte in mark.bytes {
+    if @ascii(at) != byte { return none }
+    at += @width()
+  }
+
+  at
+}
+
+// UTF-16 that's cut short may end in half of a unit, and `to` is then just past it.
+fn Document.between(self, from: Int, to: Int) -> Document {
+  Document { ..self, bytes: @bytes[from..].first_items(to - from) }
 }
 
 // The bytes that an ASCII character takes.

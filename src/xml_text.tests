@@ -37,3 +37,54 @@ test "only text that begins with a tag is decoded" {
   expect told("A <p>Ann&#32;Smith") == []
   expect told("<p>Ann&#32;Smith\u{0}") == [": not_text"]
 }
+
+test "a tag within a word is skipped, or stands for its space" {
+  written = each(
+    "<t>An</t><t>n</t><tab/><t>Smith</t>",
+    "<p>A<b>nn</b> \n <i> Sm</i>ith",
+    "<p>Ann<br>&#83;mi<!-- > <b> -->th",
+    `<p>An<a title="a > b" alt = '<'>n Smith`,
+    "<p>An<?mark?>n<![CDATA[ Smi]]>th",
+    "<p><![CDATA[<b>Ann</b> Smith]]>",
+    "<p><!-- <b>Ann</b> Smith -->",
+    "<p><!-- <!-- <b>Ann</b> Smith",
+    "<p>1 < 2 and a<b, said Ann<br>Smith",
+    `<p><a title="Ann>An<b>n Smith <a href="x">`,
+    "<p><a it's>An<é>n Smith's",
+  )
+
+  expect told(encoded(written, each(Encoding.all))) == [": Ann Smith"]
+}
+
+test "a space has to be in both the text and the word, unless a tag stands for it" {
+  written = each(
+    "<p>AnnSmith</p>",
+    "<p>An</p> <p>n Smith</p>",
+    "<p>Ann<b>a</b> Smith",
+    "<p>Ann&lt;b&gt;Smith",
+  )
+  expect told(encoded(written, each(Encoding.all))) == []
+}
+
+const fragments: List<Text> = [
+  "<",
+  ">",
+  "<a",
+  "=",
+  `"`,
+  "'",
+  " ",
+  "&",
+  "#",
+  ";",
+  "<!--",
+  "-->",
+  "]]>",
+  "é",
+]
+
+test "no markup before a word hides it, wherever the file ends" (drawn: List<u8>) {
+  before = drawn.map(n => copy fragments[n % fragments.size]).join("")
+  contents = encoded("<p>{before} An<b>n Smith", each(Encoding.all))
+  expect told(contents + each(List<u8>(), ['<'])) == [": Ann Smith"]
+}
