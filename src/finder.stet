@@ -74,10 +74,15 @@ fn Finder.find_across_tags(self, document: Document, edit found: Found) {
 }
 
 // Begins a search of text that has been decoded.
-fn Finder.scan(self) -> Scan { Scan(@unicode) }
+pub fn Finder.scan(self) -> Scan { Scan(@unicode) }
 
 // A pass over folded text. `reached` says which of the automaton's endings it has come to.
-type Scan { spellings: read Spellings, state: State, reached: List<Bool>, folded: List<u8> = [] }
+pub type Scan {
+  spellings: read Spellings,
+  state: State,
+  reached: List<Bool>,
+  folded: List<u8> = [],
+}
 
 fn Scan.new(spellings: Spellings) -> Scan {
   reached = List.filled(spellings.automaton.endings.size, false)
@@ -89,6 +94,13 @@ inline fn Scan.push(edit self, byte: u8) {
   @reached[@spellings.automaton.ending(@state)] = true
 }
 
+// No word is found across two texts.
+pub fn Scan.push_text(edit self, text: Str) {
+  @state = automaton.start
+  @folded.clear()
+  for char in text.chars { @push_char(char) }
+}
+
 fn Scan.push_char(edit self, char: Char) {
   // A space is kept, so that folding adds no other after it.
   kept = if @folded.last() == ' ' { 1 } else { 0 }
@@ -98,7 +110,7 @@ fn Scan.push_char(edit self, char: Char) {
   for at in kept..@folded.size { @push(@folded[at]) }
 }
 
-fn Scan.mark(self, edit found: Found) {
+pub fn Scan.mark(self, edit found: Found) {
   for at, patterns in @spellings.automaton.endings {
     if not @reached[at] { continue }
     for pattern in patterns { found[@spellings.owners[pattern]] = true }

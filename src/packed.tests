@@ -1,4 +1,5 @@
 // What the real server tells a source about a file's parts.
+import codec
 import multipart
 import server/scenarios {
   Reply, TestClient, checkpoint, count_writes_containing, kill, start, wait,
@@ -174,5 +175,35 @@ test "a Word file's author and text are found, and it goes out unchanged once th
       n => reporter().get("{batch_paths()[0]}/document-{n}").bytes() == word_file()
     )
     expect_told(ann, send(ann, word_file(), ["Bo Jones"]))
+  })
+}
+
+test "a mail's encoded header, body and attachment are searched" {
+  with_server(() => {
+    ann = new_source("ann")
+    mail = """
+      From: =?UTF-8?B?QW5uIFNtaXRo?= <a@example.org>
+      MIME-Version: 1.0
+      Content-Type: multipart/mixed; boundary="b"
+
+      --b
+      Content-Transfer-Encoding: quoted-printable
+
+      Regards, Ann Smi=
+      th
+      --b
+      Content-Disposition: attachment; filename="memo.docx"
+      Content-Transfer-Encoding: base64
+
+      {codec.base64(word_file())}
+      --b--
+      """
+    expect_told(
+      ann,
+      send(ann, mail.replace("\n", each("\n", "\r\n"))),
+      inside: `[{"part":[],"words":["Ann Smith"]},{"part":["part-1"],"words":["Ann Smith"]},`
+        + `{"part":["memo.docx","docProps/core.xml"],"words":["Ann Smith"]},`
+        + `{"part":["memo.docx","word/document.xml"],"words":["Ann Smith"]}]`,
+    )
   })
 }

@@ -2,11 +2,26 @@
 import crc
 import gzip
 import system
+import extra/mime
 
 // Why a part couldn't be searched. If several apply, the source is told the first.
 pub type Reason = pdf | encrypted | unreadable | limit | not_text
 
-pub type Packing = stored | deflated | gzip | zlib | encrypted | unreadable
+pub fn first_reason(earlier: Reason?, added: Reason) -> Reason {
+  if earlier is some(reason) and Int(reason) < Int(added) { reason } else { added }
+}
+
+// `unknown` is an encoding of mail that isn't decoded, but may leave some words as they are.
+pub type Packing =
+  | stored
+  | deflated
+  | gzip
+  | zlib
+  | base64
+  | quoted_printable
+  | unknown
+  | encrypted
+  | unreadable
 
 const max_name_bytes = 200
 
@@ -21,6 +36,8 @@ pub data Entry { name: Name, packing: Packing, packed: [u8], checksum: u32? = no
 // `flaw` is the container's own, and the entries are those that were found despite it.
 pub data Listing { entries: List<Entry> = [], flaw: Reason? = none }
 
+pub fn Listing.flag(edit self, reason: Reason) { @flaw = first_reason(@flaw, reason) }
+
 // `bytes` has what came before any damage, or before the limit.
 pub data Unpacked { bytes: List<u8> = [], flaw: Reason? = none, is_cut: Bool = false }
 
@@ -33,6 +50,14 @@ pub fn Entry.unpack(self, max_bytes: Size) -> Unpacked {
   match @packing {
     :stored => out.add(@packed, max_bytes)
     :deflated | :gzip | :zlib => inflate(self, edit out, max_bytes) catch _ {
+      out.flaw = :unreadable
+    }
+    :base64 => if not decode(:base64, @packed, edit out, max_bytes) { out.flaw = :unreadable }
+
+    // A stray `=` is common, and is kept as it's written, so it hides nothing.
+    :quoted_printable => _ = decode(:quoted_printable, @packed, edit out, max_bytes)
+    :unknown => {
+      out.add(@packed, max_bytes)
       out.flaw = :unreadable
     }
     :encrypted => return Unpacked { flaw: :encrypted }
@@ -70,6 +95,24 @@ fn inflate(entry: Entry, edit out: Unpacked, max_bytes: Size) {
   }
 
   decompressor.finish()
+}
+
+// Returns false if some of what it read was invalid.
+fn decode(encoding: mime.Encoding, packed: [u8], edit out: Unpacked, max_bytes: Size) -> Bool {
+  require out.bytes.size <= max_bytes
+  claim out.bytes.size <= max_bytes
+
+  var decoder = mime.Decoder.new(encoding), bytes = List<u8>()
+  for chunk in packed.chunks(chunk_bytes) {
+    decoder.push(chunk, edit bytes)
+    out.add(bytes, max_bytes)
+    if out.is_cut { return not decoder.had_errors }
+    bytes.clear()
+  }
+
+  decoder.end_lossy(edit bytes)
+  out.add(bytes, max_bytes)
+  not decoder.had_errors
 }
 
 fn Unpacked.add(edit self, bytes: [u8], max_bytes: Size) {

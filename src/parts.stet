@@ -3,6 +3,7 @@
 import json { Json }
 import ./finder { Finder, Found }
 import ./folding
+import ./mails
 import ./packing { Entry, Listing, Reason }
 import ./pdfs
 import ./words { Warning }
@@ -57,16 +58,15 @@ type Part { path: List<Text>, found: Found, reason: Reason? = none }
 type Walk { finder: read Finder, parts: List<Part>, bytes_left: Size, has_run_out: Bool = false }
 
 fn Walk.flag(edit self, at: Int, reason: Reason) {
-  edit part = @parts[at]
-  if part.reason is some(earlier) and Int(earlier) <= Int(reason) { return }
-  part.reason = reason
+  @parts[at].reason = packing.first_reason(@parts[at].reason, reason)
 }
 
-type Format = zip | gzip | pdf
+type Format = zip | gzip | mail | pdf
 
 fn format_of(contents: [u8]) -> Format? {
   if zips.is_zip(contents) { return :zip }
   if contents.starts_with([0x1f, 0x8b]) { return :gzip }
+  if mails.is_mail(contents) { return :mail }
   if pdfs.is_pdf(contents) { return :pdf }
   none
 }
@@ -89,6 +89,12 @@ fn Walk.open(edit self, at: Int, contents: [u8]) {
   listing = match format {
     :zip => zips.list(contents, max_entries)
     :gzip => Listing { entries: [Entry { name: "contents", packing: :gzip, packed: contents }] }
+    :mail => {
+      var scan = @finder.scan()
+      listed = mails.list(contents, max_entries, header => scan.push_text(header))
+      scan.mark(edit @parts[at].found)
+      listed
+    }
     :pdf => pdfs.list(contents, max_entries)
   }
 

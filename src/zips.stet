@@ -44,7 +44,7 @@ pub fn list(contents: [u8], max_entries: Int) -> Listing {
 fn add_unlisted(edit listing: Listing, bytes: [u8], max_entries: Int) {
   from bytes
 
-  if bytes.any(byte => byte != 0) { listing.flaw = :unreadable }
+  if bytes.any(byte => byte != 0) { listing.flag(:unreadable) }
 
   var rest = bytes
   while listing.entries.size < max_entries {

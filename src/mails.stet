@@ -1,0 +1,138 @@
+// Lists a mail's bodies and attachments, and decodes its headers.
+import extra/mime
+import ./packing { Entry, Listing, Packing, cut_name }
+
+// A mailbox has a line that begins like this before each of its mails.
+const envelope = "From "
+
+pub fn is_mail(contents: [u8]) -> Bool {
+  var is_first = true
+  for line in (contents.strip_prefix("\u{feff}") else contents).split('\n') {
+    if field_name(line) is some(name) {
+      if name.equals_no_case_ascii("from") or name.equals_no_case_ascii("mime-version") {
+        return true
+      }
+    } else if is_first {
+      if not line.starts_with(envelope) { return false }
+    } else if line.first() is not some(' ' | '\t') {
+      return false
+    }
+
+    is_first = false
+  }
+
+  false
+}
+
+// No header begins with `<`, though an XML tag may have a colon.
+const name_bytes = ascii_set_where(c => c is '!'..='~' and c is not ':' | '<')
+
+fn field_name(line: [u8]) -> [u8]? {
+  size = line.skip(0, name_bytes)
+  if size > 0 and line[size..].trim_start().starts_with(":") { line[..size] } else { none }
+}
+
+const chunk_bytes = 64 << 10
+
+// Calls `search` with the decoded text of each header, those of the parts included.
+pub fn list(contents: [u8], max_entries: Int, search: fn(Str)) -> Listing {
+  var listing = Listing {}, reader = mime.Reader.new(mime.Limits {})
+
+  // The reader has come to `at`. What lies between `taken` and that is in no header or part yet.
+  var pushed = 0, at = 0, taken = 0
+  while listing.entries.size < max_entries {
+    next = reader.next() catch problem {
+      listing.flag(if problem is :too_deep | :header_too_long { :limit } else { :unreadable })
+      continue
+    }
+
+    event = next else {
+      if pushed == contents.size { break }
+      chunk = contents[pushed..].first_items(chunk_bytes)
+      reader.push(chunk)
+      pushed += chunk.size
+      if pushed == contents.size { reader.end_input() }
+      continue
+    }
+
+    size = reader.event_bytes().size
+    match event {
+      :headers => {
+        if has_encoded_part(contents[taken..at]) { listing.flag(:unreadable) }
+        if not decode(reader.headers(), search) { listing.flag(:unreadable) }
+        taken = at + size
+      }
+      :body_end => {
+        headers = reader.headers()
+        name = file_name(headers) else "part-{listing.entries.size + 1}"
+        entry = Entry {
+          name: cut_name(name),
+          packing: packing_of(headers),
+          packed: contents[taken..at],
+        }
+
+        listing.entries.push(entry)
+        taken = at
+      }
+      :body | :other => {}
+    }
+
+    at += size
+  }
+
+  if listing.entries.size == max_entries { return listing }
+  is_mailbox = contents.starts_with(envelope) and contents.contains("\n{envelope}")
+  if reader.is_truncated() or is_mailbox or has_encoded_part(contents[taken..]) {
+    listing.flag(:unreadable)
+  }
+
+  listing
+}
+
+// Mail programs skip what's before the first boundary or after the last, but a reporter can read
+// it.
+fn has_encoded_part(skipped: [u8]) -> Bool {
+  skipped.split('\n').any(line => {
+    field_name(line) is some(name) and name.equals_no_case_ascii("content-transfer-encoding")
+  })
+}
+
+// Returns false if something is left encoded, as it is in a charset that isn't known.
+fn decode(headers: mime.Headers, search: fn(Str)) -> Bool {
+  var is_decoded = true
+  for field in headers.fields() {
+    text = mime.decode_header_text(field.unfolded_value())
+    search(text)
+    if text.contains("=?") and ["?B?", "?b?", "?Q?", "?q?"].any(mark => text.contains(mark)) {
+      is_decoded = false
+    }
+  }
+
+  for field in ["content-type", "content-disposition"] {
+    for (name, value) in headers.params(field) {
+      search(value)
+      if name.has('*') { is_decoded = false }
+    }
+  }
+
+  is_decoded
+}
+
+fn file_name(headers: mime.Headers) -> Text? {
+  for (field, param) in [("content-disposition", "filename"), ("content-type", "name")] {
+    if headers.param_lossy(field, param) is some(name) and not name.is_empty() { return name }
+  }
+
+  none
+}
+
+fn packing_of(headers: mime.Headers) -> Packing {
+  match headers.transfer_encoding() {
+    :base64 => :base64
+    :quoted_printable => :quoted_printable
+
+    // A multipart is only read as one body if its boundaries can't be followed.
+    :identity => if headers.content_type().starts_with("multipart/") { :unknown } else { :stored }
+    :uuencode | :unknown => :unknown
+  }
+}

@@ -1,0 +1,90 @@
+import codec
+import ./samples { gzipped, jpeg, note, told }
+
+const encoded_note = "Content-Transfer-Encoding: base64\n\n{codec.base64(note)}"
+
+fn multipart(boundary: Str, parts: [Text]) -> Text {
+  listed = parts.map(part => "--{boundary}\n{part}\n").join("")
+  "Content-Type: multipart/mixed; boundary={boundary}\n\n{listed}--{boundary}--\n"
+}
+
+fn mail(parts: [Text]) -> Text { "From: a\n{multipart("b", parts)}" }
+
+test "a mail begins with headers that include From or MIME-Version" {
+  start = each(
+    "FROM: a",
+    "Subject: a\n b\nMime-Version: 1.0",
+    "From a Mon 09:00\nFrom: a",
+    "\u{feff}From: a",
+  )
+  expect told("{start}\n{encoded_note}") == ["part-1: Ann Smith"]
+}
+
+test "anything else isn't opened" {
+  start =
+    each("Subject: a", "From the desk", "Hello\nFrom: a", "Subject: a\n\nFrom: a", "<w:p>\nFrom: a")
+  expect told("{start}\n{encoded_note}") == []
+}
+
+test "parts are counted through nested multiparts, whether or not they have names" {
+  named = "Content-Type: text/plain; name=a.txt\n{encoded_note}"
+  expect told(mail(["\nmemo", multipart("c", [named, encoded_note]), encoded_note]))
+    == ["a.txt: Ann Smith", "part-3: Ann Smith", "part-4: Ann Smith"]
+}
+
+test "a word in an attachment's encoded name is reported for the mail" {
+  name = each(`filename="=?utf-8?Q?Ann_Smith?="`, "filename*0*=utf-8''Ann%20Sm; filename*1=ith")
+  photo =
+    "Content-Disposition: inline; {name}\nContent-Transfer-Encoding: base64\n\n{codec.base64(jpeg)}"
+  expect told(mail([photo])) == [": Ann Smith", "Ann Smith: not_text"]
+}
+
+expect told("From: =?utf-8?Q?Ann_Sm?=\n =?koi8-r?Q?ith?=\n\n") == [": Ann Smith"]
+expect told("From: Ann\nTo: =?utf-8?Q?_Smith?=\n\n") == []
+
+test "a body is treated as a file is" {
+  html = "Content-Transfer-Encoding: quoted-printable\n\n<a href=x>An<b>=6E Smith"
+  attached = "Content-Type: message/rfc822\n\nFrom: b\n{encoded_note}"
+  expect told(mail([html, attached])) == ["part-1: Ann Smith", "part-2 > part-1: Ann Smith"]
+}
+
+test "a large body is decoded whole" {
+  body = codec.base64("{"memo ".repeat(30_000 + each(0..3))}{note}")
+  expect told(mail(["Content-Transfer-Encoding: base64\n\n{body}", encoded_note]))
+    == ["part-1: Ann Smith", "part-2: Ann Smith"]
+}
+
+test "a part that can't be decoded is unreadable, and the others are searched" {
+  bad = each(
+    "Content-Transfer-Encoding: base64\n\nQW!!5",
+    "Content-Transfer-Encoding: x-uuencode\n\nbegin 644 a\n#06YN\n`\nend",
+    "Content-Transfer-Encoding: rot13\n\nNaa Fzvgu",
+    "Content-Type: multipart/mixed\n\n--c\n{encoded_note}",
+  )
+
+  expect told(mail([bad, encoded_note])) == ["part-2: Ann Smith", "part-1: unreadable"]
+}
+
+test "a mail is unreadable if something in it may have been missed" {
+  whole = mail([encoded_note])
+  contents = each(
+    whole.replace("--b--\n", ""),
+    "{whole}--b\n{encoded_note}",
+    mail([encoded_note, multipart("c", ["\nmemo"]).replace("=c", "=d")]),
+    "Subject: =?x-made-up?B?QW5u?=\n{whole}",
+    "Content-Disposition: inline; filename*=x-made-up''%41nn\n{whole}",
+    "From a Mon 09:00\nFrom: a\n{multipart("b", [encoded_note])}\nFrom b Tue 09:00\nFrom: b\n\n",
+  )
+
+  expect told(contents) == ["part-1: Ann Smith", ": unreadable"]
+}
+
+test "a mail that has too much to open is limited" {
+  memos = List.filled<Text>(999, "\nmemo")
+  expect told(mail(memos + [encoded_note])) == ["part-1000: Ann Smith"]
+  expect told(mail(memos + ["\nmemo", encoded_note])) == [": limit"]
+  expect told(mail([encoded_note]), max_bytes: 10) == ["part-1: Ann Smith", ": limit"]
+  expect told(gzipped(mail([encoded_note]), 4))
+    == ["contents > contents > contents > contents: limit"]
+  expect told("From: a\nSubject: {"a".repeat(1 << 20)}\n\nmemo") == [": limit"]
+}
