@@ -14,7 +14,7 @@ from concurrent.futures import ThreadPoolExecutor
 sys.path.insert(0, str(pathlib.Path(__file__).resolve().parents[1] / "test"))
 from largest import call, confirm, expect, headers_of, new_token, server, upload, wait_for_batches
 
-LEAST_MEMORY = "320M"
+LEAST_MEMORY = "512M"
 LARGEST_BATCH = 19_999
 
 

@@ -65,6 +65,8 @@ fn Finder.find_across_tags(self, document: Document, edit found: Found) {
       :tag => scan.push_tag()
       :comment(inner) => {
         scan.push_tag()
+
+        // allow(may-not-terminate): a comment has no comments in it.
         @find_across_tags(inner, edit found)
       }
     }

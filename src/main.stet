@@ -76,7 +76,9 @@ pub fn serve(schedule: Schedule) {
   // Check the settings first, since opening the data may upgrade it, and that can't be undone.
   http_config.validate(host)
   room.check_memory_limit()
-  with settings.Given = settings.give(schedule), saved_state.Store = database.open(store_options) {
+  with settings.Given = settings.give(schedule),
+      room.Turns = room.turns(),
+      saved_state.Store = database.open(store_options) {
     state.save_first_opening()
     cores.each(config.core_count(port), _ => {
       http.serve(

@@ -1,9 +1,11 @@
 // What the real server tells a source about a file's parts.
 import codec
 import multipart
+import tasks
 import server/scenarios {
   Reply, TestClient, checkpoint, count_writes_containing, kill, start, wait,
 }
+import ./room
 import ./samples { Zipped, deflated, gzipped, jpeg, note, pdf, stream, word_file, zip, zlib }
 import ./scenes {
   batch_paths, confirm, new_source, pass_days, post_form, reporter, submit, with_server,
@@ -204,6 +206,18 @@ test "a mail's encoded header, body and attachment are searched" {
       inside: `[{"part":[],"words":["Ann Smith"]},{"part":["part-1"],"words":["Ann Smith"]},`
         + `{"part":["memo.docx","docProps/core.xml"],"words":["Ann Smith"]},`
         + `{"part":["memo.docx","word/document.xml"],"words":["Ann Smith"]}]`,
+    )
+  })
+}
+
+test "more sources than there are turns may unpack large files at the same time" {
+  set_time_limit(120s)
+  with_server(() => {
+    senders = ["ann", "bo", "cy"].map(name => new_source(name))
+    contents = pdf([stream("", zlib("{" ".repeat(room.max_unpacked_without_turn)}{note}"))])
+    replies = tasks.map(senders, source => send(source, contents))
+    expect replies.all(
+      reply => reply.json_at("inside") == `[{"part":["stream-1"],"words":["Ann Smith"]}]`
     )
   })
 }

@@ -18,7 +18,8 @@ const max_unpacked_bytes = 64 << 20
 pub data Inside is Json { part: List<Text>, words: List<Text> }
 pub data Unsearched is Json { part: List<Text>, reason: Reason }
 
-pub data Report { inside: List<Inside> = [], unsearched: List<Unsearched> = [] }
+// `has_run_out` says that there was more to unpack than `max_bytes`.
+pub data Report { inside: List<Inside> = [], unsearched: List<Unsearched> = [], has_run_out: Bool }
 
 pub fn Report.is_empty(self) -> Bool { @inside.is_empty() and @unsearched.is_empty() }
 
@@ -34,7 +35,7 @@ pub fn inspect(
   var walk = Walk { finder, parts: [file], bytes_left: max_bytes }
   walk.open(0, contents)
 
-  var report = Report {}
+  var report = Report { has_run_out: walk.has_run_out }
   for part in walk.parts {
     var found = List<Text>()
     for index, word in searched {
@@ -101,6 +102,8 @@ fn Walk.open(edit self, at: Int, contents: [u8]) {
   if listing.flaw is some(reason) { @flag(at, reason) }
   for entry in listing.entries {
     if @parts.size > max_parts or @has_run_out { return @flag(at, :limit) }
+
+    // allow(may-not-terminate): it stops at `max_levels`.
     @open_entry(at, format, entry)
   }
 }

@@ -10,7 +10,7 @@ import server/attachments
 import server/http { Created, Request, Response, SignedIn }
 import server/verbs { Verbs }
 import ./ids
-import ./parts { Inside, Unsearched }
+import ./parts { Inside, Report, Unsearched }
 import ./promises
 import ./release { Schedule, Terms }
 import ./room
@@ -23,10 +23,12 @@ const max_word_bytes = 200
 pub const max_submissions_per_source = 100
 
 pub fn add_routes(edit router: http.Router<Text>) {
-  // The body has room for the words and the form's own lines.
-  router.with(http.Options { max_body: max_file_bytes + 65_536, time_limit: 2m }, group => {
-    group.write("POST /submissions", upload)
-  })
+  // The body has room for the words and the form's own lines. Keep long work in `request.compute`,
+  // since this `cpu` would let it hold up a core.
+  router.with(
+    http.Options { max_body: max_file_bytes + 65_536, time_limit: 2m, cpu: 60s },
+    group => { group.write("POST /submissions", upload) },
+  )
 
   router.read("GET /submissions", list)
   router.write("POST /submissions/:id/confirm", confirm)
@@ -100,7 +102,7 @@ fn upload(caller: SignedIn<Text>, request: Request, form: multipart.Form) -> Cre
   searched = words_to_search(form.fields, file.header.client_file_name)
   room.check()
   warnings = request.compute(() => words.warnings(file.content, searched))
-  report = request.compute(() => parts.inspect(file.content, searched, warnings))
+  report = inspect(request, file.content, searched, warnings)
   has_warnings = not (warnings.is_empty() and report.is_empty())
 
   // The store remembers a file's owner for as long as it has the file. So that's a throwaway name,
@@ -128,6 +130,15 @@ fn upload(caller: SignedIn<Text>, request: Request, form: multipart.Form) -> Cre
     unsearched: report.unsearched,
     caution,
   })
+}
+
+// How much a file unpacks to is only known by trying.
+fn inspect(request: Request, contents: [u8], searched: [Text], warnings: [Warning]) -> Report {
+  report = request.compute(
+    () => parts.inspect(contents, searched, warnings, room.max_unpacked_without_turn)
+  )
+  if not report.has_run_out { return report }
+  room.in_turn(() => request.compute(() => parts.inspect(contents, searched, warnings)))
 }
 
 pub fn add_own(edit state: State, source: Str, id: Str, draft: Submission) -> SubmissionView {

@@ -69,6 +69,7 @@ def timed_upload(what, token, contents, words):
     began = time.monotonic()
     receipt = expect(201, upload(token, contents, words))
     print(f"{what}: {time.monotonic() - began:.1f} s", flush=True)
+    assert time.monotonic() - began < 60, "an upload has to get its reply within a minute"
     return receipt
 
 
@@ -120,7 +121,7 @@ def main():
         {"RELEASE_EVERY": "0s"},
         {"LONG_WAIT": "1h"},
         {"KEEP_UNUSED": "1h"},
-        {"STET_MEMORY": "319M"},
+        {"STET_MEMORY": "511M"},
     ]:
         assert subprocess.run([os.environ["PROGRAM"]], env=environment(unsafe), timeout=30).returncode == 2
 
