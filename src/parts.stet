@@ -4,7 +4,7 @@ import json { Json }
 import ./finder { Finder, Found }
 import ./folding
 import ./mails
-import ./packing { Entry, Listing, Reason }
+import ./packing { Entry, Listing, Name, Reason }
 import ./pdfs
 import ./words { Warning }
 import ./xml_text
@@ -18,12 +18,45 @@ const max_unpacked_bytes = 64 << 20
 pub data Inside is Json { part: List<Text>, words: List<Text> }
 pub data Unsearched is Json { part: List<Text>, reason: Reason }
 
+// `container` is an index among the parts, and is none for the file itself.
+type Part { container: Int?, name: Name, found: Found, reason: Reason? = none }
+
+// The lists repeat each name and word, and can take 90 MB. So their entries are made one at a time.
 // `has_run_out` says that there was more to unpack than `max_bytes`.
-pub data Report { inside: List<Inside> = [], unsearched: List<Unsearched> = [], has_run_out: Bool }
+pub type Report { searched: List<Text>, parts: List<Part>, pub readonly has_run_out: Bool }
 
-pub fn Report.is_empty(self) -> Bool { @inside.is_empty() and @unsearched.is_empty() }
+pub fn Report.is_empty(self) -> Bool {
+  @parts.all(part => part.reason is none and not part.found.has(true))
+}
 
-// `warnings` has the words that are in the file's own bytes, which aren't searched again.
+pub fn Report.each_inside<E>(self, f: fn(Inside) fails E) fails E {
+  for at, part in @parts {
+    var found = List<Text>()
+    for index, word in @searched {
+      if part.found[index] { found.push(word) }
+    }
+
+    if not found.is_empty() { f(Inside { part: path_to(@parts, at), words: found }) }
+  }
+}
+
+pub fn Report.each_unsearched<E>(self, f: fn(Unsearched) fails E) fails E {
+  for at, part in @parts {
+    if part.reason is some(reason) { f(Unsearched { part: path_to(@parts, at), reason }) }
+  }
+}
+
+fn path_to(parts: [Part], last: Int) -> List<Text> {
+  var path = List<Text>(), at = last
+  while parts[at].container is some(container) {
+    path.insert(0, parts[at].name)
+    at = container
+  }
+
+  path
+}
+
+// `warnings` has the words that are in the file's own bytes, which aren't reported again.
 pub fn inspect(
   contents: [u8],
   searched: [Text],
@@ -31,28 +64,15 @@ pub fn inspect(
   max_bytes: Size = max_unpacked_bytes,
 ) -> Report {
   finder = Finder(searched)
-  file = Part { path: [], found: searched.map(_ => false) }
+  file = Part { container: none, name: "", found: searched.map(_ => false) }
   var walk = Walk { finder, parts: [file], bytes_left: max_bytes }
   walk.open(0, contents)
-
-  var report = Report { has_run_out: walk.has_run_out }
-  for part in walk.parts {
-    var found = List<Text>()
-    for index, word in searched {
-      is_warned = part.path.is_empty() and warnings.any(warning => warning.word == word)
-      if part.found[index] and not is_warned { found.push(word) }
-    }
-
-    if not found.is_empty() { report.inside.push(Inside { part: part.path, words: found }) }
-    if part.reason is some(reason) {
-      report.unsearched.push(Unsearched { part: part.path, reason })
-    }
+  for index, word in searched {
+    if warnings.any(warning => warning.word == word) { walk.parts[0].found[index] = false }
   }
 
-  report
+  Report { searched, parts: walk.parts, has_run_out: walk.has_run_out }
 }
-
-type Part { path: List<Text>, found: Found, reason: Reason? = none }
 
 // `parts` begins with the file itself, and has each container before what's in it. `has_run_out`
 // says that a part didn't fit in `bytes_left`.
@@ -83,7 +103,7 @@ fn Walk.open(edit self, at: Int, contents: [u8]) {
   }
 
   if format is :pdf { @flag(at, :pdf) }
-  if @parts[at].path.size == max_levels or @has_run_out { return @flag(at, :limit) }
+  if path_to(@parts, at).size == max_levels or @has_run_out { return @flag(at, :limit) }
 
   // One entry more than can be opened shows that there are too many.
   max_entries = max_parts + 1
@@ -117,8 +137,7 @@ fn Walk.open_entry(edit self, container: Int, format: Format, entry: Entry) {
   }
 
   at = @parts.size
-  path = @parts[container].path + [entry.name]
-  @parts.push(Part { path, found: @finder.find_in_bytes(unpacked.bytes) })
+  @parts.push(Part { container, name: entry.name, found: @finder.find_in_bytes(unpacked.bytes) })
   if format is :pdf { return }  // Its streams are only searched as bytes.
 
   // A gzip has nothing but its part, so damage to that is its own.

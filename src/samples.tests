@@ -114,6 +114,9 @@ pub fn told(
   max_bytes: Size = 1 << 20,
 ) -> List<Text> {
   report = parts.inspect(contents, listed, words.warnings(contents, listed), max_bytes)
-  report.inside.map(each => "{each.part.join(" > ")}: {each.words.join(", ")}")
-    + report.unsearched.map(each => "{each.part.join(" > ")}: {each.reason.name}")
+  var lines = List<Text>()
+  report.each_inside(each => lines.push("{each.part.join(" > ")}: {each.words.join(", ")}"))
+  report.each_unsearched(each => lines.push("{each.part.join(" > ")}: {each.reason.name}"))
+  expect report.is_empty() == lines.is_empty()
+  lines
 }

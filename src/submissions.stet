@@ -7,10 +7,10 @@ import multipart
 import settings
 import unicode
 import server/attachments
-import server/http { Created, Request, Response, SignedIn }
+import server/http { Request, Response, SignedIn }
 import server/verbs { Verbs }
 import ./ids
-import ./parts { Inside, Report, Unsearched }
+import ./parts { Report }
 import ./promises
 import ./release { Schedule, Terms }
 import ./room
@@ -27,7 +27,7 @@ pub fn add_routes(edit router: http.Router<Text>) {
   // since this `cpu` would let it hold up a core.
   router.with(
     http.Options { max_body: max_file_bytes + 65_536, time_limit: 2m, cpu: 60s },
-    group => { group.write("POST /submissions", upload) },
+    group => { group.write_stream("POST /submissions", answer_upload) },
   )
 
   router.read("GET /submissions", list)
@@ -72,25 +72,43 @@ fn view(
   }
 }
 
-data Receipt is Json {
-  submission: SubmissionView,
-  warnings: List<Warning>,
-  inside: List<Inside>,
-  unsearched: List<Unsearched>,
-  caution: Literal,
-}
+data Receipt { submission: SubmissionView, warnings: List<Warning>, report: Report }
 
-const caution: Literal = "Only the file's raw bytes were searched. A word can still be hidden in a picture or in compressed data, as in most PDF, Word and ZIP files."
+const caution = "Only the file's raw bytes were searched. A word can still be hidden in a picture or in compressed data, as in most PDF, Word and ZIP files."
+
+// A small file can make a huge reply, and a few that nobody read would take a round's memory. So
+// it's written as the client reads it.
+fn answer_upload(
+  caller: SignedIn<Text>,
+  edit out: http.Stream,
+  request: Request,
+  form: multipart.Form,
+) {
+  receipt = upload(caller, request, form)
+  out.send_with(http.bytes(201, "application/json", []), to => {
+    to.add(`{"submission":` + json.encode(receipt.submission))
+    to.add(`,"warnings":` + json.encode(receipt.warnings))
+
+    to.add(`,"inside":[`)
+    var comma = ""
+    receipt.report.each_inside(entry => to.add(replace(edit comma, ",") + json.encode(entry)))
+
+    to.add(`],"unsearched":[`)
+    comma = ""
+    receipt.report.each_unsearched(entry => to.add(replace(edit comma, ",") + json.encode(entry)))
+    to.add(`],"caution":` + json.quote(caution) + "}")
+  })
+}
 
 // The words and the file's name are used here and then forgotten, since they'd identify the source
 // to anyone who got hold of the server's disk.
-fn upload(caller: SignedIn<Text>, request: Request, form: multipart.Form) -> Created<Receipt> {
+fn upload(caller: SignedIn<Text>, request: Request, form: multipart.Form) -> Receipt {
   // Rule 6: the reply tells of each place where a listed word's bytes are in the file.
   claim if succeeds {
     form.files.size == 1 and every (_, listed) in form.fields.all {
       every at: Int {
         if appears_at(form.files[0].content, unicode.trim(listed).bytes, at) {
-          any warning in result.value.warnings {
+          any warning in result.warnings {
             warning.word == unicode.trim(listed) and words.tells_of(warning, at)
           }
         }
@@ -123,13 +141,7 @@ fn upload(caller: SignedIn<Text>, request: Request, form: multipart.Form) -> Cre
     },
   )
 
-  Created(Receipt {
-    submission: saved,
-    warnings,
-    inside: report.inside,
-    unsearched: report.unsearched,
-    caution,
-  })
+  Receipt { submission: saved, warnings, report }
 }
 
 // How much a file unpacks to is only known by trying.

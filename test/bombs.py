@@ -1,11 +1,16 @@
 #!/usr/bin/env python3
 """Checks that files which unpack to a great deal stop neither other uploads nor the rounds."""
 import gzip
+import http.client
+import io
+import json
+import os
 import time
+import zipfile
 import zlib
 from concurrent.futures import ThreadPoolExecutor
 
-from largest import QUICK_ROUNDS, confirm, expect, new_token, server, timed_upload, upload, wait_for_batches
+from largest import FORM_TYPE, QUICK_ROUNDS, confirm, expect, form, new_token, server, timed_upload, upload, wait_for_batches
 
 LIMITED = [{"part": [], "reason": "limit"}]
 
@@ -24,6 +29,30 @@ def release_batch(count):
     assert time.monotonic() - began < 5, "the round was late"
 
 
+def leave_huge_replies_unread():
+    archive = io.BytesIO()
+    with zipfile.ZipFile(archive, "w") as writer:
+        for n in range(999):
+            writer.writestr(str(n), "\x01" * 200)
+    words = ["\x01" * n for n in range(151, 201)]
+    body = form(gzip.compress(archive.getvalue()), words)
+
+    # Each reply has over 50 MB, so they don't all fit in the server's memory.
+    replies = []
+    for _ in range(12):
+        connection = http.client.HTTPConnection("127.0.0.1", int(os.environ["PORT"]), timeout=60)
+        headers = {"content-type": FORM_TYPE, "authorization": f"Bearer {new_token()}"}
+        connection.request("POST", "/submissions", body, headers)
+        replies.append((connection, connection.getresponse()))
+    assert [reply.status for _, reply in replies] == [201] * 12
+
+    release_batch(3)
+    parts = [["contents"]] + [["contents", str(n)] for n in range(999)]
+    assert json.load(replies[0][1])["inside"] == [{"part": part, "words": words} for part in parts]
+    for connection, _ in replies:
+        connection.close()
+
+
 with server({**QUICK_ROUNDS, "MIN_SOURCES": "2", "STET_MEMORY": "512M"}):
     receipt = timed_upload("1 GiB", new_token(), gzip_of_a(1024), ["Ann Smith"])
     assert (receipt["warnings"], receipt["inside"], receipt["unsearched"]) == ([], [], LIMITED)
@@ -38,3 +67,5 @@ with server({**QUICK_ROUNDS, "MIN_SOURCES": "2", "STET_MEMORY": "512M"}):
         time.sleep(1)
         release_batch(2)
         assert all(expect(201, reply.result())["unsearched"] == LIMITED for reply in replies)
+
+    leave_huge_replies_unread()

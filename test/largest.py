@@ -12,6 +12,7 @@ from contextlib import contextmanager
 
 REPORTER = "rita-0123456789abcdef0123"
 MAX_FILE = 32 << 20
+FORM_TYPE = "multipart/form-data; boundary=boundary"
 NO_ROUNDS = {"RELEASE_EVERY": "36500d", "LONG_WAIT": "36500d", "KEEP_UNUSED": "36500d"}
 QUICK_ROUNDS = {"RELEASE_EVERY": "1s"}
 
@@ -53,11 +54,15 @@ def new_token():
     return expect(201, call("POST", "/tokens"))["token"]
 
 
-def upload(token, contents, words=()):
+def form(contents, words):
     start = b"--boundary\r\ncontent-disposition: form-data; name="
     parts = [start + b'"word"\r\n\r\n' + word.encode() for word in words]
     parts += [start + b'"file"; filename="secret.txt"\r\n\r\n' + contents, b"--boundary--\r\n"]
-    return call("POST", "/submissions", token, b"\r\n".join(parts), "multipart/form-data; boundary=boundary")
+    return b"\r\n".join(parts)
+
+
+def upload(token, contents, words=()):
+    return call("POST", "/submissions", token, form(contents, words), FORM_TYPE)
 
 
 def confirm(token, receipt):
