@@ -1,4 +1,5 @@
-import ./samples { deflated, gzipped, jpeg, note, told, zip }
+import codec
+import ./samples { deflated, gzipped, jpeg, note, pdf, stream, told, word_file, zip, zlib }
 
 test "text has a UTF-16 byte order mark, or no control byte but a tab or the end of a line" {
   byte = u8(each(0..256))
@@ -53,4 +54,76 @@ test "a part's name is cut to 200 bytes of whole characters" {
 
 test "the file itself is only listed for words that have no warning" {
   expect told("<p>Ann Smith of R&amp;D", ["Ann Smith", "R&D"]) == [": R&D"]
+}
+
+type Layer = zip | gzip | mail
+type Layers = List<Layer> where it.size <= 5
+type Core = clean | text | xml | picture | pdf
+
+// Returns the container, and the name that `contents` has in it.
+fn wrapped(contents: [u8], layer: Layer) -> (List<u8>, Text) {
+  match layer {
+    :zip => (zip([deflated("a", "memo"), deflated("b", contents)]), "b")
+    :gzip => (gzipped(contents), "contents")
+    :mail => {
+      start = "From: a\nContent-Type: multipart/mixed; boundary=b\n\n--b\n\nmemo\n--b\n"
+      body = "Content-Transfer-Encoding: base64\n\n{codec.base64(contents)}"
+      (concat([start, body, "\n--b--\n"]), "part-2")
+    }
+  }
+}
+
+test "however a file is wrapped, the source is told of its word or of what stopped the search" (
+  outer: Layers,
+  innermost: Layer,
+  core: Core,
+) {
+  var contents: List<u8> = match core {
+    :clean => copy "memo".bytes
+    :text => copy note.bytes
+    :xml => copy "<p>An<b>n&#32;Smith".bytes
+    :picture => jpeg
+    :pdf => pdf([stream("", zlib(note))])
+  }
+
+  var names = List<Text>()
+  for layer in [innermost] + outer {
+    (container, name) = wrapped(contents, layer)
+    contents = container
+    names.insert(0, name)
+  }
+
+  part = names.first_items(4).join(" > ")
+  expected: List<Text> = match core {
+    _ if names.size > 4 => ["{part}: limit"]
+    :clean => []
+    :text | :xml => ["{part}: Ann Smith"]
+    :picture => ["{part}: not_text"]
+    :pdf if names.size == 4 => ["{part}: pdf"]
+    :pdf => ["{part} > stream-1: Ann Smith", "{part}: pdf"]
+  }
+
+  expect told(contents) == expected
+}
+
+data Change { at: u16, byte: u8 }
+
+test "no damage makes the search panic, or gives the file two reasons" (
+  changes: List<Change>,
+  lost: u8,
+  sample: u8,
+) {
+  samples = [
+    word_file(),
+    gzipped(word_file()),
+    wrapped(word_file(), :mail).0,
+    pdf([stream("/Length1 1", zlib(note)), stream("", jpeg)]),
+  ]
+
+  var contents = copy samples[sample % samples.size]
+  for change in changes { contents[change.at % contents.size] = change.byte }
+  contents.truncate(max(contents.size - lost, 0))
+  var unsearched = List<List<Text>>()
+  inspect(contents, ["Ann Smith"], []).each_unsearched(each => unsearched.push(each.part))
+  expect unsearched.count(part => part.is_empty()) <= 1
 }
