@@ -40,6 +40,12 @@ pub fn Finder.new(words: [Text]) -> Finder {
 }
 
 pub fn Finder.find_in_bytes(self, contents: [u8]) -> Found {
+  // Whatever folding and the automaton do, a word's own bytes are never missed.
+  claim result.size == @words.size
+  claim every index, word in @words {
+    if contents.contains(word) { result[index] }
+  }
+
   var found = @words.map(word => contents.contains(word))
   for reading in folding.readings(contents) {
     var scan = Scan(if reading.encoding is :latin1 { @latin1 } else { @unicode })

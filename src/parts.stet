@@ -63,6 +63,9 @@ pub fn inspect(
   warnings: [Warning],
   max_bytes: Size = max_unpacked_bytes,
 ) -> Report {
+  // Rule 15: however the file is made, 1,000 parts at most are opened besides the file itself.
+  claim result.parts.size <= 1 + 1_000
+
   finder = Finder(searched)
   file = Part { container: none, name: "", found: searched.map(_ => false) }
   var walk = Walk { finder, parts: [file], bytes_left: max_bytes }
@@ -93,6 +96,8 @@ fn format_of(contents: [u8]) -> Format? {
 }
 
 fn Walk.open(edit self, at: Int, contents: [u8]) {
+  claim @parts.size <= max(old @parts.size, 1 + 1_000)
+
   for document in xml_text.documents(contents) {
     @finder.find_in_document(document, edit @parts[at].found)
   }
@@ -129,6 +134,8 @@ fn Walk.open(edit self, at: Int, contents: [u8]) {
 }
 
 fn Walk.open_entry(edit self, container: Int, format: Format, entry: Entry) {
+  claim @parts.size <= max(old @parts.size + 1, 1 + 1_000)
+
   unpacked = entry.unpack(@bytes_left)
   @bytes_left -= unpacked.bytes.size
   if unpacked.is_cut {

@@ -12,8 +12,12 @@ pub fn is_pdf(contents: [u8]) -> Bool {
 }
 
 pub fn list(contents: [u8], max_entries: Int) -> Listing {
+  claim never panics
+
   var listing = Listing {}, rest = contents, count = 0
   while listing.entries.size < max_entries {
+    invariant count + rest.size <= contents.size
+
     (dictionary, after) = next_stream(rest) else break
     packed = after[..stream_size(dictionary, after)]
     rest = after[packed.size..]
@@ -29,6 +33,8 @@ pub fn list(contents: [u8], max_entries: Int) -> Listing {
 // Returns what comes before the next stream, which ends in its dictionary, and the rest from its
 // data on.
 fn next_stream(bytes: [u8]) -> ([u8], [u8])? {
+  claim if result is some((_, rest)) { rest.size < bytes.size }
+
   var from = 0
   loop {
     at = from + (try bytes[from..].find_bytes("stream"))

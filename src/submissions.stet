@@ -116,6 +116,11 @@ fn upload(caller: SignedIn<Text>, request: Request, form: multipart.Form) -> Rec
     }
   }
 
+  // Rule 13: the draft is marked just if the reply has an entry in one of its lists.
+  claim if succeeds {
+    result.submission.has_warnings == not (result.warnings.is_empty() and result.report.is_empty())
+  }
+
   file = only_file(form)
   searched = words_to_search(form.fields, file.header.client_file_name)
   room.check()

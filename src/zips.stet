@@ -16,6 +16,8 @@ pub fn is_zip(contents: [u8]) -> Bool {
 }
 
 pub fn list(contents: [u8], max_entries: Int) -> Listing {
+  claim never panics
+
   var listing = Listing {}
   directory = read_directory(contents, max_entries) else {
     add_unlisted(edit listing, contents, max_entries)
