@@ -1,7 +1,7 @@
 #!/usr/bin/env python3
 """Fills the least memory that the server accepts, and checks that it releases and recovers.
 
-It takes about four minutes, so the gate doesn't run it. After `stet build`, run
+It takes about seven minutes, so the gate doesn't run it. After `stet build`, run
     PROGRAM=$PWD/tmp/main PORT=8099 slow/full_memory.py
 """
 import os
@@ -49,6 +49,7 @@ def fill_and_recover(first_round, period):
     with ThreadPoolExecutor(32) as pool:
         list(pool.map(flood, [0] * 4 + [100] * 28))
 
+    assert time.time() < first_round, "this machine is too slow to fill it in one period"
     first = call("POST", "/tokens")
     for _ in range(7):
         expect(200, call("GET", "/terms"))
@@ -56,7 +57,6 @@ def fill_and_recover(first_round, period):
     assert expect(507, first) == expect(507, second) and headers_of(first) == headers_of(second)
 
     print(f"full with {len(os.listdir('data/blobs'))} files, {first_round - time.time():.0f} s before the round")
-    assert time.time() < first_round, "this machine is too slow to fill it in one period"
     time.sleep(first_round - time.time())
     assert [batch["document_count"] for batch in wait_for_batches(1)] == [LARGEST_BATCH]
 
@@ -71,7 +71,7 @@ def fill_and_recover(first_round, period):
 
 
 # Rounds are at multiples of the period, so this picks one whose next round is far off.
-period = max(range(100, 130), key=lambda seconds: -time.time() % seconds)
+period = max(range(160, 200), key=lambda seconds: -time.time() % seconds)
 first_round = (time.time() // period + 1) * period
 with tempfile.TemporaryDirectory() as folder:
     os.chdir(folder)
