@@ -2,6 +2,7 @@
 
 ## Open questions
 - Is a 7z, RAR, xz or tar file `unreadable`, as "packed in a way not given above", or `not_text`? It's `not_text`, since the server doesn't tell it from a picture. `unreadable` is for such a packing inside a ZIP or a mail.
+- May uploads wait for each other? Rule 15 needs it, so those that unpack to over 4 MiB take turns (below). That's a limit that sources share, and someone who keeps the turns busy may notice another's large packed file arrive.
 - Which part of a damaged gzip is `unreadable`? It's the gzip itself, as with `limit`, and what came before the damage is searched as `contents`.
 
 ## Rules that must always hold
@@ -34,6 +35,7 @@
 - A warning lists a word's first 1,000 places. Each is the offset of a byte of its first character, counted from 0.
 - Parts are opened in the file's order, each with all that's in it before the next. Every ZIP entry, body, attachment and Flate stream counts toward the 1,000 parts, and toward the 64 MiB even if it wasn't compressed. What comes before a limit or any damage is still searched.
 - Uploads that unpack to over 4 MiB take turns, two at a time or one for each GiB of memory. One that has waited 45 seconds gets 503, and saves nothing.
+- An upload whose client disconnects during its search is dropped, and saves no draft.
 - A ZIP is `unreadable` if it has bytes that its directory doesn't account for, and any entries there are searched too. One that doesn't begin the file isn't opened. An entry's name is read as UTF-8, or else as code page 437.
 - A mail may begin with a mailbox's `From ` line. A word in any of its encoded headers, including an attachment's name, is reported for the mail itself. An attached mail is a part like any other.
 - A mail is `unreadable` if it's cut short, has a header in an unknown charset, or has parts that no boundary leads to, as a mailbox of several does. It's `limit` if a header has over 1 MiB, or its multiparts nest over 100 deep.

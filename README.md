@@ -1,6 +1,6 @@
 # Drop box
 
-An HTTP drop box for a newsroom's confidential sources. A source uploads a file under an unnamed token, is warned where their identifying words occur in it, and confirms it. Once a day, if enough different tokens have contributed, reporters get everything that's held as one shuffled batch, with neutral names and no date but the day of its release.
+An HTTP drop box for a newsroom's confidential sources. A source uploads a file under an unnamed token, is warned where their identifying words occur in it and which of its parts couldn't be searched, and confirms it. Once a day, if enough different tokens have contributed, reporters get everything that's held as one shuffled batch, with neutral names and no date but the day of its release.
 
 ## Running it
 
@@ -21,7 +21,7 @@ A submission keeps the minimum and the long wait that were in force when it was 
 
 After its release, a round deletes each draft whose `KEEP_UNUSED` has passed. It then forgets each token whose own has passed, unless that still has a draft or a held submission, and the token gets 401 from then on. An earlier version's drafts and tokens count from when this one first opens the data.
 
-The server refuses to start with less than 320 MiB of memory, which is `STET_MEMORY` if that's set, and otherwise the container's or the machine's. It keeps room for a round, so new tokens and uploads get 507 once its data takes two thirds of that less 64 MiB, which is about 200,000 submissions at the least, or once the disk has less free than twice the store's size. They work again when enough has expired. An upload of the largest size, 32 MiB, takes up to 160 MB more and a few seconds to search, so give a real server 1 GB or more. If an earlier version had filled its memory, give this one a quarter more, or a large batch may wait until the flood expires.
+The server refuses to start with less than 512 MiB of memory, which is `STET_MEMORY` if that's set, and otherwise the container's or the machine's. It keeps room for a round and for unpacking, so new tokens and uploads get 507 once its data takes two thirds of that less 160 MiB, which is about 200,000 submissions at the least, or once the disk has less free than twice the store's size. They work again when enough has expired. An upload of the largest size, 32 MiB, takes up to 210 MB more with what it unpacks to. It takes a few seconds to search, or half a minute if it was made to be slow. So give a real server 1 GB or more. If an earlier version had filled its memory, give this one a quarter more, or a large batch may wait until the flood expires.
 
 Behind a proxy, set `STET_BEHIND_PROXY` to `https` or `http`.
 
@@ -35,7 +35,7 @@ A source gets a token, uploads a file, reads the warnings and confirms:
     curl 127.0.0.1:8080/submissions/$ID/confirm --oauth2-bearer $TOKEN --json '{"accepts_warnings": true}'
     curl -X PUT 127.0.0.1:8080/source --oauth2-bearer $TOKEN --json '{"allows_small_batch": true}'
 
-The upload's reply has `"warnings":[{"word":"Ann","offsets":[11],"has_more":false}]`. A reporter lists the batches:
+The upload's reply has `"warnings":[{"word":"Ann","offsets":[11],"has_more":false}]`, for the file's own bytes, and two more lists that are described below. A reporter lists the batches:
 
     curl 127.0.0.1:8080/batches --oauth2-bearer $REPORTER_TOKEN
 
@@ -52,15 +52,37 @@ The upload's reply has `"warnings":[{"word":"Ann","offsets":[11],"has_more":fals
 | Reporter | `GET /batches/:id` | Lists a batch's documents, which are `document-1`, `document-2` and so on |
 | Reporter | `GET /batches/:id/:name` | Downloads a document |
 
+## What's searched
+A file is opened by its contents, never by its name, and each part is treated as the file is.
+
+| Kind | What's searched | A part's name |
+|-|-|-|
+| ZIP, including Word, Excel and OpenDocument | Each stored or deflated entry | The entry's |
+| gzip | What it unpacks to | `contents` |
+| Mail | Its encoded headers, and each body and attachment, decoded from base64 or quoted-printable | Its file name, or `part-N` |
+| PDF | Each Flate stream, as bytes | `stream-N` |
+| XML or HTML | Its text too, with character references decoded. A tag within a word is skipped, or stands for its space | |
+
+The reply's `inside` has `{"part", "words"}` for each part in which words were found, and `unsearched` has `{"part", "reason"}`. A `part` lists names, outermost first and each cut to 200 bytes, and the file itself is `[]`. An entry in either list counts as a warning, so confirming needs `accepts_warnings`. A part gets the first of these reasons that applies:
+
+| Reason | Meaning |
+|-|-|
+| `pdf` | Any PDF, since its fonts and pictures can hide a name |
+| `encrypted` | An encrypted ZIP entry |
+| `unreadable` | It's damaged, or packed in another way |
+| `limit` | A container that wasn't wholly opened. Opening stops at 4 levels, and at 1,000 parts or 64 MiB unpacked in one upload |
+| `not_text` | Anything else that's neither opened nor text, such as a picture. Its bytes are still searched |
+
 ## What it can't hide
-- **What's in the file.** Its bytes go out unchanged, with any dates and names inside. The search doesn't see into pictures or compressed data, which includes most PDF, Word and ZIP files.
+- **What's in the file.** Its bytes go out unchanged, with any dates and names inside. A name can be in any part that's listed as unsearched, such as a picture or a PDF. It can also be hidden with no warning at all: as base64 in plain text or in a web page, in an encoding other than UTF-8, UTF-16, Latin-1 and Windows-1252, behind escapes such as RTF's or a URL's, or by a spelling that wasn't listed.
 - **Anything from its operator.** The data folder shows when each file arrived, and which token sent one that's still held or was released in the last day. Keep it and its backups from reporters, on an encrypted disk.
 - **Who is connecting.** Serve it over TLS or as an onion service, behind a proxy that keeps no log. It keeps no request log itself, but it does log a server error, an upload that's cut off, a call that can't be read or is to the wrong kind of route, and an overload along with an alias of the busiest tokens. Those lines have no times, so send them to a plain file, and not to a journal that adds its own.
 - **A source from someone who pads a batch.** One person can take many tokens.
-- **Others' uploads, from someone who keeps the server full.** They may notice when its last room is taken or freed.
+- **Others' uploads, from someone who keeps the server full or busy.** They may notice when its last room is taken or freed, or when someone else's large file takes a turn to be unpacked.
 
 ## Limits that remain
 - **Confirmed junk or a continuing flood can fill the server.** Anyone may have tokens, what's confirmed never expires, and nobody deletes batches. A flood that has stopped keeps new uploads out until it expires.
+- **A flood of files that unpack to over 4 MiB delays others like them.** They take turns, so that rounds keep their memory, and one that has waited 45 seconds gets 503. Its wait can also take a slow upload past a minute.
 - **Settings are best changed just after a round.** Otherwise one round's arrivals have different terms, and may go out apart, which shows who confirmed before the change.
 
 ## What's checked
@@ -86,7 +108,13 @@ The numbers are those of the rules in NOTES.md. The proofs take the store's word
 
 **Proved of the search for words** (6):
 - If a listed word's UTF-8 bytes are in the file, the reply to an upload that succeeds has a warning that gives that place, or else gives 1,000 earlier ones and says that there are more.
-- The search does the same for each match in the file's folded text, which has no case or accents. A warning's places are in order, with none repeated and none where nothing matches. That the whole file is folded rightly, in each encoding, is only tested. So is that a draft remembers having had warnings.
+- The search does the same for each match in the file's folded text, which has no case or accents. A warning's places are in order, with none repeated and none where nothing matches. That the whole file is folded rightly, in each encoding, is only tested. So is that a draft remembers having had warnings, and that the reply is written out as it was made.
+
+**Proved of the search inside a file** (13, 15):
+- The reply says `has_warnings` just if there's a warning, a part with a word or a part that couldn't be searched.
+- The search of a part finds each word whose UTF-8 bytes are in it. That every part is opened, searched and listed rightly is only tested.
+- No more than 1,000 parts are opened, and none unpacks to more than it's allowed. That they share 64 MiB and stop at four levels is only tested.
+- No bytes make the listing of a ZIP's entries or a PDF's streams panic. For mail, XML and the rest of the search, that's only tested.
 
 **Only tested:**
 - That rounds run on time, and that a document is released once and its bytes are unchanged despite crashes, a bad disk and races (5). The whole server is compared with a plain model, and searched for requests that break a rule.
@@ -95,6 +123,8 @@ The numbers are those of the rules in NOTES.md. The proofs take the store's word
 - That nobody else can tell from any route that a source has an unreleased submission, while the server has room (4).
 - That taking a token gets the same reply whatever others have done, while the server has room (8). The compiler also refuses a rate limit on any route.
 - That no reply counts requests, even when memory is full or the disk fails (10).
-- That words and file names are never saved or logged (7), and that the log has no time of a call.
+- That a part's words are the ones that would get a warning, that a word is found across tags just if some reading of them has it, and that a source is told of a word or a reason through any mix of containers (13). Each is compared with a plain model.
+- That bombs and huge replies that nobody reads stop no round in the least memory (15), by test/bombs.py. slow/worst_uploads.py times the costliest files that we know of, and the gate doesn't run it.
+- That words, file names, parts' names and what's unpacked are never saved or logged (7, 14), and that the log has no time of a call.
 - That a round expires all that's due, and that rounds go on and uploads work again after a flood has filled the disk or the least memory (12). The test of memory is slow/full_memory.py, which the gate doesn't run.
 - That each batch is on just one page of the list, and that the limits hold. test/largest.py runs the largest file and a flood through the built program.

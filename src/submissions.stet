@@ -74,7 +74,7 @@ fn view(
 
 data Receipt { submission: SubmissionView, warnings: List<Warning>, report: Report }
 
-const caution = "Only the file's raw bytes were searched. A word can still be hidden in a picture or in compressed data, as in most PDF, Word and ZIP files."
+const caution = "The parts listed as unsearched weren't fully searched. A name can still be hidden in a picture or a PDF's fonts, as base64 in plain text, or by another encoding or spelling."
 
 // A small file can make a huge reply, and a few that nobody read would take a round's memory. So
 // it's written as the client reads it.
