@@ -1,9 +1,7 @@
 # Notes
 
 ## Open questions
-- Is a 7z, RAR, xz or tar file `unreadable`, as "packed in a way not given above", or `not_text`? It's `not_text`, since the server doesn't tell it from a picture. `unreadable` is for such a packing inside a ZIP or a mail.
-- May uploads wait for each other? Rule 15 needs it, so those that unpack to over 4 MiB take turns (below). That's a limit that sources share, and someone who keeps the turns busy may notice another's large packed file arrive.
-- Which part of a damaged gzip is `unreadable`? It's the gzip itself, as with `limit`, and what came before the damage is searched as `contents`.
+- Should a document's extension follow the name that it was sent under, as `budget.pdf` might suggest? It follows the bytes alone, since rules 3 and 7 keep all of a name from reporters and from the disk. So a PDF that's sent as `budget.txt` is `pdf`, and a CSV file is `txt`.
 
 ## Rules that must always hold
 1. My document goes out in a batch below its own minimum only if I allowed that, and only after its own long wait. A batch is below the operator's present minimum only if every source in it allowed that.
@@ -21,6 +19,8 @@
 13. If a part of my file has a word that I listed, or couldn't be searched, I'm told which before I can confirm.
 14. The names of my file's parts, and what's unpacked from them, are never saved or logged.
 15. No packed file, however it's made, stops the server or its rounds.
+16. A reporter gets a document's bytes unchanged, at the address that ends in its `name`.
+17. A document's `save_as` is the file name that its download offers, and it never changes.
 
 ## Other rules
 - A round releases one batch at most, unless 20,000 or more submissions are held. It then releases 10,000 at a time, chosen at random, until one batch can take the rest. What's confirmed or withdrawn in those seconds counts. A round that was missed while the server was down runs when it starts.
@@ -28,14 +28,18 @@
 - A wait counts from the first round that's due after the confirmation, so that one round's arrivals finish waiting together. A source's choice covers all of their held submissions, and counts as it stands at the round.
 - Which round a wait counts from is fixed by `RELEASE_EVERY` as it was at the confirmation, so a later change moves it neither way. For what an earlier version held, that's the setting with which this one first opened the data.
 - A batch shows the day of its release, and a document has no date of its own. Nobody can delete a batch.
+- A document's extension comes from its bytes alone. What an earlier version took and hadn't released gets one too, or its lack would show reporters that it came first. A batch that an earlier version released has none.
+- A ZIP whose directory is lost is `zip`, even if it was a Word or Excel file. A mailbox is `eml`, and an empty file is `txt`.
 - Words are listed with each upload, since they aren't kept. To search for others, withdraw the file and upload it again.
 - The file's own name is searched for as if it were a listed word.
 - A word matches inside longer ones, in UTF-8, Latin-1, Windows-1252 and UTF-16. Case, accents and invisible characters such as a soft hyphen make no difference, except that an accent in plain Latin-1 or Windows-1252 text has to be in the word as it's listed. Any run of white space matches any other, and `'`, `‘` and `’` match each other.
 - Spaces around a word are dropped. A word with a line break inside it is refused, since it may be two words.
 - A warning lists a word's first 1,000 places. Each is the offset of a byte of its first character, counted from 0.
 - Parts are opened in the file's order, each with all that's in it before the next. Every ZIP entry, body, attachment and Flate stream counts toward the 1,000 parts, and toward the 64 MiB even if it wasn't compressed. What comes before a limit or any damage is still searched.
-- Uploads that unpack to over 4 MiB take turns, two at a time or one for each GiB of memory. One that has waited 45 seconds gets 503, and saves nothing.
+- Uploads that unpack to over 4 MiB take turns, two at a time or one for each GiB of memory. One that has waited 45 seconds gets 503, and saves nothing. Someone who keeps the turns busy may notice another's large packed file arrive.
 - An upload whose client disconnects during its search is dropped, and saves no draft.
+- A 7z, RAR, xz or tar file is `not_text`. `unreadable` is for such a packing inside a ZIP or a mail.
+- A damaged gzip is itself `unreadable`, and what came before the damage is searched as `contents`.
 - A ZIP is `unreadable` if it has bytes that its directory doesn't account for, and any entries there are searched too. One that doesn't begin the file isn't opened. An entry's name is read as UTF-8, or else as code page 437.
 - A mail may begin with a mailbox's `From ` line. A word in any of its encoded headers, including an attachment's name, is reported for the mail itself. An attached mail is a part like any other.
 - A mail is `unreadable` if it's cut short, has a header in an unknown charset, or has parts that no boundary leads to, as a mailbox of several does. It's `limit` if a header has over 1 MiB, or its multiparts nest over 100 deep.
