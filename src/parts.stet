@@ -85,9 +85,9 @@ fn Walk.flag(edit self, at: Int, reason: Reason) {
   @parts[at].reason = packing.first_reason(@parts[at].reason, reason)
 }
 
-type Format = zip | gzip | mail | pdf
+pub type Format = zip | gzip | mail | pdf
 
-fn format_of(contents: [u8]) -> Format? {
+pub fn format_of(contents: [u8]) -> Format? {
   if zips.is_zip(contents) { return :zip }
   if contents.starts_with([0x1f, 0x8b]) { return :gzip }
   if mails.is_mail(contents) { return :mail }

@@ -11,6 +11,8 @@ pub fn is_pdf(contents: [u8]) -> Bool {
     or (contents.first_items(max_header_offset).contains("%PDF-") and contents.contains("endobj"))
 }
 
+pub fn before_header(contents: [u8]) -> [u8] { contents.cut_bytes("%PDF-").0 }
+
 pub fn list(contents: [u8], max_entries: Int) -> Listing {
   claim never panics
 

@@ -8,6 +8,8 @@ pub const note = "Ann Smith wrote this. ".repeat(5)
 
 pub const jpeg: List<u8> = [0xff, 0xd8, 0xff, 0xe0, 0, 16, 'J', 'F', 'I', 'F', 0, 1, 1, 0xff, 0xd9]
 
+pub const png: List<u8> = concat([[0x89], "PNG\r\n\u{1a}\n\0\0\0\rIHDR"])
+
 pub fn gzipped(contents: [u8], times: Int = 1) -> List<u8> {
   var packed = copy contents
   for _ in 0..times { packed = gzip.compress(packed) }
@@ -77,6 +79,10 @@ pub fn zip(entries: [Zipped]) -> List<u8> {
 
   with_directory(body, listed)
 }
+
+pub fn zip_of(names: [Str]) -> List<u8> { zip(names.map(name => stored(name, "<a/>"))) }
+
+pub fn docx() -> List<u8> { zip_of(["[Content_Types].xml", "word/document.xml"]) }
 
 pub fn word_file() -> List<u8> {
   zip([

@@ -41,6 +41,20 @@ pub fn list(contents: [u8], max_entries: Int) -> Listing {
   listing
 }
 
+// Whether the directory has one of these names, in any case, however many entries it lists.
+pub fn has_entry(contents: [u8], names: [Str]) -> Bool {
+  claim never panics
+
+  (_, directory, _) = find_directory(contents) else return false
+  var rest = directory
+  while read_header(rest, is_central: true) is some(header) {
+    if names.any(name => header.name.equals_no_case_ascii(name)) { return true }
+    rest = rest[header.size..]
+  }
+
+  false
+}
+
 // Bytes that no directory accounts for may be another file, or entries that were deleted or whose
 // directory was cut off. Those can still be found by their own headers.
 fn add_unlisted(edit listing: Listing, bytes: [u8], max_entries: Int) {
@@ -94,14 +108,8 @@ data Directory { start: Size, headers: List<Header>, is_whole: Bool, trailing: [
 
 // Returns none if the directory is missing or damaged.
 fn read_directory(contents: [u8], max_entries: Int) -> Directory? {
-  (end, trailing) = try find_end(contents)
-  var start = Int(try contents.le32(end + 16)), stop = end
-  if contents[..end].last_items(zip64_locator_size).starts_with(zip64_locator_mark) {
-    stop = try Size.of(try contents.le64(end - 12))
-    start = try Size.of(try contents.le64(stop + 48))
-  }
-
-  var rest = try contents.slice(start, stop), headers = List<Header>(), is_whole = true
+  (start, bytes, trailing) = try find_directory(contents)
+  var rest = bytes, headers = List<Header>(), is_whole = true
   while not rest.is_empty() {
     header = try read_header(rest, is_central: true)
     if headers.size < max_entries { headers.push(header) } else { is_whole = false }
@@ -109,6 +117,18 @@ fn read_directory(contents: [u8], max_entries: Int) -> Directory? {
   }
 
   Directory { start, headers, is_whole, trailing }
+}
+
+// Returns where the directory begins, its bytes, and what follows the ZIP's last record.
+fn find_directory(contents: [u8]) -> (Int, [u8], [u8])? {
+  (end, trailing) = try find_end(contents)
+  var start = Int(try contents.le32(end + 16)), stop = end
+  if contents[..end].last_items(zip64_locator_size).starts_with(zip64_locator_mark) {
+    stop = try Size.of(try contents.le64(end - 12))
+    start = try Size.of(try contents.le64(stop + 48))
+  }
+
+  (start, try contents.slice(start, stop), trailing)
 }
 
 // Returns where the record that ends a ZIP begins, and what follows its comment.
