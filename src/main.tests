@@ -185,12 +185,14 @@ test "a reporter gets a date, neutral names and the bytes, and nothing else" {
     expect reporter().get("/batches").body.replace(id, "ID")
       == `{"batches":[{"id":"ID","released_on":"2027-03-02","document_count":3}]}`
     expect reporter().get("/batches/{id}").body.replace(id, "ID")
-      == `{"id":"ID","released_on":"2027-03-02","documents":[{"name":"document-1","size":4},`
-        + `{"name":"document-2","size":4},{"name":"document-3","size":4}]}`
+      == `{"id":"ID","released_on":"2027-03-02","documents":[`
+        + `{"name":"document-1","save_as":"document-1.txt","size":4},`
+        + `{"name":"document-2","save_as":"document-2.txt","size":4},`
+        + `{"name":"document-3","save_as":"document-3.txt","size":4}]}`
 
     download = reporter().get("/batches/{id}/document-3")
     expect download.header("content-type") == "application/octet-stream"
-    expect download.header("content-disposition").contains(`filename="document-3"`)
+    expect download.header("content-disposition").contains(`filename="document-3.txt"`)
     for name in ["document-0", "document-4", "document-01", "document--9223372036854775808", "1"] {
       expect reporter().get("/batches/{id}/{name}").status() == 404
     }

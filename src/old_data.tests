@@ -3,8 +3,8 @@
 import server/scenarios { TestClient, move_clock, start, wait }
 import ./main
 import ./scenes {
-  choose, count_submissions, draft, new_source, pass_midnight, pass_midnights_to, released,
-  reporter_token, terms_shown, with_token,
+  documents_in, pass_days, choose, reporter, extensions, count_submissions, draft, new_source,
+  pass_midnight, pass_midnights_to, released, reporter_token, terms_shown, with_token,
 }
 
 with scenarios
@@ -16,14 +16,16 @@ fn bo() -> TestClient { with_token("bo", "0162bca6240263ebe831c6ea1a3da341") }
 fn cy() -> TestClient { with_token("cy", "dd92a021f9f3dd851e29319f15acb8f6") }
 fn di() -> TestClient { with_token("di", "18867ed7642c983de5ea54aa9d3f1604") }
 
+fn with_old_data(scene: fn()) { with_data(old_data, scene) }
+
 // The scene begins on 2027-03-10, when the data is 60 days old, and has to start the server.
-fn with_old_data(scene: fn()) {
-  paths = old_data.map(((name, _)) => "data/{name}")
+fn with_data(data: [(Str, [u8])], scene: fn()) {
+  paths = data.map(((name, _)) => "data/{name}")
   scenarios.run(
     main.main,
     autostart: false,
     settings: ["REPORTER_TOKENS=rita:{reporter_token}"],
-    files: List.filled_by(paths.size, at => (paths[at][..], old_data[at].1[..])),
+    files: List.filled_by(paths.size, at => (paths[at][..], data[at].1[..])),
     () => {
       move_clock(24h * 9)
       scene()
@@ -71,5 +73,26 @@ test "drafts and tokens in old data count from its first opening, and newer ones
     pass_midnight()
     for source in [cy(), di()] { expect source.get("/source").status() == 401 }
     for source in [ann(), bo()] { expect count_submissions(source) == 1 }
+  })
+}
+
+// The version before kinds wrote this on the same day. It has released a PDF and a text. Under a
+// minimum of 4, it holds a PDF and four bytes of no kind, and Flo has a mail as a draft.
+const without_kinds = embed "../test/old_data_without_kinds/"
+
+const old_batch = "/batches/4a4a1f70fac0466f5422332d1e473b58"
+
+test "a batch that was already out has no extensions, and keeps its bytes, addresses and etags" {
+  with_data(without_kinds, () => {
+    for _ in 0..3 {
+      start([])
+      expect reporter().get(old_batch).json_at("documents")
+        == `[{"name":"document-1","save_as":"document-1","size":17},`
+          + `{"name":"document-2","save_as":"document-2","size":14}]`
+      expect extensions().values() == ["", ""]
+      expect documents_in(old_batch) == ["%PDF-1.4 released", "released notes"]
+      expect reporter().get("{old_batch}/document-1").header("etag") == `"a510b0559e1dc47a25480202"`
+      pass_days(2)  // By then the store has rewritten itself.
+    }
   })
 }

@@ -30,14 +30,14 @@ pub fn reporters_see_only_batches(
   pages = (reporters.batch_page(a, cursor), reporters.batch_page(b, cursor))
   contents =
     (outcome(() => reporters.batch_contents(a, id)), outcome(() => reporters.batch_contents(b, id)))
-  files = (
-    outcome(() => reporters.document_file(a, id, name)),
-    outcome(() => reporters.document_file(b, id, name)),
+  downloads = (
+    outcome(() => reporters.find_download(a, id, name)),
+    outcome(() => reporters.find_download(b, id, name)),
   )
   proof_only(
     identical(pages.0, pages.1)
       and identical(contents.0, contents.1)
-      and identical(files.0, files.1)
+      and identical(downloads.0, downloads.1)
   )
 }
 

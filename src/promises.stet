@@ -38,7 +38,7 @@ pub spec fn moves_to_batch(before: State, after: State, keys: [SubmissionKey], i
     and every at, key in keys {
       before.submissions.row(key) is some(submission)
         and submission.confirmed_at is not none
-        and submission.file == batch.documents[at]
+        and submission.file == batch.documents[at].file
     }
     and every key: SubmissionKey {
       after.submissions.row(key) == if keys.has(key) { none } else { before.submissions.row(key) }

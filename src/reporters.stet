@@ -8,6 +8,7 @@ import server/auth
 import server/config
 import server/http { Request, Staff }
 import server/verbs { Verbs }
+import ./kinds { Kind }
 import ./state { database, State }
 
 pub const role = 1
@@ -41,11 +42,15 @@ pub fn batch_page(state: State, cursor: Str) -> BatchPage {
   BatchPage { batches: page.items, next: page.next }
 }
 
-pub data Document is Json { name: Text, size: Int }
-pub data Contents is Json { id: Text, released_on: time.Date, documents: List<Document> }
+pub data DocumentView is Json { name: Text, save_as: Text, size: Int }
+pub data Contents is Json { id: Text, released_on: time.Date, documents: List<DocumentView> }
 
-// A name has no extension, since that would be part of the original one.
+// A name is the end of a document's address, so it has no extension.
 fn name_at(position: Int) -> Text { "document-{position + 1}" }
+
+fn save_as(name: Str, kind: Kind) -> Text {
+  if kind is :unknown { name } else { "{name}.{kind.name}" }
+}
 
 fn show(_: Staff<Text>, request: Request, id: Str) -> Contents {
   database.read(request, state => batch_contents(state, id))
@@ -54,26 +59,31 @@ fn show(_: Staff<Text>, request: Request, id: Str) -> Contents {
 pub fn batch_contents(state: State, id: Str) -> Contents {
   batch = error.found(state.batches.get(id))
   documents = List.filled_by(batch.documents.size, position => {
-    Document { name: name_at(position), size: batch.documents[position].blob.size }
+    (name, document) = (name_at(position), batch.documents[position])
+    DocumentView { name, save_as: save_as(name, document.kind), size: document.file.blob.size }
   })
 
   Contents { id, released_on: batch.released_on, documents }
 }
 
-pub fn document_file(state: State, id: Str, name: Str) -> attachments.File {
+pub data Download { file: attachments.File, save_as: Text }
+
+pub fn find_download(state: State, id: Str, name: Str) -> Download {
   number = error.found(name.strip_prefix("document-")?.to_int())
   if number < 1 or name_at(number - 1) != name { fail error.not_found() }
-  error.found(state.batches.read(id, batch => error.found(copy batch.documents.get(number - 1))))
+  document =
+    error.found(state.batches.read(id, batch => error.found(copy batch.documents.get(number - 1))))
+  Download { file: document.file, save_as: save_as(name, document.kind) }
 }
 
 fn download(_: Staff<Text>, edit out: http.Stream, request: Request, id: Str, name: Str) {
-  file = database.read(request, state => document_file(state, id, name))
+  found = database.read(request, state => find_download(state, id, name))
   attachments.send(
     request,
     database.upload_folder(),
-    file,
+    found.file,
     "application/octet-stream",
-    name,
+    found.save_as,
     edit out,
   )
 }

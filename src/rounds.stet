@@ -3,7 +3,6 @@
 import json { Json }
 import settings
 import time
-import server/attachments { File }
 import server/http
 import server/jobs
 import server/saved_state { Tx }
@@ -12,7 +11,7 @@ import ./expiry
 import ./ids
 import ./promises
 import ./release { Held, Schedule, Terms }
-import ./state { database, Batch, Stage, State, SubmissionKey, UnfinishedRound }
+import ./state { database, Batch, Document, Stage, State, SubmissionKey, UnfinishedRound }
 
 pub fn schedule_from_settings() -> Schedule {
   period = settings.duration("RELEASE_EVERY") else 24h
@@ -167,7 +166,7 @@ fn release_batch(edit state: State, schedule: Schedule, now: Moment) {
     promises.count_no_more(in_order.map(each => copy each.source), keys.map(key => key.0))
   }
 
-  documents = take_files(edit state, chosen)
+  documents = take_documents(edit state, chosen)
   id = ids.new()
   state.batches.insert(id, Batch { released_on: time.date(now), terms: schedule.terms, documents })
   prove promises.moves_to_batch(before, state, keys, id)
@@ -175,18 +174,21 @@ fn release_batch(edit state: State, schedule: Schedule, now: Moment) {
 
 // A submission's row is removed as its file joins the batch, so no row links the two afterward.
 // No file is taken twice, since its row would be gone the second time.
-fn take_files(edit state: State, chosen: [Held]) -> List<File> {
+fn take_documents(edit state: State, chosen: [Held]) -> List<Document> {
   claim identical(state.sources, old state.sources) and identical(state.batches, old state.batches)
   claim state.first_opening == old state.first_opening
   claim result.size == chosen.size and chosen.all_distinct(held => held.key())
-  claim every at, held in chosen { (old state).submissions.row(held.key())?.file == result[at] }
+  claim every at, held in chosen {
+    (old state).submissions.row(held.key()) is some(submission)
+      and submission.document() == result[at]
+  }
 
   claim every key: SubmissionKey {
     state.submissions.row(key)
       == if chosen.any(held => held.key() == key) { none } else { (old state).submissions.row(key) }
   }
 
-  var files = List<File>()
+  var documents = List<Document>()
   for at, held in chosen {
     invariant every key: SubmissionKey {
       state.submissions.row(key)
@@ -198,11 +200,11 @@ fn take_files(edit state: State, chosen: [Held]) -> List<File> {
     }
 
     submission = state.submissions.get(held.key()) else panic("it was just listed")
-    files.push(submission.file)
+    documents.push(submission.document())
     state.submissions.remove(held.key())
   }
 
-  files
+  documents
 }
 
 // Returns every confirmed submission, and no draft. In a flood it returns a random part of them,

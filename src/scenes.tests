@@ -104,5 +104,23 @@ pub fn documents_in(batch_path: Str) -> List<Text> {
   })
 }
 
+// Returns the bytes of each document in the newest batch, with what its `save_as` adds to its name.
+// It checks that the download offers that `save_as`.
+pub fn extensions() -> Map<List<u8>, Text> {
+  path = batch_paths()[0]
+  batch = reporter().get(path)
+  Map.of_pairs(List.filled_by(batch.int_at("documents.size"), at => {
+    (name, save_as) =
+      (batch.text_at("documents.{at}.name"), batch.text_at("documents.{at}.save_as"))
+    expect name == "document-{at + 1}" and save_as.starts_with(name)
+
+    download = reporter().get("{path}/{name}")
+    expect download.header("content-type") == "application/octet-stream"
+    expect download.header("content-disposition")
+      == "attachment; filename=\"{save_as}\"; filename*=UTF-8''{save_as}"
+    (download.bytes(), copy save_as[name.size..])
+  }))
+}
+
 // Returns each batch's documents in sorted order, with the newest batch first.
 pub fn released() -> List<List<Text>> { batch_paths().map(path => documents_in(path).sorted()) }

@@ -6,6 +6,7 @@ import server/attachments { File }
 import server/rules
 import server/saved_state { Tx }
 import server/store
+import ./kinds { Kind }
 import ./promises
 import ./release { Promise, Schedule, Terms }
 
@@ -34,6 +35,7 @@ pub type SubmissionKey = (SourceId, Text)
 // `promise` is saved as it's confirmed. Read it with `kept_promise`, since older rows have none.
 pub data Submission {
   file: File,
+  kind: Kind? = none,
   has_warnings: Bool,
   confirmed_at: Moment? = none,
   promise: Promise? = none,
@@ -52,6 +54,8 @@ pub fn Submission.kept_promise(self, first_opening: FirstOpening?) -> Promise {
   @promise else first_opening?.promise else panic("main saves the first opening")
 }
 
+pub fn Submission.document(self) -> Document { Document { file: @file, kind: @kind else :unknown } }
+
 // `held` goes by the random ids, so any part of it says nothing of tokens or times.
 pub data SubmissionIndexes { held: store.Index<Text>, drafts: store.Index<Moment> }
 
@@ -66,7 +70,21 @@ SubmissionIndexes is store.Indexes<SubmissionKey, Submission> {
 }
 
 // What reporters get. It has no names, no times and no sources, so no route can show them any.
-pub data Batch { released_on: time.Date, terms: Terms, documents: List<File> }
+pub data Batch { released_on: time.Date, terms: Terms, documents: List<Document> }
+
+// The kind is saved, and not found again for each reply, so that no later version can change it.
+pub data Document { file: File, kind: Kind }
+
+pub Batch is store.Row {
+  version = 2
+  fn upgrade(take old: BatchV1) -> Batch {
+    documents = old.documents.map(file => Document { file, kind: :unknown })
+    Batch { released_on: old.released_on, terms: old.terms, documents }
+  }
+}
+
+data BatchV1 { released_on: time.Date, terms: Terms, documents: List<File> }
+pub BatchV1 is store.Row
 
 pub data BatchIndexes { released_on: store.Index<time.Date> }
 
@@ -218,8 +236,8 @@ pub State is saved_state.Stored {
     tx.guard_rule(
       "the held submissions that are taken from their sources are just what's in the new batch",
       released.size <= 1
-        and hashes(taken.map(((_, submission)) => copy submission.file))
-          == hashes(released.flat_map(batch => copy batch.documents)),
+        and summaries(taken.map(((_, submission)) => submission.document()))
+          == summaries(released.flat_map(batch => copy batch.documents)),
     )
 
     tx.guard_rule(
@@ -276,7 +294,9 @@ fn new_batches(before: State, after: State) -> List<Batch> {
   added
 }
 
-fn hashes(files: [File]) -> List<Text> { files.map(file => copy file.sha256).sorted() }
+fn summaries(documents: [Document]) -> List<(Text, Int)> {
+  documents.map(document => (copy document.file.sha256, Int(document.kind))).sorted()
+}
 
 // This judges from the stored rows, so it also covers the code that feeds `release.choose_batch`.
 fn meets_terms(

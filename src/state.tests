@@ -15,6 +15,7 @@ fn key_of(id: Str) -> SubmissionKey { (copy id[..1], copy id) }
 fn submission_for(id: Str, confirmed_at: Moment?) -> Submission {
   Submission {
     file: attachments.fake_file(id),
+    kind: :txt,
     has_warnings: false,
     confirmed_at,
     promise: confirmed_at.map(_ => promise),
@@ -26,7 +27,7 @@ fn batch_of(ids: [Str]) -> Batch {
   Batch {
     released_on: time.date(today),
     terms,
-    documents: ids.map(id => attachments.fake_file(id)),
+    documents: ids.map(id => Document { file: attachments.fake_file(id), kind: :txt }),
   }
 }
 
@@ -149,6 +150,11 @@ test "a batch can't bring terms or a date of its own, be empty, or be set off by
   expect not may_release_as("", "a-old", batch => batch.released_on = time.date(today - 248h))
   expect not may_release_as("b", "a-old", _ => {})
   expect not may_release([])
+}
+
+test "a document goes out with the kind that its submission had" {
+  kind = each(Kind.all)
+  expect may_release_as("", "a-old", batch => batch.documents[0].kind = kind) == (kind is :txt)
 }
 
 test "a draft is never released" { expect not may_release(["a-old", "b-old", "c-draft"]) }

@@ -10,6 +10,7 @@ import server/attachments
 import server/http { Request, Response, SignedIn }
 import server/verbs { Verbs }
 import ./ids
+import ./kinds
 import ./parts { Report }
 import ./promises
 import ./release { Schedule, Terms }
@@ -127,6 +128,7 @@ fn upload(caller: SignedIn<Text>, request: Request, form: multipart.Form) -> Rec
   warnings = request.compute(() => words.warnings(file.content, searched))
   report = inspect(request, file.content, searched, warnings)
   has_warnings = not (warnings.is_empty() and report.is_empty())
+  kind = request.compute(() => kinds.of(file.content))
 
   // The store remembers a file's owner for as long as it has the file. So that's a throwaway name,
   // and not the source, who would otherwise stay linked to the document after its release.
@@ -141,7 +143,7 @@ fn upload(caller: SignedIn<Text>, request: Request, form: multipart.Form) -> Rec
     database,
     (state, tx, files) => {
       first_round = settings.Given<Schedule>.get().next_round(tx.now)
-      draft = Submission { file: files[0], has_warnings, first_round }
+      draft = Submission { file: files[0], kind, has_warnings, first_round }
       add_own(edit state, tx.user_id, id, draft)
     },
   )

@@ -1,0 +1,87 @@
+// The names under which the real server has reporters save documents.
+import server/scenarios { count_writes_containing, kill, start }
+import ./samples { docx, jpeg, pdf, png, stream, zip_of }
+import ./scenes { batch_paths, extensions, new_source, pass_days, post_form, reporter, with_server }
+
+with scenarios
+
+const budget = pdf([stream("", jpeg)])
+const notes = copy "The vote is on Monday.".bytes
+
+// `extension` is what the document's `save_as` should add to its name.
+data Sent { name: Text, contents: List<u8>, extension: Text }
+
+// Sends each file under a token of its own, and has a round release them.
+fn expect_released(files: [Sent]) {
+  start(["MIN_SOURCES=2"])
+  for at, file in files {
+    source = new_source("s{at}")
+    receipt = post_form(source, [:file("file", file.name, "image/gif", file.contents)])
+    path = "/submissions/{receipt.text_at("submission.id")}/confirm"
+    expect source.post(path, `{"accepts_warnings":true}`).status() == 200
+  }
+
+  pass_days(1)
+  expect extensions() == Map.of(files, file => (copy file.contents, copy file.extension))
+}
+
+const budget_pdf = Sent { name: "budget.pdf", contents: budget, extension: ".pdf" }
+const notes_txt = Sent { name: "notes.txt", contents: notes, extension: ".txt" }
+
+test "a PDF and a text are saved with their extensions" {
+  with_server(() => expect_released([budget_pdf, notes_txt]))
+}
+
+test "Word and Excel files are told from other ZIP files" {
+  pay = zip_of(["[Content_Types].xml", "xl/workbook.xml"])
+  with_server(() => expect_released([
+    Sent { name: "memo.docx", contents: docx(), extension: ".docx" },
+    Sent { name: "pay.xlsx", contents: pay, extension: ".xlsx" },
+    Sent { name: "files.zip", contents: zip_of(["a.txt"]), extension: ".zip" },
+  ]))
+}
+
+test "pictures and mail have one extension each, in lower case" {
+  with_server(() => expect_released([
+    Sent { name: "SCAN.JPEG", contents: jpeg, extension: ".jpg" },
+    Sent { name: "screen.png", contents: png, extension: ".png" },
+    Sent {
+      name: "thread.eml",
+      contents: concat(["From: a@example.org\n\nmemo"]),
+      extension: ".eml",
+    },
+  ]))
+}
+
+test "a document of no known kind is saved as its name" {
+  dump = Sent { name: "dump", contents: [0, 1, 2, 3], extension: "" }
+  with_server(() => expect_released([dump, budget_pdf]))
+}
+
+test "a listing outlasts a restart, and a save_as isn't an address" {
+  with_server(() => {
+    expect_released([budget_pdf, notes_txt])
+    path = batch_paths()[0]
+    listing = reporter().get(path)
+    kill()
+    start([])
+    expect reporter().get(path).body == listing.body
+    for at in 0..2 {
+      expect reporter().get("{path}/{listing.text_at("documents.{at}.save_as")}").status() == 404
+    }
+  })
+}
+
+test "no part of a file's name picks its extension, or is saved" {
+  with_server(() => {
+    expect_released([
+      Sent { ..budget_pdf, name: "budget.txt" },
+      Sent { ..notes_txt, name: "notes.annabel" },
+      Sent { name: "files.docx", contents: zip_of(["a.txt"]), extension: ".zip" },
+      Sent { name: "dump.pdf", contents: [0, 1, 2, 3], extension: "" },
+      Sent { name: "scan", contents: jpeg, extension: ".jpg" },
+    ])
+
+    expect count_writes_containing("annabel") == 0
+  })
+}

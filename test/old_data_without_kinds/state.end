@@ -1,0 +1,2 @@
+
+743601630 6643 12 3 4170
