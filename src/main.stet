@@ -9,6 +9,7 @@ import server/auth
 import server/config
 import server/http
 import server/saved_state
+import ./earlier_uploads
 import ./privacy
 import ./release { Schedule }
 import ./reporters
@@ -80,6 +81,7 @@ pub fn serve(schedule: Schedule) {
       room.Turns = room.turns(),
       saved_state.Store = database.open(store_options) {
     state.save_first_opening()
+    earlier_uploads.save_kinds(schedule.sweep_size)
     cores.each(config.core_count(port), _ => {
       http.serve(
         host,

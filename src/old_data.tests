@@ -1,11 +1,13 @@
 // These tests open data that the version before kept terms wrote on 2027-01-09, under the default
 // settings. Ann and Bo each have a held submission, Cy has a draft, and Di has only a token.
-import server/scenarios { TestClient, move_clock, start, wait }
+import server/scenarios { TestClient, move_clock, power_loss, remove_file, start, wait, write_file }
 import ./main
 import ./scenes {
-  documents_in, pass_days, choose, reporter, extensions, count_submissions, draft, new_source,
-  pass_midnight, pass_midnights_to, released, reporter_token, terms_shown, with_token,
+  documents_in, pass_days, batch_paths, choose, confirm, submit, reporter, extensions,
+  count_submissions, draft, new_source, pass_midnight, pass_midnights_to, released, reporter_token,
+  terms_shown, with_token,
 }
+import ./small_box
 
 with scenarios
 
@@ -19,10 +21,12 @@ fn di() -> TestClient { with_token("di", "18867ed7642c983de5ea54aa9d3f1604") }
 fn with_old_data(scene: fn()) { with_data(old_data, scene) }
 
 // The scene begins on 2027-03-10, when the data is 60 days old, and has to start the server.
-fn with_data(data: [(Str, [u8])], scene: fn()) {
+fn with_data(data: [(Str, [u8])], scene: fn()) { run_on(main.main, data, scene) }
+
+fn run_on(server: concurrent fn() -> u8, data: [(Str, [u8])], scene: fn()) {
   paths = data.map(((name, _)) => "data/{name}")
   scenarios.run(
-    main.main,
+    server,
     autostart: false,
     settings: ["REPORTER_TOKENS=rita:{reporter_token}"],
     files: List.filled_by(paths.size, at => (paths[at][..], data[at].1[..])),
@@ -94,5 +98,70 @@ test "a batch that was already out has no extensions, and keeps its bytes, addre
       expect reporter().get("{old_batch}/document-1").header("etag") == `"a510b0559e1dc47a25480202"`
       pass_days(2)  // By then the store has rewritten itself.
     }
+  })
+}
+
+// Confirms Flo's draft, and has it released with what was held and with a new upload.
+fn release_old_and_new() {
+  flo = with_token("flo", "b4a165f10b8217feb7165c177ca3f3f2")
+  path = "/submissions/8d7aa47d8df90218ddc2c7f78751c0eb/confirm"
+  expect flo.post(path, `{}`).status() == 200
+  submit(new_source("gus"), "newer")
+  pass_midnight()
+}
+
+const old_and_new: Map<List<u8>, Text> = Map.of_pairs([
+  (concat(["%PDF-1.4 held"]), ".pdf"),
+  ([0, 1, 2, 3], ""),
+  (concat(["From: a@example.org\n\nA draft"]), ".eml"),
+  (concat(["newer"]), ".txt"),
+])
+
+const keeps_old_drafts: List<Text> = ["MIN_SOURCES=4", "KEEP_UNUSED=90d"]
+
+test "no extension shows which documents in a batch came before the upgrade" {
+  with_data(without_kinds, () => {
+    start(keeps_old_drafts)
+    release_old_and_new()
+    expect extensions() == old_and_new
+  })
+}
+
+test "whatever fails during the upgrade, what an earlier version took gets its extension" {
+  set_time_limit(120s)
+  with_data(without_kinds, () => {
+    simulate(() => start(keeps_old_drafts))
+    power_loss()
+    start(keeps_old_drafts)
+    release_old_and_new()
+    expect extensions() == old_and_new
+  })
+}
+
+test "an earlier version's file that's lost or damaged stops neither the start nor the round" {
+  held_pdf = "data/blobs/8605e0901826b4b53d1c824053f42870"
+  with_data(without_kinds, () => {
+    match each("lost", "cut", "changed") {
+      "lost" => remove_file(held_pdf)
+      "cut" => write_file(held_pdf, "%PDF-")
+      else => write_file(held_pdf, "%PDF-".pad_end(33))
+    }
+
+    start(keeps_old_drafts)
+    release_old_and_new()
+    listing = reporter().get(batch_paths()[0])
+    expect listing.int_at("documents.size") == 4
+    expect listing.contains(".eml") and not listing.contains(".pdf")
+  })
+}
+
+// The small box saves two kinds in a change, and this data has three submissions.
+test "every submission in old data gets its kind, however many changes that takes" {
+  run_on(small_box.main, old_data, () => {
+    start([])
+    path = "/submissions/{cy().get("/submissions").text_at("submissions.0.id")}"
+    expect confirm(cy(), path).status() == 200
+    pass_midnight()
+    expect extensions().values() == [".txt", ".txt", ".txt"]
   })
 }

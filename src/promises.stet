@@ -1,7 +1,7 @@
 // What a release promises its sources, in terms of the stored rows. Only proofs use this, and it
 // shares no function with the code that it judges.
 import ./release { Promise, Schedule }
-import ./state { State, SubmissionKey }
+import ./state { State, Submission, SubmissionKey }
 
 // What's released is fair, and nothing that could fairly be released stays behind.
 pub spec fn is_round(before: State, after: State, schedule: Schedule, now: Moment) -> Bool {
@@ -9,11 +9,14 @@ pub spec fn is_round(before: State, after: State, schedule: Schedule, now: Momen
     and leaves_nothing_due(before, after, schedule, now)
 }
 
-// No batch has changed, and nor has any held submission but those of `user_id`.
+// No batch has changed, and nor has any held submission but those of `user_id`, except to get a
+// kind that it lacked.
 pub spec fn releases_nothing(before: State, after: State, user_id: Str) -> Bool {
   identical(after.batches, before.batches) and every key: SubmissionKey {
     key.0 == user_id
       or identical(after.submissions.row(key), before.submissions.row(key))
+      or (after.submissions.row(key) is some(submission)
+        and before.submissions.row(key) == Submission { ..submission, kind: none })
       or (not is_held(before, key) and after.submissions.row(key) is none)
   }
 }
@@ -39,6 +42,7 @@ pub spec fn moves_to_batch(before: State, after: State, keys: [SubmissionKey], i
       before.submissions.row(key) is some(submission)
         and submission.confirmed_at is not none
         and submission.file == batch.documents[at].file
+        and submission.kind == batch.documents[at].kind
     }
     and every key: SubmissionKey {
       after.submissions.row(key) == if keys.has(key) { none } else { before.submissions.row(key) }

@@ -22,6 +22,7 @@ fn box_with(count: Int) -> State {
 
   held = Submission {
     file: attachments.fake_file("memo"),
+    kind: :txt,
     has_warnings: false,
     confirmed_at: now,
     promise: strictest.promise(),

@@ -33,6 +33,7 @@ pub type SubmissionKey = (SourceId, Text)
 
 // A file that reporters can't see yet. It's a draft until it's confirmed, and is then held.
 // `promise` is saved as it's confirmed. Read it with `kept_promise`, since older rows have none.
+// An earlier version's rows get their `kind` as the server starts.
 pub data Submission {
   file: File,
   kind: Kind? = none,
@@ -54,7 +55,9 @@ pub fn Submission.kept_promise(self, first_opening: FirstOpening?) -> Promise {
   @promise else first_opening?.promise else panic("main saves the first opening")
 }
 
-pub fn Submission.document(self) -> Document { Document { file: @file, kind: @kind else :unknown } }
+pub fn Submission.document(self) -> Document {
+  Document { file: @file, kind: @kind else panic("main saves every kind") }
+}
 
 // `held` goes by the random ids, so any part of it says nothing of tokens or times.
 pub data SubmissionIndexes { held: store.Index<Text>, drafts: store.Index<Moment> }
@@ -200,8 +203,8 @@ pub State is saved_state.Stored {
     proved require kept_expired_draft
 
     // A round, which has no user, may remove anyone's. The rules on drafts and releases cover that.
-    is_own_submission = submissions.all_changes(before.submissions, (key, _, now) => {
-      key.0 == tx.user_id or (tx.user_id == "" and now is none)
+    is_own_submission = submissions.all_changes(before.submissions, (key, was, now) => {
+      key.0 == tx.user_id or (tx.user_id == "" and (now is none or only_gains_kind(was, now)))
     })
 
     kept_own_submission =
@@ -212,13 +215,15 @@ pub State is saved_state.Stored {
       edited = now else return true
       draft = was
         else return edited.confirmed_at is none
+          and edited.kind is not none
           and edited.first_round == schedule.next_round(tx.now)
-      draft.confirmed_at is none
-        and edited == Submission { ..draft, confirmed_at: tx.now, promise: schedule.promise() }
+      only_gains_kind(was, now)
+        or (draft.confirmed_at is none
+          and edited == Submission { ..draft, confirmed_at: tx.now, promise: schedule.promise() })
     })
 
     kept_only_confirmed = tx.keeps_rule(
-      "a submission begins as a draft, and its one edit is to be confirmed under the operator's settings",
+      "a submission begins as a draft with a kind, and is only edited to get a kind that it lacked or to be confirmed under the operator's settings",
       is_only_confirmed,
     )
     proved require kept_only_confirmed
@@ -265,6 +270,10 @@ pub State is saved_state.Stored {
         or promises.is_fair_release(before, after, schedule, tx.now)
     }
   }
+}
+
+fn only_gains_kind(was: Submission?, now: Submission?) -> Bool {
+  now is some(edited) and was == Submission { ..edited, kind: none }
 }
 
 // Returns the held submissions that a change removed, other than those that `user_id` withdrew.

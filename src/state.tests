@@ -259,3 +259,26 @@ test "a submission can't skip being a draft, be backdated or have its file swapp
     state => state.submissions.put(key_of("c-draft"), submission_for("other", today)),
   )
 }
+
+test "a new draft has a kind, and no kind changes" {
+  kindless = Submission { ..submission_for("c-2", none), kind: none }
+  expect not may("c", state => state.submissions.put(key_of("c-2"), kindless))
+
+  (user, id, kind) = (each("", "c"), each("c-draft", "c-new"), each(none, some(Kind.pdf)))
+  expect not may(user, state => _ = state.submissions.update(key_of(id), row => row.kind = kind))
+}
+
+test "an earlier version's submission may get a kind, but nothing else with it" {
+  key = key_of(each("c-draft", "c-new"))
+  var before = box()
+  _ = before.submissions.update(key, row => row.kind = none)
+  (user, is_backdated) = (each("", "b"), each(false, true))
+  is_allowed = may_from(before, user, state => {
+    _ = state.submissions.update(key, row => {
+      row.kind = :pdf
+      if is_backdated { row.confirmed_at = today - 999h }
+    })
+  })
+
+  expect is_allowed == (user == "" and not is_backdated)
+}
