@@ -57,6 +57,14 @@ fn show(_: Staff<Text>, request: Request, id: Str) -> Contents {
 }
 
 pub fn batch_contents(state: State, id: Str) -> Contents {
+  claim if succeeds {
+    state.batches.row(id) is some(batch)
+      and result.documents.size == batch.documents.size
+      and every at, shown in result.documents {
+        shown.name == name_at(at) and shown.save_as == save_as(shown.name, batch.documents[at].kind)
+      }
+  }
+
   batch = error.found(state.batches.get(id))
   documents = List.filled_by(batch.documents.size, position => {
     (name, document) = (name_at(position), batch.documents[position])
@@ -69,6 +77,15 @@ pub fn batch_contents(state: State, id: Str) -> Contents {
 pub data Download { file: attachments.File, save_as: Text }
 
 pub fn find_download(state: State, id: Str, name: Str) -> Download {
+  // Rules 16 and 17: it's the file that's listed under this name, with the listing's `save_as`.
+  claim if succeeds {
+    state.batches.row(id) is some(batch) and any at, document in batch.documents {
+      name == name_at(at)
+        and result.file == document.file
+        and result.save_as == save_as(name, document.kind)
+    }
+  }
+
   number = error.found(name.strip_prefix("document-")?.to_int())
   if number < 1 or name_at(number - 1) != name { fail error.not_found() }
   document =

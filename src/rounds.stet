@@ -180,7 +180,8 @@ fn take_documents(edit state: State, chosen: [Held]) -> List<Document> {
   claim result.size == chosen.size and chosen.all_distinct(held => held.key())
   claim every at, held in chosen {
     (old state).submissions.row(held.key()) is some(submission)
-      and submission.document() == result[at]
+      and submission.file == result[at].file
+      and submission.kind == result[at].kind
   }
 
   claim every key: SubmissionKey {

@@ -122,6 +122,11 @@ fn upload(caller: SignedIn<Text>, request: Request, form: multipart.Form) -> Rec
     result.submission.has_warnings == not (result.warnings.is_empty() and result.report.is_empty())
   }
 
+  // Rules 3 and 7: the kind comes from the bytes, so it says nothing of the file's name.
+  claim before add_own(_, _, _, added) {
+    form.files.size == 1 and added.kind == kinds.of(form.files[0].content)
+  }
+
   file = only_file(form)
   searched = words_to_search(form.fields, file.header.client_file_name)
   room.check()
@@ -129,6 +134,7 @@ fn upload(caller: SignedIn<Text>, request: Request, form: multipart.Form) -> Rec
   report = inspect(request, file.content, searched, warnings)
   has_warnings = not (warnings.is_empty() and report.is_empty())
   kind = request.compute(() => kinds.of(file.content))
+  prove kind == kinds.of(file.content)
 
   // The store remembers a file's owner for as long as it has the file. So that's a throwaway name,
   // and not the source, who would otherwise stay linked to the document after its release.
