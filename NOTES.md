@@ -29,7 +29,7 @@
 - Which round a wait counts from is fixed by `RELEASE_EVERY` as it was at the confirmation, so a later change moves it neither way. For what an earlier version held, that's the setting with which this one first opened the data.
 - A batch shows the day of its release, and a document has no date of its own. Nobody can delete a batch.
 - A document's extension comes from its bytes alone. What an earlier version took and hadn't released gets one too, or its lack would show reporters that it came first. A batch that an earlier version released has none.
-- A ZIP whose directory is lost is `zip`, even if it was a Word or Excel file. A mailbox is `eml`, and an empty file is `txt`.
+- A ZIP whose directory is lost is `zip`, even if it was a Word or Excel file. A mailbox is `eml`, and an empty file is `txt`. An earlier version's file that's lost or damaged on the disk gets no extension.
 - Words are listed with each upload, since they aren't kept. To search for others, withdraw the file and upload it again.
 - The file's own name is searched for as if it were a listed word.
 - A word matches inside longer ones, in UTF-8, Latin-1, Windows-1252 and UTF-16. Case, accents and invisible characters such as a soft hyphen make no difference, except that an accent in plain Latin-1 or Windows-1252 text has to be in the word as it's listed. Any run of white space matches any other, and `'`, `‘` and `’` match each other.

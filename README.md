@@ -21,6 +21,8 @@ A submission keeps the minimum and the long wait that were in force when it was 
 
 After its release, a round deletes each draft whose `KEEP_UNUSED` has passed. It then forgets each token whose own has passed, unless that still has a draft or a held submission, and the token gets 401 from then on. An earlier version's drafts and tokens count from when this one first opens the data.
 
+If an earlier version saved no kinds, the first start reads each of its drafts and held files to find them, before it serves. That took 4 seconds for 230,000 small ones, and takes longer for large ones. It needs about as much free disk as the store's size. Without that it exits, and the next start goes on from where it stopped. An earlier version can't open the data after that either.
+
 The server refuses to start with less than 512 MiB of memory, which is `STET_MEMORY` if that's set, and otherwise the container's or the machine's. It keeps room for a round and for unpacking, so new tokens and uploads get 507 once its data takes two thirds of that less 160 MiB, which is about 200,000 submissions at the least, or once the disk has less free than twice the store's size. They work again when enough has expired. An upload of the largest size, 32 MiB, takes up to 210 MB more with what it unpacks to. It takes a few seconds to search, or half a minute if it was made to be slow. So give a real server 1 GB or more. If an earlier version had filled its memory, give this one a quarter more, or a large batch may wait until the flood expires.
 
 Behind a proxy, set `STET_BEHIND_PROXY` to `https` or `http`.
@@ -49,8 +51,24 @@ The upload's reply has `"warnings":[{"word":"Ann","offsets":[11],"has_more":fals
 | Source | `POST /submissions/:id/confirm` | Holds a draft for release, and shows its terms as the list does. Send `{}`, or `{"accepts_warnings": true}` if it had any |
 | Source | `DELETE /submissions/:id` | Withdraws a submission that hasn't been released, and deletes its file |
 | Reporter | `GET /batches` | Lists batches, latest day first. For the next page, pass `next` as `?from=` |
-| Reporter | `GET /batches/:id` | Lists a batch's documents, which are `document-1`, `document-2` and so on |
-| Reporter | `GET /batches/:id/:name` | Downloads a document |
+| Reporter | `GET /batches/:id` | Lists a batch's documents, which are `document-1`, `document-2` and so on. Each has its `name`, `save_as` and `size` |
+| Reporter | `GET /batches/:id/:name` | Downloads a document by its `name`, and offers its `save_as` as the file name |
+
+## Kinds of document
+A document's `save_as` is its `name`, a dot and its extension, as in `document-3.pdf`. The extension comes from the file's bytes, and never from the name or the type that it was sent under. The first row that fits applies.
+
+| Extension | Kind | It's told by |
+|-|-|-|
+| `jpg` | JPEG | Its first bytes |
+| `png` | PNG | Its first bytes |
+| `docx` | Word | A ZIP that lists `[Content_Types].xml`, and `word/document.xml` or `word/document2.xml` |
+| `xlsx` | Excel | A ZIP that lists `[Content_Types].xml` and `xl/workbook.xml` |
+| `zip` | Any other ZIP, including PowerPoint and OpenDocument | Its first bytes |
+| `eml` | Saved mail | Headers at its start, one of which is `From` or `MIME-Version` |
+| `pdf` | PDF | Its header, which only a little text may come before |
+| `txt` | Plain text, including CSV, HTML and RTF | A UTF-16 byte order mark, or no control byte but tabs and line or page breaks |
+
+Anything else has no extension, so its `save_as` is just its `name`. Nor has a document in a batch that an earlier version released. An extension doesn't say that a file is undamaged, or safe to open.
 
 ## What's searched
 A file is opened by its contents, never by its name, and each part is treated as the file is.
@@ -91,8 +109,8 @@ The numbers are those of the rules in NOTES.md. The proofs take the store's word
 **Proved of every change to the stored data,** by any route or job, and also checked as each is saved:
 - Each submission in a batch has its own minimum of different tokens there, or else has had its own long wait and is from a source who allows a small batch (1, 2, 9).
 - A confirmation saves the operator's settings of that moment, and they never change afterward. Nor do those of the first opening, which older rows go by (9).
-- A batch's documents are just the confirmed files that were taken from their sources in the same change, once each. It has nothing else but the day of its release and the terms, and never changes afterward (3, 4, 5).
-- Only a source can add, confirm or withdraw their submissions, or change their choice, which begins as no small batch. A submission begins as a draft, and its one edit is to be confirmed (4).
+- A batch's documents are just the confirmed files that were taken from their sources in the same change, once each, with the kinds that were saved for them. It has nothing else but the day of its release and the terms, and never changes afterward (3, 4, 5, 17).
+- Only a source can add, confirm or withdraw their submissions, or change their choice, which begins as no small batch. A submission begins as a draft with a kind, and its one edit is to be confirmed, except that an earlier version's may get the kind that it lacks (4).
 - A held submission goes only into a batch or by its source's withdrawal, and a token is forgotten only if it has no submission left (11).
 - A draft or a token is saved with the round that's due next, and expires no sooner than `KEEP_UNUSED` after that. For a token, the proof rests on the round's testing each one that the index gives it.
 
@@ -102,6 +120,8 @@ The numbers are those of the rules in NOTES.md. The proofs take the store's word
 
 **Proved of the functions that make the replies:**
 - What a reporter is sent, including a refusal, depends on nothing that's stored but the batches (3, 4).
+- A download that isn't refused has the file that's listed under its name, and the listing's `save_as` (16, 17). How that's spelled is only tested.
+- The kind that an upload saves depends on nothing but the file's bytes (3, 7). That it's the right kind is only tested.
 - What a source is sent doesn't depend on another source's submissions or choice (4). But a source can see their own submission go when others complete a batch.
 - A source can always withdraw what hasn't been released, and can confirm a draft unless they don't accept its warnings (5, 6).
 - These proofs stop at the handlers. That each passes on the real caller and adds nothing is only tested, and so are signing in and the headers.
@@ -119,6 +139,7 @@ The numbers are those of the rules in NOTES.md. The proofs take the store's word
 **Only tested:**
 - That rounds run on time, and that a document is released once and its bytes are unchanged despite crashes, a bad disk and races (5). The whole server is compared with a plain model, and searched for requests that break a rule.
 - That a source is shown the right terms, and that data from the version before opens and keeps its terms (9). test/old_data is such data.
+- That an earlier version's drafts and held files get their extensions, despite crashes and a bad disk, and that its batches keep their names and bytes (3, 16, 17). test/old_data_without_kinds is such data.
 - That reporters get the same replies, up to the shuffle and the random ids, from boxes that differ in file names, tokens, and the times and order of arrival. With the same random numbers and order they get the same bytes, including etags (3).
 - That nobody else can tell from any route that a source has an unreleased submission, while the server has room (4).
 - That taking a token gets the same reply whatever others have done, while the server has room (8). The compiler also refuses a rate limit on any route.
@@ -127,4 +148,4 @@ The numbers are those of the rules in NOTES.md. The proofs take the store's word
 - That bombs and huge replies that nobody reads stop no round in the least memory (15), by test/bombs.py. slow/worst_uploads.py times the costliest files that we know of, and the gate doesn't run it.
 - That words, file names, parts' names and what's unpacked are never saved or logged (7, 14), and that the log has no time of a call.
 - That a round expires all that's due, and that rounds go on and uploads work again after a flood has filled the disk or the least memory (12). The test of memory is slow/full_memory.py, which the gate doesn't run.
-- That each batch is on just one page of the list, and that the limits hold. test/largest.py runs the largest file and a flood through the built program.
+- That each batch is on just one page of the list, and that the limits hold. test/largest.py runs the largest file and a flood through the built program, and test/save_as.py the files whose kind takes most work to tell.
