@@ -21,7 +21,7 @@ A submission keeps the minimum and the long wait that were in force when it was 
 
 After its release, a round deletes each draft whose `KEEP_UNUSED` has passed. It then forgets each token whose own has passed, unless that still has a draft or a held submission, and the token gets 401 from then on. An earlier version's drafts and tokens count from when this one first opens the data.
 
-If an earlier version saved no kinds, the first start reads each of its drafts and held files to find them, before it serves. That took 4 seconds for 230,000 small ones, and takes longer for large ones. It needs about as much free disk as the store's size. Without that it exits, and the next start goes on from where it stopped. An earlier version can't open the data after that either.
+If an earlier version saved no kinds, the first start reads each of its drafts and held files to find them, before it serves. That took 5 seconds for 235,000 small ones, and takes longer for large ones. It needs about as much free disk as the store's size. Without that it exits, and the next start goes on from where it stopped. An earlier version can't open the data after that either.
 
 The server refuses to start with less than 512 MiB of memory, which is `STET_MEMORY` if that's set, and otherwise the container's or the machine's. It keeps room for a round and for unpacking, so new tokens and uploads get 507 once its data takes two thirds of that less 160 MiB, which is about 200,000 submissions at the least, or once the disk has less free than twice the store's size. They work again when enough has expired. An upload of the largest size, 32 MiB, takes up to 210 MB more with what it unpacks to. It takes a few seconds to search, or half a minute if it was made to be slow. So give a real server 1 GB or more. If an earlier version had filled its memory, give this one a quarter more, or a large batch may wait until the flood expires.
 
