@@ -104,36 +104,40 @@ The reply's `inside` has `{"part", "words"}` for each part in which words were f
 - **Settings are best changed just after a round.** Otherwise one round's arrivals have different terms, and may go out apart, which shows who confirmed before the change.
 
 ## What's checked
-The numbers are those of the rules in NOTES.md. The proofs take the store's word for what its tables and indexes do. They say nothing of timing, or of a call that panics, which saves nothing.
+The numbers are those of the rules in NOTES.md. The proofs take the store's word for what its tables and indexes do. They say nothing of timing. Nor do they rule out that a call is refused because the server is full or busy, or that it panics, which saves nothing. Reading the settings and signing a caller in are only tested.
 
 **Proved of every change to the stored data,** by any route or job, and also checked as each is saved:
 - Each submission in a batch has its own minimum of different tokens there, or else has had its own long wait and is from a source who allows a small batch (1, 2, 9).
 - A confirmation saves the operator's settings of that moment, and they never change afterward. Nor do those of the first opening, which older rows go by (9).
-- A batch's documents are just the confirmed files that were taken from their sources in the same change, once each, with the kinds that were saved for them. It has nothing else but the day of its release and the terms, and never changes afterward (3, 4, 5, 17).
-- Only a source can add, confirm or withdraw their submissions, or change their choice, which begins as no small batch. A submission begins as a draft with a kind, and its one edit is to be confirmed, except that an earlier version's may get the kind that it lacks (4).
+- A batch's documents are just the confirmed files that were taken from their sources in the same change, once each, with the kinds that were saved for them. Besides them, it has only an id, the day of its release and the operator's terms. It never changes afterward (3, 4, 5, 17). That its id and its documents' order give nothing away is only tested.
+- Only a source can add, confirm or withdraw their submissions, or change whether they allow small batches. A new token doesn't allow them (4).
+- A submission begins as a draft with a kind, and only changes by being confirmed. An earlier version's may also get the kind that it lacks (4).
 - A held submission goes only into a batch or by its source's withdrawal, and a token is forgotten only if it has no submission left (11).
-- A draft or a token is saved with the round that's due next, and expires no sooner than `KEEP_UNUSED` after that. For a token, the proof rests on the round's testing each one that the index gives it.
+- A draft or a token expires no sooner than `KEEP_UNUSED` after the round that was due next when it was made. Working out that round's time is only tested. For a token, the rule holds because a round checks each one before forgetting it.
 
 **Proved of a round:**
-- Whatever its submissions' own terms would let out together goes out, unless the box is flooded (5). That a flood is 20,000 submissions, and goes out in one round too, is only tested. That the store lists no submission twice is checked in each round.
-- Two boxes that differ only in tokens, ids, drafts, and the times and order of confirmation within a round release the same submissions, unless they're flooded (3). That takes each submission to have been confirmed under the same settings in both. That the shuffle makes every order as likely as any other is only tested.
+- Every held submission whose terms are met goes out, unless the box is flooded (5). That a flood is 20,000 submissions, and goes out in one round too, is only tested. That the store lists no submission twice is checked in each round.
+- Which submissions go out doesn't depend on drafts, on what their tokens and ids are, or on when between two rounds each was confirmed (3). That's unless the box is flooded, or the settings changed in between. That the shuffle makes every order as likely as any other is only tested.
 
 **Proved of the functions that make the replies:**
 - What a reporter is sent, including a refusal, depends on nothing that's stored but the batches (3, 4).
-- A download that isn't refused has the file that's listed under its name, and the listing's `save_as` (16, 17). How that's spelled is only tested.
+- A download that isn't refused has the file that's listed under its name, and the listing's `save_as` (16, 17). That every listed document can be downloaded, and how `save_as` is spelled, are only tested.
 - The kind that an upload saves depends on nothing but the file's bytes (3, 7). That it's the right kind is only tested.
-- What a source is sent doesn't depend on another source's submissions or choice (4). But a source can see their own submission go when others complete a batch.
-- A source can always withdraw what hasn't been released, and can confirm a draft unless they don't accept its warnings (5, 6).
-- These proofs stop at the handlers. That each passes on the real caller and adds nothing is only tested, and so are signing in and the headers.
+- What a source is sent doesn't depend on another source's submissions or choice (4). But a source can see their own submission go when others complete a batch, and can be refused when others fill the server or keep it busy.
+- A source can withdraw anything of theirs that hasn't been released. They can confirm any draft of theirs, but have to accept its warnings if it's marked as having any (5, 6).
+- That each route gives these functions the real caller, and sends their answer with nothing private added in its body or headers, is only tested.
 
 **Proved of the search for words** (6):
-- If a listed word's UTF-8 bytes are in the file, the reply to an upload that succeeds has a warning that gives that place, or else gives 1,000 earlier ones and says that there are more.
-- The search does the same for each match in the file's folded text, which has no case or accents. A warning's places are in order, with none repeated and none where nothing matches. That the whole file is folded rightly, in each encoding, is only tested. So is that a draft remembers having had warnings, and that the reply is written out as it was made.
+- If a word is in the file's bytes just as it was listed, in UTF-8, an upload that succeeds gets a warning. It gives that place, or else gives 1,000 earlier ones and says that there are more.
+- To find a word with other case, accents, spacing or encoding, the search makes simplified copies of the file and the word. It warns of each match between those in the same way. That the copies are right, and so that such a word is found, is only tested.
+- A warning's places are in order, with none repeated and none where nothing matches.
+- That a draft remembers having had warnings, and that the reply is written out as it was made, are only tested.
 
 **Proved of the search inside a file** (13, 15):
-- The reply says `has_warnings` just if there's a warning, a part with a word or a part that couldn't be searched.
-- The search of a part finds each word whose UTF-8 bytes are in it. That every part is opened, searched and listed rightly is only tested.
-- No more than 1,000 parts are opened, and none unpacks to more than it's allowed. That they share 64 MiB and stop at four levels is only tested.
+- The reply says `has_warnings` just if there's a warning, or the search of the parts reports something.
+- The search of a part finds each word that's in its unpacked bytes just as it was listed, in UTF-8.
+- That every part is opened and decoded, and is reported if it has a word or couldn't be searched, is only tested. So a reply with no warnings doesn't prove that a file is free of a word. REVIEWS.md has some that are missed.
+- No more than 1,000 parts are opened, and none unpacks to more than the room that it's given. That this room is 64 MiB in all, and that opening stops at four levels, are only tested.
 - No bytes make the listing of a ZIP's entries or a PDF's streams panic. For mail, XML and the rest of the search, that's only tested.
 
 **Only tested:**
