@@ -38,3 +38,46 @@ Each of these was seen. They follow README.md, NOTES.md or a ticket, or fall in 
 - **Some extensions mislead.** A typed memo that begins `From: The director` is `eml`, and so are YAML that begins `from:` and CSV that begins `From:,To:`. Word and Excel files with macros are `docx` and `xlsx`, under which Office is known to refuse them. Text with one escape, NUL or Ctrl-Z has no extension.
 - **If the files are missing at the upgrade's first start, they never get extensions.** With an empty DATA/blobs, as when its disk isn't mounted yet, the server started with no warning. Once the files were back, all 20 went out whole but with no extension, which shows reporters that they came before the upgrade.
 - **One person's tokens fill a batch,** and so can single out a real source. The owner has already accepted that.
+
+## 2027-01-09, of 711a144
+This is the same code as above, tried where that review didn't look. Five more bugs were found. In the first four a source is told that a file is clean when it has their name, and only the first is likely in an ordinary file. Nothing was lost or released below its terms.
+
+**Tried on the built program:** 5,583 random spellings of 14 names, in five encodings, plain and in six wrappings; about 90 odd mails, with headers in 20 charsets; odd forms and confirmations; files made to be slow; an upload and a download that each took over two minutes; conditional and partial downloads; whether withdrawn and expired files leave the disk; waits of up to 999,999 days; restarts that change `RELEASE_EVERY` or miss a round; stored files that were cut short, altered, swapped or missing; a store that was cut short; linked folders; two servers on one folder; and a write that the disk refuses. A disk that's really full wasn't tried, nor was a change of the clock, Word or a mail program.
+
+### Bugs, worst first
+`\xe9` is a single byte too, and "clean" is as above. The word is `Ann Smith` unless another is given.
+
+1. **In Latin-1 or Windows-1252, a name that has only some of its accents is missed.**
+   - Input: `Signed, Jos\xe9 Garcia`, with the word `José García`. Or `Signed, Emile Lef\xe8vre` with `Émile Lefèvre`, as French often leaves the accent off a capital.
+   - Right: a warning at 8. NOTES.md says that accents make no difference, so long as those in such text are in the listed word, and these are. The name is found with both accents or with neither, and with just one in UTF-8.
+   - Got: clean. It's also missed in a mail's body, a ZIP, a gzip and a PDF's stream.
+2. **A mail with a part that no boundary leads to can pass as clean.**
+   - Input: `From: a@example.org\nMIME-Version: 1.0\n\n--b\nContent-Transfer-Encoding: base64\n\nU2lnbmVkLCBBbm4gU21pdGg=\n--b--\n`. That's a multipart mail that has lost its `Content-Type`, as it might when a source trims its headers.
+   - Right: `unreadable`, as NOTES.md says of such a mail, and as it is if the header is there but names another boundary. The part says "Signed, Ann Smith".
+   - Got: clean. So is a multipart mail with the boundary `a`, whose one body is `hi` and then that same `--b` part.
+3. **A packed file or a picture outside a mail's boundaries passes as clean.**
+   - Input: `From: a@example.org\nContent-Type: multipart/mixed; boundary=b\n\n--b\n\nhi\n--b--\n`, followed by a ZIP whose deflated `a.txt` is `Ann Smith wrote this. ` five times. Joining two files with `cat` makes that.
+   - Right: the word, or an entry in `unsearched` (rule 13). The same ZIP after a mail that isn't multipart gets `not_text`, and after a gzip or a ZIP it gets `unreadable`.
+   - Got: clean. So is a ZIP before the first boundary, or a JPEG's first bytes after the last.
+4. **A header whose base64 is split in the middle of a group of four passes as clean.**
+   - Input: `From: =?UTF-8?B?QW5uIF?= =?UTF-8?B?NtaXRo?= <a@example.org>\n\nhi`. Joined, the two pieces are `Ann Smith`.
+   - Right: the word in `[]`, or else `unreadable`, since the header is damaged (rule 13). A split in the middle of a UTF-8 character is handled.
+   - Got: clean.
+5. **A ZIP that's made to be slow is refused with 500 after a minute.**
+   - Input: a ZIP whose one deflated entry is `block * 520`, followed by `block * 240`. That's 33,223,410 bytes, which is within the limit. In Python:
+
+         head = lambda n: b"PK\3\4" + bytes(14) + b"\xff" * 4 + bytes(4) + struct.pack("<HH", n * 30, 65532)
+         block = b"".join(head(n) for n in range(2099, -1, -1)) + bytes(65520) + b"\1\0\x08\0" + b"\xff" * 8
+
+   - Right: 201 and `unreadable`. README.md gives half a minute for a file that was made to be slow, and the ticket on packed files says that none is refused for what's in it.
+   - Got: 500 after 60 seconds, both times, with a stack trace in the log and no draft. A 2.4 MB gzip of `block * 520` got its 201 after 43 seconds. Rounds and small uploads went on during four uploads of `block * 260`.
+
+### For the owner to decide
+Each of these was seen, and follows README.md or NOTES.md or falls in a gap that they name.
+
+- **A name that Word shows whole is clean if hidden text lies within it.** That's so when the first name and the surname are two fields of a form or a mail merge, when a tracked deletion or an index mark is between them, and when a Japanese name has reading aids. Only tags are skipped, and these are text. The files were written by hand in Word's format. Real sources may well send such letters and forms.
+- **Two words in one field are searched for as one.** `Ann Smith, Room 12` doesn't find `Ann Smith`, nor does the name in quotation marks. A word that's only U+200B isn't refused as blank. Each slip gives a clean reply.
+- **More mail that's clean without being read:** a PGP-encrypted mail; a uuencoded or BinHex attachment in a body; a mail with a broken header line before its `From`; one with two `Content-Transfer-Encoding` or `Content-Type` headers, of which the second is the true one; a multipart that's itself quoted-printable; and a UTF-8 header that's labelled Latin-1.
+- **Anything that follows a UTF-16 byte order mark is text,** so a ZIP that's joined to a UTF-16 note is clean.
+- **A withdrawn file leaves its SHA-256 in the data folder,** though the file itself goes at once. Whoever seizes the disk can check whether a known document was sent. The store's manual says that this can last a day, and README.md warns only of held and released files.
+- **A late round narrows when the next batch's files arrived.** With rounds every 20 seconds, a server that had missed one ran it at second 18, and the next batch had just what was confirmed in the two seconds after. With daily rounds, a start at 23:50 would place those arrivals within ten minutes, though README.md gives `RELEASE_EVERY`. Shortening that setting can also run a round at the start.
