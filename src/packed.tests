@@ -8,7 +8,8 @@ import server/scenarios {
 import ./room
 import ./samples { Zipped, deflated, gzipped, jpeg, note, pdf, stream, word_file, zip, zlib }
 import ./scenes {
-  batch_paths, confirm, new_source, pass_days, post_form, reporter, submit, with_server,
+  batch_paths, confirm, count_submissions, new_source, pass_days, post_form, reporter, submit,
+  upload, with_server,
 }
 
 with scenarios
@@ -219,5 +220,21 @@ test "more sources than there are turns may unpack large files at the same time"
     expect replies.all(
       reply => reply.json_at("inside") == `[{"part":["stream-1"],"words":["Ann Smith"]}]`
     )
+  })
+}
+
+fn warning_at(offset: Int, word: Str = "Ann Smith") -> Text {
+  "[\{\"word\":\"{word}\",\"offsets\":[{offset}],\"has_more\":false}]"
+}
+
+test "a pasted word is found despite what's at its edges, and is refused if that's all it has" {
+  with_server(() => {
+    ann = new_source("ann")
+    for pasted in ["Ann Smith \u{200e}", "\u{200b} Ann Smith"] {
+      expect_told(ann, send(ann, "Signed, Ann Smith.", [pasted]), warnings: warning_at(8))
+    }
+
+    expect upload(ann, "Signed, Ann Smith.", ["\u{200b}"]).status() == 400
+    expect count_submissions(ann) == 2
   })
 }
