@@ -19,6 +19,9 @@ pub fn is_text(contents: [u8]) -> Bool {
     or contents.all(byte => byte >= ' ' or byte is '\t' | '\n' | 0x0c | '\r')
 }
 
+// Whether a character is white space or invisible.
+pub fn is_blank(char: Char) -> Bool { char.is_space() or unicode.is_default_ignorable(char) }
+
 // A file may hold text in several encodings at once, as a PDF or a photo's metadata does. So it's
 // read in each, and as UTF-16 from both an even offset and an odd one.
 const alignments: List<(Encoding, Size)> = [

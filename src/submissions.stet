@@ -5,7 +5,6 @@ import error
 import json { Json }
 import multipart
 import settings
-import unicode
 import server/attachments
 import server/http { Request, Response, SignedIn }
 import server/verbs { Verbs }
@@ -108,9 +107,9 @@ fn upload(caller: SignedIn<Text>, request: Request, form: multipart.Form) -> Rec
   claim if succeeds {
     form.files.size == 1 and every (_, listed) in form.fields.all {
       every at: Int {
-        if appears_at(form.files[0].content, unicode.trim(listed).bytes, at) {
+        if appears_at(form.files[0].content, words.trim(listed).bytes, at) {
           any warning in result.warnings {
-            warning.word == unicode.trim(listed) and words.tells_of(warning, at)
+            warning.word == words.trim(listed) and words.tells_of(warning, at)
           }
         }
       }
@@ -190,8 +189,8 @@ fn only_file(form: multipart.Form) -> read multipart.UploadedFile {
 // The file's name is searched for too, since many formats keep a copy of it in their bytes.
 fn words_to_search(fields: multipart.Fields, file_name: Str) -> List<Text> {
   claim if succeeds {
-    every (_, value) in fields.all { result.has(unicode.trim(value)) }
-      and (file_name.is_empty() or result.has(file_name))
+    every (_, value) in fields.all { result.has(words.trim(value)) }
+      and (file_name.is_empty() or result.has(name_to_search(file_name)))
   }
 
   if fields.all.size > max_words { fail error.bad_request("List {max_words} words at most.") }
@@ -201,7 +200,7 @@ fn words_to_search(fields: multipart.Fields, file_name: Str) -> List<Text> {
     // If a misspelled field were ignored, the source would take the lack of warnings for safety.
     if name != "word" { fail error.bad_request("The only fields are file and word.") }
 
-    word = unicode.trim(value)
+    word = words.trim(value)
     if not (1 <= word.size <= max_word_bytes) {
       fail error.bad_request("A word has to have 1 to {max_word_bytes} bytes.")
     }
@@ -213,8 +212,14 @@ fn words_to_search(fields: multipart.Fields, file_name: Str) -> List<Text> {
     searched.push_unique(copy word)
   }
 
-  if not file_name.is_empty() { searched.push_unique(copy file_name) }
+  if not file_name.is_empty() { searched.push_unique(copy name_to_search(file_name)) }
   searched
+}
+
+// Unlike a word, a file's name isn't refused for being blank.
+fn name_to_search(file_name: Str) -> Str {
+  trimmed = words.trim(file_name)
+  if trimmed.is_empty() { file_name } else { trimmed }
 }
 
 fn is_line_break(char: Char) -> Bool { char is '\n'..='\r' | '\u{85}' | '\u{2028}' | '\u{2029}' }

@@ -45,3 +45,5 @@ test "no mix of blanks at the edges of a word or a file's name changes the searc
   expect searched_for("{start}{word}{end}", "{start}a.txt{end}") == [word, "a.txt"]
   expect searched_for("{start}{end}", "a.txt") fails error.Error { status: 400, .. }
 }
+
+expect searched_for("Ann", "\u{200b}") == ["Ann", "\u{200b}"]

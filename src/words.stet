@@ -3,6 +3,7 @@
 part word_places
 
 import json { Json }
+import unicode
 import ./folding { Folded }
 
 pub const max_offsets = 1_000
@@ -10,6 +11,9 @@ pub const max_offsets = 1_000
 // Each offset is that of a byte of the word's first character. Only the first `max_offsets` are
 // listed, and `has_more` says whether any were left out.
 pub data Warning is Json { word: Text, offsets: List<Int>, has_more: Bool }
+
+// A pasted word may bring white space and invisible characters that the file doesn't have there.
+pub fn trim(word: Str) -> Str { unicode.trim_where(word, char => folding.is_blank(char)) }
 
 // Returns a warning for each word that occurs in `contents`, in the order of `words`.
 pub fn warnings(contents: [u8], words: [Text]) -> List<Warning> {
