@@ -238,3 +238,14 @@ test "a pasted word is found despite what's at its edges, and is refused if that
     expect count_submissions(ann) == 2
   })
 }
+
+test "a source is told plainly that a word must be UTF-8" {
+  with_server(() => {
+    ann = new_source("ann")
+    form = multipart.encode([:file("file", "upload.bin", "", "memo"), :field("word", "Jos?")])
+    reply = ann.with_header("content-type", form.content_type)
+      .call_with_bytes("POST", "/submissions", form.body.replace("Jos?", ['J', 'o', 's', 0xe9]))
+    expect reply.status() == 400 and count_submissions(ann) == 0
+    expect reply.text_at("message") == "word: must be UTF-8"
+  })
+}
