@@ -82,9 +82,9 @@ fn answer_upload(
   caller: SignedIn<Text>,
   edit out: http.Stream,
   request: Request,
-  form: multipart.Form,
+  form: http.Later<multipart.Form>,
 ) {
-  receipt = upload(caller, request, form)
+  receipt = upload(caller, request, read_form(form))
   out.send_with(http.bytes(201, "application/json", []), to => {
     to.add(`{"submission":` + json.encode(receipt.submission))
     to.add(`,"warnings":` + json.encode(receipt.warnings))
@@ -98,6 +98,15 @@ fn answer_upload(
     receipt.report.each_unsearched(entry => to.add(replace(edit comma, ",") + json.encode(entry)))
     to.add(`],"caution":` + json.quote(caution) + "}")
   })
+}
+
+// The library refuses a field that isn't UTF-8 with advice for programmers, and with no code by
+// which to tell that refusal from its others.
+fn read_form(form: http.Later<multipart.Form>) -> multipart.Form {
+  form.read() catch problem {
+    if not problem.public_message().contains("finish_as_bytes") { fail problem }
+    fail error.with_field(error.bad_request("must be UTF-8"), error.field_of(problem))
+  }
 }
 
 // The words and the file's name are used here and then forgotten, since they'd identify the source
