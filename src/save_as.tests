@@ -85,3 +85,16 @@ test "no part of a file's name picks its extension, or is saved" {
     expect count_writes_containing("annabel") == 0
   })
 }
+
+test "text that only mentions a PDF's header is saved as text, though it's searched as a PDF" {
+  report = "Report on budget.pdf\n PDF Header: %PDF-1.7\n obj 26\n endobj 26\n"
+  plain = "%PDF-1.4\n1 0 obj\n<< >>\nendobj\n%%EOF\n"
+  files = [
+    Sent { name: "a", contents: concat([report]), extension: ".txt" },
+    Sent { name: "b", contents: concat([plain]), extension: ".pdf" },
+    Sent { name: "c", contents: concat(["Printed by a spooler\n", plain]), extension: ".pdf" },
+  ]
+
+  for file in files { expect samples.told(file.contents) == [": pdf"] }
+  with_server(() => expect_released(files))
+}
