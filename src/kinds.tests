@@ -52,3 +52,16 @@ test "a Word file that's cut short anywhere is only a ZIP" {
   whole = samples.docx()
   for size in 4..whole.size { expect of(whole[..size]) == :zip }
 }
+
+type Lead = letter | mention | space | tab | line_feed | carriage_return
+type Leads = List<Lead> where it.size <= 8
+
+test "a file is a PDF just if its header begins a line, and otherwise has the next kind that fits" (
+  leads: Leads,
+) {
+  before = leads.map(lead => ["a", "%PDF-", " ", "\t", "\n", "\r"][Int(lead)]).join("")
+  text = "{before}%PDF-1.4\nendobj\n"
+  is_pdf = text.replace("\r", "\n").lines().any(line => line.trim().starts_with("%PDF-"))
+  expect of("{each("", "\u{feff}")}{text}") == if is_pdf { :pdf } else { :txt }
+  expect of("{text}\0") == if is_pdf { :pdf } else { :unknown }
+}
