@@ -1,7 +1,7 @@
 # Notes
 
 ## Open questions
-- Should a document's extension follow the name that it was sent under, as `budget.pdf` might suggest? It follows the bytes alone, since rules 3 and 7 keep all of a name from reporters and from the disk. So a PDF that's sent as `budget.txt` is `pdf`, and a CSV file is `txt`.
+None.
 
 ## Rules that must always hold
 1. My document goes out in a batch below its own minimum only if I allowed that, and only after its own long wait. A batch is below the operator's present minimum only if every source in it allowed that.
@@ -28,7 +28,7 @@
 - A wait counts from the first round that's due after the confirmation, so that one round's arrivals finish waiting together. A source's choice covers all of their held submissions, and counts as it stands at the round.
 - Which round a wait counts from is fixed by `RELEASE_EVERY` as it was at the confirmation, so a later change moves it neither way. For what an earlier version held, that's the setting with which this one first opened the data.
 - A batch shows the day of its release, and a document has no date of its own. Nobody can delete a batch.
-- A document's extension comes from its bytes alone. What an earlier version took and hadn't released gets one too, or its lack would show reporters that it came first. A batch that an earlier version released has none.
+- A document's extension comes from its bytes alone, never from its name, so a PDF that's sent as `budget.txt` is `pdf`. What an earlier version took and hadn't released gets one too, or its lack would show reporters that it came first. A batch that an earlier version released has none.
 - A ZIP whose directory is lost is `zip`, even if it was a Word or Excel file. A mailbox is `eml`, and an empty file is `txt`. An earlier version's file that's lost or damaged on the disk gets no extension.
 - Words are listed with each upload, since they aren't kept. To search for others, withdraw the file and upload it again.
 - The file's own name is searched for as if it were a listed word.

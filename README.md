@@ -65,10 +65,10 @@ A document's `save_as` is its `name`, a dot and its extension, as in `document-3
 | `xlsx` | Excel | A ZIP that lists `[Content_Types].xml` and `xl/workbook.xml` |
 | `zip` | Any other ZIP, including PowerPoint and OpenDocument | Its first bytes |
 | `eml` | Saved mail | Headers at its start, one of which is `From` or `MIME-Version` |
-| `pdf` | PDF | Its header, which only a little text may come before |
+| `pdf` | PDF | `%PDF-` at the start of the file or of a line, after any byte order mark or white space. Only text may come before it, and it has to be in the first 1,024 bytes. Unless it's the file's first bytes, `endobj` is needed too |
 | `txt` | Plain text, including CSV, HTML and RTF | A UTF-16 byte order mark, or no control byte but tabs and line or page breaks |
 
-Anything else has no extension, so its `save_as` is just its `name`. Nor has a document in a batch that an earlier version released. An extension doesn't say that a file is undamaged, or safe to open.
+Anything else has no extension, so its `save_as` is just its `name`. Nor has a document in a batch that an earlier version released. An extension doesn't say that a file is undamaged, or safe to open. Text that quotes `%PDF-` at the start of a line can still be `pdf`. Text that has it only within a line is `txt`, though with `endobj` it's still searched and warned of as a PDF.
 
 ## What's searched
 A file is opened by its contents, never by its name, and each part is treated as the file is.

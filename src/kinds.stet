@@ -18,8 +18,8 @@ pub fn of(contents: [u8]) -> Kind {
     some(:mail) => :eml
 
     // An archive that begins with a PDF, as a tar file may, isn't one itself.
-    some(:pdf) => if folding.is_text(pdfs.before_header(contents)) { :pdf } else { :unknown }
-    none => if folding.is_text(contents) { :txt } else { :unknown }
+    some(:pdf) if pdfs.before_header(contents) is some(before) and folding.is_text(before) => :pdf
+    some(:pdf) | none => if folding.is_text(contents) { :txt } else { :unknown }
   }
 }
 

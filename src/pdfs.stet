@@ -11,7 +11,21 @@ pub fn is_pdf(contents: [u8]) -> Bool {
     or (contents.first_items(max_header_offset).contains("%PDF-") and contents.contains("endobj"))
 }
 
-pub fn before_header(contents: [u8]) -> [u8] { contents.cut_bytes("%PDF-").0 }
+const byte_order_marks: List<List<u8>> = [[0xef, 0xbb, 0xbf], [0xff, 0xfe], [0xfe, 0xff]]
+
+// Returns what comes before the header, or none if it's only mentioned within a line.
+pub fn before_header(contents: [u8]) -> [u8]? {
+  start = contents.first_items(max_header_offset)
+  var line = 0
+  for at, byte in start {
+    if byte is '\n' | '\r' { line = at + 1 }
+    if not start[at..].starts_with("%PDF-") { continue }
+    lead = start[line..at].trim()
+    if lead.is_empty() or byte_order_marks.any(mark => lead == mark) { return start[..at] }
+  }
+
+  none
+}
 
 pub fn list(contents: [u8], max_entries: Int) -> Listing {
   claim never panics
