@@ -249,3 +249,19 @@ test "a source is told plainly that a word must be UTF-8" {
     expect reply.text_at("message") == "word: must be UTF-8"
   })
 }
+
+test "a mail is unreadable if no boundary leads to an encoded part, but a signature isn't one" {
+  with_server(() => {
+    ann = new_source("ann")
+    stray = "--b\nContent-Transfer-Encoding: base64\n\nU2lnbmVkLCBBbm4gU21pdGg=\n--b--\n"
+    for rest in [
+      "MIME-Version: 1.0\n\n{stray}",
+      "Content-Type: multipart/mixed; boundary=a\n\n--a\n\nhi\n{stray}--a--\n",
+    ] {
+      reply = send(ann, "From: a@example.org\n{rest}")
+      expect_told(ann, reply, unsearched: `[{"part":[],"reason":"unreadable"}]`)
+    }
+
+    expect_told(ann, send(ann, "From: a@example.org\n\nhi\n-- \nBo\n"))
+  })
+}
