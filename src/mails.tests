@@ -88,3 +88,34 @@ test "a mail that has too much to open is limited" {
     == ["contents > contents > contents > contents: limit"]
   expect told("From: a\nSubject: {"a".repeat(1 << 20)}\n\nmemo") == [": limit"]
 }
+
+test "whichever of a mail's other lines are trimmed, its encoded part is searched or warned of" {
+  (header, body) = each(
+    ("Content-Transfer-Encoding: base64", codec.base64(note)),
+    ("content-transfer-encoding:\n Quoted-Printable", "Ann=20Smith"),
+  )
+
+  before = [
+    "MIME-Version: 1.0",
+    "Content-Type: multipart/mixed; boundary=b",
+    "",
+    "--b",
+    "Content-Type: multipart/mixed; boundary=c",
+    "",
+    "--c",
+    "",
+    "memo",
+    "--c",
+  ]
+
+  for kept in 0..1 << (before.size + 1) {
+    var lines: List<Str> = ["From: a"]
+    for at, line in before {
+      if ((kept >> at) & 1) == 1 { lines.push(line) }
+    }
+
+    end = if kept >> before.size == 1 { "--c--\n--b--\n" } else { "" }
+    contents = "{lines.join("\n")}\n{header}\n\n{body}\n{end}"
+    expect told(contents).any(line => line.ends_with("Ann Smith") or line.ends_with("unreadable"))
+  }
+}
