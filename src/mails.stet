@@ -59,7 +59,14 @@ pub fn list(contents: [u8], max_entries: Int, search: fn(Str)) -> Listing {
     match event {
       :headers => {
         if has_encoded_part(contents[taken..at]) { listing.flag(:unreadable) }
-        if not decode(reader.headers(), search) { listing.flag(:unreadable) }
+        headers = reader.headers()
+        if not decode(headers, search) { listing.flag(:unreadable) }
+
+        // Only a body is decoded, and a multipart has none.
+        if reader.is_multipart() and headers.transfer_encoding() is :base64 | :quoted_printable {
+          listing.flag(:unreadable)
+        }
+
         taken = at + size
       }
       :body_end => {
@@ -95,6 +102,27 @@ fn has_encoded_part(skipped: [u8]) -> Bool {
   skipped.split('\n').any(line => {
     field_name(line) is some(name) and name.equals_no_case_ascii("content-transfer-encoding")
   })
+}
+
+const plain_encodings: List<Text> = ["7bit", "8bit", "binary"]
+
+// Whether a body has the headers of a part that no boundary led to, as when its mail's Content-Type
+// was trimmed away. After a boundary, even a type counts, since it may be HTML or name a charset.
+pub fn has_lost_part(body: [u8]) -> Bool {
+  var follows_boundary = false
+  for line in body.split('\n') {
+    if line.starts_with("--") { follows_boundary = true }
+    if line.trim().is_empty() { follows_boundary = false }
+    name = field_name(line) else continue
+    if name.equals_no_case_ascii("content-type") and follows_boundary { return true }
+    if name.equals_no_case_ascii("content-transfer-encoding") {
+      value = line.cut(':').1 else continue
+      is_plain = plain_encodings.any(plain => value.trim().equals_no_case_ascii(plain))
+      if follows_boundary or not is_plain { return true }
+    }
+  }
+
+  false
 }
 
 // Returns false if something is left encoded, as it is in a charset that isn't known.

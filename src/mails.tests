@@ -119,3 +119,16 @@ test "whichever of a mail's other lines are trimmed, its encoded part is searche
     expect told(contents).any(line => line.ends_with("Ann Smith") or line.ends_with("unreadable"))
   }
 }
+
+test "a lost part counts even if only its type says how to read it, but a quoted header may not" {
+  lost = each("Content-Type: text/html", "X: y\r\nContent-Transfer-Encoding: 8bit")
+  expect told("From: a\n\n--b\r\n{lost}\r\n\r\nmemo") == [": unreadable"]
+  expect told("From: a\n\n-- \nBo\r\n\r\n{lost}\r\n\r\nmemo") == []
+}
+
+test "the parts of an attached mail aren't lost, even in a ZIP" {
+  attached = mail([encoded_note])
+  expect told("From: a\n\n{attached}") == ["part-1 > part-1: Ann Smith"]
+  expect told(concat(["From: a\n\n", samples.zip([samples.stored("a.eml", attached)])]))
+    == ["part-1 > a.eml > part-1: Ann Smith"]
+}

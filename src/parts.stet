@@ -152,5 +152,11 @@ fn Walk.open_entry(edit self, container: Int, format: Format, entry: Entry) {
     @flag(if format is :gzip { container } else { at }, reason)
   }
 
+  // An attached mail or ZIP has parts of its own, and a broken multipart has been flagged already.
+  is_leaf = entry.packing is not :unknown and format_of(unpacked.bytes) is not some(:mail | :zip)
+  if format is :mail and is_leaf and mails.has_lost_part(unpacked.bytes) {
+    @flag(container, :unreadable)
+  }
+
   @open(at, unpacked.bytes)
 }
