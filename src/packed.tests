@@ -6,7 +6,9 @@ import server/scenarios {
   Reply, TestClient, checkpoint, count_writes_containing, kill, start, wait,
 }
 import ./room
-import ./samples { Zipped, deflated, gzipped, jpeg, note, pdf, stream, word_file, zip, zlib }
+import ./samples {
+  Zipped, deflated, gzipped, jpeg, latin1, note, pdf, stream, word_file, zip, zlib,
+}
 import ./scenes {
   batch_paths, confirm, count_submissions, new_source, pass_days, post_form, reporter, submit,
   upload, with_server,
@@ -263,5 +265,26 @@ test "a mail is unreadable if no boundary leads to an encoded part, but a signat
     }
 
     expect_told(ann, send(ann, "From: a@example.org\n\nhi\n-- \nBo\n"))
+  })
+}
+
+test "a name in Latin-1 is found whichever of its accents were listed" {
+  with_server(() => {
+    ann = new_source("ann")
+    for (written, listed) in [
+      ("José Garcia", "José García"),
+      ("Emile Lefèvre", "Émile Lefèvre"),
+      ("José Núñez", "Jose Nunez"),
+    ] {
+      reply = send(ann, latin1("Signed, {written}"), [listed])
+      expect_told(ann, reply, warnings: warning_at(8, listed))
+    }
+
+    expect_told(
+      ann,
+      send(ann, gzipped(latin1("Signed, José Garcia")), ["José García"]),
+      inside: `[{"part":["contents"],"words":["José García"]}]`,
+    )
+    expect_told(ann, send(ann, "année", ["Anna"]))
   })
 }

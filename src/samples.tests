@@ -10,6 +10,8 @@ pub const jpeg: List<u8> = [0xff, 0xd8, 0xff, 0xe0, 0, 16, 'J', 'F', 'I', 'F', 0
 
 pub const png: List<u8> = concat([[0x89], "PNG\r\n\u{1a}\n\0\0\0\rIHDR"])
 
+pub fn latin1(text: Str) -> List<u8> { text.char_list().map(char => u8(Int(char))) }
+
 pub fn gzipped(contents: [u8], times: Int = 1) -> List<u8> {
   var packed = copy contents
   for _ in 0..times { packed = gzip.compress(packed) }
