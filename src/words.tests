@@ -254,3 +254,46 @@ test "no bytes around a word can hide it" (before: Noise, after: Noise) {
   expect offsets(before + written + after, "Zoë")
     .has(before.size + if written[0] == 0 { 1 } else { 0 })
 }
+
+// Each row has a letter in Windows-1252, with each of its accents.
+const accented: List<Text> = [
+  "aàáâãäåAÀÁÂÃÄÅ",
+  "cçCÇ",
+  "eèéêëEÈÉÊË",
+  "iìíîïIÌÍÎÏ",
+  "nñNÑ",
+  "oòóôõöOÒÓÔÕÖ",
+  "sšSŠ",
+  "uùúûüUÙÚÛÜ",
+  "yýÿYÝŸ",
+  "zžZŽ",
+  " \u{a0}",
+  "'’",
+]
+
+fn accented_form(row: u8, choice: u8) -> Char {
+  forms = accented[Int(row) % accented.size].char_list()
+  forms[Int(choice) % forms.size]
+}
+
+fn in_windows_1252(char: Char) -> u8 {
+  match char {
+    'Š' => 0x8a
+    'Ž' => 0x8e
+    '’' => 0x92
+    'š' => 0x9a
+    'ž' => 0x9e
+    'Ÿ' => 0x9f
+    else => u8(Int(char))
+  }
+}
+
+test "no mix of accents hides a name in Windows-1252, unless its bytes are UTF-8 too" (name: Name) {
+  written = name.map(letter => in_windows_1252(accented_form(letter.row, letter.written)))
+  listed = name.map(letter => "{accented_form(letter.row, letter.listed)}").join("")
+  contents = concat([".x", written, "x"])
+  has_utf8 = List
+    .filled_by(contents.size, at => contents.decode_char(at))
+    .any(decoded => decoded is some((_, size)) and size > 1)
+  expect has_utf8 or offsets(contents, "x{listed}x") == [1]
+}
