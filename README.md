@@ -81,6 +81,13 @@ A file is opened by its contents, never by its name, and each part is treated as
 | PDF | Each Flate stream, as bytes | `stream-N` |
 | XML or HTML | Its text too, with character references decoded. A tag within a word is skipped, or stands for its space | |
 
+A word is found however these differ:
+
+| What may differ | Where that stops |
+|-|-|
+| White space and invisible characters at the word's edges | A word with nothing else gets 400, as does one that isn't UTF-8 |
+| Case and accents, in UTF-8, UTF-16, Latin-1 and Windows-1252 | Letters such as `ø` and `ł` aren't taken for `o` and `l`. In Latin-1 or Windows-1252, a name's accents have to be listed just as they're written if the whole file or part is also valid UTF-8, or if the name has a `Â`, `Ã` or `â` that makes a UTF-8 character with what follows it. So `année` in UTF-8 has no `Anna` |
+
 The reply's `inside` has `{"part", "words"}` for each part in which words were found, and `unsearched` has `{"part", "reason"}`. A `part` lists names, outermost first and each cut to 200 bytes, and the file itself is `[]`. An entry in either list counts as a warning, so confirming needs `accepts_warnings`. A part gets the first of these reasons that applies:
 
 | Reason | Meaning |

@@ -22,7 +22,7 @@ fn Spellings.new(words: [Text], encoding: Encoding) -> Spellings {
   Spellings { automaton: Automaton(patterns), owners }
 }
 
-// Words fold alike in every encoding but Latin-1.
+// Words fold alike for every reading but the strict one of Latin-1.
 pub type Finder {
   pub readonly words: [Text],
   unicode: Spellings,
@@ -48,7 +48,7 @@ pub fn Finder.find_in_bytes(self, contents: [u8]) -> Found {
 
   var found = @words.map(word => contents.contains(word))
   for reading in folding.readings(contents) {
-    var scan = Scan(if reading.encoding is :latin1 { @latin1 } else { @unicode })
+    var scan = Scan(if reading.folded_as() is :latin1 { @latin1 } else { @unicode })
     for byte in folding.fold(contents, reading).text { scan.push(byte) }
     scan.mark(edit found)
   }

@@ -38,30 +38,54 @@ const alignments: List<(Encoding, Size)> = [
 pub const window_bytes = 512 << 10
 const overlap_bytes = 32 << 10
 
-// The characters that begin between two offsets of a file, taken to be in one encoding.
-pub data Reading { encoding: Encoding, from: Int, to: Int }
+// The characters that begin between two offsets of a file, taken to be in one encoding. A loose
+// reading drops even Latin-1's accents. It's made besides the strict one, so it can hide no word.
+pub data Reading { encoding: Encoding, from: Int, to: Int, is_loose: Bool }
+
+// The encoding to pass to `patterns` and `push_folded`.
+pub fn Reading.folded_as(self) -> Encoding {
+  if @is_loose { :utf8 } else { @encoding }
+}
+
+inline fn Reading.decode(self, contents: [u8], at: Int) -> (Char, Size)? {
+  // Â, Ã and â begin most of the UTF-8 in Western text, and seldom end a name in Latin-1.
+  if @is_loose and @encoding is :latin1 and contents.get(at) is some(0xc2 | 0xc3 | 0xe2) {
+    if contents.decode_char(at) is some(decoded) { return decoded }
+  }
+
+  decode(contents, at, @encoding)
+}
 
 pub fn readings(contents: [u8]) -> List<Reading> {
   var result = List<Reading>()
   for (encoding, skip) in alignments {
-    var from: Int = skip, to = 0
-    while to < contents.size {
-      // A long run of white space makes a long overlap, and the next window takes all of it.
-      next = max(from + window_bytes, to)
-      to = end_of_overlap(contents, next, encoding)
-      result.push(Reading { encoding, from, to })
-      from = next
+    result.append(windows(contents, encoding, skip, is_loose: false))
+    if encoding is :latin1 and contents.utf8() is none {
+      result.append(windows(contents, encoding, skip, is_loose: true))
     }
   }
 
   result
 }
 
-fn end_of_overlap(contents: [u8], from: Int, encoding: Encoding) -> Int {
-  var text = List<u8>(), at = from
+fn windows(contents: [u8], encoding: Encoding, skip: Int, is_loose: Bool) -> List<Reading> {
+  var result = List<Reading>(), reading = Reading { encoding, from: skip, to: 0, is_loose }
+  while reading.to < contents.size {
+    // A long run of white space makes a long overlap, and the next window takes all of it.
+    next = Reading { ..reading, from: max(reading.from + window_bytes, reading.to) }
+    reading.to = end_of_overlap(contents, next)
+    result.push(reading)
+    reading.from = next.from
+  }
+
+  result
+}
+
+fn end_of_overlap(contents: [u8], next: Reading) -> Int {
+  var text = List<u8>(), at = next.from
   while text.size < overlap_bytes {
-    (char, size) = decode(contents, at, encoding) else return contents.size
-    push_folded(edit text, char, encoding)
+    (char, size) = next.decode(contents, at) else return contents.size
+    push_folded(edit text, char, next.folded_as())
     at += size
   }
 
@@ -82,8 +106,8 @@ pub fn fold(contents: [u8], reading: Reading) -> Folded {
   while at < reading.to {
     invariant places.is_sorted() and every place in places { place <= at + low_byte }
 
-    (char, size) = decode(contents, at, reading.encoding) else break
-    push_folded(edit text, char, reading.encoding)
+    (char, size) = reading.decode(contents, at) else break
+    push_folded(edit text, char, reading.folded_as())
     places.grow_to(text.size, at + low_byte)
     at += size
   }

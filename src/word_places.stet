@@ -36,8 +36,8 @@ spec fn is_place_in(contents: [u8], word: Str, index: Int, place: Int) -> Bool {
   folding.readings(contents) returns _
     and folding.readings(contents).get(index) is some(reading)
     and folding.fold(contents, reading) returns _
-    and folding.patterns(word, reading.encoding) returns _
-    and matches(folding.fold(contents, reading), folding.patterns(word, reading.encoding), place)
+    and folding.patterns(word, reading.folded_as()) returns _
+    and matches(folding.fold(contents, reading), folding.patterns(word, reading.folded_as()), place)
 }
 
 spec fn matches(folded: Folded, patterns: [List<u8>], place: Int) -> Bool {

@@ -1,5 +1,6 @@
 import unicode
 import ./folding { Encoding }
+import ./samples
 
 fn offsets(contents: [u8], word: Text) -> List<Int> {
   warnings(contents, [word]).flat_map(warning => copy warning.offsets)
@@ -297,3 +298,11 @@ test "no mix of accents hides a name in Windows-1252, unless its bytes are UTF-8
     .any(decoded => decoded is some((_, size)) and size > 1)
   expect has_utf8 or offsets(contents, "x{listed}x") == [1]
 }
+
+test "in a file that isn't UTF-8, a name is found before punctuation, and année still has no Anna" {
+  expect offsets(samples.latin1("«\u{a0}André\u{a0}»"), "Andre") == [2]
+  expect offsets(samples.latin1("JOSÉ\u{a0}GARCÍA"), "Jose Garcia") == [0]
+  expect offsets(concat([[0xff], "année, Ann’s, Ann\u{a0}"]), "Anna") == []
+}
+
+expect offsets("Annę", "Anna") == []
