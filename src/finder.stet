@@ -58,22 +58,31 @@ pub fn Finder.find_in_bytes(self, contents: [u8]) -> Found {
 
 pub fn Finder.find_in_document(self, document: Document, edit found: Found) {
   var scan = @scan()
-  document.each_char(char => scan.push_char(char))
+  @find_in_pieces(document, edit scan, edit found)
   scan.mark(edit found)
-  @find_across_tags(document, edit found)
 }
 
-fn Finder.find_across_tags(self, document: Document, edit found: Found) {
-  var scan = spacing.Scan(@shapes), at = 0
+// `whole` gets each character, those of tags included. The search across tags shares its pass,
+// since character references are slow to decode.
+fn Finder.find_in_pieces(self, document: Document, edit whole: Scan, edit found: Found) {
+  var across = spacing.Scan(@shapes), at = 0
   while document.piece_at(at) is some((piece, end)) {
     match piece {
-      :text(text) => text.each_char(char => scan.push_char(char, edit found))
-      :tag => scan.push_tag()
-      :comment(inner) => {
-        scan.push_tag()
+      :text(text) => text.each_char(char => {
+        whole.push_char(char)
+        across.push_char(char, edit found)
+      })
+      :tag(tag) => {
+        tag.each_char(char => whole.push_char(char))
+        across.push_tag()
+      }
+      :comment(opening, inner, closing) => {
+        opening.each_char(char => whole.push_char(char))
 
         // allow(may-not-terminate): a comment has no comments in it.
-        @find_across_tags(inner, edit found)
+        @find_in_pieces(inner, edit whole, edit found)
+        closing.each_char(char => whole.push_char(char))
+        across.push_tag()
       }
     }
 

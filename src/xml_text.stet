@@ -56,23 +56,30 @@ fn Document.reference(self, from: Int) -> (Text, Int)? {
   html.parse_reference(name, false)
 }
 
-pub type Piece = text(Document) | tag | comment(Document)
+pub type Piece =
+  | text(Document)
+  | tag(Document)
+  | comment(opening: Document, inner: Document, closing: Document)
 
 // Returns the piece that begins at an offset, and where it ends.
 pub fn Document.piece_at(self, from: Int) -> (Piece, Int)? {
   if from >= @bytes.size { return none }
-  if (@after(from, "<![CDATA[") else @after(from, "]]>")) is some(end) { return (:tag, end) }
+  if (@after(from, "<![CDATA[") else @after(from, "]]>")) is some(end) {
+    return (:tag(@between(from, end)), end)
+  }
+
   if not @is_comment and @after(from, "<!--") is some(start) {
     var end = start
     while end < @bytes.size and @after(end, "-->") is none { end += @width() }
     inner = Document { ..@between(start, end), is_comment: true }
-    return (:comment(inner), @after(end, "-->") else end)
+    next = @after(end, "-->") else end
+    return (:comment(@between(from, start), inner, @between(end, next)), next)
   }
 
   var end = from + @width()
   if @ascii(from) == '<' and @ascii(end) is some(first) and begins_name(first) {
     end = @end_of_attributes(end)
-    if @after(end, ">") is some(next) { return (:tag, next) }
+    if @after(end, ">") is some(next) { return (:tag(@between(from, next)), next) }
   }
 
   while @ascii(end) is some(byte) and byte is not '<' | ']' { end += @width() }
@@ -114,9 +121,9 @@ inline fn Document.after(self, from: Int, mark: Str) -> Int? {
   at
 }
 
-// UTF-16 that's cut short may end in half of a unit, and `to` is then just past it.
+// UTF-16 that's cut short may end in half of a unit, and an offset may then be just past it.
 fn Document.between(self, from: Int, to: Int) -> Document {
-  Document { ..self, bytes: @bytes[from..].first_items(to - from) }
+  Document { ..self, bytes: @bytes.first_items(to)[min(from, @bytes.size)..] }
 }
 
 // The bytes that an ASCII character takes.

@@ -88,3 +88,25 @@ test "no markup before a word hides it, wherever the file ends" (drawn: List<u8>
   contents = encoded("<p>{before} An<b>n Smith", each(Encoding.all))
   expect told(contents + each(List<u8>(), ['<'])) == [": Ann Smith"]
 }
+
+test "the pieces of a document have each of its characters once" (drawn: List<u8>) {
+  text = drawn.map(n => copy fragments[n % fragments.size]).join("")
+  contents = encoded("<p>{text}", each(Encoding.all)) + each(List<u8>(), ['<'])
+  for document in documents(contents) {
+    var whole = "", joined = "", at = 0
+    document.each_char(char => whole.push_char(char))
+    while document.piece_at(at) is some((piece, end)) {
+      sections: List<Document> = match piece {
+        :text(section) | :tag(section) => [section]
+        :comment(opening, inner, closing) => [opening, inner, closing]
+      }
+
+      for section in sections { section.each_char(char => joined.push_char(char)) }
+      at = end
+    }
+
+    expect joined == whole
+  }
+}
+
+expect told("<p>a<!--&#65;-->b", ["a<!--A-->b"]) == [": a<!--A-->b"]
