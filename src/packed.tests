@@ -7,7 +7,7 @@ import server/scenarios {
 }
 import ./room
 import ./samples {
-  Zipped, deflated, gzipped, jpeg, latin1, note, pdf, stream, word_file, zip, zlib,
+  Zipped, deflated, encoded, gzipped, jpeg, note, pdf, stream, word_file, word_paragraph, zip, zlib,
 }
 import ./scenes {
   batch_paths, confirm, count_submissions, new_source, pass_days, post_form, reporter, submit,
@@ -276,15 +276,43 @@ test "a name in Latin-1 is found whichever of its accents were listed" {
       ("Emile Lefèvre", "Émile Lefèvre"),
       ("José Núñez", "Jose Nunez"),
     ] {
-      reply = send(ann, latin1("Signed, {written}"), [listed])
+      reply = send(ann, encoded("Signed, {written}", :latin1), [listed])
       expect_told(ann, reply, warnings: warning_at(8, listed))
     }
 
     expect_told(
       ann,
-      send(ann, gzipped(latin1("Signed, José Garcia")), ["José García"]),
+      send(ann, gzipped(encoded("Signed, José Garcia", :latin1)), ["José García"]),
       inside: `[{"part":["contents"],"words":["José García"]}]`,
     )
     expect_told(ann, send(ann, "année", ["Anna"]))
+  })
+}
+
+// Checks that each of the listed words is found in a Word file's paragraph.
+fn expect_in_paragraph(source: TestClient, xml: Str, listed: [Str]) {
+  expect_told(
+    source,
+    send(source, word_paragraph(xml), listed),
+    inside: `[{"part":["word/document.xml"],"words":["` + listed.join(`","`) + `"]}]`,
+  )
+}
+
+test "a name is found in a quoted reply, in a link, and with any hyphen" {
+  with_server(() => {
+    ann = new_source("ann")
+    for (written, offset) in [
+      ("> Ann\r\n> Smith", 2),
+      ("> > Ann\n>> Smith", 4),
+      ("C:/Users/Ann%20Smith/", 9),
+    ] {
+      expect_told(ann, send(ann, written), warnings: warning_at(offset))
+    }
+
+    expect_told(ann, send(ann, "Ann > Smith"))
+    reply = send(ann, "Smith\u{2011}Jones", ["Smith-Jones"])
+    expect_told(ann, reply, warnings: warning_at(0, "Smith-Jones"))
+    hyphenated = "<w:r><w:t>Smith</w:t><w:noBreakHyphen/><w:t>Jones</w:t></w:r>"
+    expect_in_paragraph(ann, hyphenated, ["Smith-Jones", "SmithJones"])
   })
 }

@@ -1,6 +1,7 @@
 // Files of each kind, and what's found in them, for tests.
 import crc
 import gzip
+import ./folding { Encoding }
 import ./parts
 import ./words
 
@@ -10,7 +11,20 @@ pub const jpeg: List<u8> = [0xff, 0xd8, 0xff, 0xe0, 0, 16, 'J', 'F', 'I', 'F', 0
 
 pub const png: List<u8> = concat([[0x89], "PNG\r\n\u{1a}\n\0\0\0\rIHDR"])
 
-pub fn latin1(text: Str) -> List<u8> { text.char_list().map(char => u8(Int(char))) }
+// Returns `text` in an encoding, after its byte order mark if it has one.
+pub fn encoded(text: Str, encoding: Encoding) -> List<u8> {
+  if encoding is :utf8 { return copy text.bytes }
+  var bytes = List<u8>()
+  for char in (if encoding is :latin1 { copy text } else { "\u{feff}{text}" }).chars {
+    match encoding {
+      :utf16_le => bytes.put_le16(u16(Int(char)))
+      :utf16_be => bytes.put_be16(u16(Int(char)))
+      else => bytes.push(u8(Int(char)))
+    }
+  }
+
+  bytes
+}
 
 pub fn gzipped(contents: [u8], times: Int = 1) -> List<u8> {
   var packed = copy contents
@@ -85,6 +99,10 @@ pub fn zip(entries: [Zipped]) -> List<u8> {
 pub fn zip_of(names: [Str]) -> List<u8> { zip(names.map(name => stored(name, "<a/>"))) }
 
 pub fn docx() -> List<u8> { zip_of(["[Content_Types].xml", "word/document.xml"]) }
+
+pub fn word_paragraph(xml: Str) -> List<u8> {
+  zip([deflated("word/document.xml", "<w:p>{xml}</w:p>")])
+}
 
 pub fn word_file() -> List<u8> {
   zip([

@@ -300,8 +300,8 @@ test "no mix of accents hides a name in Windows-1252, unless its bytes are UTF-8
 }
 
 test "in a file that isn't UTF-8, a name is found before punctuation, and année still has no Anna" {
-  expect offsets(samples.latin1("«\u{a0}André\u{a0}»"), "Andre") == [2]
-  expect offsets(samples.latin1("JOSÉ\u{a0}GARCÍA"), "Jose Garcia") == [0]
+  expect offsets(samples.encoded("«\u{a0}André\u{a0}»", :latin1), "Andre") == [2]
+  expect offsets(samples.encoded("JOSÉ\u{a0}GARCÍA", :latin1), "Jose Garcia") == [0]
   expect offsets(concat([[0xff], "année, Ann’s, Ann\u{a0}"]), "Anna") == []
 }
 

@@ -1,19 +1,4 @@
-import ./samples { gzipped, told }
-
-// Returns `text` in an encoding, after its byte order mark if it has one.
-fn encoded(text: Str, encoding: Encoding) -> List<u8> {
-  if encoding is :utf8 { return copy text.bytes }
-  var bytes = List<u8>()
-  for char in (if encoding is :latin1 { copy text } else { "\u{feff}{text}" }).chars {
-    match encoding {
-      :utf16_le => bytes.put_le16(u16(Int(char)))
-      :utf16_be => bytes.put_be16(u16(Int(char)))
-      else => bytes.push(u8(Int(char)))
-    }
-  }
-
-  bytes
-}
+import ./samples { encoded, gzipped, told }
 
 test "character references are decoded, in text and in tags" {
   (written, listed) = each(
