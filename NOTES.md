@@ -32,7 +32,7 @@ None.
 - A ZIP whose directory is lost is `zip`, even if it was a Word or Excel file. A mailbox is `eml`, and an empty file is `txt`. An earlier version's file that's lost or damaged on the disk gets no extension.
 - Words are listed with each upload, since they aren't kept. To search for others, withdraw the file and upload it again.
 - The file's own name is searched for as if it were a listed word.
-- A word matches inside longer ones, in UTF-8, Latin-1, Windows-1252 and UTF-16. Case, accents and invisible characters such as a soft hyphen make no difference. Any run of white space matches any other, and `'`, `‘` and `’` match each other.
+- A word matches inside longer ones, in UTF-8, Latin-1, Windows-1252 and UTF-16. Case, accents and invisible characters such as a soft hyphen make no difference. Any run of white space matches any other, and `'`, `‘` and `’` match each other. README.md has the rules for quoted lines, `%20` and hyphens, and a word that has those characters itself is still found as it's written.
 - White space and invisible characters around a word are dropped, before it's measured or shown in a reply, and a word with nothing else is blank. A word with a line break inside it is refused, since it may be two words.
 - A warning lists a word's first 1,000 places. Each is the offset of a byte of its first character, counted from 0.
 - Parts are opened in the file's order, each with all that's in it before the next. Every ZIP entry, body, attachment and Flate stream counts toward the 1,000 parts, and toward the 64 MiB even if it wasn't compressed. What comes before a limit or any damage is still searched.

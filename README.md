@@ -87,6 +87,8 @@ A word is found however these differ:
 |-|-|
 | White space and invisible characters at the word's edges | A word with nothing else gets 400, as does one that isn't UTF-8 |
 | Case and accents, in UTF-8, UTF-16, Latin-1 and Windows-1252 | Letters such as `ø` and `ł` aren't taken for `o` and `l`. In Latin-1 or Windows-1252, a name's accents have to be listed just as they're written if the whole file or part is also valid UTF-8, or if the name has a `Â`, `Ã` or `â` that makes a UTF-8 character with what follows it. So `année` in UTF-8 has no `Anna` |
+| Its spaces, which match any white space, `%20`, and the `>` marks that begin a line | The marks may be indented, and in XML or HTML any tag may begin a line. `Ann > Smith` has no `Ann Smith`. Other marks such as `Bo>`, and other escapes such as `+` or `%C3%A9`, still hide a name |
+| Its hyphens: `-`, U+2010, U+2011, U+2013 and Word's `<w:noBreakHyphen/>` | A hyphen doesn't match a space, an em dash or a minus sign |
 
 The reply's `inside` has `{"part", "words"}` for each part in which words were found, and `unsearched` has `{"part", "reason"}`. A `part` lists names, outermost first and each cut to 200 bytes, and the file itself is `[]`. An entry in either list counts as a warning, so confirming needs `accepts_warnings`. A part gets the first of these reasons that applies:
 
@@ -99,7 +101,7 @@ The reply's `inside` has `{"part", "words"}` for each part in which words were f
 | `not_text` | Anything else that's neither opened nor text, such as a picture. Its bytes are still searched |
 
 ## What it can't hide
-- **What's in the file.** Its bytes go out unchanged, with any dates and names inside. A name can be in any part that's listed as unsearched, such as a picture or a PDF. It can also be hidden with no warning at all: as base64 in plain text or in a web page, in an encoding other than UTF-8, UTF-16, Latin-1 and Windows-1252, behind escapes such as RTF's or a URL's, or by a spelling that wasn't listed.
+- **What's in the file.** Its bytes go out unchanged, with any dates and names inside. A name can be in any part that's listed as unsearched, such as a picture or a PDF. It can also be hidden with no warning at all: as base64 in plain text or in a web page, in an encoding other than UTF-8, UTF-16, Latin-1 and Windows-1252, behind escapes such as RTF's or a URL's (other than `%20`), or by a spelling that wasn't listed.
 - **Anything from its operator.** The data folder shows when each file arrived, and which token sent one that's still held or was released in the last day. Keep it and its backups from reporters, on an encrypted disk.
 - **Who is connecting.** Serve it over TLS or as an onion service, behind a proxy that keeps no log. It keeps no request log itself, but it does log a server error, an upload that's cut off, a call that can't be read or is to the wrong kind of route, and an overload along with an alias of the busiest tokens. Those lines have no times, so send them to a plain file, and not to a journal that adds its own.
 - **A source from someone who pads a batch.** One person can take many tokens.

@@ -3,6 +3,7 @@
 // much for that.
 import ./automaton { Automaton, State }
 import ./folding { Encoding }
+import ./layout { Searches }
 import ./spacing { Shapes }
 import ./xml_text { Document }
 
@@ -48,9 +49,10 @@ pub fn Finder.find_in_bytes(self, contents: [u8]) -> Found {
 
   var found = @words.map(word => contents.contains(word))
   for reading in folding.readings(contents) {
-    var scan = Scan(if reading.folded_as() is :latin1 { @latin1 } else { @unicode })
-    for byte in folding.fold(contents, reading).text { scan.push(byte) }
-    scan.mark(edit found)
+    var endings = Endings(if reading.folded_as() is :latin1 { @latin1 } else { @unicode })
+    var state = automaton.start
+    for byte in folding.fold(contents, reading).text { endings.step(edit state, byte) }
+    endings.mark(edit found)
   }
 
   found
@@ -74,6 +76,7 @@ fn Finder.find_in_pieces(self, document: Document, edit whole: Scan, edit found:
       })
       :tag(tag) => {
         tag.each_char(char => whole.push_char(char))
+        if tag.is_tag("<w:noBreakHyphen") { across.push_hyphen(edit found) }
         across.push_tag()
       }
       :comment(opening, inner, closing) => {
@@ -91,45 +94,50 @@ fn Finder.find_in_pieces(self, document: Document, edit whole: Scan, edit found:
 }
 
 // Begins a search of text that has been decoded.
-pub fn Finder.scan(self) -> Scan { Scan(@unicode) }
-
-// A pass over folded text. `reached` says which of the automaton's endings it has come to.
-pub type Scan {
-  spellings: read Spellings,
-  state: State,
-  reached: List<Bool>,
-  folded: List<u8> = [],
+pub fn Finder.scan(self) -> Scan {
+  Scan { endings: Endings(@unicode), searches: layout.searches(Cursor {}) }
 }
 
-fn Scan.new(spellings: Spellings) -> Scan {
-  reached = List.filled(spellings.automaton.endings.size, false)
-  Scan { spellings, state: automaton.start, reached }
+// Which of the automaton's endings a pass over folded text has come to.
+type Endings { spellings: read Spellings, reached: List<Bool> }
+
+fn Endings.new(spellings: Spellings) -> Endings {
+  Endings { spellings, reached: List.filled(spellings.automaton.endings.size, false) }
 }
 
-inline fn Scan.push(edit self, byte: u8) {
-  @state = @spellings.automaton.step(@state, byte)
-  @reached[@spellings.automaton.ending(@state)] = true
+inline fn Endings.step(edit self, edit state: State, byte: u8) {
+  state = @spellings.automaton.step(state, byte)
+  @reached[@spellings.automaton.ending(state)] = true
 }
 
-// No word is found across two texts.
-pub fn Scan.push_text(edit self, text: Str) {
-  @state = automaton.start
-  @folded.clear()
-  for char in text.chars { @push_char(char) }
-}
-
-fn Scan.push_char(edit self, char: Char) {
-  // A space is kept, so that folding adds no other after it.
-  kept = if @folded.last() == ' ' { 1 } else { 0 }
-  @folded.truncate(kept)
-  @folded.fill(' ')
-  folding.push_folded(edit @folded, char, :utf8)
-  for at in kept..@folded.size { @push(@folded[at]) }
-}
-
-pub fn Scan.mark(self, edit found: Found) {
+fn Endings.mark(self, edit found: Found) {
   for at, patterns in @spellings.automaton.endings {
     if not @reached[at] { continue }
     for pattern in patterns { found[@spellings.owners[pattern]] = true }
   }
 }
+
+// How far a search has got.
+type Cursor { state: State = automaton.start, follows_space: Bool = false }
+
+// A pass over text.
+pub type Scan { endings: Endings, searches: Searches<Cursor>, folded: List<u8> = [] }
+
+// No word is found across two texts.
+pub fn Scan.push_text(edit self, text: Str) {
+  @searches = layout.searches(Cursor {})
+  for char in text.chars { @push_char(char) }
+}
+
+fn Scan.push_char(edit self, char: Char) {
+  @searches.push(char, (cursor, next) => {
+    @folded.clear()
+    folding.push_folded(edit @folded, next, :utf8)
+    for byte in @folded {
+      if byte != ' ' or not cursor.follows_space { @endings.step(edit cursor.state, byte) }
+      cursor.follows_space = byte == ' '
+    }
+  })
+}
+
+pub fn Scan.mark(self, edit found: Found) { @endings.mark(edit found) }

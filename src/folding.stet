@@ -1,6 +1,7 @@
 // Turns a file and a word into text that's the same for every way of writing a name: in any case,
-// with or without accents or invisible characters, and with any white space or apostrophe.
+// with or without accents or invisible characters, and with any white space, apostrophe or hyphen.
 import unicode
+import ./layout { Layout }
 
 // `latin1` includes the letters and marks that Windows-1252 has in place of control characters.
 pub type Encoding = utf8 | latin1 | utf16_le | utf16_be
@@ -19,9 +20,6 @@ pub fn is_text(contents: [u8]) -> Bool {
     or contents.all(byte => byte >= ' ' or byte is '\t' | '\n' | 0x0c | '\r')
 }
 
-// Whether a character is white space or invisible.
-pub fn is_blank(char: Char) -> Bool { char.is_space() or unicode.is_default_ignorable(char) }
-
 // A file may hold text in several encodings at once, as a PDF or a photo's metadata does. So it's
 // read in each, and as UTF-16 from both an even offset and an odd one.
 const alignments: List<(Encoding, Size)> = [
@@ -39,10 +37,11 @@ pub const window_bytes = 512 << 10
 const overlap_bytes = 32 << 10
 
 // The characters that begin between two offsets of a file, taken to be in one encoding. A loose
-// reading drops even Latin-1's accents. It's made besides the strict one, so it can hide no word.
-pub data Reading { encoding: Encoding, from: Int, to: Int, is_loose: Bool }
+// reading drops layout, and even Latin-1's accents. It's made besides the strict one, so it can
+// hide no word. `layout` is as it stands at `from`.
+pub data Reading { encoding: Encoding, from: Int, to: Int, is_loose: Bool, layout: Layout }
 
-// The encoding to pass to `patterns` and `push_folded`.
+// The encoding to pass to `patterns`.
 pub fn Reading.folded_as(self) -> Encoding {
   if @is_loose { :utf8 } else { @encoding }
 }
@@ -56,36 +55,57 @@ inline fn Reading.decode(self, contents: [u8], at: Int) -> (Char, Size)? {
   decode(contents, at, @encoding)
 }
 
+inline fn Reading.push(self, edit text: List<u8>, char: Char, edit state: Layout) {
+  if not @is_loose { return push_folded(edit text, char, @encoding) }
+  match state.read(char) {
+    :text => push_folded(edit text, char, :utf8)
+    :quote_mark => {}
+    :escaped_space => {
+      text.truncate(max(text.size - 2, 0))  // The window may have begun within it.
+      push_folded(edit text, ' ', :utf8)
+    }
+  }
+}
+
 pub fn readings(contents: [u8]) -> List<Reading> {
   var result = List<Reading>()
   for (encoding, skip) in alignments {
-    result.append(windows(contents, encoding, skip, is_loose: false))
-    if encoding is :latin1 and contents.utf8() is none {
-      result.append(windows(contents, encoding, skip, is_loose: true))
+    for is_loose in [false, true] {
+      if is_loose and encoding is :latin1 and contents.utf8() is not none { continue }
+      var reading = Reading { encoding, from: skip, to: 0, is_loose, layout: Layout() }
+      while reading.to < contents.size {
+        // A long run of white space makes a long overlap, and the next window takes all of it.
+        (next, has_layout) = reading.moved(contents, max(reading.from + window_bytes, reading.to))
+        reading.to = end_of_overlap(contents, next)
+
+        // Except in Latin-1, a loose reading with no layout would only repeat the strict one.
+        may_differ = encoding is :latin1 or has_layout or next.moved(contents, reading.to).1
+        if not is_loose or may_differ { result.push(reading) }
+        reading = Reading { ..next, to: reading.to }
+      }
     }
   }
 
   result
 }
 
-fn windows(contents: [u8], encoding: Encoding, skip: Int, is_loose: Bool) -> List<Reading> {
-  var result = List<Reading>(), reading = Reading { encoding, from: skip, to: 0, is_loose }
-  while reading.to < contents.size {
-    // A long run of white space makes a long overlap, and the next window takes all of it.
-    next = Reading { ..reading, from: max(reading.from + window_bytes, reading.to) }
-    reading.to = end_of_overlap(contents, next)
-    result.push(reading)
-    reading.from = next.from
+// Returns the reading from a later offset on, and whether it drops any layout before that.
+fn Reading.moved(self, contents: [u8], to: Int) -> (Reading, Bool) {
+  var at = @from, state = @layout, has_layout = false
+  while @is_loose and at < to {
+    (char, size) = @decode(contents, at) else break
+    if state.read(char) is not :text { has_layout = true }
+    at += size
   }
 
-  result
+  (Reading { ..self, from: max(at, to), layout: state }, has_layout)
 }
 
 fn end_of_overlap(contents: [u8], next: Reading) -> Int {
-  var text = List<u8>(), at = next.from
+  var text = List<u8>(), at = next.from, state = next.layout
   while text.size < overlap_bytes {
     (char, size) = next.decode(contents, at) else return contents.size
-    push_folded(edit text, char, next.folded_as())
+    next.push(edit text, char, edit state)
     at += size
   }
 
@@ -102,12 +122,13 @@ pub fn fold(contents: [u8], reading: Reading) -> Folded {
   // low byte in each makes that one place.
   low_byte = if reading.encoding is :utf16_be { 1 } else { 0 }
 
-  var text = List<u8>(), places = List<Int>(), at = reading.from
+  var text = List<u8>(), places = List<Int>(), at = reading.from, state = reading.layout
   while at < reading.to {
     invariant places.is_sorted() and every place in places { place <= at + low_byte }
 
     (char, size) = reading.decode(contents, at) else break
-    push_folded(edit text, char, reading.folded_as())
+    reading.push(edit text, char, edit state)
+    places.truncate(text.size)
     places.grow_to(text.size, at + low_byte)
     at += size
   }
@@ -190,6 +211,7 @@ fn fold_char(char: Char) -> Text {
     folded.push_char(match part {
       'ı' => 'i'  // Its capital is a plain I.
       '‘' | '’' => '\''
+      '\u{2010}' | '\u{2011}' | '\u{2013}' => '-'
       else => part
     })
   }

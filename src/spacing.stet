@@ -4,6 +4,7 @@
 import ./automaton { Automaton, State }
 import ./finder { Found }
 import ./folding
+import ./layout { Searches }
 
 // A bit for the gap before each of the last 256 characters, with the latest in the lowest. That's
 // more than a listed word has. In a longer file name, the gaps before those match anything.
@@ -46,42 +47,55 @@ pub fn Shapes.new(words: [Text]) -> Shapes {
 
 inline fn begins_char(byte: u8) -> Bool { byte is not 0x80..=0xbf }
 
-// A pass over text. `spaced` has the gaps with white space, and `joined` those with neither that
-// nor a tag. `has_space` and `has_tag` are of the gap before the next character.
-pub type Scan {
-  shapes: read Shapes,
+// How far a search has got. `spaced` has the gaps with white space, and `joined` those with neither
+// that nor a tag. `has_space` and `has_tag` are of the gap before the next character.
+type Cursor {
   state: State = automaton.start,
   spaced: Gaps = [0; 4],
   joined: Gaps = [0; 4],
   has_space: Bool = false,
   has_tag: Bool = false,
-  folded: List<u8> = [],
 }
 
-pub fn Scan.new(shapes: Shapes) -> Scan { Scan { shapes } }
+// A pass over text.
+pub type Scan { shapes: read Shapes, searches: Searches<Cursor>, folded: List<u8> = [] }
 
-pub fn Scan.push_tag(edit self) { @has_tag = true }
+pub fn Scan.new(shapes: Shapes) -> Scan { Scan { shapes, searches: layout.searches(Cursor {}) } }
+
+pub fn Scan.push_tag(edit self) { @searches.push_tag(cursor => cursor.has_tag = true) }
 
 pub fn Scan.push_char(edit self, char: Char, edit found: Found) {
-  @folded.clear()
-  folding.push_folded(edit @folded, char, :utf8)
-  for byte in @folded {
+  @searches.push(char, (cursor, next) => @shapes.step(edit cursor, next, edit @folded, edit found))
+}
+
+// Word has a tag for a hyphen. Call this as well as `push_tag`.
+pub fn Scan.push_hyphen(edit self, edit found: Found) {
+  @searches.push_shown(
+    '-',
+    (cursor, next) => @shapes.step(edit cursor, next, edit @folded, edit found),
+  )
+}
+
+fn Shapes.step(self, edit cursor: Cursor, char: Char, edit folded: List<u8>, edit found: Found) {
+  folded.clear()
+  folding.push_folded(edit folded, char, :utf8)
+  for byte in folded {
     if byte == ' ' {
-      @has_space = true
+      cursor.has_space = true
       continue
     }
 
     if begins_char(byte) {
-      shift_in(edit @spaced, @has_space)
-      shift_in(edit @joined, not (@has_space or @has_tag))
-      @has_space = false
-      @has_tag = false
+      shift_in(edit cursor.spaced, cursor.has_space)
+      shift_in(edit cursor.joined, not (cursor.has_space or cursor.has_tag))
+      cursor.has_space = false
+      cursor.has_tag = false
     }
 
-    @state = @shapes.automaton.step(@state, byte)
-    for pattern in @shapes.automaton.endings[@shapes.automaton.ending(@state)] {
-      shape = @shapes.shapes[pattern]
-      if shape.fits(@spaced, @joined) { found[shape.word] = true }
+    cursor.state = @automaton.step(cursor.state, byte)
+    for pattern in @automaton.endings[@automaton.ending(cursor.state)] {
+      shape = @shapes[pattern]
+      if shape.fits(cursor.spaced, cursor.joined) { found[shape.word] = true }
     }
   }
 }

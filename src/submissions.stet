@@ -10,6 +10,7 @@ import server/http { Request, Response, SignedIn }
 import server/verbs { Verbs }
 import ./ids
 import ./kinds
+import ./layout
 import ./parts { Report }
 import ./promises
 import ./release { Schedule, Terms }
@@ -214,7 +215,7 @@ fn words_to_search(fields: multipart.Fields, file_name: Str) -> List<Text> {
       fail error.bad_request("A word has to have 1 to {max_word_bytes} bytes.")
     }
 
-    if word.chars.any(char => is_line_break(char)) {
+    if word.chars.any(char => layout.is_line_break(char)) {
       fail error.bad_request("A word can't have a line break. Send each in a field of its own.")
     }
 
@@ -230,8 +231,6 @@ fn name_to_search(file_name: Str) -> Str {
   trimmed = words.trim(file_name)
   if trimmed.is_empty() { file_name } else { trimmed }
 }
-
-fn is_line_break(char: Char) -> Bool { char is '\n'..='\r' | '\u{85}' | '\u{2028}' | '\u{2029}' }
 
 pub data SubmissionList is Json { submissions: List<SubmissionView> }
 

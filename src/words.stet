@@ -5,6 +5,7 @@ part word_places
 import json { Json }
 import unicode
 import ./folding { Folded }
+import ./layout
 
 pub const max_offsets = 1_000
 
@@ -13,7 +14,7 @@ pub const max_offsets = 1_000
 pub data Warning is Json { word: Text, offsets: List<Int>, has_more: Bool }
 
 // A pasted word may bring white space and invisible characters that the file doesn't have there.
-pub fn trim(word: Str) -> Str { unicode.trim_where(word, char => folding.is_blank(char)) }
+pub fn trim(word: Str) -> Str { unicode.trim_where(word, char => layout.is_blank(char)) }
 
 // Returns a warning for each word that occurs in `contents`, in the order of `words`.
 pub fn warnings(contents: [u8], words: [Text]) -> List<Warning> {

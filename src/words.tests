@@ -305,4 +305,24 @@ test "in a file that isn't UTF-8, a name is found before punctuation, and année
   expect offsets(concat([[0xff], "année, Ann’s, Ann\u{a0}"]), "Anna") == []
 }
 
-expect offsets("Annę", "Anna") == []
+expect offsets("Annę\n> Annę", "Anna") == []
+expect offsets(samples.encoded("> José\n> Garcia", :latin1), "Jose García") == [2]
+
+test "layout is told from text where two windows meet" {
+  (gap, is_layout) = each(("%20", true), ("\n> >", true), (" > ", false))
+  (written, place) =
+    file_with("Ann{gap}Smith", each(Encoding.utf8, :utf16_be)) else panic("each has these letters")
+  padding = folding.window_bytes - each(-1, 2, 4, 5, 6, 7, 9, 11)
+  found = offsets(List.filled(padding, u8('.')) + written, "Ann Smith")
+  expect found == if is_layout { [padding + place] } else { [] }
+}
+
+test "a run of layout may be longer than a window, and other marks don't make one long" {
+  count = folding.window_bytes + 20_000
+  padding = ".".repeat(folding.window_bytes - 10)
+  gap = each("%20".repeat(count), "\n{"> ".repeat(count)}")
+  expect offsets("{padding}Ann{gap}Smith", "Ann Smith") == [padding.size]
+
+  marks = "{padding}{">".repeat(3 * count)}"
+  expect folding.readings(marks).all(reading => folding.fold(marks, reading).text.size < 2 * count)
+}

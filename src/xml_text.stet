@@ -86,6 +86,13 @@ pub fn Document.piece_at(self, from: Int) -> (Piece, Int)? {
   (:text(@between(from, end)), end)
 }
 
+// Whether this tag begins with `start`, and its name ends there.
+pub inline fn Document.is_tag(self, start: Str) -> Bool {
+  @after(0, start) is some(end)
+    and @ascii(end) is some(next)
+    and (next.is_space() or next is '/' | '>')
+}
+
 fn begins_name(byte: u8) -> Bool {
   byte.is_letter() or byte is '/' | '!' | '?' | '_' | ':' or byte == not_ascii
 }
