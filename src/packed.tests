@@ -316,3 +316,30 @@ test "a name is found in a quoted reply, in a link, and with any hyphen" {
     expect_in_paragraph(ann, hyphenated, ["Smith-Jones", "SmithJones"])
   })
 }
+
+fn run(text: Str) -> Text { "<w:r><w:t>{text}</w:t></w:r>" }
+
+fn field_mark(kind: Str) -> Text { "<w:r><w:fldChar w:fldCharType=\"{kind}\"/></w:r>" }
+
+fn field(code: Str, text: Str) -> Text {
+  "{field_mark("begin")}<w:r><w:instrText>{code}</w:instrText></w:r>"
+    + "{field_mark("separate")}{run(text)}{field_mark("end")}"
+}
+
+fn ruby(aid: Str, text: Str) -> Text {
+  "<w:ruby><w:rt>{run(aid)}</w:rt><w:rubyBase>{run(text)}</w:rubyBase></w:ruby>"
+}
+
+test "a name that Word shows whole is found across fields, deletions and reading aids" {
+  with_server(() => {
+    ann = new_source("ann")
+    merged = field("MERGEFIELD First", "Ann") + run(" ") + field("MERGEFIELD Last", "Smith")
+    expect_in_paragraph(ann, merged, ["Ann Smith"])
+    deleted = "<w:del><w:r><w:delText>Bo Jones </w:delText></w:r></w:del>"
+    expect_in_paragraph(ann, run("Ann ") + deleted + run("Smith"), ["Ann Smith", "Bo Jones"])
+    expect_in_paragraph(ann, ruby("たなか", "田中") + ruby("たろう", "太郎"), ["田中太郎"])
+
+    others = run("Ann") + run("e Lee and Bo") + run(" ") + run("Smith")
+    expect_told(ann, send(ann, word_paragraph(others)))
+  })
+}
