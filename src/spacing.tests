@@ -22,8 +22,12 @@ fn readings(tokens: [Token]) -> List<Text> {
   texts
 }
 
+fn spell(word: Word) -> Text {
+  word.map(n => ["я", "b", " я", " b"][Int(n)]).join("").trim()
+}
+
 test "a word is found just if some reading of the tags has it" (tokens: Tokens, drawn: [Word; 6]) {
-  listed = drawn.map(word => copy word.map(n => ["я", "b", " я", " b"][Int(n)]).join("").trim())
+  listed = drawn.map(word => spell(word))
   shapes = Shapes(listed)
   var scan = Scan(shapes), found = List.filled(listed.size, false)
   for token in tokens {
@@ -46,4 +50,42 @@ test "each gap of the longest word counts" {
     expect told("<p>{before}&#32;{after}", listed) == [": {listed[1]}"]
     expect told("<p>{before}&shy;{after}", listed) == [": {listed[0]}"]
   }
+}
+
+// Some of a Word file's text, and how it's marked up.
+data Run { style: u8, tokens: [Token; 2] }
+
+type Runs = List<Run> where it.size <= 4
+
+// Each has what goes before the text and after it, and whether Word hides it.
+const styles: List<(Text, Text, Bool)> = [
+  ("<w:t>", "</w:t>", false),
+  ("<w:rtl>", "</w:rtl>", false),
+  ("<w:rt/><w:delText />", "</w:instrText>", false),
+  (`<w:instrText xml:space="preserve">`, "</w:instrText>", true),
+  ("<w:delInstrText>", "</w:delInstrText>", true),
+  ("<w:delText>", "</w:delText >", true),
+  ("<w:rt><w:delText></w:delText><w:t>", "</w:t></w:rt>", true),
+]
+
+test "a word is found just if a Word file has it with its hidden text, or without" (
+  runs: Runs,
+  drawn: [Word; 6],
+) {
+  var xml = "<w:p>", all = List<Token>(), shown = List<Token>()
+  for run in runs {
+    (before, after, is_hidden) = styles[run.style % styles.size]
+    xml += before
+      + run.tokens.map(token => ["&#1071;", "b", " ", "<a>"][Int(token)]).join("")
+      + after
+    all += run.tokens.list() + [:tag]
+    shown += if is_hidden { List<Token>() } else { run.tokens.list() + [:tag] }
+  }
+
+  texts = readings(all) + readings(shown)
+  listed = Set.of(drawn.map(word => spell(word))).keys()
+  expected = listed.filter(word => texts.any(text => text.contains(word)))
+  found =
+    told(samples.gzipped(samples.encoded(xml, each(folding.Encoding.utf8, :utf16_be))), listed)
+  expect found == if expected.is_empty() { [] } else { ["contents: {expected.join(", ")}"] }
 }
