@@ -88,6 +88,7 @@ A word is found however these differ:
 | White space and invisible characters at the word's edges | A word with nothing else gets 400, as does one that isn't UTF-8 |
 | Case and accents, in UTF-8, UTF-16, Latin-1 and Windows-1252 | Letters such as `ø` and `ł` aren't taken for `o` and `l`. In Latin-1 or Windows-1252, a name's accents have to be listed just as they're written if the whole file or part is also valid UTF-8, or if the name has a `Â`, `Ã` or `â` that makes a UTF-8 character with what follows it. So `année` in UTF-8 has no `Anna` |
 | Its spaces, which match any white space, `%20`, and the `>` marks that begin a line | The marks may be indented, and in XML or HTML any tag may begin a line. `Ann > Smith` has no `Ann Smith`. Other marks such as `Bo>`, and other escapes such as `+` or `%C3%A9`, still hide a name |
+| Word's hidden text within it: field codes (`w:instrText`, `w:delInstrText`), tracked deletions (`w:delText`) and reading aids (`w:rt`) | The text is searched with all of those and with none, so a name within one is found too. One that's partly in a deletion and also split by a field code isn't. Nor is one that's split by other text, such as a moved passage, a text box, or OpenDocument's notes |
 | Its hyphens: `-`, U+2010, U+2011, U+2013 and Word's `<w:noBreakHyphen/>` | A hyphen doesn't match a space, an em dash or a minus sign |
 
 The reply's `inside` has `{"part", "words"}` for each part in which words were found, and `unsearched` has `{"part", "reason"}`. A `part` lists names, outermost first and each cut to 200 bytes, and the file itself is `[]`. An entry in either list counts as a warning, so confirming needs `accepts_warnings`. A part gets the first of these reasons that applies:

@@ -5,6 +5,7 @@ import ./automaton { Automaton, State }
 import ./folding { Encoding }
 import ./layout { Searches }
 import ./spacing { Shapes }
+import ./word_markup
 import ./xml_text { Document }
 
 // For each word, whether it has been found.
@@ -67,7 +68,7 @@ pub fn Finder.find_in_document(self, document: Document, edit found: Found) {
 // `whole` gets each character, those of tags included. The search across tags shares its pass,
 // since character references are slow to decode.
 fn Finder.find_in_pieces(self, document: Document, edit whole: Scan, edit found: Found) {
-  var across = spacing.Scan(@shapes), at = 0
+  var across = word_markup.Scan(@shapes), at = 0
   while document.piece_at(at) is some((piece, end)) {
     match piece {
       :text(text) => text.each_char(char => {
@@ -76,8 +77,7 @@ fn Finder.find_in_pieces(self, document: Document, edit whole: Scan, edit found:
       })
       :tag(tag) => {
         tag.each_char(char => whole.push_char(char))
-        if tag.is_tag("<w:noBreakHyphen") { across.push_hyphen(edit found) }
-        across.push_tag()
+        across.push_tag(tag, edit found)
       }
       :comment(opening, inner, closing) => {
         opening.each_char(char => whole.push_char(char))
@@ -85,7 +85,7 @@ fn Finder.find_in_pieces(self, document: Document, edit whole: Scan, edit found:
         // allow(may-not-terminate): a comment has no comments in it.
         @find_in_pieces(inner, edit whole, edit found)
         closing.each_char(char => whole.push_char(char))
-        across.push_tag()
+        across.push_tag(opening, edit found)
       }
     }
 

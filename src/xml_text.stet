@@ -86,11 +86,16 @@ pub fn Document.piece_at(self, from: Int) -> (Piece, Int)? {
   (:text(@between(from, end)), end)
 }
 
-// Whether this tag begins with `start`, and its name ends there.
-pub inline fn Document.is_tag(self, start: Str) -> Bool {
-  @after(0, start) is some(end)
-    and @ascii(end) is some(next)
-    and (next.is_space() or next is '/' | '>')
+// These three are for a document that's one tag.
+pub fn Document.begins(self, element: Str) -> Bool { @has_name("<", element) }
+
+pub fn Document.ends(self, element: Str) -> Bool { @has_name("</", element) }
+
+pub fn Document.is_empty_element(self) -> Bool { @ascii(@bytes.size - 2 * @width()) == '/' }
+
+inline fn Document.has_name(self, bracket: Str, name: Str) -> Bool {
+  end = @after(@after(0, bracket) else return false, name) else return false
+  @ascii(end) is some(next) and (next.is_space() or next is '/' | '>')
 }
 
 fn begins_name(byte: u8) -> Bool {
