@@ -343,3 +343,28 @@ test "a name that Word shows whole is found across fields, deletions and reading
     expect_told(ann, send(ann, word_paragraph(others)))
   })
 }
+
+test "a mail's body is searched in the charset that it states, and as HTML if it says so" {
+  with_server(() => {
+    ann = new_source("ann")
+    start = "From: a@example.org\nContent-Type: text/"
+    russian =
+      "{start}plain; charset=koi8-r\nContent-Transfer-Encoding: base64\n\n4c7OwSDzzcnSzs/XwQ==\n"
+    polish = "plain; charset=iso-8859-2\nContent-Transfer-Encoding: quoted-printable\n\n=A3ukasz\n"
+    for (mail, word) in [
+      (copy russian, "Анна Смирнова"),
+      (start + polish, "Łukasz"),
+      (start + "html\n\nHi,<br>Ann&nbsp;<b>Smith</b>\n", "Ann Smith"),
+    ] {
+      inside = `[{"part":["part-1"],"words":["` + word + `"]}]`
+      expect_told(ann, send(ann, mail, [word]), inside: inside)
+    }
+
+    expect_told(ann, send(ann, russian))
+    expect_told(
+      ann,
+      send(ann, russian.replace("koi8-r", "x-nonesuch")),
+      unsearched: `[{"part":["part-1"],"reason":"unreadable"}]`,
+    )
+  })
+}
