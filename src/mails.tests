@@ -1,4 +1,5 @@
 import codec
+import ./folding
 import ./samples { gzipped, jpeg, note, told }
 
 const encoded_note = "Content-Transfer-Encoding: base64\n\n{codec.base64(note)}"
@@ -131,4 +132,62 @@ test "the parts of an attached mail aren't lost, even in a ZIP" {
   expect told("From: a\n\n{attached}") == ["part-1 > part-1: Ann Smith"]
   expect told(concat(["From: a\n\n", samples.zip([samples.stored("a.eml", attached)])]))
     == ["part-1 > a.eml > part-1: Ann Smith"]
+}
+
+// Each has a charset, a name, and the base64 of that name as Python encodes it.
+const names_in_charsets: List<(Text, Text, Text)> = [
+  ("KOI8-R", "Анна", "4c7OwQ=="),
+  ("windows-1251", "Анна", "wO3t4A=="),
+  ("ibm866", "Анна", "gK2toA=="),
+  ("iso-8859-2", "Łukasz", "o3VrYXN6"),
+  ("iso-8859-7", "Νίκος", "zd/q7/I="),
+  ("macintosh", "José", "Sm9zjg=="),
+  ("tis-620", "สมชาย", "ysGq0sI="),
+  ("shift_jis", "田中ソ", "k2OShoNc"),
+  ("euc-jp", "田中", "xcTD5g=="),
+  ("iso-2022-jp", "七尾", "GyRCPDdIeBsoQg=="),
+  ("gb18030", "𠮷田", "lTSyNczv"),
+  ("big5", "許功", "s1ylXA=="),
+  ("euc-kr", "김민수", "sei5zrz2"),
+  ("utf-7", "Анна", "K0JCQUVQUVE5QkRBLQ=="),
+  ("utf-16le", "Анна", "EAQ9BD0EMAQ="),
+  ("utf-8", "Анна", "0JDQvdC90LA="),
+]
+
+fn text_mail(content_type: Str, body: [u8]) -> Text {
+  "From: a\nContent-Type: {content_type}\nContent-Transfer-Encoding: base64\n\n{codec.base64(body)}"
+}
+
+test "a name that's found in a header is found in a text in the same charset, however it's laid out" {
+  (charset, name, base64) = each(names_in_charsets)
+  expect told("From: =?{charset}?B?{base64}?=\n\n", [name]) == [": {name}"]
+
+  (kind, before, gap) = each(
+    ("plain", "", "\r\n> "),
+    ("csv", "Hi,", "%20"),
+    ("xml", "\n<a>", "<b/>"),
+    ("HTML", "Hi,", "<br>&nbsp;"),
+  )
+
+  ascii = [before, gap].map(text => {
+    if charset == "utf-16le" {
+      samples.encoded(text, :utf16_le)[2..].list()
+    } else {
+      concat([text])
+    }
+  })
+
+  written = codec.from_base64(base64) else panic("it's base64")
+  body = concat([ascii[0], written, ascii[1], written])
+  found = told(text_mail("text/{kind}; charset=\"{charset}\"", body), ["{name} {name}", "Bo"])
+  var expected: List<Text> = ["part-1: {name} {name}"]
+  if not folding.is_text(body) { expected.push("part-1: not_text") }
+  expect found == expected
+}
+
+test "a text in any other charset is unreadable, and its bytes are still searched" {
+  charset = each("x-nonesuch", "utf-32", "cp037", `"utf-8?Q?a?= "`)
+  expect told(text_mail("text/plain; charset={charset}", note))
+    == ["part-1: Ann Smith", "part-1: unreadable"]
+  expect told(text_mail("application/json; charset={charset}", note)) == ["part-1: Ann Smith"]
 }
