@@ -77,9 +77,11 @@ A file is opened by its contents, never by its name, and each part is treated as
 |-|-|-|
 | ZIP, including Word, Excel and OpenDocument | Each stored or deflated entry | The entry's |
 | gzip | What it unpacks to | `contents` |
-| Mail | Its encoded headers, and each body and attachment, decoded from base64 or quoted-printable | Its file name, or `part-N` |
+| Mail | Its encoded headers, and each body and attachment, decoded from base64 or quoted-printable. A `text/` one is also searched in the charset that it states, and a `text/html` one as HTML however it begins | Its file name, or `part-N` |
 | PDF | Each Flate stream, as bytes | `stream-N` |
-| XML or HTML | Its text too, with character references decoded. A tag within a word is skipped, or stands for its space | |
+| XML or HTML, which is text that begins with `<` | Its text too, with character references decoded. A tag within a word is skipped, or stands for its space | |
+
+The known charsets are those in which a mail's headers are decoded. They include ISO 8859, Windows' code pages, KOI8, UTF-7 and the usual Chinese, Japanese and Korean ones, but not UTF-32, EBCDIC or HZ. Only a mail's `Content-Type` can state one, and not a `<meta>` tag or an XML declaration.
 
 A word is found however these differ:
 
@@ -97,12 +99,12 @@ The reply's `inside` has `{"part", "words"}` for each part in which words were f
 |-|-|
 | `pdf` | Any PDF, since its fonts and pictures can hide a name |
 | `encrypted` | An encrypted ZIP entry |
-| `unreadable` | It's damaged, or packed in another way |
+| `unreadable` | It's damaged, or packed in another way. So is a mail's text in a charset that isn't known, though its bytes are still searched, and a mail with an encoded part that no boundary leads to |
 | `limit` | A container that wasn't wholly opened. Opening stops at 4 levels, and at 1,000 parts or 64 MiB unpacked in one upload |
 | `not_text` | Anything else that's neither opened nor text, such as a picture. Its bytes are still searched |
 
 ## What it can't hide
-- **What's in the file.** Its bytes go out unchanged, with any dates and names inside. A name can be in any part that's listed as unsearched, such as a picture or a PDF. It can also be hidden with no warning at all: as base64 in plain text or in a web page, in an encoding other than UTF-8, UTF-16, Latin-1 and Windows-1252, behind escapes such as RTF's or a URL's (other than `%20`), or by a spelling that wasn't listed.
+- **What's in the file.** Its bytes go out unchanged, with any dates and names inside. A name can be in any part that's listed as unsearched, such as a picture or a PDF. It can also be hidden with no warning at all: as base64 in plain text or in a web page, in an encoding other than UTF-8, UTF-16, Latin-1 and Windows-1252 that no mail states, behind escapes such as RTF's or a URL's (other than `%20`), or by a spelling that wasn't listed.
 - **Anything from its operator.** The data folder shows when each file arrived, and which token sent one that's still held or was released in the last day. Keep it and its backups from reporters, on an encrypted disk.
 - **Who is connecting.** Serve it over TLS or as an onion service, behind a proxy that keeps no log. It keeps no request log itself, but it does log a server error, an upload that's cut off, a call that can't be read or is to the wrong kind of route, and an overload along with an alias of the busiest tokens. Those lines have no times, so send them to a plain file, and not to a journal that adds its own.
 - **A source from someone who pads a batch.** One person can take many tokens.

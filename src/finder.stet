@@ -2,6 +2,7 @@
 // words.stet, which also says where, but takes a pass for each word. An upload may unpack to too
 // much for that.
 import ./automaton { Automaton, State }
+import ./charsets
 import ./folding { Encoding }
 import ./layout { Searches }
 import ./spacing { Shapes }
@@ -63,6 +64,30 @@ pub fn Finder.find_in_document(self, document: Document, edit found: Found) {
   var scan = @scan()
   @find_in_pieces(document, edit scan, edit found)
   scan.mark(edit found)
+}
+
+// Searches a mail's text as its charset decodes it. Returns false if not all of it could be.
+pub fn Finder.find_in_charset(
+  self,
+  contents: [u8],
+  charset: Str,
+  is_html: Bool,
+  edit found: Found,
+) -> Bool {
+  if not charsets.is_known(charset) { return false }
+  if charsets.is_utf8_or_ascii(charset) { return true }  // Every part is searched as that.
+
+  var scan = @scan(), markup = xml_text.Gatherer(is_html, contents.size)
+  is_whole = charsets.each_text(charset, contents, text => {
+    for char in text.chars {
+      scan.push_char(char)
+      markup.push(char)
+    }
+  })
+
+  scan.mark(edit found)
+  @find_in_document(markup.document(), edit found)
+  is_whole
 }
 
 // `whole` gets each character, those of tags included. The search across tags shares its pass,

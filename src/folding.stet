@@ -15,6 +15,11 @@ pub fn marked_utf16(contents: [u8]) -> Encoding? {
   }
 }
 
+pub fn without_byte_order_mark(contents: [u8]) -> [u8] {
+  if marked_utf16(contents) is not none { return contents[2..] }
+  contents.strip_prefix("\u{feff}") else contents
+}
+
 pub fn is_text(contents: [u8]) -> Bool {
   marked_utf16(contents) is not none
     or contents.all(byte => byte >= ' ' or byte is '\t' | '\n' | 0x0c | '\r')

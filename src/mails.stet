@@ -76,6 +76,8 @@ pub fn list(contents: [u8], max_entries: Int, search: fn(Str)) -> Listing {
           name: cut_name(name),
           packing: packing_of(headers),
           packed: contents[taken..at],
+          charset: charset_of(headers),
+          is_html: headers.content_type() == "text/html",
         }
 
         listing.entries.push(entry)
@@ -152,6 +154,12 @@ fn file_name(headers: mime.Headers) -> Text? {
   }
 
   none
+}
+
+fn charset_of(headers: mime.Headers) -> Text? {
+  if not headers.content_type().starts_with("text/") { return none }
+  stated = try headers.param_lossy("content-type", "charset")
+  if stated.is_blank() { none } else { stated.trim() }
 }
 
 fn packing_of(headers: mime.Headers) -> Packing {

@@ -191,3 +191,11 @@ test "a text in any other charset is unreadable, and its bytes are still searche
     == ["part-1: Ann Smith", "part-1: unreadable"]
   expect told(text_mail("application/json; charset={charset}", note)) == ["part-1: Ann Smith"]
 }
+
+test "HTML is searched as that however it begins, and even if its charset is wrong" {
+  html = "{each("Hi,", "\u{feff}Hi,", "\u{1a}", "Subject: a\n")}<br>Zoë&nbsp;<b>Smith</b>"
+  charset = each("", `; charset=""`, "; charset=us-ascii", "; charset=koi8-r")
+  expect told(text_mail("text/html{charset}", html), ["Zoë Smith"]).first() == "part-1: Zoë Smith"
+  expect told(text_mail("text/plain{charset}", html), ["Zoë Smith"])
+    .all(line => line == "part-1: not_text")
+}

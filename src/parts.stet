@@ -69,7 +69,7 @@ pub fn inspect(
   finder = Finder(searched)
   file = Part { container: none, name: "", found: searched.map(_ => false) }
   var walk = Walk { finder, parts: [file], bytes_left: max_bytes }
-  walk.open(0, contents)
+  walk.open(0, contents, is_html: false)
   for index, word in searched {
     if warnings.any(warning => warning.word == word) { walk.parts[0].found[index] = false }
   }
@@ -95,10 +95,10 @@ pub fn format_of(contents: [u8]) -> Format? {
   none
 }
 
-fn Walk.open(edit self, at: Int, contents: [u8]) {
+fn Walk.open(edit self, at: Int, contents: [u8], is_html: Bool) {
   claim @parts.size <= max(old @parts.size, 1 + 1_000)
 
-  for document in xml_text.documents(contents) {
+  for document in xml_text.documents(contents, is_html) {
     @finder.find_in_document(document, edit @parts[at].found)
   }
 
@@ -158,5 +158,11 @@ fn Walk.open_entry(edit self, container: Int, format: Format, entry: Entry) {
     @flag(container, :unreadable)
   }
 
-  @open(at, unpacked.bytes)
+  if entry.charset is some(charset) {
+    is_decoded =
+      @finder.find_in_charset(unpacked.bytes, charset, entry.is_html, edit @parts[at].found)
+    if not is_decoded { @flag(at, :unreadable) }
+  }
+
+  @open(at, unpacked.bytes, entry.is_html)
 }

@@ -1,5 +1,6 @@
 // Lists a PDF's Flate streams. It reads the file from start to end and not by its cross-references,
 // so it also finds the streams that an edit has replaced.
+import ./folding
 import ./packing { Entry, Listing, cut_name }
 
 // PDF readers allow for something else before the header.
@@ -11,8 +12,6 @@ pub fn is_pdf(contents: [u8]) -> Bool {
     or (contents.first_items(max_header_offset).contains("%PDF-") and contents.contains("endobj"))
 }
 
-const byte_order_marks: List<List<u8>> = [[0xef, 0xbb, 0xbf], [0xff, 0xfe], [0xfe, 0xff]]
-
 // Returns what comes before the header, or none if it's only mentioned within a line.
 pub fn before_header(contents: [u8]) -> [u8]? {
   start = contents.first_items(max_header_offset)
@@ -20,8 +19,7 @@ pub fn before_header(contents: [u8]) -> [u8]? {
   for at, byte in start {
     if byte is '\n' | '\r' { line = at + 1 }
     if not start[at..].starts_with("%PDF-") { continue }
-    lead = start[line..at].trim()
-    if lead.is_empty() or byte_order_marks.any(mark => lead == mark) { return start[..at] }
+    if folding.without_byte_order_mark(start[line..at].trim()).is_empty() { return start[..at] }
   }
 
   none

@@ -6,19 +6,41 @@ import ./folding { Encoding }
 pub type Document { bytes: [u8], encoding: Encoding, is_comment: Bool = false }
 
 // Returns the file in each encoding that it may be in, or nothing if it isn't XML or HTML.
-pub fn documents(contents: [u8]) -> List<Document> {
+// `is_html` says that a mail has called it that.
+pub fn documents(contents: [u8], is_html: Bool = false) -> List<Document> {
   var result = List<Document>()
+  bytes = folding.without_byte_order_mark(contents)
   if folding.marked_utf16(contents) is some(encoding) {
-    result.push(Document { bytes: contents[2..], encoding })
-  } else if folding.is_text(contents) {
-    bytes = contents.strip_prefix("\u{feff}") else contents
+    result.push(Document { bytes, encoding })
+  } else if is_html or folding.is_text(contents) {
     result.push(Document { bytes, encoding: :utf8 })
     if bytes.utf8() is none { result.push(Document { bytes, encoding: :latin1 }) }
   }
 
-  result.retain(document => document.begins_with_tag())
+  result.retain(document => is_html or document.begins_with_tag())
   result
 }
+
+// Gathers decoded text, but only if it's XML or HTML. It's kept as UTF-16, which has at most twice
+// the bytes that were decoded, where UTF-8 may have three times.
+pub type Gatherer { is_markup: Bool?, max_units: Size, bytes: List<u8> = [] }
+
+pub fn Gatherer.new(is_html: Bool, max_units: Size) -> Gatherer {
+  Gatherer { is_markup: if is_html { true } else { none }, max_units }
+}
+
+pub fn Gatherer.push(edit self, char: Char) {
+  if @is_markup is none and not char.is_space() { @is_markup = char == '<' }
+  if @is_markup != true { return }
+  if @bytes.is_empty() { @bytes.reserve(2 * @max_units) }
+
+  code = Int(char)
+  if code < 0x1_0000 { return @bytes.put_le16(u16(code)) }
+  @bytes.put_le16(u16(0xd7c0 + code / 0x400))
+  @bytes.put_le16(u16(0xdc00 + code % 0x400))
+}
+
+pub fn Gatherer.document(self) -> Document { Document { bytes: @bytes, encoding: :utf16_le } }
 
 fn Document.begins_with_tag(self) -> Bool {
   var at = 0
