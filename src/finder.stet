@@ -98,11 +98,11 @@ fn Finder.find_in_pieces(self, document: Document, edit whole: Scan, edit found:
     match piece {
       :text(text) => text.each_char(char => {
         whole.push_char(char)
-        across.push_char(char, edit found)
+        across.push_char(char, whole.folded)
       })
       :tag(tag) => {
         tag.each_char(char => whole.push_char(char))
-        across.push_tag(tag, edit found)
+        across.push_tag(tag)
       }
       :comment(opening, inner, closing) => {
         opening.each_char(char => whole.push_char(char))
@@ -110,12 +110,14 @@ fn Finder.find_in_pieces(self, document: Document, edit whole: Scan, edit found:
         // allow(may-not-terminate): a comment has no comments in it.
         @find_in_pieces(inner, edit whole, edit found)
         closing.each_char(char => whole.push_char(char))
-        across.push_tag(opening, edit found)
+        across.push_tag(opening)
       }
     }
 
     at = end
   }
+
+  across.mark(edit found)
 }
 
 // Begins a search of text that has been decoded.
@@ -145,7 +147,7 @@ fn Endings.mark(self, edit found: Found) {
 // How far a search has got.
 type Cursor { state: State = automaton.start, follows_space: Bool = false }
 
-// A pass over text.
+// A pass over text. `folded` has the last character's folded text.
 pub type Scan { endings: Endings, searches: Searches<Cursor>, folded: List<u8> = [] }
 
 // No word is found across two texts.
@@ -155,13 +157,11 @@ pub fn Scan.push_text(edit self, text: Str) {
 }
 
 fn Scan.push_char(edit self, char: Char) {
-  @searches.push(char, (cursor, next) => {
-    @folded.clear()
-    folding.push_folded(edit @folded, next, :utf8)
-    for byte in @folded {
-      if byte != ' ' or not cursor.follows_space { @endings.step(edit cursor.state, byte) }
-      cursor.follows_space = byte == ' '
-    }
+  @folded.clear()
+  folding.push_folded(edit @folded, char, :utf8)
+  @searches.push(char, @folded, (cursor, byte) => {
+    if byte != ' ' or not cursor.follows_space { @endings.step(edit cursor.state, byte) }
+    cursor.follows_space = byte == ' '
   })
 }
 

@@ -76,7 +76,7 @@ pub fn readings(contents: [u8]) -> List<Reading> {
   var result = List<Reading>()
   for (encoding, skip) in alignments {
     for is_loose in [false, true] {
-      if is_loose and encoding is :latin1 and contents.utf8() is not none { continue }
+      if is_loose and not may_need_loose(contents, encoding) { continue }
       var reading = Reading { encoding, from: skip, to: 0, is_loose, layout: Layout() }
       while reading.to < contents.size {
         // A long run of white space makes a long overlap, and the next window takes all of it.
@@ -92,6 +92,16 @@ pub fn readings(contents: [u8]) -> List<Reading> {
   }
 
   result
+}
+
+// The é of UTF-8 reads as Ã© in Latin-1, so a loose reading of "année" would have an Anna.
+fn may_need_loose(contents: [u8], encoding: Encoding) -> Bool {
+  has_marks = contents.has('>') or contents.has('%')
+  match encoding {
+    :latin1 => contents.utf8() is none
+    :utf8 => has_marks
+    :utf16_le | :utf16_be => has_marks and contents.has(0)
+  }
 }
 
 // Returns the reading from a later offset on, and whether it drops any layout before that.
@@ -164,7 +174,7 @@ const unreadable: Char = '\u{fffd}'
 const windows_1252 = "€\u{81}‚ƒ„\u{85}†‡ˆ‰Š‹Œ\u{8d}Ž\u{8f}\u{90}‘’“”•–—˜™š›œ\u{9d}žŸ".char_list()
 
 // Returns the character at an offset and its size, or none at the end of the file.
-pub fn decode(contents: [u8], at: Int, encoding: Encoding) -> (Char, Size)? {
+pub inline fn decode(contents: [u8], at: Int, encoding: Encoding) -> (Char, Size)? {
   byte = try contents.get(at)
   match encoding {
     :utf8 => contents.decode_char(at) else (unreadable, 1)
@@ -183,7 +193,7 @@ fn decode_utf16(unit: u16, next: u16?) -> (Char, Size) {
   (Char.of(u32(unit)) else unreadable, 2)
 }
 
-pub fn push_folded(edit text: List<u8>, char: Char, encoding: Encoding) {
+pub inline fn push_folded(edit text: List<u8>, char: Char, encoding: Encoding) {
   code = Int(char)
   if ' ' < char < '\u{80}' {
     text.push(u8(code).lower_ascii())

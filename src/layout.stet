@@ -41,10 +41,13 @@ pub fn searches<T: Plain>(start: T) -> Searches<T> {
   Searches { strict: start, before_escape: start }
 }
 
-pub inline fn Searches.push<T: Plain>(edit self, char: Char, step: fn(edit T, Char)) {
+// Calls `step` with each byte of the character's folded text.
+pub inline fn Searches.push<T: Plain>(edit self, char: Char, folded: [u8], step: fn(edit T, u8)) {
   if char == '%' { @before_escape = @loose else @strict }
   match @layout.read(char) {
-    :text => if edit @loose is some(loose) { step(edit loose, char) }
+    :text => if edit @loose is some(loose) {
+      for byte in folded { step(edit loose, byte) }
+    }
     :quote_mark => @loose = @loose else @strict
     :escaped_space => {
       var loose = @before_escape
@@ -53,7 +56,7 @@ pub inline fn Searches.push<T: Plain>(edit self, char: Char, step: fn(edit T, Ch
     }
   }
 
-  step(edit @strict, char)
+  for byte in folded { step(edit @strict, byte) }
 }
 
 // A tag may begin a line, as `<br>` does.
@@ -63,10 +66,10 @@ pub inline fn Searches.push_tag<T: Plain>(edit self, step: fn(edit T)) {
   if edit @loose is some(loose) { step(edit loose) }
 }
 
-// Gives just the loose search a character that a tag stands for.
-pub inline fn Searches.push_shown<T: Plain>(edit self, char: Char, step: fn(edit T, Char)) {
-  _ = @layout.read(char)
+// Gives just the loose search an ASCII character that a tag stands for.
+pub inline fn Searches.push_shown<T: Plain>(edit self, byte: u8, step: fn(edit T, u8)) {
+  _ = @layout.read(Char(byte))
   var loose = @loose else @strict
-  step(edit loose, char)
+  step(edit loose, byte)
   @loose = loose
 }

@@ -34,10 +34,11 @@ test "a word is found just if some reading of the tags has it" (tokens: Tokens, 
     if token is :tag {
       scan.push_tag()
     } else {
-      scan.push_char(['Я', 'b', '\n'][Int(token)], edit found)
+      scan.push_char(['Я', 'b', '\n'][Int(token)], ["я", "b", " "][Int(token)])
     }
   }
 
+  scan.mark(edit found)
   texts = readings(tokens)
   expect found == listed.map(word => texts.any(text => text.contains(word)))
 }
@@ -88,4 +89,19 @@ test "a word is found just if a Word file has it with its hidden text, or withou
   found =
     told(samples.gzipped(samples.encoded(xml, each(folding.Encoding.utf8, :utf16_be))), listed)
   expect found == if expected.is_empty() { [] } else { ["contents: {expected.join(", ")}"] }
+}
+
+test "each spelling of a word has the same gaps" {
+  for code in 1..0x2_0000 {
+    char = Char.of(u32(code)) else continue
+    spellings = folding.patterns("x {char}\u{5b0}\u{345}\u{5b1} x", :utf8)
+    expect spellings.all(spelling => gaps_of(spelling) == gaps_of(spellings[0]))
+  }
+}
+
+test "each of the most words that an upload can have is told apart by its gaps" {
+  listed = List.filled_by(51, n => "{"a".repeat(n + 1)} {"a".repeat(60 - n)}b")
+  for word in listed {
+    expect told("<p>{word.replace(" ", "<br>")}", listed) == [": {word}"]
+  }
 }

@@ -12,12 +12,12 @@ pub type Scan { all: spacing.Scan, shown: spacing.Scan? = none, depth: Size = 0 
 
 pub fn Scan.new(shapes: Shapes) -> Scan { Scan { all: spacing.Scan(shapes) } }
 
-pub fn Scan.push_char(edit self, char: Char, edit found: Found) {
-  @each(scan => scan.push_char(char, edit found))
+pub inline fn Scan.push_char(edit self, char: Char, folded: [u8]) {
+  @each(scan => scan.push_char(char, folded))
 }
 
-pub fn Scan.push_tag(edit self, tag: Document, edit found: Found) {
-  if tag.begins("w:noBreakHyphen") { @each(scan => scan.push_hyphen(edit found)) }
+pub fn Scan.push_tag(edit self, tag: Document) {
+  if tag.begins("w:noBreakHyphen") { @each(scan => scan.push_hyphen()) }
   @each(scan => scan.push_tag())
 
   if hidden_elements.any(name => tag.begins(name)) and not tag.is_empty_element() {
@@ -26,6 +26,11 @@ pub fn Scan.push_tag(edit self, tag: Document, edit found: Found) {
   } else if @depth > 0 and hidden_elements.any(name => tag.ends(name)) {
     @depth -= 1
   }
+}
+
+pub fn Scan.mark(self, edit found: Found) {
+  @all.mark(edit found)
+  if @shown is some(shown) { shown.mark(edit found) }
 }
 
 inline fn Scan.each(edit self, f: fn(edit spacing.Scan)) {
