@@ -166,7 +166,8 @@ fn read_header(bytes: [u8], is_central: Bool) -> Header? {
 
   // These are the size, the packed size and the offset. ZIP64 keeps any that are all ones apart.
   var numbers = [try fields.le32(16), try fields.le32(12), fields.le32(34) else 0].map(n => u64(n))
-  var wide = zip64_field(bytes[extra_at..comment_at])
+  var wide: [u8] = []
+  if numbers.has(0xffff_ffff) { wide = try zip64_field(bytes[extra_at..comment_at]) }
   for edit number in numbers {
     if number == 0xffff_ffff and wide.le64(0) is some(value) {
       number = value
@@ -187,15 +188,20 @@ fn read_header(bytes: [u8], is_central: Bool) -> Header? {
   }
 }
 
-fn zip64_field(extra: [u8]) -> [u8] {
+// Real headers have a few. Thousands of damaged ones can overlap, each with 16,000.
+const max_extra_fields = 256
+
+// Returns none if there are too many fields to look through.
+fn zip64_field(extra: [u8]) -> [u8]? {
   var rest = extra
-  while rest.le16(2) is some(size) {
+  for _ in 0..max_extra_fields {
+    size = rest.le16(2) else return rest[..0]
     field = rest[4..].first_items(size)
     if rest.le16(0) == 1 { return field }
     rest = rest[4 + field.size..]
   }
 
-  []
+  none
 }
 
 fn Header.entry(self, packed: [u8]) -> Entry {

@@ -74,3 +74,12 @@ test "no change of a byte, and no loss of its end, makes a ZIP with the word loo
     }
   }
 }
+
+test "a header with too many extra fields to look through is skipped, if it needs one of them" {
+  needs_one = each(false, true)
+  size: [u8; 4] = if needs_one { [0xff; 4] } else { [9, 0, 0, 0] }
+  header = concat(["PK\u{3}\u{4}", [0; 14], [9, 0, 0, 0], size, [1, 0, 0, 8], "a", [0; 0x800]])
+  found = told(concat([header, "Ann Smith", local_entry(deflated("b", note))]))
+  expect found.has("b: Ann Smith") and found.has(": unreadable")
+  expect found.any(line => line.starts_with("a: ")) == not needs_one
+}
