@@ -1,12 +1,13 @@
 #!/usr/bin/env python3
 """Checks that the costliest uploads known each get their reply within a minute, in the least memory.
 
-It takes about three minutes, so the gate doesn't run it. After `stet build`, run
+It takes about five minutes, so the gate doesn't run it. After `stet build`, run
     PROGRAM=$PWD/tmp/main PORT=8099 slow/worst_uploads.py
 """
 import gzip
 import os
 import pathlib
+import struct
 import sys
 import tempfile
 
@@ -31,6 +32,29 @@ def padded(contents, letters):
     return contents + random_of(letters, MAX_FILE - len(contents))
 
 
+def html_mail(charset, start, unit):
+    """Its HTML body is another such mail, so that the two bodies fill the 64 MiB."""
+    headers = b"From: a\nContent-Type: text/html; charset=%s\n\n" % charset * 2 + start
+    return headers + unit * ((MAX_FILE - len(headers)) // len(unit))
+
+
+def overlapping_zip_headers():
+    """Thousands of headers share each long extra field, which ends in a size that's too large."""
+    header = lambda n: b"PK\3\4" + bytes(14) + b"\xff" * 4 + bytes(4) + struct.pack("<HH", n * 30, 65532)
+    block = b"".join(header(n) for n in range(2099, -1, -1)) + bytes(65520) + b"\1\0\x08\0" + b"\xff" * 8
+    return block * 240
+
+
+# These make a file's searches loose as well as strict. MARKUP also has text that Word hides.
+MARKUP = b"<a>\xff<w:rt></w:rt><w:noBreakHyphen/>\n>"
+UTF16_MARKS = "\n>\n>".encode("utf-16-le")
+LAYOUT = MARKUP + UTF16_MARKS + b"." + UTF16_MARKS
+
+
+def with_layout(contents):
+    return b"".join(LAYOUT + contents[at + len(LAYOUT) : at + 400_000] for at in range(0, len(contents), 400_000))
+
+
 # Each has four spellings in Latin-1, and nearly matches random text of its letters.
 NEAR_MISSES = [random_of(b"ae", 190).decode() + "šée\u0301" for _ in range(50)]
 
@@ -48,6 +72,14 @@ UPLOADS = [
     ("deep multiparts", lambda: packed(DEEP_MAIL + b"\n", b"--\n"), MISSPACED),
     ("empty streams", lambda: packed(b"%PDF-", b">>stream\nendstream"), MISSPACED),
     ("ZIP marks", lambda: packed(b"", b"PK\3\4"), MISSPACED),
+    ("overlapping ZIP headers", lambda: gzip.compress(overlapping_zip_headers() * 2, 1) + overlapping_zip_headers(), MISSPACED),
+    ("near misses with layout", lambda: with_layout(random_of(b"ae", MAX_FILE)), NEAR_MISSES),
+    ("long references", lambda: padded(packed(MARKUP, b"&ccedxx"), b"ae"), NEAR_MISSES),
+    ("marks within a line", lambda: packed(b"\xff\n>a", b">"), MISSPACED),
+    ("HTML that triples", lambda: html_mail(b"tis-620", b"", b"\xa1"), MISSPACED),
+    ("HTML with long references", lambda: html_mail(b"koi8-r", LAYOUT, b"&ccedxx"), MISSPACED),
+    ("HTML with misplaced spaces", lambda: html_mail(b"iso-8859-2", b"", b"\xdf" * 5000 + LAYOUT), MISSPACED),
+    ("HTML that stays shifted", lambda: html_mail(b"utf-7", b"+", b"BBAEPQQ9"), MISSPACED),
     ("three full levels", lambda: gzip.compress(gzip.compress(gzip.compress(os.urandom(31 << 20), 0), 0), 0), []),
 ]
 
