@@ -43,7 +43,7 @@ None.
 - A ZIP is `unreadable` if it has bytes that its directory doesn't account for, and any entries there are searched too. One that doesn't begin the file isn't opened. A header counts as damaged if its ZIP64 sizes aren't in its first 256 extra fields. An entry's name is read as UTF-8, or else as code page 437.
 - A mail may begin with a mailbox's `From ` line. A word in any of its encoded headers, including an attachment's name, is reported for the mail itself. An attached mail is a part like any other.
 - A mail is `unreadable` if it's cut short, has a header in an unknown charset, has a multipart that's itself base64 or quoted-printable, or has parts that no boundary leads to, as a mailbox of several does. A body or an attachment has such a part if one of its lines is a `Content-Transfer-Encoding` header other than `7bit`, `8bit` or `binary`, or if the lines straight after one that begins `--` have any such header or a `Content-Type`. That's so even if it only quotes them. A mail is `limit` if a header has over 1 MiB, or its multiparts nest over 100 deep.
-- A mail's text whose charset is empty states none. One whose bytes aren't text, as in ISO-2022-JP, is `not_text` even though it's searched in its charset. One in a charset that shifts, as UTF-7 and ISO 2022 do, may be `unreadable` if it has a line of over 256 KiB.
+- A mail's text whose charset is empty states none. One whose bytes aren't text, as in ISO-2022-JP, is `not_text` even though it's searched in its charset. One in a charset that shifts, as UTF-7 and ISO 2022 do, may be `unreadable` if it has a line of over 256 KiB. XML or HTML in a stated charset other than UTF-8 or ASCII is `unreadable` if a tag or a comment has over 8 MiB once it's decoded, and a quoted value of over 256 KiB in it may be taken to end at a `<` or `>`.
 - In XML or HTML, a comment and CDATA's brackets count as tags, and what's inside them is searched too. White space between two tags is white space.
 - A form with a blank word or an unknown field is refused, so that a slip can't pass for a clean file.
 - A file may have 32 MiB, and a word 200 bytes. A token may have 100 unreleased submissions. There's no limit on new tokens.

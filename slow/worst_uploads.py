@@ -10,6 +10,7 @@ import pathlib
 import struct
 import sys
 import tempfile
+from concurrent.futures import ThreadPoolExecutor
 
 sys.path.insert(0, str(pathlib.Path(__file__).resolve().parents[1] / "test"))
 from largest import MAX_FILE, NO_ROUNDS, kept, new_token, server, timed_upload
@@ -92,3 +93,8 @@ with tempfile.TemporaryDirectory() as folder:
             kept.connection = None  # The server may have closed it meanwhile.
             receipt = timed_upload(what, token, contents, words)
             assert (receipt["warnings"], receipt["inside"]) == ([], [])
+
+        # These fit together only if their text is decoded a chunk at a time.
+        contents = b"From: a\nContent-Type: text/html; charset=tis-620\n\n" + b"\xa1" * (MAX_FILE - 100)
+        with ThreadPoolExecutor(3) as pool:
+            list(pool.map(lambda n: timed_upload(f"HTML {n} of 3 at once", token, contents, ["Ann"]), [1, 2, 3]))

@@ -1,4 +1,5 @@
 import ./samples
+import ./xml_text
 
 fn chunked(charset: Str, bytes: [u8]) -> Text? {
   var whole = ""
@@ -34,3 +35,13 @@ test "a name is found where two chunks meet" {
 }
 
 expect chunked("windows-1251", [0xff, 0xfe, 0xc0]) == "А"
+
+test "a name is found across a tag that's longer than a chunk, or else its part is unreadable" {
+  set_time_limit(120s)
+  is_too_long = each(false, true)
+  size = if is_too_long { xml_text.max_pending_bytes / 3 + chunk_bytes } else { 3 * chunk_bytes }
+  start = "From: a\nContent-Type: text/html; charset=tis-620\n\n"
+  mail = concat([start, [0xa2], "<a href='", List.filled(size, u8(0xa1)), "'>", [0xa4]])
+  expect samples.told(mail, ["ข ค"], max_bytes: mail.size)
+    == [if is_too_long { "part-1: unreadable" } else { "part-1: ข ค" }]
+}

@@ -61,8 +61,8 @@ pub fn Finder.find_in_bytes(self, contents: [u8]) -> Found {
 }
 
 pub fn Finder.find_in_document(self, document: Document, edit found: Found) {
-  var scan = @scan()
-  @find_in_pieces(document, edit scan, edit found)
+  var scan = DocumentScan(self)
+  scan.push(document, edit found)
   scan.mark(edit found)
 }
 
@@ -77,47 +77,62 @@ pub fn Finder.find_in_charset(
   if not charsets.is_known(charset) { return false }
   if charsets.is_utf8_or_ascii(charset) { return true }  // Every part is searched as that.
 
-  var scan = @scan(), markup = xml_text.Gatherer(is_html, contents.size)
+  var plain = @scan(), markup = DocumentScan(self), splitter = xml_text.Splitter(is_html)
   is_whole = charsets.each_text(charset, contents, text => {
-    for char in text.chars {
-      scan.push_char(char)
-      markup.push(char)
-    }
+    for char in text.chars { plain.push_char(char) }
+    splitter.push(text, document => markup.push(document, edit found))
   })
 
-  scan.mark(edit found)
-  @find_in_document(markup.document(), edit found)
-  is_whole
+  markup.push(splitter.rest(), edit found)
+  plain.mark(edit found)
+  markup.mark(edit found)
+  is_whole and splitter.is_whole
 }
 
 // `whole` gets each character, those of tags included. The search across tags shares its pass,
 // since character references are slow to decode.
-fn Finder.find_in_pieces(self, document: Document, edit whole: Scan, edit found: Found) {
-  var across = word_markup.Scan(@shapes), at = 0
+type DocumentScan { shapes: read Shapes, whole: Scan, across: word_markup.Scan }
+
+fn DocumentScan.new(finder: Finder) -> DocumentScan {
+  DocumentScan {
+    shapes: finder.shapes,
+    whole: finder.scan(),
+    across: word_markup.Scan(finder.shapes),
+  }
+}
+
+// This marks what's found across the tags within a comment, which gets a search of its own.
+fn DocumentScan.push(edit self, document: Document, edit found: Found) {
+  var at = 0
   while document.piece_at(at) is some((piece, end)) {
     match piece {
       :text(text) => text.each_char(char => {
-        whole.push_char(char)
-        across.push_char(char, whole.folded)
+        @whole.push_char(char)
+        @across.push_char(char, @whole.folded)
       })
       :tag(tag) => {
-        tag.each_char(char => whole.push_char(char))
-        across.push_tag(tag)
+        tag.each_char(char => @whole.push_char(char))
+        @across.push_tag(tag)
       }
       :comment(opening, inner, closing) => {
-        opening.each_char(char => whole.push_char(char))
+        opening.each_char(char => @whole.push_char(char))
+        @across.push_tag(opening)
+        outer = replace(edit @across, word_markup.Scan(@shapes))
 
         // allow(may-not-terminate): a comment has no comments in it.
-        @find_in_pieces(inner, edit whole, edit found)
-        closing.each_char(char => whole.push_char(char))
-        across.push_tag(opening)
+        @push(inner, edit found)
+        replace(edit @across, outer).mark(edit found)
+        closing.each_char(char => @whole.push_char(char))
       }
     }
 
     at = end
   }
+}
 
-  across.mark(edit found)
+fn DocumentScan.mark(self, edit found: Found) {
+  @whole.mark(edit found)
+  @across.mark(edit found)
 }
 
 // Begins a search of text that has been decoded.

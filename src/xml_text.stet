@@ -1,6 +1,7 @@
 // Reads the characters and the tags of XML or HTML. What isn't clearly a tag is taken for text, so
 // that a stray `<` or quote can't hide the rest of a file.
 import html
+import unicode
 import ./folding { Encoding }
 
 pub type Document { bytes: [u8], encoding: Encoding, is_comment: Bool = false }
@@ -20,27 +21,6 @@ pub fn documents(contents: [u8], is_html: Bool = false) -> List<Document> {
   result.retain(document => is_html or document.begins_with_tag())
   result
 }
-
-// Gathers decoded text, but only if it's XML or HTML. It's kept as UTF-16, which has at most twice
-// the bytes that were decoded, where UTF-8 may have three times.
-pub type Gatherer { is_markup: Bool?, max_units: Size, bytes: List<u8> = [] }
-
-pub fn Gatherer.new(is_html: Bool, max_units: Size) -> Gatherer {
-  Gatherer { is_markup: if is_html { true } else { none }, max_units }
-}
-
-pub fn Gatherer.push(edit self, char: Char) {
-  if @is_markup is none and not char.is_space() { @is_markup = char == '<' }
-  if @is_markup != true { return }
-  if @bytes.is_empty() { @bytes.reserve(2 * @max_units) }
-
-  code = Int(char)
-  if code < 0x1_0000 { return @bytes.put_le16(u16(code)) }
-  @bytes.put_le16(u16(0xd7c0 + code / 0x400))
-  @bytes.put_le16(u16(0xdc00 + code % 0x400))
-}
-
-pub fn Gatherer.document(self) -> Document { Document { bytes: @bytes, encoding: :utf16_le } }
 
 fn Document.begins_with_tag(self) -> Bool {
   var at = 0
@@ -106,6 +86,57 @@ pub fn Document.piece_at(self, from: Int) -> (Piece, Int)? {
 
   while @ascii(end) is some(byte) and byte is not '<' | ']' { end += @width() }
   (:text(@between(from, end)), end)
+}
+
+// Makes documents of text that comes in chunks, if it's XML or HTML, each ending between two
+// pieces. `is_whole` is false once a tag or a comment was too long to wait for its end.
+pub type Splitter { is_markup: Bool?, pending: List<u8> = [], pub readonly is_whole: Bool = true }
+
+// What's this near the end of the text so far may be read otherwise once there's more.
+pub const lookahead_bytes = 256 << 10
+
+pub const max_pending_bytes = 8 << 20
+
+pub fn Splitter.new(is_html: Bool) -> Splitter {
+  Splitter { is_markup: if is_html { true } else { none } }
+}
+
+pub fn Splitter.push(edit self, text: Str, search: fn(Document)) {
+  if @is_markup is none and not unicode.trim(text).is_empty() {
+    @is_markup = unicode.trim(text).starts_with("<")
+  }
+
+  if @is_markup != true { return }
+  @pending.extend(text)
+  var size = @rest().settled_size()
+  if @pending.size - size > max_pending_bytes {
+    size = @pending.size
+    @is_whole = false
+  }
+
+  search(@rest().between(0, size))
+  @pending.remove_range(0, size)
+}
+
+pub fn Splitter.rest(self) -> Document { Document { bytes: @pending, encoding: :utf8 } }
+
+// Returns the size of the start that's read the same way whatever follows this UTF-8 document.
+fn Document.settled_size(self) -> Int {
+  settled = @bytes.first_items(max(@bytes.size - lookahead_bytes, 0)).trim_partial_char()
+  var at = 0
+  while @piece_at(at) is some((piece, end)) {
+    if end > settled.size {
+      if piece is not :text(_) or @bytes[at] == '<' { break }
+
+      // Text may be cut anywhere but in a character reference.
+      near = max(at, settled.size - lookahead_bytes)
+      return near + (settled[near..].find_last('&') else settled.size - near)
+    }
+
+    at = end
+  }
+
+  at
 }
 
 // These three are for a document that's one tag.

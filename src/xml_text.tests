@@ -95,3 +95,34 @@ test "the pieces of a document have each of its characters once" (drawn: List<u8
 }
 
 expect told("<p>a<!--&#65;-->b", ["a<!--A-->b"]) == [": a<!--A-->b"]
+
+// Returns a document's text, with a mark for each tag and comment.
+fn outline(document: Document) -> Text {
+  var result = "", at = 0
+  while document.piece_at(at) is some((piece, end)) {
+    match piece {
+      :text(text) => text.each_char(char => result.push_char(char))
+      :tag(tag) => result.add("(tag of {tag.bytes.size})")
+      :comment(_, inner, _) => result.add("(comment of {inner.bytes.size})")
+    }
+
+    at = end
+  }
+
+  result
+}
+
+type Markup = List<u8> where it.size <= 10
+
+test "a document that comes in chunks is read as it is in one" (drawn: Markup, cut: u8) {
+  markup = drawn.map(n => copy (fragments + ["&lt;", "<b>"])[n % (fragments.size + 2)]).join("")
+  padding = ".".repeat(lookahead_bytes - cut % (markup.size + 1))
+  var splitter = Splitter(is_html: true), read_so_far = ""
+  for chunk in [markup + padding, `" >--> <b>`] {
+    splitter.push(chunk, document => read_so_far.add(outline(document)))
+  }
+
+  whole = Document { bytes: "{markup}{padding}\" >--> <b>", encoding: :utf8 }
+  expect (read_so_far + outline(splitter.rest())).replace(padding, "_")
+    == outline(whole).replace(padding, "_")
+}
