@@ -14,7 +14,11 @@ pub const max_offsets = 1_000
 pub data Warning is Json { word: Text, offsets: List<Int>, has_more: Bool }
 
 // A pasted word may bring white space and invisible characters that the file doesn't have there.
-pub fn trim(word: Str) -> Str { unicode.trim_where(word, char => layout.is_blank(char)) }
+pub fn trim(word: Str) -> Str {
+  claim word.contains(result)
+
+  unicode.trim_where(word, char => layout.is_blank(char))
+}
 
 // Returns a warning for each word that occurs in `contents`, in the order of `words`.
 pub fn warnings(contents: [u8], words: [Text]) -> List<Warning> {
@@ -39,6 +43,10 @@ pub fn warnings(contents: [u8], words: [Text]) -> List<Warning> {
   found = first_places(contents, words)
   var result = List<Warning>()
   for index, word in words {
+    invariant every i in 0..index {
+      found[i].is_empty() or any warning in result { warning.word == words[i] }
+    }
+
     places = found[index]
     if places.is_empty() { continue }
     first = Warning {
