@@ -162,7 +162,7 @@ fn Endings.mark(self, edit found: Found) {
 // How far a search has got.
 type Cursor { state: State = automaton.start, follows_space: Bool = false }
 
-// A pass over text. `folded` has the last character's folded text.
+// A pass over text. `folded` has the last character's folded text, which other searches reuse.
 pub type Scan { endings: Endings, searches: Searches<Cursor>, folded: List<u8> = [] }
 
 // No word is found across two texts.

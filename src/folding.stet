@@ -202,7 +202,7 @@ pub inline fn push_folded(edit text: List<u8>, char: Char, encoding: Encoding) {
   } else if code < ' ' {
     text.push(u8(code))
   } else if encoding is :latin1 and code is 0xc0..=0xff {
-    // These keep their accents. The é of UTF-8 reads as Ã© here, so "année" would have an Anna.
+    // These keep their accents in a strict reading, for the reason at `may_need_loose`.
     text.extend(latin1_letters[code - 0xc0])
   } else if encoding is :latin1 and char is 'Š' | 'š' | 'Ž' | 'ž' | 'Ÿ' {
     text.extend(if char is 'Š' | 'š' { "š" } else if char is 'Ž' | 'ž' { "ž" } else { "ÿ" })

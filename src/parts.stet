@@ -153,8 +153,9 @@ fn Walk.open_entry(edit self, container: Int, format: Format, entry: Entry) {
   }
 
   // An attached mail or ZIP has parts of its own, and a broken multipart has been flagged already.
-  is_leaf = entry.packing is not :unknown and format_of(unpacked.bytes) is not some(:mail | :zip)
-  if format is :mail and is_leaf and mails.has_lost_part(unpacked.bytes) {
+  may_hide_parts =
+    entry.packing is not :unknown and format_of(unpacked.bytes) is not some(:mail | :zip)
+  if format is :mail and may_hide_parts and mails.has_lost_part(unpacked.bytes) {
     @flag(container, :unreadable)
   }
 
