@@ -10,7 +10,7 @@ import zipfile
 import zlib
 from concurrent.futures import ThreadPoolExecutor
 
-from largest import FORM_TYPE, QUICK_ROUNDS, confirm, expect, form, new_token, server, timed_upload, upload, wait_for_batches
+from largest import FORM_TYPE, MAX_FILE, QUICK_ROUNDS, confirm, expect, form, new_token, server, timed_upload, upload, wait_for_batches
 
 LIMITED = [{"part": [], "reason": "limit"}]
 
@@ -53,12 +53,22 @@ def leave_huge_replies_unread():
         connection.close()
 
 
+def send_largest_html_mail():
+    start = b"From: a\nContent-Type: text/html; charset=koi8-r\n\n"
+    end = "<br>&gt; Анна<br>&gt; Смирнова".encode("koi8-r")
+    mail = start + b"\x80" * (MAX_FILE - len(start) - len(end)) + end  # Each takes three bytes in UTF-8.
+    receipt = timed_upload("HTML in KOI8-R", new_token(), mail, ["Анна Смирнова"])
+    assert (receipt["inside"], receipt["unsearched"]) == ([{"part": ["part-1"], "words": ["Анна Смирнова"]}], [])
+
+
 with server({**QUICK_ROUNDS, "MIN_SOURCES": "2", "STET_MEMORY": "512M"}):
     receipt = timed_upload("1 GiB", new_token(), gzip_of_a(1024), ["Ann Smith"])
     assert (receipt["warnings"], receipt["inside"], receipt["unsearched"]) == ([], [], LIMITED)
     release_batch(1)
 
     assert timed_upload("just 64 MiB", new_token(), gzip_of_a(64), ["Ann Smith"])["unsearched"] == []
+
+    send_largest_html_mail()
 
     # Together, these unpack to more than the server's memory.
     bomb = gzip_of_a(65)
