@@ -32,7 +32,7 @@ None.
 - A ZIP whose directory is lost is `zip`, even if it was a Word or Excel file. A mailbox is `eml`, and an empty file is `txt`. An earlier version's file that's lost or damaged on the disk gets no extension.
 - Words are listed with each upload, since they aren't kept. To search for others, withdraw the file and upload it again.
 - The file's own name is searched for as if it were a listed word.
-- A word matches inside longer ones, in UTF-8, Latin-1, Windows-1252 and UTF-16. Case, accents and invisible characters such as a soft hyphen make no difference. Any run of white space matches any other, and `'`, `‘` and `’` match each other. README.md has the rules for quoted lines, `%20` and hyphens, and a word that has those characters itself is still found as it's written.
+- A word matches inside longer ones, in UTF-8, Latin-1, Windows-1252 and UTF-16. Case, accents and invisible characters such as a soft hyphen make no difference. Any run of white space matches any other, and `'`, `‘` and `’` match each other. A word that has a `>` or part of a `%20` is found as it's written, even where those could be layout.
 - White space and invisible characters around a word are dropped, before it's measured or shown in a reply, and a word with nothing else is blank. A word with a line break inside it is refused, since it may be two words.
 - A warning lists a word's first 1,000 places. Each is the offset of a byte of its first character, counted from 0.
 - Parts are opened in the file's order, each with all that's in it before the next. Every ZIP entry, body, attachment and Flate stream counts toward the 1,000 parts, and toward the 64 MiB even if it wasn't compressed. What comes before a limit or any damage is still searched.
@@ -42,8 +42,8 @@ None.
 - A damaged gzip is itself `unreadable`, and what came before the damage is searched as `contents`.
 - A ZIP is `unreadable` if it has bytes that its directory doesn't account for, and any entries there are searched too. One that doesn't begin the file isn't opened. A header counts as damaged if its ZIP64 sizes aren't in its first 256 extra fields. An entry's name is read as UTF-8, or else as code page 437.
 - A mail may begin with a mailbox's `From ` line. A word in any of its encoded headers, including an attachment's name, is reported for the mail itself. An attached mail is a part like any other.
-- A mail is `unreadable` if it's cut short, has a header in an unknown charset, has a multipart that's itself base64 or quoted-printable, or has parts that no boundary leads to, as a mailbox of several does. A body or an attachment has such a part if one of its lines is a `Content-Transfer-Encoding` header other than `7bit`, `8bit` or `binary`, or if the lines straight after one that begins `--` have any such header or a `Content-Type`. That's so even if it only quotes them. A mail is `limit` if a header has over 1 MiB, or its multiparts nest over 100 deep.
-- A mail's text whose charset is empty states none. One whose bytes aren't text, as in ISO-2022-JP, is `not_text` even though it's searched in its charset. One in a charset that shifts, as UTF-7 and ISO 2022 do, may be `unreadable` if it has a line of over 256 KiB. XML or HTML in a stated charset other than UTF-8 or ASCII is `unreadable` if a tag or a comment has over 8 MiB once it's decoded, and a quoted value of over 256 KiB in it may be taken to end at a `<` or `>`.
+- A mail is `unreadable` if it's cut short, has a header in an unknown charset, has a multipart that's itself base64 or quoted-printable, or has parts that no boundary leads to, as a mailbox of several does. It's `limit` if a header has over 1 MiB, or its multiparts nest over 100 deep.
+- A mail's text whose charset is empty states none.
 - In XML or HTML, a comment and CDATA's brackets count as tags, and what's inside them is searched too. White space between two tags is white space.
 - A form with a blank word or an unknown field is refused, so that a slip can't pass for a clean file.
 - A file may have 32 MiB, and a word 200 bytes. A token may have 100 unreleased submissions. There's no limit on new tokens.

@@ -23,7 +23,7 @@ After its release, a round deletes each draft whose `KEEP_UNUSED` has passed. It
 
 If an earlier version saved no kinds, the first start reads each of its drafts and held files to find them, before it serves. That took 5 seconds for 235,000 small ones, and takes longer for large ones. It needs about as much free disk as the store's size. Without that it exits, and the next start goes on from where it stopped. An earlier version can't open the data after that either.
 
-The server refuses to start with less than 512 MiB of memory, which is `STET_MEMORY` if that's set, and otherwise the container's or the machine's. It keeps room for a round and for unpacking, so new tokens and uploads get 507 once its data takes two thirds of that less 160 MiB, which is about 200,000 submissions at the least, or once the disk has less free than twice the store's size. They work again when enough has expired. An upload of the largest size, 32 MiB, takes up to 210 MB more with what it unpacks to. It takes a few seconds to search, or half a minute if it was made to be slow. So give a real server 1 GB or more. If an earlier version had filled its memory, give this one a quarter more, or a large batch may wait until the flood expires.
+The server refuses to start with less than 512 MiB of memory, which is `STET_MEMORY` if that's set, and otherwise the container's or the machine's. It keeps room for a round and for unpacking, so new tokens and uploads get 507 once its data takes two thirds of that less 160 MiB, which is about 200,000 submissions at the least, or once the disk has less free than twice the store's size. They work again when enough has expired. An upload of the largest size, 32 MiB, takes up to 210 MB more with what it unpacks to. It takes a few seconds to search, or up to 45 if it was made to be slow. So give a real server 1 GB or more. If an earlier version had filled its memory, give this one a quarter more, or a large batch may wait until the flood expires.
 
 Behind a proxy, set `STET_BEHIND_PROXY` to `https` or `http`.
 
@@ -81,14 +81,19 @@ A file is opened by its contents, never by its name, and each part is treated as
 | PDF | Each Flate stream, as bytes | `stream-N` |
 | XML or HTML, which is text that begins with `<` | Its text too, with character references decoded. A tag within a word is skipped, or stands for its space | |
 
-The known charsets are those in which a mail's headers are decoded. They include ISO 8859, Windows' code pages, KOI8, UTF-7 and the usual Chinese, Japanese and Korean ones, but not UTF-32, EBCDIC or HZ. Only a mail's `Content-Type` can state one, and not a `<meta>` tag or an XML declaration.
+The known charsets are those in which a mail's headers are decoded. They include ISO 8859, Windows' code pages, KOI8, UTF-7 and the usual Chinese, Japanese and Korean ones, but not UTF-32, EBCDIC or HZ. Only a mail's `Content-Type` can state one, and not a `<meta>` tag or an XML declaration. A text with control bytes, as in ISO-2022-JP, is searched in its charset but is still `not_text`. Outside UTF-8 and ASCII, a text is decoded in chunks so that it fits in memory, which has three limits:
+- It may be `unreadable` if its charset shifts, as UTF-7 and ISO 2022 do, and it has a line of over 256 KiB.
+- It's `unreadable` if it's XML or HTML with a tag or a comment of over 8 MiB.
+- A name that's split by a tag may be missed if a quoted value in that tag has over 256 KiB and a `<` or `>`.
+
+A mail has a part that no boundary leads to if a body or an attachment has a `Content-Transfer-Encoding` line other than `7bit`, `8bit` or `binary`, or has any such line or a `Content-Type` among those straight after one that begins `--`. That's so even if it only quotes them. A file that has lost both `From` and `MIME-Version` isn't taken for a mail, and base64 that has lost its own headers is just text.
 
 A word is found however these differ:
 
 | What may differ | Where that stops |
 |-|-|
 | White space and invisible characters at the word's edges | A word with nothing else gets 400, as does one that isn't UTF-8 |
-| Case and accents, in UTF-8, UTF-16, Latin-1 and Windows-1252 | Letters such as `ø` and `ł` aren't taken for `o` and `l`. In Latin-1 or Windows-1252, a name's accents have to be listed just as they're written if the whole file or part is also valid UTF-8, or if the name has a `Â`, `Ã` or `â` that makes a UTF-8 character with what follows it. So `année` in UTF-8 has no `Anna` |
+| Case and accents, in UTF-8, UTF-16, Latin-1 and Windows-1252 | Letters such as `ø` and `ł` aren't taken for `o` and `l`. In Latin-1 or Windows-1252, a name's accents have to be listed just as they're written if the whole file or part is also valid UTF-8, or if the name has a `Â`, `Ã` or `â` that makes a UTF-8 character with what follows it. So `année` in UTF-8 has no `Anna`. A word of three or four letters is often found by chance in a picture's or a ZIP's own bytes |
 | Its spaces, which match any white space, `%20`, and the `>` marks that begin a line | The marks may be indented, and in XML or HTML any tag may begin a line. `Ann > Smith` has no `Ann Smith`. Other marks such as `Bo>`, and other escapes such as `+` or `%C3%A9`, still hide a name |
 | Word's hidden text within it: field codes (`w:instrText`, `w:delInstrText`), tracked deletions (`w:delText`) and reading aids (`w:rt`) | The text is searched with all of those and with none, so a name within one is found too. One that's partly in a deletion and also split by a field code isn't. Nor is one that's split by other text, such as a moved passage, a text box, or OpenDocument's notes |
 | Its hyphens: `-`, U+2010, U+2011, U+2013 and Word's `<w:noBreakHyphen/>` | A hyphen doesn't match a space, an em dash or a minus sign |
@@ -140,15 +145,15 @@ The numbers are those of the rules in NOTES.md. The proofs take the store's word
 - That each route gives these functions the real caller, and sends their answer with nothing private added in its body or headers, is only tested.
 
 **Proved of the search for words** (6):
-- If a word is in the file's bytes just as it was listed, in UTF-8, an upload that succeeds gets a warning. It gives that place, or else gives 1,000 earlier ones and says that there are more.
-- To find a word with other case, accents, spacing or encoding, the search makes simplified copies of the file and the word. It warns of each match between those in the same way. That the copies are right, and so that such a word is found, is only tested.
+- If a word is in the file's bytes just as it was listed, in UTF-8, an upload that succeeds gets a warning for the word with its edges trimmed. It gives that place, or else gives 1,000 earlier ones and says that there are more. That trimming drops just the white space and invisible characters is only tested.
+- To find a word with other case, accents, spacing, layout, hyphens or encoding, the search makes simplified copies of the file and the word. It warns of each match between those in the same way. That the copies are right, and so that such a word is found, is only tested.
 - A warning's places are in order, with none repeated and none where nothing matches.
 - That a draft remembers having had warnings, and that the reply is written out as it was made, are only tested.
 
 **Proved of the search inside a file** (13, 15):
 - The reply says `has_warnings` just if there's a warning, or the search of the parts reports something.
-- The search of a part finds each word that's in its unpacked bytes just as it was listed, in UTF-8.
-- That every part is opened and decoded, and is reported if it has a word or couldn't be searched, is only tested. So a reply with no warnings doesn't prove that a file is free of a word. REVIEWS.md has some that are missed.
+- The search of a part finds each trimmed word that's in its unpacked bytes just as it was listed, in UTF-8.
+- That every part is opened and decoded, and is reported if it has a word or couldn't be searched, is only tested. So a reply with no warnings doesn't prove that a file is free of a word. Some that REVIEWS.md lists are still missed: in a mail whose lines end in a bare carriage return, in a header that's mislabelled or split within its base64, and in a packed file outside a mail's boundaries.
 - No more than 1,000 parts are opened, and none unpacks to more than the room that it's given. That this room is 64 MiB in all, and that opening stops at four levels, are only tested.
 - No bytes make the listing of a ZIP's entries or a PDF's streams panic. For mail, XML and the rest of the search, that's only tested.
 
@@ -160,7 +165,8 @@ The numbers are those of the rules in NOTES.md. The proofs take the store's word
 - That nobody else can tell from any route that a source has an unreleased submission, while the server has room (4).
 - That taking a token gets the same reply whatever others have done, while the server has room (8). The compiler also refuses a rate limit on any route.
 - That no reply counts requests, even when memory is full or the disk fails (10).
-- That a part's words are the ones that would get a warning, that a word is found across tags just if some reading of them has it, and that a source is told of a word or a reason through any mix of containers (13). Each is compared with a plain model.
+- That a part's words are the ones that would get a warning, that a word is found across tags, layout or Word's hidden text just if some reading of them has it, and that a source is told of a word or a reason through any mix of containers (13). Each is compared with a plain model.
+- That a mail's text is read in its stated charset, wherever its chunks end, and that an encoded part is searched or warned of whichever of the mail's other lines are trimmed (13).
 - That bombs and huge replies that nobody reads stop no round in the least memory (15), by test/bombs.py. slow/worst_uploads.py times the costliest files that we know of, and the gate doesn't run it.
 - That words, file names, parts' names and what's unpacked are never saved or logged (7, 14), and that the log has no time of a call.
 - That a round expires all that's due, and that rounds go on and uploads work again after a flood has filled the disk or the least memory (12). The test of memory is slow/full_memory.py, which the gate doesn't run.
