@@ -71,6 +71,7 @@ fn first_places(contents: [u8], words: [Text]) -> List<List<Int>> {
 
   var found = words.map(word => occurrences(contents, word.bytes, at => at))
   for done, reading in folding.readings(contents) {
+    // Each word has its first places in the readings so far.
     invariant every i, word in words { has_first_places(found[i], contents, word, done) }
 
     folded = folding.fold(contents, reading)
