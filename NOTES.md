@@ -1,26 +1,18 @@
 # Notes
 
-## Open questions
-None.
-
 ## Rules that must always hold
-1. My document goes out in a batch below its own minimum only if I allowed that, and only after its own long wait. A batch is below the operator's present minimum only if every source in it allowed that.
+Comments in the code, README.md and AGENTS.md refer to these by number.
+
+1. My document goes out in a batch below its own minimum only if I allowed that, and only after its own long wait. Neither is ever less than what I confirmed it under. A batch is below the operator's present minimum only if every source in it allowed that.
 2. However many files I send under one token, I count as one source.
 3. Reporters never get my file's name, the time that it arrived, its place in the order of arrival, or anything that ties it to my token.
 4. Reporters get nothing that I haven't confirmed, or that I've withdrawn, and no other source can see or touch my submissions.
-5. What I confirm isn't lost: it's released once, unchanged, in the first round that the rules allow.
-6. If a word that I listed is in my file's bytes, I'm told where before I can confirm.
-7. The words that I list, and my file's name, are never saved or logged.
-8. While the server has room, taking a token tells me nothing about other sources.
-9. My document never goes out under a lower minimum or a shorter wait than I confirmed it under.
-10. No reply carries a count of requests.
-11. Expiry never takes what I've confirmed, or the token with which I could withdraw it.
-12. However many drafts and tokens have filled the server, rounds go on releasing and expiring, and uploads then work again unaided.
-13. If a part of my file has a word that I listed, or couldn't be searched, I'm told which before I can confirm.
-14. The names of my file's parts, and what's unpacked from them, are never saved or logged.
-15. No packed file, however it's made, stops the server or its rounds.
-16. A reporter gets a document's bytes unchanged, at the address that ends in its `name`.
-17. A document's `save_as` is the file name that its download offers, and it never changes.
+5. What I confirm isn't lost: it's released once, with its bytes unchanged, in the first round that the rules allow. Expiry never takes it, or the token with which I could withdraw it.
+6. Before I can confirm, I'm told where a word that I listed is in my file's bytes, which of its parts have one, and which couldn't be searched.
+7. The words that I list, the names of my file and of its parts, and what's unpacked from them are never saved or logged.
+8. No reply carries a count of requests, and while the server has room, taking a token tells me nothing at all about other sources.
+9. No packed file, however it's made, stops the server or its rounds. However many drafts and tokens have filled the server, rounds go on releasing and expiring, and uploads then work again unaided.
+10. A document's `save_as` is the file name that its download offers, and it never changes.
 
 ## Other rules
 - A round releases one batch at most, unless 20,000 or more submissions are held. It then releases 10,000 at a time, chosen at random, until one batch can take the rest. What's confirmed or withdrawn in those seconds counts. A round that was missed while the server was down runs when it starts.

@@ -124,12 +124,12 @@ The reply's `inside` has `{"part", "words"}` for each part in which words were f
 The numbers are those of the rules in NOTES.md. The proofs take the store's word for what its tables and indexes do. They say nothing of timing. Nor do they rule out that a call is refused because the server is full or busy, or that it panics, which saves nothing. Reading the settings and signing a caller in are only tested.
 
 **Proved of every change to the stored data,** by any route or job, and also checked as each is saved:
-- Each submission in a batch has its own minimum of different tokens there, or else has had its own long wait and is from a source who allows a small batch (1, 2, 9).
-- A confirmation saves the operator's settings of that moment, and they never change afterward. Nor do those of the first opening, which older rows go by (9).
-- A batch's documents are just the confirmed files that were taken from their sources in the same change, once each, with the kinds that were saved for them. Besides them, it has only an id, the day of its release and the operator's terms. It never changes afterward (3, 4, 5, 17). That its id and its documents' order give nothing away is only tested.
+- Each submission in a batch has its own minimum of different tokens there, or else has had its own long wait and is from a source who allows a small batch (1, 2).
+- A confirmation saves the operator's settings of that moment, and they never change afterward. Nor do those of the first opening, which older rows go by (1).
+- A batch's documents are just the confirmed files that were taken from their sources in the same change, once each, with the kinds that were saved for them. Besides them, it has only an id, the day of its release and the operator's terms. It never changes afterward (3, 4, 5, 10). That its id and its documents' order give nothing away is only tested.
 - Only a source can add, confirm or withdraw their submissions, or change whether they allow small batches. A new token doesn't allow them (4).
 - A submission begins as a draft with a kind, and only changes by being confirmed. An earlier version's may also get the kind that it lacks (4).
-- A held submission goes only into a batch or by its source's withdrawal, and a token is forgotten only if it has no submission left (11).
+- A held submission goes only into a batch or by its source's withdrawal, and a token is forgotten only if it has no submission left (5).
 - A draft or a token expires no sooner than `KEEP_UNUSED` after the round that was due next when it was made. Working out that round's time is only tested. For a token, the rule holds because a round checks each one before forgetting it.
 
 **Proved of a round:**
@@ -138,7 +138,7 @@ The numbers are those of the rules in NOTES.md. The proofs take the store's word
 
 **Proved of the functions that make the replies:**
 - What a reporter is sent, including a refusal, depends on nothing that's stored but the batches (3, 4).
-- A download that isn't refused has the file that's listed under its name, and the listing's `save_as` (16, 17). That every listed document can be downloaded, and how `save_as` is spelled, are only tested.
+- A download that isn't refused has the file that's listed under its name, and the listing's `save_as` (5, 10). That every listed document can be downloaded, and how `save_as` is spelled, are only tested.
 - The kind that an upload saves depends on nothing but the file's bytes (3, 7). That it's the right kind is only tested.
 - What a source is sent doesn't depend on another source's submissions or choice (4). But a source can see their own submission go when others complete a batch, and can be refused when others fill the server or keep it busy.
 - A source can withdraw anything of theirs that hasn't been released. They can confirm any draft of theirs, but have to accept its warnings if it's marked as having any (5, 6).
@@ -150,7 +150,7 @@ The numbers are those of the rules in NOTES.md. The proofs take the store's word
 - A warning's places are in order, with none repeated and none where nothing matches.
 - That a draft remembers having had warnings, and that the reply is written out as it was made, are only tested.
 
-**Proved of the search inside a file** (13, 15):
+**Proved of the search inside a file** (6, 9):
 - The reply says `has_warnings` just if there's a warning, or the search of the parts reports something.
 - The search of a part finds each trimmed word that's in its unpacked bytes just as it was listed, in UTF-8.
 - That every part is opened and decoded, and is reported if it has a word or couldn't be searched, is only tested. So a reply with no warnings doesn't prove that a file is free of a word. Some that REVIEWS.md lists are still missed: in a mail whose lines end in a bare carriage return, in a header that's mislabelled or split within its base64, and in a packed file outside a mail's boundaries.
@@ -159,15 +159,15 @@ The numbers are those of the rules in NOTES.md. The proofs take the store's word
 
 **Only tested:**
 - That rounds run on time, and that a document is released once and its bytes are unchanged despite crashes, a bad disk and races (5). The whole server is compared with a plain model, and searched for requests that break a rule.
-- That a source is shown the right terms, and that data from the version before opens and keeps its terms (9). test/old_data is such data.
-- That an earlier version's drafts and held files get their extensions, despite crashes and a bad disk, and that its batches keep their names and bytes (3, 16, 17). test/old_data_without_kinds is such data.
+- That a source is shown the right terms, and that data from the version before opens and keeps its terms (1). test/old_data is such data.
+- That an earlier version's drafts and held files get their extensions, despite crashes and a bad disk, and that its batches keep their names and bytes (3, 5, 10). test/old_data_without_kinds is such data.
 - That reporters get the same replies, up to the shuffle and the random ids, from boxes that differ in file names, tokens, and the times and order of arrival. With the same random numbers and order they get the same bytes, including etags (3).
 - That nobody else can tell from any route that a source has an unreleased submission, while the server has room (4).
 - That taking a token gets the same reply whatever others have done, while the server has room (8). The compiler also refuses a rate limit on any route.
-- That no reply counts requests, even when memory is full or the disk fails (10).
-- That a part's words are the ones that would get a warning, that a word is found across tags, layout or Word's hidden text just if some reading of them has it, and that a source is told of a word or a reason through any mix of containers (13). Each is compared with a plain model.
-- That a mail's text is read in its stated charset, wherever its chunks end, and that an encoded part is searched or warned of whichever of the mail's other lines are trimmed (13).
-- That bombs and huge replies that nobody reads stop no round in the least memory (15), by test/bombs.py. slow/worst_uploads.py times the costliest files that we know of, and the gate doesn't run it.
-- That words, file names, parts' names and what's unpacked are never saved or logged (7, 14), and that the log has no time of a call.
-- That a round expires all that's due, and that rounds go on and uploads work again after a flood has filled the disk or the least memory (12). The test of memory is slow/full_memory.py, which the gate doesn't run.
+- That no reply counts requests, even when memory is full or the disk fails (8).
+- That a part's words are the ones that would get a warning, that a word is found across tags, layout or Word's hidden text just if some reading of them has it, and that a source is told of a word or a reason through any mix of containers (6). Each is compared with a plain model.
+- That a mail's text is read in its stated charset, wherever its chunks end, and that an encoded part is searched or warned of whichever of the mail's other lines are trimmed (6).
+- That bombs and huge replies that nobody reads stop no round in the least memory (9), by test/bombs.py. slow/worst_uploads.py times the costliest files that we know of, and the gate doesn't run it.
+- That words, file names, parts' names and what's unpacked are never saved or logged (7), and that the log has no time of a call.
+- That a round expires all that's due, and that rounds go on and uploads work again after a flood has filled the disk or the least memory (9). The test of memory is slow/full_memory.py, which the gate doesn't run.
 - That each batch is on just one page of the list, and that the limits hold. test/largest.py runs the largest file and a flood through the built program, and test/save_as.py the files whose kind takes most work to tell.

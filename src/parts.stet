@@ -63,7 +63,7 @@ pub fn inspect(
   warnings: [Warning],
   max_bytes: Size = max_unpacked_bytes,
 ) -> Report {
-  // Rule 15: however the file is made, 1,000 parts at most are opened besides the file itself.
+  // Rule 9: however the file is made, 1,000 parts at most are opened besides the file itself.
   claim result.parts.size <= 1 + 1_000
 
   finder = Finder(searched)

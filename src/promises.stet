@@ -98,7 +98,7 @@ pub spec fn may_go_alone(
     and waited >= schedule.terms.long_wait
 }
 
-// Rule 9: whatever the settings are now, nothing goes out on weaker terms than it was promised, and
+// Rule 1: whatever the settings are now, nothing goes out on weaker terms than it was promised, and
 // counting from a round cuts nobody's wait short.
 pub proof fn promise_is_kept(state: State, keys: [SubmissionKey], schedule: Schedule, now: Moment) {
   require meets_terms(state, keys, schedule, now)
@@ -110,7 +110,7 @@ pub proof fn promise_is_kept(state: State, keys: [SubmissionKey], schedule: Sche
           and now - confirmed_at >= kept.terms.long_wait))
   }
 
-  // Rule 1: a batch that's below the operator's minimum needs everyone's consent.
+  // A batch that's below the operator's minimum needs everyone's consent.
   claim count_sources(keys) >= schedule.terms.min_sources
     or every key in keys { state.sources.row(key.0)?.allows_small_batch == true }
 }

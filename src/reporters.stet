@@ -77,7 +77,7 @@ pub fn batch_contents(state: State, id: Str) -> Contents {
 pub data Download { file: attachments.File, save_as: Text }
 
 pub fn find_download(state: State, id: Str, name: Str) -> Download {
-  // Rules 16 and 17: it's the file that's listed under this name, with the listing's `save_as`.
+  // Rules 5 and 10: it's the file that's listed under this name, with the listing's `save_as`.
   claim if succeeds {
     state.batches.row(id) is some(batch) and any at, document in batch.documents {
       name == name_at(at)

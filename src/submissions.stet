@@ -126,7 +126,7 @@ fn upload(caller: SignedIn<Text>, request: Request, form: multipart.Form) -> Rec
     }
   }
 
-  // Rule 13: the draft is marked just if the reply has an entry in one of its lists.
+  // Rule 6: the draft is marked just if the reply has an entry in one of its lists.
   claim if succeeds {
     result.submission.has_warnings == not (result.warnings.is_empty() and result.report.is_empty())
   }
