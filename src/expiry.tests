@@ -5,9 +5,8 @@ import server/scenarios {
 }
 import ./scenes {
   confirm, count_submissions, draft, new_source, new_token, pass_midnight, pass_midnights_to,
-  released, submit, upload, reporter_token, with_server, with_token, without_date,
+  released, submit, upload, with_small_box, with_server, with_token, without_date,
 }
-import ./small_box
 
 with scenarios
 
@@ -70,7 +69,7 @@ test "a held submission never expires, and keeps its token until it's withdrawn"
 
 test "whatever fails, one round expires any number of drafts and tokens, and keeps those in use" {
   set_time_limit(120s)
-  scenarios.run(small_box.main, settings: ["REPORTER_TOKENS=rita:{reporter_token}"], () => {
+  with_small_box(() => {
     sources = List.filled_by(9, n => new_source("s{n}"))
     for source in sources[..5] { _ = draft(source, "abandoned") }
     pass_midnights_to("2027-03-03")
@@ -148,7 +147,7 @@ type Actions = List<Action> where it.size <= 20
 data Token { client: TestClient, days: Int = 0, is_forgotten: Bool = false }
 data Unreleased { token: Size, path: Text, is_held: Bool = false, days: Int = 0 }
 
-// The ticket's rules, for daily rounds and a minimum of three.
+// The rules of expiry that README.md gives, for daily rounds and a minimum of three.
 type Model { keep_unused: Days = 1, tokens: List<Token> = [], files: List<Unreleased> = [] }
 
 fn Model.end_day(edit self) {

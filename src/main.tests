@@ -9,10 +9,9 @@ import server/scenarios {
 }
 import ./scenes {
   batch_paths, choose, confirm, count_submissions, documents_in, draft, file_name, new_source,
-  new_token, pass_days, post_form, released, reporter, reporter_token, submit, terms_shown, upload,
-  with_server, with_token,
+  new_token, pass_days, post_form, released, reporter, reporter_setting, with_small_box,
+  accept_warnings, path_of, submit, terms_shown, upload, with_server, with_token,
 }
-import ./small_box
 
 with scenarios
 
@@ -132,9 +131,9 @@ test "only its source can confirm a draft, and doing so again changes nothing" {
 test "a file that has warnings is confirmed only if its source accepts them" {
   with_server(() => {
     ann = new_source("ann")
-    path = "/submissions/{upload(ann, "signed, Ann", ["Ann"]).text_at("submission.id")}"
+    path = path_of(upload(ann, "signed, Ann", ["Ann"]))
     expect confirm(ann, path).text_at("error") == "has_warnings"
-    expect ann.post("{path}/confirm", `{"accepts_warnings":true}`).text_at("status") == "held"
+    expect accept_warnings(ann, path).text_at("status") == "held"
   })
 }
 
@@ -299,7 +298,7 @@ test "whatever fails during a round, each document is released once" {
 
 test "whatever fails, a flood is released in one round, and what comes after it waits for the next" {
   set_time_limit(120s)
-  scenarios.run(small_box.main, settings: ["REPORTER_TOKENS=rita:{reporter_token}"], () => {
+  with_small_box(() => {
     names = List.filled_by(10, n => "s{n}")
     for name in names { submit(new_source(name), name) }
     simulate(() => pass_days(1))
@@ -321,10 +320,8 @@ test "whatever fails during an upload, a source who tries again is released once
     for name in ["ann", "bo"] { submit(new_source(name), name) }
     cy = new_source("cy")
     first_try = simulate(() => upload(cy, "cy"))
-    id = (if first_try.end is :status(201) { first_try } else { upload(cy, "cy") }).text_at(
-      "submission.id"
-    )
-    expect confirm(cy, "/submissions/{id}").status() == 200
+    receipt = if first_try.end is :status(201) { first_try } else { upload(cy, "cy") }
+    expect confirm(cy, path_of(receipt)).status() == 200
     power_loss()
     start([])
     pass_days(1)
@@ -442,7 +439,7 @@ test "reporters get just what a plain model of the spec releases" (actions: Acti
 }
 
 test "anyone can read the terms, which by default are five sources, 30 days and a daily round" {
-  scenarios.run(main, settings: ["REPORTER_TOKENS=rita:{reporter_token}"], () => {
+  scenarios.run(main, settings: [reporter_setting], () => {
     expect anonymous().get("/terms").body
       == `{"min_sources":5,"long_wait_seconds":2592000,"release_every_seconds":86400,`
         + `"keep_unused_seconds":2592000}`

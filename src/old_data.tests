@@ -4,8 +4,8 @@ import server/scenarios { TestClient, move_clock, power_loss, remove_file, start
 import ./main
 import ./scenes {
   documents_in, pass_days, batch_paths, choose, confirm, submit, reporter, extensions,
-  count_submissions, draft, new_source, pass_midnight, pass_midnights_to, released, reporter_token,
-  terms_shown, with_token,
+  count_submissions, draft, new_source, pass_midnight, pass_midnights_to, released,
+  reporter_setting, terms_shown, with_token,
 }
 import ./small_box
 
@@ -28,7 +28,7 @@ fn run_on(server: concurrent fn() -> u8, data: [(Str, [u8])], scene: fn()) {
   scenarios.run(
     server,
     autostart: false,
-    settings: ["REPORTER_TOKENS=rita:{reporter_token}"],
+    settings: [reporter_setting],
     files: List.filled_by(paths.size, at => (paths[at][..], data[at].1[..])),
     () => {
       move_clock(24h * 9)

@@ -10,21 +10,17 @@ import ./samples {
   Zipped, deflated, encoded, gzipped, jpeg, note, pdf, stream, word_file, word_paragraph, zip, zlib,
 }
 import ./scenes {
-  batch_paths, confirm, count_submissions, new_source, pass_days, post_form, reporter, submit,
-  upload, with_server,
+  batch_paths, confirm, count_submissions, new_source, pass_days, accept_warnings, path_of,
+  reporter, submit, upload, with_server,
 }
 
 with scenarios
 
 fn send(source: TestClient, contents: [u8], listed: [Str] = ["Ann Smith"]) -> Reply {
-  var parts: List<multipart.Part> = [:file("file", "upload.bin", "", contents)]
-  for word in listed { parts.push(:field("word", word)) }
-  reply = post_form(source, parts)
+  reply = upload(source, contents, listed, name: "upload.bin", content_type: "")
   expect reply.status() == 201
   reply
 }
-
-fn path_of(reply: Reply) -> Text { "/submissions/{reply.text_at("submission.id")}" }
 
 // Checks the reply's lists, and that the draft needs `accepts_warnings` just if one has an entry.
 fn expect_told(
@@ -171,8 +167,7 @@ test "a Word file's author and text are found, and it goes out unchanged once th
     kill()
     start([])
     expect confirm(ann, path_of(reply)).status() == 409
-    expect ann.post("{path_of(reply)}/confirm", `{"accepts_warnings":true}`).text_at("status")
-      == "held"
+    expect accept_warnings(ann, path_of(reply)).text_at("status") == "held"
 
     for name in ["bo", "cy"] { submit(new_source(name), name) }
     pass_days(1)

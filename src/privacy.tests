@@ -1,12 +1,11 @@
 // These tests run two boxes that differ only in something secret, and compare what others are sent.
-import multipart
 import runtime
 import server/scenarios {
   Reply, TestClient, anonymous, kill, move_clock, served_routes, set_disk_fault, start, wait,
 }
 import server/two_worlds
 import ./scenes {
-  batch_paths, choose, confirm, draft, new_source, pass_days, post_form, released, reporter, submit,
+  batch_paths, choose, confirm, draft, new_source, pass_days, path_of, released, reporter, submit,
   upload, with_server, with_token, without_date,
 }
 
@@ -60,13 +59,14 @@ fn reporters_view() -> List<Text> {
   view + [listing]
 }
 
-fn send(source: TestClient, box: Box, contents: Str) -> Text {
-  file: multipart.Part = match box {
-    :first => :file("file", "a.txt", "text/plain", contents)
-    :second => :file("file", "Minutes of the board.pdf", "application/pdf", contents)
+// Each box has its own name and type for the file. Returns the submission's path.
+fn submit_in(box: Box, source: TestClient, contents: Str) -> Text {
+  (name, content_type) = match box {
+    :first => ("a.txt", "text/plain")
+    :second => ("Minutes of the board.pdf", "application/pdf")
   }
 
-  path = "/submissions/{post_form(source, [file]).text_at("submission.id")}"
+  path = path_of(upload(source, contents, name: name, content_type: content_type))
   expect confirm(source, path).status() == 200
   path
 }
@@ -92,10 +92,10 @@ fn play(history: History, box: Box) -> List<List<Text>> {
           move_clock_to(max(midnight + 1h * hour, Clock.now()))
           source = sources[Int(arrival.person)]
           if box is :second {
-            expect source.delete(send(source, box, "gone")).status() == 204
+            expect source.delete(submit_in(box, source, "gone")).status() == 204
           }
 
-          _ = send(source, box, "memo {day}.{at}")
+          _ = submit_in(box, source, "memo {day}.{at}")
         }
       }
 
@@ -162,14 +162,14 @@ test "reporters are sent the same bytes, whoever sent a document, when, and unde
       () => {
         wait(5m)
         _ = draft(ann, "a draft")
-        _ = send(ann, :first, "the memo")
+        _ = submit_in(:first, ann, "the memo")
         wait(1m)
         ann.get("/submissions")
       },
       () => {
         wait(1m)
         _ = di.get("/source")
-        _ = send(di, :second, "the memo")
+        _ = submit_in(:second, di, "the memo")
         wait(1m)
         ann.get("/submissions")
       },
@@ -193,14 +193,12 @@ test "until a release, nobody else can tell that a source has a submission" {
     receipt = worlds.secretly(owner: ann, outsiders: [bo, reporter(), anonymous()], () => {
       choose(ann, true)
       uploaded = upload(ann, "the memo")
-      if is_confirmed {
-        _ = confirm(ann, "/submissions/{uploaded.text_at("submission.id")}")
-      }
+      if is_confirmed { _ = confirm(ann, path_of(uploaded)) }
 
       uploaded
     })
 
-    anns_path = "/submissions/{receipt.text_at("submission.id")}"
+    anns_path = path_of(receipt)
     expect confirm(bo, anns_path).status() == 404 and bo.delete(anns_path).status() == 404
     submit(bo, "the memo")
     _ = draft(bo, "a draft")

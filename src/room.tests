@@ -2,10 +2,9 @@
 import sim
 import server/scenarios { anonymous, checkpoint, main_host, start, stored_rows, wait }
 import ./scenes {
-  count_submissions, draft, new_source, pass_midnight, pass_midnights_to, released, reporter_token,
+  count_submissions, draft, new_source, pass_midnight, pass_midnights_to, released, with_small_box,
   submit, upload, with_server,
 }
-import ./small_box
 
 with scenarios
 
@@ -63,7 +62,7 @@ test "whatever has filled the disk, rounds release and expire, and uploads then 
 // In the small box, six submissions from one token are a flood that can't be released.
 test "a release that keeps failing doesn't stop the expiry that may make room for it" {
   sim.allow_panics(100)  // The release is tried again and again.
-  scenarios.run(small_box.main, settings: ["REPORTER_TOKENS=rita:{reporter_token}"], () => {
+  with_small_box(() => {
     (ann, eve) = (new_source("ann"), new_source("eve"))
     for _ in 0..6 { submit(ann, "memo") }
     _ = draft(eve, "abandoned")

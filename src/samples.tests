@@ -11,19 +11,32 @@ pub const jpeg: List<u8> = [0xff, 0xd8, 0xff, 0xe0, 0, 16, 'J', 'F', 'I', 'F', 0
 
 pub const png: List<u8> = concat([[0x89], "PNG\r\n\u{1a}\n\0\0\0\rIHDR"])
 
-// Returns `text` in an encoding, after its byte order mark if it has one.
-pub fn encoded(text: Str, encoding: Encoding) -> List<u8> {
-  if encoding is :utf8 { return copy text.bytes }
+// Returns none if the encoding lacks one of the characters.
+pub fn bytes_of(text: Str, encoding: Encoding) -> List<u8>? {
   var bytes = List<u8>()
-  for char in (if encoding is :latin1 { copy text } else { "\u{feff}{text}" }).chars {
+  for char in text.chars {
+    code = Int(char)
+    units: List<Int> = if code < 0x1_0000 {
+      [code]
+    } else {
+      [0xd7c0 + code / 0x400, 0xdc00 + code % 0x400]
+    }
+
     match encoding {
-      :utf16_le => bytes.put_le16(u16(Int(char)))
-      :utf16_be => bytes.put_be16(u16(Int(char)))
-      else => bytes.push(u8(Int(char)))
+      :utf8 => bytes.extend("{char}")
+      :latin1 => bytes.push(try u8.of(code))
+      :utf16_le => for unit in units { bytes.put_le16(u16(unit)) }
+      :utf16_be => for unit in units { bytes.put_be16(u16(unit)) }
     }
   }
 
   bytes
+}
+
+// Returns a text file, which in UTF-16 begins with a byte order mark.
+pub fn encoded(text: Str, encoding: Encoding) -> List<u8> {
+  mark = if encoding is :utf16_le | :utf16_be { "\u{feff}" } else { "" }
+  bytes_of("{mark}{text}", encoding) else panic("the encoding lacks one of the characters")
 }
 
 pub fn gzipped(contents: [u8], times: Int = 1) -> List<u8> {

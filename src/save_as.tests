@@ -1,7 +1,10 @@
 // The names under which the real server has reporters save documents.
 import server/scenarios { count_writes_containing, kill, start }
 import ./samples { docx, jpeg, pdf, png, stream, zip_of }
-import ./scenes { batch_paths, extensions, new_source, pass_days, post_form, reporter, with_server }
+import ./scenes {
+  batch_paths, extensions, new_source, pass_days, accept_warnings, path_of, upload, reporter,
+  with_server,
+}
 
 with scenarios
 
@@ -16,9 +19,8 @@ fn expect_released(files: [Sent]) {
   start(["MIN_SOURCES=2"])
   for at, file in files {
     source = new_source("s{at}")
-    receipt = post_form(source, [:file("file", file.name, "image/gif", file.contents)])
-    path = "/submissions/{receipt.text_at("submission.id")}/confirm"
-    expect source.post(path, `{"accepts_warnings":true}`).status() == 200
+    receipt = upload(source, file.contents, name: file.name, content_type: "image/gif")
+    expect accept_warnings(source, path_of(receipt)).status() == 200
   }
 
   pass_days(1)

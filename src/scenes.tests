@@ -3,16 +3,19 @@ import multipart
 import time
 import server/scenarios { Reply, TestClient, anonymous, as_user, move_clock, wait }
 import ./main
+import ./small_box
 
-pub const reporter_token = "rita-0123456789abcdef0123"
+const reporter_token = "rita-0123456789abcdef0123"
+
+pub const reporter_setting = "REPORTER_TOKENS=rita:{reporter_token}"
 
 // A scene begins at 09:00 on 2027-03-01, and there's a round each midnight.
 pub fn with_server(scene: fn()) {
-  scenarios.run(
-    main.main,
-    settings: ["REPORTER_TOKENS=rita:{reporter_token}", "MIN_SOURCES=3", "LONG_WAIT=3d"],
-    scene,
-  )
+  scenarios.run(main.main, settings: [reporter_setting, "MIN_SOURCES=3", "LONG_WAIT=3d"], scene)
+}
+
+pub fn with_small_box(scene: fn()) {
+  scenarios.run(small_box.main, settings: [reporter_setting], scene)
 }
 
 pub fn pass_days(count: Int) {
@@ -52,18 +55,29 @@ pub fn post_form(source: TestClient, parts: [multipart.Part]) -> Reply {
 
 pub const file_name = "from-the-desk-of-ann.txt"
 
-pub fn upload(source: TestClient, contents: Str, listed: [Str] = []) -> Reply {
-  var parts: List<multipart.Part> = [:file("file", file_name, "text/plain", contents)]
+pub fn upload(
+  source: TestClient,
+  contents: [u8],
+  listed: [Str] = [],
+  name: Str = file_name,
+  content_type: Str = "text/plain",
+) -> Reply {
+  var parts: List<multipart.Part> = [:file("file", name, content_type, contents)]
   for word in listed { parts.push(:field("word", word)) }
   post_form(source, parts)
 }
 
+// Returns the path of the submission that an upload made.
+pub fn path_of(receipt: Reply) -> Text { "/submissions/{receipt.text_at("submission.id")}" }
+
 // Uploads a file, and returns the submission's path.
-pub fn draft(source: TestClient, contents: Str) -> Text {
-  "/submissions/{upload(source, contents).text_at("submission.id")}"
-}
+pub fn draft(source: TestClient, contents: Str) -> Text { path_of(upload(source, contents)) }
 
 pub fn confirm(source: TestClient, path: Str) -> Reply { source.post("{path}/confirm", `{}`) }
+
+pub fn accept_warnings(source: TestClient, path: Str) -> Reply {
+  source.post("{path}/confirm", `{"accepts_warnings":true}`)
+}
 
 pub fn count_submissions(source: TestClient) -> Int {
   source.get("/submissions").int_at("submissions.size")

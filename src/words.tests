@@ -133,24 +133,7 @@ test "every character matches its capital and its small form" {
 // Returns a file that has one other byte and then `text`, with the offset at which a word in it is
 // reported. It's none if the encoding lacks one of the characters.
 fn file_with(text: Str, encoding: Encoding) -> (List<u8>, Int)? {
-  var contents: List<u8> = ['.']
-  for char in text.chars {
-    code = Int(char)
-    units: List<Int> = if code < 0x1_0000 {
-      [code]
-    } else {
-      [0xd7c0 + code / 0x400, 0xdc00 + code % 0x400]
-    }
-
-    match encoding {
-      :utf8 => contents.extend("{char}")
-      :latin1 => contents.push(try u8.of(code))
-      :utf16_le => for unit in units { contents.put_le16(u16(unit)) }
-      :utf16_be => for unit in units { contents.put_be16(u16(unit)) }
-    }
-  }
-
-  (contents, if encoding is :utf16_be { 2 } else { 1 })
+  (concat([".", try samples.bytes_of(text, encoding)]), if encoding is :utf16_be { 2 } else { 1 })
 }
 
 fn is_found(written: Str, listed: Str, encoding: Encoding) -> Bool {
