@@ -77,3 +77,27 @@ test "a mail's body is searched in the charset that it states, and as HTML if it
     )
   })
 }
+
+fn nested_mail(depth: Int) -> Text {
+  openings =
+    List.filled_by(depth, n => "Content-Type: multipart/mixed; boundary=b{n}x\n\n--b{n}x\n")
+  closings = List.filled_by(depth, n => "--b{n}x--\n").reversed()
+  body = "Content-Transfer-Encoding: base64\n\nQW5uIFNtaXRo\n"
+  "From: a@example.org\n{openings.join("")}{body}{closings.join("")}"
+}
+
+test "a mail's multiparts are opened to a depth of 100" {
+  with_server(() => {
+    ann = new_source("ann")
+    expect_told(
+      ann,
+      send(ann, nested_mail(100)),
+      inside: `[{"part":["part-1"],"words":["Ann Smith"]}]`,
+    )
+    expect_told(
+      ann,
+      send(ann, nested_mail(101)),
+      unsearched: `[{"part":[],"reason":"limit"},{"part":["part-1"],"reason":"unreadable"}]`,
+    )
+  })
+}

@@ -93,6 +93,17 @@ test "the words and the file's name are neither saved nor logged" {
   })
 }
 
+test "an upload that's repeated makes a second draft, even with the same idempotency key" {
+  with_server(() => {
+    ann = new_source("ann").with_header("idempotency-key", "first-try")
+    (first, second) = (upload(ann, "memo", ["Ann Smith"]), upload(ann, "memo", ["Ann Smith"]))
+    expect first.status() == 201 and second.status() == 201 and path_of(first) != path_of(second)
+    listed = ann.get("/submissions")
+    expect listed.int_at("submissions.size") == 2
+    for at in 0..2 { expect listed.text_at("submissions.{at}.status") == "draft" }
+  })
+}
+
 test "only its source can see or withdraw a submission, and withdrawing it deletes the file" {
   with_server(() => {
     (ann, bo) = (new_source("ann"), new_source("bo"))
@@ -154,6 +165,19 @@ test "a batch goes out in the first round that has enough sources, and no sooner
     expect released() == [["a1", "a2", "a3", "b", "c"]]
     expect count_submissions(ann) == 0 and count_submissions(bo) == 1
     expect cy.delete(path).status() == 404
+  })
+}
+
+test "sources who send the same file keep their own copies when one of them withdraws" {
+  with_server(() => {
+    start(["MIN_SOURCES=2"])
+    ann = new_source("ann")
+    path = draft(ann, "the same memo")
+    expect confirm(ann, path).status() == 200
+    for name in ["bo", "cy"] { submit(new_source(name), "the same memo") }
+    expect ann.delete(path).status() == 204
+    pass_days(1)
+    expect released() == [["the same memo", "the same memo"]]
   })
 }
 

@@ -97,6 +97,17 @@ test "a name is found in a quoted reply, in a link, and with any hyphen" {
   })
 }
 
+test "a hyphen doesn't match a space or a longer dash, nor a space a plus or another quote mark" {
+  with_server(() => {
+    ann = new_source("ann")
+    for gap in [" ", "\u{2014}", "\u{2212}"] {
+      expect_told(ann, send(ann, "Smith{gap}Jones", ["Smith-Jones"]))
+    }
+
+    for written in ["Ann+Smith", "Bo> Ann\nBo> Smith"] { expect_told(ann, send(ann, written)) }
+  })
+}
+
 fn run(text: Str) -> Text { "<w:r><w:t>{text}</w:t></w:r>" }
 
 fn field_mark(kind: Str) -> Text { "<w:r><w:fldChar w:fldCharType=\"{kind}\"/></w:r>" }

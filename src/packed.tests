@@ -3,7 +3,7 @@ import tasks
 import server/scenarios { checkpoint, count_writes_containing, kill, start, wait }
 import ./replies { expect_told, send }
 import ./room
-import ./samples { Zipped, deflated, gzipped, jpeg, note, pdf, stream, word_file, zip, zlib }
+import ./samples { Zipped, deflated, gzipped, jpeg, note, pdf, stream, tar, word_file, zip, zlib }
 import ./scenes {
   accept_warnings, batch_paths, confirm, new_source, pass_days, path_of, reporter, submit,
   with_server,
@@ -52,6 +52,46 @@ test "a ZIP's picture, encrypted entry and damaged entry are named, and the rest
       unsearched: `[{"part":["photo.jpg"],"reason":"not_text"},`
         + `{"part":["secret.txt"],"reason":"encrypted"},{"part":["bad.txt"],"reason":"unreadable"}]`,
     )
+  })
+}
+
+test "a ZIP that doesn't begin the file isn't opened, and a tar file is only searched as bytes" {
+  with_server(() => {
+    ann = new_source("ann")
+    expect_told(
+      ann,
+      send(ann, concat(["MZ\0\0", zip([deflated("a.txt", note)])])),
+      unsearched: `[{"part":[],"reason":"not_text"}]`,
+    )
+    expect_told(
+      ann,
+      send(ann, gzipped(tar("a.txt", note))),
+      inside: `[{"part":["contents"],"words":["Ann Smith"]}]`,
+      unsearched: `[{"part":["contents"],"reason":"not_text"}]`,
+    )
+  })
+}
+
+// Returns a ZIP with no directory. Its entry's ZIP64 sizes come after some empty extra fields.
+fn zip64_after(empty_fields: Int) -> List<u8> {
+  entry = deflated("a", note)
+  var extra = concat([[0x99, 0x99, 0, 0]]).repeat(empty_fields) + [1, 0, 16, 0]
+  for size in [entry.size, entry.packed.size] { extra.put_le64(u64(size)) }
+
+  var header = concat(["PK\u{3}\u{4}"])
+  for field in [45, 0, entry.method, 0, 0] { header.put_le16(field) }
+  for field in [entry.checksum, 0xffff_ffff, 0xffff_ffff] { header.put_le32(field) }
+  for size in [entry.name.size, extra.size] { header.put_le16(u16(size)) }
+  concat([header, entry.name, extra, entry.packed])
+}
+
+test "an entry's ZIP64 sizes have to be in its first 256 extra fields" {
+  with_server(() => {
+    ann = new_source("ann")
+    unsearched = `[{"part":[],"reason":"unreadable"}]`
+    inside = `[{"part":["a"],"words":["Ann Smith"]}]`
+    expect_told(ann, send(ann, zip64_after(255)), inside: inside, unsearched: unsearched)
+    expect_told(ann, send(ann, zip64_after(256)), unsearched: unsearched)
   })
 }
 

@@ -45,6 +45,20 @@ pub fn gzipped(contents: [u8], times: Int = 1) -> List<u8> {
   packed
 }
 
+// Returns a tar file with one entry.
+pub fn tar(name: Str, contents: [u8]) -> List<u8> {
+  before_sum = name.pad_end(100, '\0')
+    + "0000644\0"
+    + "0000000\0".repeat(2)
+    + "{contents.size.to_radix(8, 11)}\0"
+    + "00000000000\0"
+  after_sum = "0".pad_end(101, '\0') + "ustar\u{0}00".pad_end(255, '\0')
+  sum = (before_sum + " ".repeat(8) + after_sum).bytes.sum(byte => Int(byte))
+  var bytes = concat([before_sum, sum.to_radix(8, 6), "\0 ", after_sum, contents])
+  bytes.grow_to(bytes.size.round_up(512) + 1_024, 0)
+  bytes
+}
+
 // An entry as a ZIP stores it.
 pub data Zipped {
   name: List<u8>,

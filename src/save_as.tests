@@ -1,5 +1,6 @@
 // The names under which the real server has reporters save documents.
 import server/scenarios { count_writes_containing, kill, start }
+import ./replies { expect_told, send }
 import ./samples { docx, jpeg, pdf, png, stream, zip_of }
 import ./scenes {
   batch_paths, extensions, new_source, pass_days, accept_warnings, path_of, upload, reporter,
@@ -9,6 +10,7 @@ import ./scenes {
 with scenarios
 
 const budget = pdf([stream("", jpeg)])
+const least_pdf = "%PDF-1.4\n1 0 obj\n<< >>\nendobj\n%%EOF\n"
 const notes = copy "The vote is on Monday.".bytes
 
 // `extension` is what the document's `save_as` should add to its name.
@@ -90,13 +92,38 @@ test "no part of a file's name picks its extension, or is saved" {
 
 test "text that only mentions a PDF's header is saved as text, though it's searched as a PDF" {
   report = "Report on budget.pdf\n PDF Header: %PDF-1.7\n obj 26\n endobj 26\n"
-  plain = "%PDF-1.4\n1 0 obj\n<< >>\nendobj\n%%EOF\n"
   files = [
     Sent { name: "a", contents: concat([report]), extension: ".txt" },
-    Sent { name: "b", contents: concat([plain]), extension: ".pdf" },
-    Sent { name: "c", contents: concat(["Printed by a spooler\n", plain]), extension: ".pdf" },
+    Sent { name: "b", contents: concat([least_pdf]), extension: ".pdf" },
+    Sent { name: "c", contents: concat(["Printed by a spooler\n", least_pdf]), extension: ".pdf" },
   ]
 
   for file in files { expect samples.told(file.contents) == [": pdf"] }
   with_server(() => expect_released(files))
+}
+
+test "a PDF's header has to be within the first 1,024 bytes" {
+  within = Sent {
+    name: "a",
+    contents: concat([".".repeat(1_018), "\n", least_pdf]),
+    extension: ".pdf",
+  }
+
+  beyond = Sent { name: "b", contents: concat([".", within.contents]), extension: ".txt" }
+  with_server(() => {
+    ann = new_source("ann")
+    expect_told(ann, send(ann, within.contents), unsearched: `[{"part":[],"reason":"pdf"}]`)
+    reply = send(ann, beyond.contents)
+    expect_told(ann, reply)
+    expect ann.delete(path_of(reply)).status() == 204  // That check confirmed it.
+    expect_released([within, beyond])
+  })
+}
+
+test "an empty file is released as an empty text" {
+  with_server(() => {
+    expect_released([Sent { name: "empty", contents: [], extension: ".txt" }, budget_pdf])
+    listing = reporter().get(batch_paths()[0])
+    expect [0, 1].map(at => listing.int_at("documents.{at}.size")).sorted() == [0, budget.size]
+  })
 }
