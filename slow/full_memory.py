@@ -12,21 +12,10 @@ import time
 from concurrent.futures import ThreadPoolExecutor
 
 sys.path.insert(0, str(pathlib.Path(__file__).resolve().parents[1] / "test"))
-from largest import call, confirm, expect, headers_of, new_token, server, upload, wait_for_batches
+from harness import call, confirm, expect, headers_of, new_token, server, submit_memos, upload, wait_for_batches
 
 LEAST_MEMORY = "512M"
 LARGEST_BATCH = 19_999
-
-
-def hold_largest_batch():
-    tokens = [new_token() for _ in range(200)]
-
-    def submit(n):
-        token = tokens[n % 200]
-        expect(200, confirm(token, expect(201, upload(token, b"memo %d" % n))))
-
-    with ThreadPoolExecutor(32) as pool:
-        list(pool.map(submit, range(LARGEST_BATCH)))
 
 
 def flood(drafts_per_token):
@@ -45,7 +34,7 @@ def flood(drafts_per_token):
 
 
 def fill_and_recover(first_round, period):
-    hold_largest_batch()
+    submit_memos(LARGEST_BATCH)
     with ThreadPoolExecutor(32) as pool:
         list(pool.map(flood, [0] * 4 + [100] * 28))
 

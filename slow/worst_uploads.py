@@ -13,7 +13,7 @@ import tempfile
 from concurrent.futures import ThreadPoolExecutor
 
 sys.path.insert(0, str(pathlib.Path(__file__).resolve().parents[1] / "test"))
-from largest import MAX_FILE, NO_ROUNDS, kept, new_token, server, timed_upload
+from harness import MAX_FILE, NO_ROUNDS, kept, new_token, server, timed_upload
 
 MAX_UNPACKED = 64 << 20
 MAIL = b"From: a\nContent-Type: multipart/mixed; boundary=b\n\n"

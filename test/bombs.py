@@ -4,13 +4,15 @@ import gzip
 import http.client
 import io
 import json
-import os
 import time
 import zipfile
 import zlib
 from concurrent.futures import ThreadPoolExecutor
 
-from largest import FORM_TYPE, MAX_FILE, QUICK_ROUNDS, confirm, expect, form, new_token, server, timed_upload, upload, wait_for_batches
+from harness import (
+    ADDRESS, FORM_TYPE, MAX_FILE, QUICK_ROUNDS, confirm, expect, form, new_token, server, timed_upload, upload,
+    wait_for_batches,
+)
 
 LIMITED = [{"part": [], "reason": "limit"}]
 
@@ -40,7 +42,7 @@ def leave_huge_replies_unread():
     # Each reply has over 50 MB, so they don't all fit in the server's memory.
     replies = []
     for _ in range(12):
-        connection = http.client.HTTPConnection("127.0.0.1", int(os.environ["PORT"]), timeout=60)
+        connection = http.client.HTTPConnection(*ADDRESS, timeout=60)
         headers = {"content-type": FORM_TYPE, "authorization": f"Bearer {new_token()}"}
         connection.request("POST", "/submissions", body, headers)
         replies.append((connection, connection.getresponse()))

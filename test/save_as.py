@@ -4,7 +4,10 @@ import io
 import struct
 import zipfile
 
-from largest import MAX_FILE, NO_ROUNDS, QUICK_ROUNDS, REPORTER, call, confirm, expect, new_token, server, timed_upload, wait_for_batches
+from harness import (
+    MAX_FILE, NO_ROUNDS, QUICK_ROUNDS, REPORTER, call, confirm, expect, new_token, server, timed_upload,
+    wait_for_batches,
+)
 
 
 def workbook_with_longest_directory():
