@@ -2,7 +2,7 @@
 // the two know just the same charsets.
 import codec
 import extra/mime
-import ./folding
+import ./encodings
 
 fn encoded_word(charset: Str, bytes: [u8]) -> Text { "=?{charset}?B?{codec.base64(bytes)}?=" }
 
@@ -24,7 +24,7 @@ pub const chunk_bytes = 256 << 10
 // Calls `f` with each chunk's text. Returns false if it had to cut where that garbles what follows.
 pub fn each_text(charset: Str, bytes: [u8], f: fn(Str)) -> Bool {
   // The decoder would go by a byte order mark, but the search of the bytes does that already.
-  var rest = folding.without_byte_order_mark(bytes), is_whole = true
+  var rest = encodings.without_byte_order_mark(bytes), is_whole = true
   while rest.size > chunk_bytes {
     safe = safe_cut(charset, rest)
     if safe is none { is_whole = false }

@@ -3,8 +3,10 @@
 // much for that.
 import ./automaton { Automaton, State }
 import ./charsets
-import ./folding { Encoding }
+import ./encodings { Encoding }
+import ./folding
 import ./layout { Searches }
+import ./readings
 import ./spacing { Shapes }
 import ./word_markup
 import ./xml_text { Document }
@@ -50,10 +52,10 @@ pub fn Finder.find_in_bytes(self, contents: [u8]) -> Found {
   }
 
   var found = @words.map(word => contents.contains(word))
-  for reading in folding.readings(contents) {
+  for reading in readings.of(contents) {
     var endings = Endings(if reading.folded_as() is :latin1 { @latin1 } else { @unicode })
     var state = automaton.start
-    for byte in folding.fold(contents, reading).text { endings.step(edit state, byte) }
+    for byte in readings.fold(contents, reading).text { endings.step(edit state, byte) }
     endings.mark(edit found)
   }
 

@@ -1,3 +1,4 @@
+import ./readings
 import ./words
 
 // Ways to write a few letters and marks, in each encoding.
@@ -30,7 +31,7 @@ test "it finds just the words that get a warning" (pieces: List<u8>, drawn: Word
 }
 
 test "a word is found where two windows of a large part meet" {
-  contents = "{".".repeat(folding.window_bytes - 2)}ZOË{".".repeat(100_000)}"
+  contents = "{".".repeat(readings.window_bytes - 2)}ZOË{".".repeat(100_000)}"
   searched: List<Text> = ["Bo", "Zoe"]
   expect Finder(searched).find_in_bytes(contents) == [false, true]
 }

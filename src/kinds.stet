@@ -1,6 +1,6 @@
 // Tells what kind of file a document is, so that a reporter's computer can open it. This goes by
 // the bytes alone, which reporters get anyway. Any part of a file's name might expose its source.
-import ./folding
+import ./encodings
 import ./parts
 import ./pdfs
 import ./zips
@@ -18,8 +18,8 @@ pub fn of(contents: [u8]) -> Kind {
     some(:mail) => :eml
 
     // An archive that begins with a PDF, as a tar file may, isn't one itself.
-    some(:pdf) if pdfs.before_header(contents) is some(before) and folding.is_text(before) => :pdf
-    some(:pdf) | none => if folding.is_text(contents) { :txt } else { :unknown }
+    some(:pdf) if pdfs.before_header(contents) is some(before) and encodings.is_text(before) => :pdf
+    some(:pdf) | none => if encodings.is_text(contents) { :txt } else { :unknown }
   }
 }
 

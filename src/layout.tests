@@ -1,5 +1,5 @@
 import unicode
-import ./folding { Encoding }
+import ./encodings { Encoding }
 import ./samples { encoded, gzipped, told }
 
 const pieces: List<Text> = ["z", " ", "\n", "\r", "\u{ad}", ">", "\n>", "%20", "%", "2", "0"]

@@ -1,5 +1,5 @@
 import codec
-import ./folding
+import ./encodings
 import ./samples { gzipped, jpeg, note, told }
 
 const encoded_note = "Content-Transfer-Encoding: base64\n\n{codec.base64(note)}"
@@ -181,7 +181,7 @@ test "a name that's found in a header is found in a text in the same charset, ho
   body = concat([ascii[0], written, ascii[1], written])
   found = told(text_mail("text/{kind}; charset=\"{charset}\"", body), ["{name} {name}", "Bo"])
   var expected: List<Text> = ["part-1: {name} {name}"]
-  if not folding.is_text(body) { expected.push("part-1: not_text") }
+  if not encodings.is_text(body) { expected.push("part-1: not_text") }
   expect found == expected
 }
 

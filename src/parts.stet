@@ -1,8 +1,8 @@
 // Opens a file, and the parts inside it in turn. It says which have a source's words, and which
 // couldn't be searched.
 import json { Json }
+import ./encodings
 import ./finder { Finder, Found }
-import ./folding
 import ./mails
 import ./packing { Entry, Listing, Name, Reason }
 import ./pdfs
@@ -103,7 +103,7 @@ fn Walk.open(edit self, at: Int, contents: [u8], is_html: Bool) {
   }
 
   format = format_of(contents) else {
-    if not folding.is_text(contents) { @flag(at, :not_text) }
+    if not encodings.is_text(contents) { @flag(at, :not_text) }
     return
   }
 

@@ -1,6 +1,6 @@
 // Lists a PDF's Flate streams. It reads the file from start to end and not by its cross-references,
 // so it also finds the streams that an edit has replaced.
-import ./folding
+import ./encodings
 import ./packing { Entry, Listing, cut_name }
 
 // PDF readers allow for something else before the header.
@@ -19,7 +19,7 @@ pub fn before_header(contents: [u8]) -> [u8]? {
   for at, byte in start {
     if byte is '\n' | '\r' { line = at + 1 }
     if not start[at..].starts_with("%PDF-") { continue }
-    if folding.without_byte_order_mark(start[line..at].trim()).is_empty() { return start[..at] }
+    if encodings.without_byte_order_mark(start[line..at].trim()).is_empty() { return start[..at] }
   }
 
   none

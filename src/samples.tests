@@ -1,7 +1,7 @@
 // Files of each kind, and what's found in them, for tests.
 import crc
 import gzip
-import ./folding { Encoding }
+import ./encodings { Encoding }
 import ./parts
 import ./words
 

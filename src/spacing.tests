@@ -1,3 +1,4 @@
+import ./encodings { Encoding }
 import ./samples { told }
 
 type Token = a | b | space | tag
@@ -86,8 +87,7 @@ test "a word is found just if a Word file has it with its hidden text, or withou
   texts = readings(all) + readings(shown)
   listed = Set.of(drawn.map(word => spell(word))).keys()
   expected = listed.filter(word => texts.any(text => text.contains(word)))
-  found =
-    told(samples.gzipped(samples.encoded(xml, each(folding.Encoding.utf8, :utf16_be))), listed)
+  found = told(samples.gzipped(samples.encoded(xml, each(Encoding.utf8, :utf16_be))), listed)
   expect found == if expected.is_empty() { [] } else { ["contents: {expected.join(", ")}"] }
 }
 

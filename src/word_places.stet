@@ -33,11 +33,15 @@ pub spec fn is_place(contents: [u8], word: Str, place: Int) -> Bool {
 
 // Whether the word is at `place` in the folded text of one of the file's readings.
 spec fn is_place_in(contents: [u8], word: Str, index: Int, place: Int) -> Bool {
-  folding.readings(contents) returns _
-    and folding.readings(contents).get(index) is some(reading)
-    and folding.fold(contents, reading) returns _
+  readings.of(contents) returns _
+    and readings.of(contents).get(index) is some(reading)
+    and readings.fold(contents, reading) returns _
     and folding.patterns(word, reading.folded_as()) returns _
-    and matches(folding.fold(contents, reading), folding.patterns(word, reading.folded_as()), place)
+    and matches(
+      readings.fold(contents, reading),
+      folding.patterns(word, reading.folded_as()),
+      place,
+    )
 }
 
 spec fn matches(folded: Folded, patterns: [List<u8>], place: Int) -> Bool {

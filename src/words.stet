@@ -1,11 +1,12 @@
 // Finds where a source's identifying words occur in a file: as their own bytes, or in the text that
-// folding.stet reads from it.
+// readings.stet makes of it.
 part word_places
 
 import json { Json }
 import unicode
-import ./folding { Folded }
+import ./folding
 import ./layout
+import ./readings { Folded }
 
 pub const max_offsets = 1_000
 
@@ -66,15 +67,15 @@ pub fn warnings(contents: [u8], words: [Text]) -> List<Warning> {
 fn first_places(contents: [u8], words: [Text]) -> List<List<Int>> {
   claim result.size == words.size
   claim every index, word in words {
-    has_first_places(result[index], contents, word, folding.readings(contents).size)
+    has_first_places(result[index], contents, word, readings.of(contents).size)
   }
 
   var found = words.map(word => occurrences(contents, word.bytes, at => at))
-  for done, reading in folding.readings(contents) {
+  for done, reading in readings.of(contents) {
     // Each word has its first places in the readings so far.
     invariant every i, word in words { has_first_places(found[i], contents, word, done) }
 
-    folded = folding.fold(contents, reading)
+    folded = readings.fold(contents, reading)
     for index, word in words {
       invariant every i in 0..index { has_first_places(found[i], contents, words[i], done + 1) }
       invariant every i in index..words.size {

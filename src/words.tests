@@ -1,5 +1,6 @@
 import unicode
-import ./folding { Encoding }
+import ./encodings { Encoding }
+import ./readings
 import ./samples
 
 fn offsets(contents: [u8], word: Text) -> List<Int> {
@@ -67,7 +68,7 @@ test "a letter that folds to two is one place, and a word that folds to nothing 
 
 test "a word is found once where two windows of a large file meet" {
   (written, place) = file_with("ZOË", each(Encoding.all)) else panic("each has these letters")
-  padding = folding.window_bytes - each(0..9)
+  padding = readings.window_bytes - each(0..9)
   contents = List.filled(padding, u8(0xff)) + written + List.filled(100_000, u8(0xff))
   expect offsets(contents, "Zoë") == [padding + place]
 }
@@ -106,10 +107,10 @@ expect offsets(['S', 0xe1, 'r', 'k', 'a'], "Šárka") == [0]
 expect offsets("Úimon", "Simon") == []  // The second byte of Ú is Windows-1252's š.
 
 test "a run of white space may be longer than a window" {
-  gap = " \n".repeat(folding.window_bytes + 20_000)
+  gap = " \n".repeat(readings.window_bytes + 20_000)
   (written, place) = file_with("Ann{gap}Smith. Ann Smith", each(Encoding.utf8, :utf16_be))
     else panic("each has these letters")
-  padding = folding.window_bytes - 10
+  padding = readings.window_bytes - 10
   found = offsets(List.filled(padding, u8('.')) + written, "Ann Smith")
   expect found.size == 2 and found[0] == padding + place
 }
@@ -295,17 +296,17 @@ test "layout is told from text where two windows meet" {
   (gap, is_layout) = each(("%20", true), ("\n> >", true), (" > ", false))
   (written, place) =
     file_with("Ann{gap}Smith", each(Encoding.utf8, :utf16_be)) else panic("each has these letters")
-  padding = folding.window_bytes - each(-1, 2, 4, 5, 6, 7, 9, 11)
+  padding = readings.window_bytes - each(-1, 2, 4, 5, 6, 7, 9, 11)
   found = offsets(List.filled(padding, u8('.')) + written, "Ann Smith")
   expect found == if is_layout { [padding + place] } else { [] }
 }
 
 test "a run of layout may be longer than a window, and other marks don't make one long" {
-  count = folding.window_bytes + 20_000
-  padding = ".".repeat(folding.window_bytes - 10)
+  count = readings.window_bytes + 20_000
+  padding = ".".repeat(readings.window_bytes - 10)
   gap = each("%20".repeat(count), "\n{"> ".repeat(count)}")
   expect offsets("{padding}Ann{gap}Smith", "Ann Smith") == [padding.size]
 
   marks = "{padding}{">".repeat(3 * count)}"
-  expect folding.readings(marks).all(reading => folding.fold(marks, reading).text.size < 2 * count)
+  expect readings.of(marks).all(reading => readings.fold(marks, reading).text.size < 2 * count)
 }

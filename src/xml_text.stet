@@ -2,7 +2,7 @@
 // that a stray `<` or quote can't hide the rest of a file.
 import html
 import unicode
-import ./folding { Encoding }
+import ./encodings { Encoding }
 
 pub type Document { bytes: [u8], encoding: Encoding, is_comment: Bool = false }
 
@@ -10,10 +10,10 @@ pub type Document { bytes: [u8], encoding: Encoding, is_comment: Bool = false }
 // `is_html` says that a mail has called it that.
 pub fn documents(contents: [u8], is_html: Bool = false) -> List<Document> {
   var result = List<Document>()
-  bytes = folding.without_byte_order_mark(contents)
-  if folding.marked_utf16(contents) is some(encoding) {
+  bytes = encodings.without_byte_order_mark(contents)
+  if encodings.marked_utf16(contents) is some(encoding) {
     result.push(Document { bytes, encoding })
-  } else if is_html or folding.is_text(contents) {
+  } else if is_html or encodings.is_text(contents) {
     result.push(Document { bytes, encoding: :utf8 })
     if bytes.utf8() is none { result.push(Document { bytes, encoding: :latin1 }) }
   }
@@ -24,7 +24,7 @@ pub fn documents(contents: [u8], is_html: Bool = false) -> List<Document> {
 
 fn Document.begins_with_tag(self) -> Bool {
   var at = 0
-  while folding.decode(@bytes, at, @encoding) is some((char, size)) {
+  while encodings.decode(@bytes, at, @encoding) is some((char, size)) {
     if not char.is_space() { return char == '<' }
     at += size
   }
@@ -35,7 +35,7 @@ fn Document.begins_with_tag(self) -> Bool {
 // Calls `f` with each character, those of tags included, with character references decoded.
 pub fn Document.each_char(self, f: fn(Char)) {
   var at = 0
-  while folding.decode(@bytes, at, @encoding) is some((char, size)) {
+  while encodings.decode(@bytes, at, @encoding) is some((char, size)) {
     at += size
     if char == '&' and @reference(at) is some((text, length)) {
       for decoded in text.chars { f(decoded) }

@@ -1,3 +1,4 @@
+import ./encodings { Encoding }
 import ./samples { encoded, gzipped, told }
 
 test "character references are decoded, in text and in tags" {

@@ -1,0 +1,130 @@
+// Cuts a file into windows, and reads each as folded text in every way that might show a word.
+import ./encodings { Encoding }
+import ./folding
+import ./layout { Layout }
+
+// A file may hold text in several encodings at once, as a PDF or a photo's metadata does. So it's
+// read in each, and as UTF-16 from both an even offset and an odd one.
+const alignments: List<(Encoding, Size)> = [
+  (:utf8, 0),
+  (:latin1, 0),
+  (:utf16_le, 0),
+  (:utf16_le, 1),
+  (:utf16_be, 0),
+  (:utf16_be, 1),
+]
+
+// Folded text takes many times the memory of its bytes, so a file is read a window at a time. Each
+// overlaps the next by more folded text than the longest file name has.
+pub const window_bytes = 512 << 10
+const overlap_bytes = 32 << 10
+
+// The characters that begin between two offsets of a file, taken to be in one encoding. A loose
+// reading drops layout, and even Latin-1's accents. It's made besides the strict one, so it can
+// hide no word. `layout` is as it stands at `from`.
+pub data Reading { encoding: Encoding, from: Int, to: Int, is_loose: Bool, layout: Layout }
+
+// The encoding to pass to `patterns`.
+pub fn Reading.folded_as(self) -> Encoding {
+  if @is_loose { :utf8 } else { @encoding }
+}
+
+inline fn Reading.decode(self, contents: [u8], at: Int) -> (Char, Size)? {
+  // Â, Ã and â begin most of the UTF-8 in Western text, and seldom end a name in Latin-1.
+  if @is_loose and @encoding is :latin1 and contents.get(at) is some(0xc2 | 0xc3 | 0xe2) {
+    if contents.decode_char(at) is some(decoded) { return decoded }
+  }
+
+  encodings.decode(contents, at, @encoding)
+}
+
+inline fn Reading.push(self, edit text: List<u8>, char: Char, edit state: Layout) {
+  if not @is_loose { return folding.push_folded(edit text, char, @encoding) }
+  match state.read(char) {
+    :text => folding.push_folded(edit text, char, :utf8)
+    :quote_mark => {}
+    :escaped_space => {
+      text.truncate(max(text.size - 2, 0))  // The window may have begun within it.
+      folding.push_folded(edit text, ' ', :utf8)
+    }
+  }
+}
+
+pub fn of(contents: [u8]) -> List<Reading> {
+  var result = List<Reading>()
+  for (encoding, skip) in alignments {
+    for is_loose in [false, true] {
+      if is_loose and not may_need_loose(contents, encoding) { continue }
+      var reading = Reading { encoding, from: skip, to: 0, is_loose, layout: Layout() }
+      while reading.to < contents.size {
+        // A long run of white space makes a long overlap, and the next window takes all of it.
+        (next, has_layout) = reading.moved(contents, max(reading.from + window_bytes, reading.to))
+        reading.to = end_of_overlap(contents, next)
+
+        // Except in Latin-1, a loose reading with no layout would only repeat the strict one.
+        may_differ = encoding is :latin1 or has_layout or next.moved(contents, reading.to).1
+        if not is_loose or may_differ { result.push(reading) }
+        reading = Reading { ..next, to: reading.to }
+      }
+    }
+  }
+
+  result
+}
+
+// The é of UTF-8 reads as Ã© in Latin-1, so a loose reading of "année" would have an Anna.
+fn may_need_loose(contents: [u8], encoding: Encoding) -> Bool {
+  has_marks = contents.has('>') or contents.has('%')
+  match encoding {
+    :latin1 => contents.utf8() is none
+    :utf8 => has_marks
+    :utf16_le | :utf16_be => has_marks and contents.has(0)
+  }
+}
+
+// Returns the reading from a later offset on, and whether it drops any layout before that.
+fn Reading.moved(self, contents: [u8], to: Int) -> (Reading, Bool) {
+  var at = @from, state = @layout, has_layout = false
+  while @is_loose and at < to {
+    (char, size) = @decode(contents, at) else break
+    if state.read(char) is not :text { has_layout = true }
+    at += size
+  }
+
+  (Reading { ..self, from: max(at, to), layout: state }, has_layout)
+}
+
+fn end_of_overlap(contents: [u8], next: Reading) -> Int {
+  var text = List<u8>(), at = next.from, state = next.layout
+  while text.size < overlap_bytes {
+    (char, size) = next.decode(contents, at) else return contents.size
+    next.push(edit text, char, edit state)
+    at += size
+  }
+
+  at
+}
+
+// For each byte of `text`, `places` has the offset in the file of the character that it came from.
+pub data Folded { text: List<u8>, places: List<Int> }
+
+pub fn fold(contents: [u8], reading: Reading) -> Folded {
+  claim result.places.size == result.text.size and result.places.is_sorted()
+
+  // Latin letters in UTF-16 match in both byte orders, one byte apart. Pointing at a character's
+  // low byte in each makes that one place.
+  low_byte = if reading.encoding is :utf16_be { 1 } else { 0 }
+
+  var text = List<u8>(), places = List<Int>(), at = reading.from, state = reading.layout
+  while at < reading.to {
+    invariant places.is_sorted() and every place in places { place <= at + low_byte }
+
+    (char, size) = reading.decode(contents, at) else break
+    reading.push(edit text, char, edit state)
+    places.truncate(text.size)
+    places.grow_to(text.size, at + low_byte)
+    at += size
+  }
+
+  Folded { text, places }
+}
