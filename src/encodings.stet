@@ -23,7 +23,7 @@ pub fn is_text(contents: [u8]) -> Bool {
 }
 
 // This stands for bytes that aren't a character.
-pub const replacement: Char = '\u{fffd}'
+const replacement: Char = '\u{fffd}'
 
 // The characters from 0x80 on. 0x85 stays Latin-1's line break, and isn't taken for an ellipsis.
 const windows_1252 = "€\u{81}‚ƒ„\u{85}†‡ˆ‰Š‹Œ\u{8d}Ž\u{8f}\u{90}‘’“”•–—˜™š›œ\u{9d}žŸ".char_list()

@@ -3,8 +3,7 @@
 // much for that.
 import ./automaton { Automaton, State }
 import ./charsets
-import ./encodings { Encoding }
-import ./folding
+import ./folding { Accents }
 import ./layout { Searches }
 import ./readings
 import ./spacing { Shapes }
@@ -17,29 +16,28 @@ pub type Found = List<Bool>
 // `owners` has the index of the word that each of the automaton's patterns spells.
 type Spellings { automaton: Automaton, owners: List<Int> }
 
-fn Spellings.new(words: [Text], encoding: Encoding) -> Spellings {
+fn Spellings.new(words: [Text], accents: Accents) -> Spellings {
   var patterns = List<List<u8>>(), owners = List<Int>()
   for index, word in words {
-    patterns.append(folding.patterns(word, encoding))
+    patterns.append(folding.patterns(word, accents))
     owners.grow_to(patterns.size, index)
   }
 
   Spellings { automaton: Automaton(patterns), owners }
 }
 
-// Words fold alike for every reading but the strict one of Latin-1.
 pub type Finder {
   pub readonly words: [Text],
-  unicode: Spellings,
-  latin1: Spellings,
+  without_accents: Spellings,
+  with_latin1_accents: Spellings,
   shapes: Shapes,
 }
 
 pub fn Finder.new(words: [Text]) -> Finder {
   Finder {
     words,
-    unicode: Spellings(words, :utf8),
-    latin1: Spellings(words, :latin1),
+    without_accents: Spellings(words, :drop_all),
+    with_latin1_accents: Spellings(words, :keep_latin1),
     shapes: Shapes(words),
   }
 }
@@ -53,7 +51,11 @@ pub fn Finder.find_in_bytes(self, contents: [u8]) -> Found {
 
   var found = @words.map(word => contents.contains(word))
   for reading in readings.of(contents) {
-    var endings = Endings(if reading.folded_as() is :latin1 { @latin1 } else { @unicode })
+    var endings = Endings(match reading.accents {
+      :drop_all => @without_accents
+      :keep_latin1 => @with_latin1_accents
+    })
+
     var state = automaton.start
     for byte in readings.fold(contents, reading).text { endings.step(edit state, byte) }
     endings.mark(edit found)
@@ -139,7 +141,7 @@ fn DocumentScan.mark(self, edit found: Found) {
 
 // Begins a search of text that has been decoded.
 pub fn Finder.scan(self) -> Scan {
-  Scan { endings: Endings(@unicode), searches: layout.searches(Cursor {}) }
+  Scan { endings: Endings(@without_accents), searches: layout.searches(Cursor {}) }
 }
 
 // Which of the automaton's endings a pass over folded text has come to.
@@ -175,7 +177,7 @@ pub fn Scan.push_text(edit self, text: Str) {
 
 fn Scan.push_char(edit self, char: Char) {
   @folded.clear()
-  folding.push_folded(edit @folded, char, :utf8)
+  folding.push_folded(edit @folded, char, :drop_all)
   @searches.push(char, @folded, (cursor, byte) => {
     if byte != ' ' or not cursor.follows_space { @endings.step(edit cursor.state, byte) }
     cursor.follows_space = byte == ' '

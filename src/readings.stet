@@ -1,6 +1,6 @@
 // Cuts a file into windows, and reads each as folded text in every way that might show a word.
 import ./encodings { Encoding }
-import ./folding
+import ./folding { Accents }
 import ./layout { Layout }
 
 // A file may hold text in several encodings at once, as a PDF or a photo's metadata does. So it's
@@ -19,73 +19,63 @@ const alignments: List<(Encoding, Size)> = [
 pub const window_bytes = 512 << 10
 const overlap_bytes = 32 << 10
 
-// The characters that begin between two offsets of a file, taken to be in one encoding. A loose
-// reading drops layout, and even Latin-1's accents. It's made besides the strict one, so it can
-// hide no word. `layout` is as it stands at `from`.
-pub data Reading { encoding: Encoding, from: Int, to: Int, is_loose: Bool, layout: Layout }
-
-// The encoding to pass to `patterns`.
-pub fn Reading.folded_as(self) -> Encoding {
-  if @is_loose { :utf8 } else { @encoding }
+// The characters that begin between two offsets of a file, and how they're decoded and folded.
+// `layout` is as it stands at `from`.
+pub data Reading {
+  encoding: Encoding,
+  accents: Accents,
+  drops_layout: Bool,
+  from: Int,
+  to: Int = 0,
+  layout: Layout = Layout(),
 }
 
-inline fn Reading.decode(self, contents: [u8], at: Int) -> (Char, Size)? {
-  // Â, Ã and â begin most of the UTF-8 in Western text, and seldom end a name in Latin-1.
-  if @is_loose and @encoding is :latin1 and contents.get(at) is some(0xc2 | 0xc3 | 0xe2) {
-    if contents.decode_char(at) is some(decoded) { return decoded }
-  }
-
-  encodings.decode(contents, at, @encoding)
-}
-
-inline fn Reading.push(self, edit text: List<u8>, char: Char, edit state: Layout) {
-  if not @is_loose { return folding.push_folded(edit text, char, @encoding) }
-  match state.read(char) {
-    :text => folding.push_folded(edit text, char, :utf8)
-    :quote_mark => {}
-    :escaped_space => {
-      text.truncate(max(text.size - 2, 0))  // The window may have begun within it.
-      folding.push_folded(edit text, ' ', :utf8)
-    }
-  }
-}
-
+// A reading that drops more is made besides the one that drops less, so it can hide no word.
 pub fn of(contents: [u8]) -> List<Reading> {
   var result = List<Reading>()
-  for (encoding, skip) in alignments {
-    for is_loose in [false, true] {
-      if is_loose and not may_need_loose(contents, encoding) { continue }
-      var reading = Reading { encoding, from: skip, to: 0, is_loose, layout: Layout() }
-      while reading.to < contents.size {
-        // A long run of white space makes a long overlap, and the next window takes all of it.
-        (next, has_layout) = reading.moved(contents, max(reading.from + window_bytes, reading.to))
-        reading.to = end_of_overlap(contents, next)
+  for (encoding, from) in alignments {
+    // The é of UTF-8 reads as Ã© in Latin-1, so without its accents "année" would have an Anna.
+    accents: Accents = if encoding is :latin1 { :keep_latin1 } else { :drop_all }
+    as_written = Reading { encoding, accents, drops_layout: false, from }
+    result.append(windows(contents, as_written))
 
-        // Except in Latin-1, a loose reading with no layout would only repeat the strict one.
-        may_differ = encoding is :latin1 or has_layout or next.moved(contents, reading.to).1
-        if not is_loose or may_differ { result.push(reading) }
-        reading = Reading { ..next, to: reading.to }
-      }
+    simplest = Reading { ..as_written, accents: :drop_all, drops_layout: true }
+    if encoding is :latin1 {
+      if contents.utf8() is none { result.append(windows(contents, simplest)) }
+    } else if may_have_layout(contents, encoding) {
+      // Only layout sets these apart, so a window with none would repeat the one as written.
+      result.append(windows(contents, simplest, only_with_layout: true))
     }
   }
 
   result
 }
 
-// The é of UTF-8 reads as Ã© in Latin-1, so a loose reading of "année" would have an Anna.
-fn may_need_loose(contents: [u8], encoding: Encoding) -> Bool {
-  has_marks = contents.has('>') or contents.has('%')
-  match encoding {
-    :latin1 => contents.utf8() is none
-    :utf8 => has_marks
-    :utf16_le | :utf16_be => has_marks and contents.has(0)
+fn may_have_layout(contents: [u8], encoding: Encoding) -> Bool {
+  (contents.has('>') or contents.has('%')) and (encoding is :utf8 or contents.has(0))
+}
+
+// Returns a reading like `first` for each window, from its offset to the end of the file.
+fn windows(contents: [u8], first: Reading, only_with_layout: Bool = false) -> List<Reading> {
+  var result = List<Reading>(), reading = first
+  while reading.to < contents.size {
+    // A long run of white space makes a long overlap, and the next window takes all of it.
+    (next, has_layout) = reading.moved(contents, max(reading.from + window_bytes, reading.to))
+    reading.to = end_of_overlap(contents, next)
+    if not only_with_layout or has_layout or next.moved(contents, reading.to).1 {
+      result.push(reading)
+    }
+
+    reading = Reading { ..next, to: reading.to }
   }
+
+  result
 }
 
 // Returns the reading from a later offset on, and whether it drops any layout before that.
 fn Reading.moved(self, contents: [u8], to: Int) -> (Reading, Bool) {
   var at = @from, state = @layout, has_layout = false
-  while @is_loose and at < to {
+  while @drops_layout and at < to {
     (char, size) = @decode(contents, at) else break
     if state.read(char) is not :text { has_layout = true }
     at += size
@@ -127,4 +117,28 @@ pub fn fold(contents: [u8], reading: Reading) -> Folded {
   }
 
   Folded { text, places }
+}
+
+inline fn Reading.decode(self, contents: [u8], at: Int) -> (Char, Size)? {
+  // Â, Ã and â begin most of the UTF-8 in Western text, and seldom end a name in Latin-1. Without
+  // its accent, each would add an A to the word before it.
+  if @encoding is :latin1
+      and @accents is :drop_all
+      and contents.get(at) is some(0xc2 | 0xc3 | 0xe2) {
+    if contents.decode_char(at) is some(decoded) { return decoded }
+  }
+
+  encodings.decode(contents, at, @encoding)
+}
+
+inline fn Reading.push(self, edit text: List<u8>, char: Char, edit state: Layout) {
+  if not @drops_layout { return folding.push_folded(edit text, char, @accents) }
+  match state.read(char) {
+    :text => folding.push_folded(edit text, char, @accents)
+    :quote_mark => {}
+    :escaped_space => {
+      text.truncate(max(text.size - 2, 0))  // The window may have begun within it.
+      folding.push_folded(edit text, ' ', @accents)
+    }
+  }
 }

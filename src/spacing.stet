@@ -36,7 +36,7 @@ pub fn Shapes.new(words: [Text]) -> Shapes {
   // `refusing[n][gap]` has the words that can't have that gap, `n` before their last.
   var patterns = List<List<u8>>(), owners = List<Words>(), refusing = List<[Words; 4]>()
   for index, word in words {
-    for spelling in folding.patterns(word, :utf8) {
+    for spelling in folding.patterns(word, :drop_all) {
       pattern = spelling.filter(byte => byte != ' ')
       if pattern.is_empty() { continue }
       patterns.push(pattern)

@@ -94,7 +94,7 @@ test "a word is found just if a Word file has it with its hidden text, or withou
 test "each spelling of a word has the same gaps" {
   for code in 1..0x2_0000 {
     char = Char.of(u32(code)) else continue
-    spellings = folding.patterns("x {char}\u{5b0}\u{345}\u{5b1} x", :utf8)
+    spellings = folding.patterns("x {char}\u{5b0}\u{345}\u{5b1} x", :drop_all)
     expect spellings.all(spelling => gaps_of(spelling) == gaps_of(spellings[0]))
   }
 }

@@ -36,12 +36,8 @@ spec fn is_place_in(contents: [u8], word: Str, index: Int, place: Int) -> Bool {
   readings.of(contents) returns _
     and readings.of(contents).get(index) is some(reading)
     and readings.fold(contents, reading) returns _
-    and folding.patterns(word, reading.folded_as()) returns _
-    and matches(
-      readings.fold(contents, reading),
-      folding.patterns(word, reading.folded_as()),
-      place,
-    )
+    and folding.patterns(word, reading.accents) returns _
+    and matches(readings.fold(contents, reading), folding.patterns(word, reading.accents), place)
 }
 
 spec fn matches(folded: Folded, patterns: [List<u8>], place: Int) -> Bool {

@@ -82,7 +82,7 @@ fn first_places(contents: [u8], words: [Text]) -> List<List<Int>> {
         has_first_places(found[i], contents, words[i], done)
       }
 
-      found[index] = with_matches(found[index], folded, folding.patterns(word, reading.folded_as()))
+      found[index] = with_matches(found[index], folded, folding.patterns(word, reading.accents))
     }
   }
 
