@@ -141,7 +141,7 @@ fn DocumentScan.mark(self, edit found: Found) {
 
 // Begins a search of text that has been decoded.
 pub fn Finder.scan(self) -> Scan {
-  Scan { endings: Endings(@without_accents), searches: layout.searches(Cursor {}) }
+  Scan { endings: Endings(@without_accents), searches: Searches(Cursor {}) }
 }
 
 // Which of the automaton's endings a pass over folded text has come to.
@@ -171,7 +171,7 @@ pub type Scan { endings: Endings, searches: Searches<Cursor>, folded: List<u8> =
 
 // No word is found across two texts.
 pub fn Scan.push_text(edit self, text: Str) {
-  @searches = layout.searches(Cursor {})
+  @searches = Searches(Cursor {})
   for char in text.chars { @push_char(char) }
 }
 

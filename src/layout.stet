@@ -1,6 +1,5 @@
 // Tells layout from text: the `>` marks that begin a quoted line, and a link's `%20`. A word may
-// have those characters itself, so text is searched both strictly, as it's written, and loosely,
-// without its layout.
+// have those characters itself, so text is searched both as it's written and without its layout.
 import unicode
 
 // Whether a character is white space or invisible.
@@ -10,17 +9,22 @@ pub fn is_line_break(char: Char) -> Bool {
   char is '\n'..='\r' | '\u{85}' | '\u{2028}' | '\u{2029}'
 }
 
-// An `escaped_space` is the last character of a `%20`, so the two before it weren't text after all.
-pub type Role = text | quote_mark | escaped_space
+// What a character means to a reader that drops layout. It takes `text` and skips a `quote_mark`.
+// A `%20` is only known at its end, so there the reader goes back to where it `began`, and takes a
+// space instead.
+pub type Role<Place> = text | quote_mark | escaped_space(began: Place)
 
 // How much of a `%20` the text so far ends with.
 type Escape = outside | percent | percent_2
 
-pub type Layout { begins_line: Bool = true, escape: Escape = :outside }
+// A Place is whatever a reader needs in order to go back, such as the size of its output.
+pub type Layout<Place> { begins_line: Bool = true, escape: Escape = :outside, last_percent: Place }
 
-pub fn Layout.new() -> Layout { Layout {} }
+pub fn Layout.new<Place: Plain>(start: Place) -> Layout<Place> { Layout { last_percent: start } }
 
-pub inline fn Layout.read(edit self, char: Char) -> Role {
+// `here` returns the reader's place before this character.
+pub inline fn Layout.read<Place: Plain>(edit self, char: Char, here: fn() -> Place) -> Role<Place> {
+  if char == '%' { @last_percent = here() }
   ends_escape = char == '0' and @escape is :percent_2
   @escape = match char {
     '%' => :percent
@@ -30,46 +34,50 @@ pub inline fn Layout.read(edit self, char: Char) -> Role {
 
   if @begins_line and char == '>' { return :quote_mark }
   @begins_line = is_line_break(char) or (@begins_line and is_blank(char))
-  if ends_escape { :escaped_space } else { :text }
+  if ends_escape { :escaped_space(@last_percent) } else { :text }
 }
 
-// The strict and the loose search of text that comes a character at a time. A T says how far one
-// has got. They're the same search until there's some layout.
-pub type Searches<T> { strict: T, loose: T? = none, before_escape: T, layout: Layout = Layout {} }
+// The two searches of text that comes a character at a time. Each has a Place that says how far it
+// has got. `without_layout` would only repeat `as_written` until there's some layout.
+pub type Searches<Place> { as_written: Place, without_layout: Place? = none, layout: Layout<Place> }
 
-pub fn searches<T: Plain>(start: T) -> Searches<T> {
-  Searches { strict: start, before_escape: start }
+pub fn Searches.new<Place: Plain>(start: Place) -> Searches<Place> {
+  Searches { as_written: start, layout: Layout(start) }
 }
 
 // Calls `step` with each byte of the character's folded text.
-pub inline fn Searches.push<T: Plain>(edit self, char: Char, folded: [u8], step: fn(edit T, u8)) {
-  if char == '%' { @before_escape = @loose else @strict }
-  match @layout.read(char) {
-    :text => if edit @loose is some(loose) {
-      for byte in folded { step(edit loose, byte) }
+pub inline fn Searches.push<Place: Plain>(
+  edit self,
+  char: Char,
+  folded: [u8],
+  step: fn(edit Place, u8),
+) {
+  match @layout.read(char, () => @without_layout else @as_written) {
+    :text => if edit @without_layout is some(place) {
+      for byte in folded { step(edit place, byte) }
     }
-    :quote_mark => @loose = @loose else @strict
-    :escaped_space => {
-      var loose = @before_escape
-      step(edit loose, ' ')
-      @loose = loose
+    :quote_mark => @without_layout = @without_layout else @as_written
+    :escaped_space(began) => {
+      var place = began
+      step(edit place, ' ')
+      @without_layout = place
     }
   }
 
-  for byte in folded { step(edit @strict, byte) }
+  for byte in folded { step(edit @as_written, byte) }
 }
 
 // A tag may begin a line, as `<br>` does.
-pub inline fn Searches.push_tag<T: Plain>(edit self, step: fn(edit T)) {
+pub inline fn Searches.push_tag<Place: Plain>(edit self, step: fn(edit Place)) {
   @layout.begins_line = true
-  step(edit @strict)
-  if edit @loose is some(loose) { step(edit loose) }
+  step(edit @as_written)
+  if edit @without_layout is some(place) { step(edit place) }
 }
 
-// Gives just the loose search an ASCII character that a tag stands for.
-pub inline fn Searches.push_shown<T: Plain>(edit self, byte: u8, step: fn(edit T, u8)) {
-  _ = @layout.read(Char(byte))
-  var loose = @loose else @strict
-  step(edit loose, byte)
-  @loose = loose
+// Takes an ASCII character that a tag stands for, which isn't in the text as it's written.
+pub inline fn Searches.push_shown<Place: Plain>(edit self, byte: u8, step: fn(edit Place, u8)) {
+  var place = @without_layout else @as_written
+  _ = @layout.read(Char(byte), () => place)
+  step(edit place, byte)
+  @without_layout = place
 }

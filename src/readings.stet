@@ -20,14 +20,15 @@ pub const window_bytes = 512 << 10
 const overlap_bytes = 32 << 10
 
 // The characters that begin between two offsets of a file, and how they're decoded and folded.
-// `layout` is as it stands at `from`.
+// `layout` is as it stands at `from`, and its places are sizes of the folded text. So a `%20` that
+// began before the window goes back to the window's start.
 pub data Reading {
   encoding: Encoding,
   accents: Accents,
   drops_layout: Bool,
   from: Int,
   to: Int = 0,
-  layout: Layout = Layout(),
+  layout: Layout<Size> = Layout(0),
 }
 
 // A reading that drops more is made besides the one that drops less, so it can hide no word.
@@ -77,7 +78,7 @@ fn Reading.moved(self, contents: [u8], to: Int) -> (Reading, Bool) {
   var at = @from, state = @layout, has_layout = false
   while @drops_layout and at < to {
     (char, size) = @decode(contents, at) else break
-    if state.read(char) is not :text { has_layout = true }
+    if state.read(char, () => 0) is not :text { has_layout = true }
     at += size
   }
 
@@ -131,13 +132,13 @@ inline fn Reading.decode(self, contents: [u8], at: Int) -> (Char, Size)? {
   encodings.decode(contents, at, @encoding)
 }
 
-inline fn Reading.push(self, edit text: List<u8>, char: Char, edit state: Layout) {
+inline fn Reading.push(self, edit text: List<u8>, char: Char, edit state: Layout<Size>) {
   if not @drops_layout { return folding.push_folded(edit text, char, @accents) }
-  match state.read(char) {
+  match state.read(char, () => text.size) {
     :text => folding.push_folded(edit text, char, @accents)
     :quote_mark => {}
-    :escaped_space => {
-      text.truncate(max(text.size - 2, 0))  // The window may have begun within it.
+    :escaped_space(began) => {
+      text.truncate(began)
       folding.push_folded(edit text, ' ', @accents)
     }
   }

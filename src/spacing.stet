@@ -97,7 +97,7 @@ type Cursor {
 // A pass over text.
 pub type Scan { shapes: read Shapes, searches: Searches<Cursor>, found: Words = 0 }
 
-pub fn Scan.new(shapes: Shapes) -> Scan { Scan { shapes, searches: layout.searches(Cursor {}) } }
+pub fn Scan.new(shapes: Shapes) -> Scan { Scan { shapes, searches: Searches(Cursor {}) } }
 
 pub fn Scan.push_tag(edit self) {
   @searches.push_tag(cursor => if cursor.next is :joined { cursor.next = :either })
