@@ -1,30 +1,21 @@
 // Finds which of a source's words occur in a part of their file. It finds the same ones as
 // words.stet, which also says where, but takes a pass for each word. An upload may unpack to too
 // much for that.
-import ./automaton { Automaton, State }
+//
+// Text that has been decoded goes through scans, which take it a character at a time:
+// - A TextScan finds words in plain text.
+// - A GapScan finds them across tags, each of which may stand for a space.
+// - A DocxScan has two GapScans, one of which skips the text that Microsoft Word hides.
+// - A DocumentScan gives XML or HTML to both a TextScan and a DocxScan.
+import ./automaton
 import ./charsets
-import ./folding { Accents }
-import ./layout { Searches }
+import ./document_scan { DocumentScan }
+import ./found { Found }
+import ./gap_scan { Shapes }
 import ./readings
-import ./spacing { Shapes }
-import ./word_markup
+import ./spellings { Endings, Spellings }
+import ./text_scan { TextScan }
 import ./xml_text { Document }
-
-// For each word, whether it has been found.
-pub type Found = List<Bool>
-
-// `owners` has the index of the word that each of the automaton's patterns spells.
-type Spellings { automaton: Automaton, owners: List<Int> }
-
-fn Spellings.new(words: [Text], accents: Accents) -> Spellings {
-  var patterns = List<List<u8>>(), owners = List<Int>()
-  for index, word in words {
-    patterns.append(folding.patterns(word, accents))
-    owners.grow_to(patterns.size, index)
-  }
-
-  Spellings { automaton: Automaton(patterns), owners }
-}
 
 pub type Finder {
   pub readonly words: [Text],
@@ -65,7 +56,7 @@ pub fn Finder.find_in_bytes(self, contents: [u8]) -> Found {
 }
 
 pub fn Finder.find_in_document(self, document: Document, edit found: Found) {
-  var scan = DocumentScan(self)
+  var scan = @document_scan()
   scan.push(document, edit found)
   scan.mark(edit found)
 }
@@ -81,7 +72,7 @@ pub fn Finder.find_in_charset(
   if not charsets.is_known(charset) { return false }
   if charsets.is_utf8_or_ascii(charset) { return true }  // Every part is searched as that.
 
-  var plain = @scan(), markup = DocumentScan(self), splitter = xml_text.Splitter(is_html)
+  var plain = @text_scan(), markup = @document_scan(), splitter = xml_text.Splitter(is_html)
   is_whole = charsets.each_text(charset, contents, text => {
     for char in text.chars { plain.push_char(char) }
     splitter.push(text, document => markup.push(document, edit found))
@@ -93,95 +84,6 @@ pub fn Finder.find_in_charset(
   is_whole and splitter.is_whole
 }
 
-// `whole` gets each character, those of tags included. The search across tags shares its pass,
-// since character references are slow to decode.
-type DocumentScan { shapes: read Shapes, whole: Scan, across: word_markup.Scan }
+pub fn Finder.text_scan(self) -> TextScan { TextScan(@without_accents) }
 
-fn DocumentScan.new(finder: Finder) -> DocumentScan {
-  DocumentScan {
-    shapes: finder.shapes,
-    whole: finder.scan(),
-    across: word_markup.Scan(finder.shapes),
-  }
-}
-
-// This marks what's found across the tags within a comment, which gets a search of its own.
-fn DocumentScan.push(edit self, document: Document, edit found: Found) {
-  var at = 0
-  while document.piece_at(at) is some((piece, end)) {
-    match piece {
-      :text(text) => text.each_char(char => {
-        @whole.push_char(char)
-        @across.push_char(char, @whole.folded)
-      })
-      :tag(tag) => {
-        tag.each_char(char => @whole.push_char(char))
-        @across.push_tag(tag)
-      }
-      :comment(opening, inner, closing) => {
-        opening.each_char(char => @whole.push_char(char))
-        @across.push_tag(opening)
-        outer = replace(edit @across, word_markup.Scan(@shapes))
-
-        // allow(may-not-terminate): a comment has no comments in it.
-        @push(inner, edit found)
-        replace(edit @across, outer).mark(edit found)
-        closing.each_char(char => @whole.push_char(char))
-      }
-    }
-
-    at = end
-  }
-}
-
-fn DocumentScan.mark(self, edit found: Found) {
-  @whole.mark(edit found)
-  @across.mark(edit found)
-}
-
-// Begins a search of text that has been decoded.
-pub fn Finder.scan(self) -> Scan {
-  Scan { endings: Endings(@without_accents), searches: Searches(Cursor {}) }
-}
-
-// Which of the automaton's endings a pass over folded text has come to.
-type Endings { spellings: read Spellings, reached: List<Bool> }
-
-fn Endings.new(spellings: Spellings) -> Endings {
-  Endings { spellings, reached: List.filled(spellings.automaton.endings.size, false) }
-}
-
-inline fn Endings.step(edit self, edit state: State, byte: u8) {
-  state = @spellings.automaton.step(state, byte)
-  @reached[@spellings.automaton.ending(state)] = true
-}
-
-fn Endings.mark(self, edit found: Found) {
-  for at, patterns in @spellings.automaton.endings {
-    if not @reached[at] { continue }
-    for pattern in patterns { found[@spellings.owners[pattern]] = true }
-  }
-}
-
-// How far a search has got.
-type Cursor { state: State = automaton.start, follows_space: Bool = false }
-
-// A pass over text. `folded` has the last character's folded text, which other searches reuse.
-pub type Scan { endings: Endings, searches: Searches<Cursor>, folded: List<u8> = [] }
-
-// No word is found across two texts.
-pub fn Scan.push_text(edit self, text: Str) {
-  @searches = Searches(Cursor {})
-  for char in text.chars { @push_char(char) }
-}
-
-fn Scan.push_char(edit self, char: Char) {
-  @folded.clear()
-  folding.push_folded(edit @folded, char, :drop_all)
-  @searches.push(char, @folded, (cursor, byte) => {
-    if byte != ' ' or not cursor.follows_space { @endings.step(edit cursor.state, byte) }
-    cursor.follows_space = byte == ' '
-  })
-}
-
-pub fn Scan.mark(self, edit found: Found) { @endings.mark(edit found) }
+fn Finder.document_scan(self) -> DocumentScan { DocumentScan(@without_accents, @shapes) }

@@ -2,7 +2,8 @@
 // couldn't be searched.
 import json { Json }
 import ./encodings
-import ./finder { Finder, Found }
+import ./finder { Finder }
+import ./found { Found }
 import ./mails
 import ./packing { Entry, Listing, Name, Reason }
 import ./pdfs
@@ -116,7 +117,7 @@ fn Walk.open(edit self, at: Int, contents: [u8], is_html: Bool) {
     :zip => zips.list(contents, max_entries)
     :gzip => Listing { entries: [Entry { name: "contents", packing: :gzip, packed: contents }] }
     :mail => {
-      var scan = @finder.scan()
+      var scan = @finder.text_scan()
       listed = mails.list(contents, max_entries, header => scan.push_text(header))
       scan.mark(edit @parts[at].found)
       listed

@@ -2,8 +2,8 @@
 // both for each tag could take minutes. So it finds a word's other characters first, and then
 // compares the gaps between them, for all of the words at once.
 import ./automaton { Automaton, State }
-import ./finder { Found }
 import ./folding
+import ./found { Found }
 import ./layout { Searches }
 
 // A bit for each word, with the first in the lowest. An upload has 51 at most.
@@ -87,39 +87,40 @@ inline fn begins_char(byte: u8) -> Bool { byte is not 0x80..=0xbf }
 
 // How far a search has got. `groups` is a ring, with the group that ends at each of the last
 // characters, and `latest` is the place of the last. `next` is the gap since that one.
-type Cursor {
+type GapCursor {
   state: State = automaton.start,
   groups: [Group; max_gaps] = [0; max_gaps],
   latest: u8 = 0,
   next: Gap = :joined,
 }
 
-// A pass over text.
-pub type Scan { shapes: read Shapes, searches: Searches<Cursor>, found: Words = 0 }
+pub type GapScan { shapes: read Shapes, searches: Searches<GapCursor>, found: Words = 0 }
 
-pub fn Scan.new(shapes: Shapes) -> Scan { Scan { shapes, searches: Searches(Cursor {}) } }
+pub fn GapScan.new(shapes: Shapes) -> GapScan {
+  GapScan { shapes, searches: Searches(GapCursor {}) }
+}
 
-pub fn Scan.push_tag(edit self) {
+pub fn GapScan.push_tag(edit self) {
   @searches.push_tag(cursor => if cursor.next is :joined { cursor.next = :either })
 }
 
-pub inline fn Scan.push_char(edit self, char: Char, folded: [u8]) {
+pub inline fn GapScan.push_char(edit self, char: Char, folded: [u8]) {
   @searches.push(char, folded, (cursor, byte) => @shapes.step(edit cursor, byte, edit @found))
 }
 
-// Word has a tag for a hyphen. Call this as well as `push_tag`.
-pub fn Scan.push_hyphen(edit self) {
+// Microsoft Word has a tag for a hyphen. Call this as well as `push_tag`.
+pub fn GapScan.push_hyphen(edit self) {
   @searches.push_shown('-', (cursor, byte) => @shapes.step(edit cursor, byte, edit @found))
 }
 
-pub fn Scan.mark(self, edit found: Found) {
+pub fn GapScan.mark(self, edit found: Found) {
   if @found == 0 { return }
   for index in 0..found.size {
     if ((@found >> index) & 1) == 1 { found[index] = true }
   }
 }
 
-inline fn Shapes.step(self, edit cursor: Cursor, byte: u8, edit found: Words) {
+inline fn Shapes.step(self, edit cursor: GapCursor, byte: u8, edit found: Words) {
   if byte == ' ' {
     cursor.next = :spaced
     return

@@ -1,6 +1,7 @@
-// Finds words across a document's tags, both in all of its text and in the text that Word shows.
-import ./finder { Found }
-import ./spacing { Shapes }
+// Finds words across a document's tags, both in all of its text and in just the text that Microsoft
+// Word shows.
+import ./found { Found }
+import ./gap_scan { GapScan, Shapes }
 import ./xml_text { Document }
 
 // These hold field codes, tracked deletions and reading aids, which may lie within a name.
@@ -8,15 +9,15 @@ const hidden_elements: List<Text> = ["w:instrText", "w:delInstrText", "w:delText
 
 // `shown` would only repeat `all` until something is hidden. `depth` counts the open elements that
 // hide their text.
-pub type Scan { all: spacing.Scan, shown: spacing.Scan? = none, depth: Size = 0 }
+pub type DocxScan { all: GapScan, shown: GapScan? = none, depth: Size = 0 }
 
-pub fn Scan.new(shapes: Shapes) -> Scan { Scan { all: spacing.Scan(shapes) } }
+pub fn DocxScan.new(shapes: Shapes) -> DocxScan { DocxScan { all: GapScan(shapes) } }
 
-pub inline fn Scan.push_char(edit self, char: Char, folded: [u8]) {
+pub inline fn DocxScan.push_char(edit self, char: Char, folded: [u8]) {
   @each(scan => scan.push_char(char, folded))
 }
 
-pub fn Scan.push_tag(edit self, tag: Document) {
+pub fn DocxScan.push_tag(edit self, tag: Document) {
   if tag.begins("w:noBreakHyphen") { @each(scan => scan.push_hyphen()) }
   @each(scan => scan.push_tag())
 
@@ -28,12 +29,12 @@ pub fn Scan.push_tag(edit self, tag: Document) {
   }
 }
 
-pub fn Scan.mark(self, edit found: Found) {
+pub fn DocxScan.mark(self, edit found: Found) {
   @all.mark(edit found)
   if @shown is some(shown) { shown.mark(edit found) }
 }
 
-inline fn Scan.each(edit self, f: fn(edit spacing.Scan)) {
+inline fn DocxScan.each(edit self, f: fn(edit GapScan)) {
   f(edit @all)
   if @depth == 0 and edit @shown is some(shown) { f(edit shown) }
 }

@@ -30,7 +30,7 @@ fn spell(word: Word) -> Text {
 test "a word is found just if some reading of the tags has it" (tokens: Tokens, drawn: [Word; 6]) {
   listed = drawn.map(word => spell(word))
   shapes = Shapes(listed)
-  var scan = Scan(shapes), found = List.filled(listed.size, false)
+  var scan = GapScan(shapes), found = List.filled(listed.size, false)
   for token in tokens {
     if token is :tag {
       scan.push_tag()
