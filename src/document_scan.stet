@@ -1,5 +1,6 @@
 // Finds words in XML or HTML, with its character references decoded.
 import ./docx_scan { DocxScan }
+import ./folding { FoldedChar }
 import ./found { Found }
 import ./gap_scan { Shapes }
 import ./spellings { Spellings }
@@ -7,8 +8,13 @@ import ./text_scan { TextScan }
 import ./xml_text { Document }
 
 // `whole` gets each character, those of tags included. The search across tags shares its pass,
-// since character references are slow to decode.
-pub type DocumentScan { shapes: read Shapes, whole: TextScan, across_tags: DocxScan }
+// since character references are slow to decode. So each character is folded once, into `folded`.
+pub type DocumentScan {
+  shapes: read Shapes,
+  whole: TextScan,
+  across_tags: DocxScan,
+  folded: FoldedChar = FoldedChar(),
+}
 
 pub fn DocumentScan.new(spellings: Spellings, shapes: Shapes) -> DocumentScan {
   DocumentScan { shapes, whole: TextScan(spellings), across_tags: DocxScan(shapes) }
@@ -20,27 +26,36 @@ pub fn DocumentScan.push(edit self, document: Document, edit found: Found) {
   while document.piece_at(at) is some((piece, end)) {
     match piece {
       :text(text) => text.each_char(char => {
-        @whole.push_char(char)
-        @across_tags.push_char(char, @whole.folded)
+        @folded.set(char)
+        @whole.push_char(@folded)
+        @across_tags.push_char(@folded)
       })
       :tag(tag) => {
-        tag.each_char(char => @whole.push_char(char))
+        @push_markup(tag)
         @across_tags.push_tag(tag)
       }
       :comment(opening, inner, closing) => {
-        opening.each_char(char => @whole.push_char(char))
+        @push_markup(opening)
         @across_tags.push_tag(opening)
         outer = replace(edit @across_tags, DocxScan(@shapes))
 
         // allow(may-not-terminate): a comment has no comments in it.
         @push(inner, edit found)
         replace(edit @across_tags, outer).mark(edit found)
-        closing.each_char(char => @whole.push_char(char))
+        @push_markup(closing)
       }
     }
 
     at = end
   }
+}
+
+// Only `whole` gets the characters of a tag, or of a comment's brackets.
+fn DocumentScan.push_markup(edit self, markup: Document) {
+  markup.each_char(char => {
+    @folded.set(char)
+    @whole.push_char(@folded)
+  })
 }
 
 pub fn DocumentScan.mark(self, edit found: Found) {

@@ -1,5 +1,6 @@
 // Finds words across a document's tags, both in all of its text and in just the text that Microsoft
 // Word shows.
+import ./folding { FoldedChar }
 import ./found { Found }
 import ./gap_scan { GapScan, Shapes }
 import ./xml_text { Document }
@@ -13,8 +14,8 @@ pub type DocxScan { all: GapScan, shown: GapScan? = none, depth: Size = 0 }
 
 pub fn DocxScan.new(shapes: Shapes) -> DocxScan { DocxScan { all: GapScan(shapes) } }
 
-pub inline fn DocxScan.push_char(edit self, char: Char, folded: [u8]) {
-  @each(scan => scan.push_char(char, folded))
+pub inline fn DocxScan.push_char(edit self, char: FoldedChar) {
+  @each(scan => scan.push_char(char))
 }
 
 pub fn DocxScan.push_tag(edit self, tag: Document) {

@@ -74,7 +74,7 @@ pub fn Finder.find_in_charset(
 
   var plain = @text_scan(), markup = @document_scan(), splitter = xml_text.Splitter(is_html)
   is_whole = charsets.each_text(charset, contents, text => {
-    for char in text.chars { plain.push_char(char) }
+    plain.push_text(text)
     splitter.push(text, document => markup.push(document, edit found))
   })
 

@@ -21,6 +21,18 @@ pub fn patterns(word: Str, accents: Accents) -> List<List<u8>> {
   result
 }
 
+// A character and its folded text, without its accents. One is set again and again, so that its
+// memory is reused.
+pub type FoldedChar { pub readonly written: Char, pub readonly bytes: List<u8> }
+
+pub fn FoldedChar.new() -> FoldedChar { FoldedChar { written: ' ', bytes: [' '] } }
+
+pub inline fn FoldedChar.set(edit self, char: Char) {
+  @written = char
+  @bytes.clear()
+  push_folded(edit @bytes, char, :drop_all)
+}
+
 pub inline fn push_folded(edit text: List<u8>, char: Char, accents: Accents) {
   code = Int(char)
   if ' ' < char < '\u{80}' {

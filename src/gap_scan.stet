@@ -2,7 +2,7 @@
 // both for each tag could take minutes. So it finds a word's other characters first, and then
 // compares the gaps between them, for all of the words at once.
 import ./automaton { Automaton, State }
-import ./folding
+import ./folding { FoldedChar }
 import ./found { Found }
 import ./layout { Searches }
 
@@ -104,8 +104,8 @@ pub fn GapScan.push_tag(edit self) {
   @searches.push_tag(cursor => if cursor.next is :joined { cursor.next = :either })
 }
 
-pub inline fn GapScan.push_char(edit self, char: Char, folded: [u8]) {
-  @searches.push(char, folded, (cursor, byte) => @shapes.step(edit cursor, byte, edit @found))
+pub inline fn GapScan.push_char(edit self, char: FoldedChar) {
+  @searches.push(char, (cursor, byte) => @shapes.step(edit cursor, byte, edit @found))
 }
 
 // Microsoft Word has a tag for a hyphen. Call this as well as `push_tag`.

@@ -30,12 +30,13 @@ fn spell(word: Word) -> Text {
 test "a word is found just if some reading of the tags has it" (tokens: Tokens, drawn: [Word; 6]) {
   listed = drawn.map(word => spell(word))
   shapes = Shapes(listed)
-  var scan = GapScan(shapes), found = List.filled(listed.size, false)
+  var scan = GapScan(shapes), found = List.filled(listed.size, false), folded = FoldedChar()
   for token in tokens {
     if token is :tag {
       scan.push_tag()
     } else {
-      scan.push_char(['Я', 'b', '\n'][Int(token)], ["я", "b", " "][Int(token)])
+      folded.set(['Я', 'b', '\n'][Int(token)])
+      scan.push_char(folded)
     }
   }
 

@@ -1,6 +1,7 @@
 // Tells layout from text: the `>` marks that begin a quoted line, and a link's `%20`. A word may
 // have those characters itself, so text is searched both as it's written and without its layout.
 import unicode
+import ./folding { FoldedChar }
 
 // Whether a character is white space or invisible.
 pub fn is_blank(char: Char) -> Bool { char.is_space() or unicode.is_default_ignorable(char) }
@@ -46,15 +47,10 @@ pub fn Searches.new<Place: Plain>(start: Place) -> Searches<Place> {
 }
 
 // Calls `step` with each byte of the character's folded text.
-pub inline fn Searches.push<Place: Plain>(
-  edit self,
-  char: Char,
-  folded: [u8],
-  step: fn(edit Place, u8),
-) {
-  match @layout.read(char, () => @without_layout else @as_written) {
+pub inline fn Searches.push<Place: Plain>(edit self, char: FoldedChar, step: fn(edit Place, u8)) {
+  match @layout.read(char.written, () => @without_layout else @as_written) {
     :text => if edit @without_layout is some(place) {
-      for byte in folded { step(edit place, byte) }
+      for byte in char.bytes { step(edit place, byte) }
     }
     :quote_mark => @without_layout = @without_layout else @as_written
     :escaped_space(began) => {
@@ -64,7 +60,7 @@ pub inline fn Searches.push<Place: Plain>(
     }
   }
 
-  for byte in folded { step(edit @as_written, byte) }
+  for byte in char.bytes { step(edit @as_written, byte) }
 }
 
 // A tag may begin a line, as `<br>` does.

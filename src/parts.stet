@@ -118,7 +118,11 @@ fn Walk.open(edit self, at: Int, contents: [u8], is_html: Bool) {
     :gzip => Listing { entries: [Entry { name: "contents", packing: :gzip, packed: contents }] }
     :mail => {
       var scan = @finder.text_scan()
-      listed = mails.list(contents, max_entries, header => scan.push_text(header))
+      listed = mails.list(contents, max_entries, header => {
+        scan.start_text()
+        scan.push_text(header)
+      })
+
       scan.mark(edit @parts[at].found)
       listed
     }
