@@ -1,6 +1,7 @@
 // Lists a mail's bodies and attachments, and decodes its headers.
 import extra/mime
-import ./packing { Entry, Listing, Packing, cut_name }
+import ./packing { Entry, Packing, Reason, cut_name }
+import ./zips
 
 // A mailbox has a line that begins like this before each of its mails.
 const envelope = "From "
@@ -32,17 +33,25 @@ fn field_name(line: [u8]) -> [u8]? {
   if size > 0 and line[size..].trim_start().starts_with(":") { line[..size] } else { none }
 }
 
+// A body or an attachment, and how the mail says that its text is to be read.
+pub data Body { entry: Entry, charset: Text?, is_html: Bool }
+
+// `flaw` is the mail's own, and the bodies are those that were found despite it.
+pub data Mail { bodies: List<Body> = [], flaw: Reason? = none }
+
+fn Mail.flag(edit self, reason: Reason) { @flaw = packing.first_reason(@flaw, reason) }
+
 const chunk_bytes = 64 << 10
 
 // Calls `search` with the decoded text of each header, those of the parts included.
-pub fn list(contents: [u8], max_entries: Int, search: fn(Str)) -> Listing {
-  var listing = Listing {}, reader = mime.Reader.new(mime.Limits {})
+pub fn list(contents: [u8], max_bodies: Int, search: fn(Str)) -> Mail {
+  var mail = Mail {}, reader = mime.Reader.new(mime.Limits {})
 
   // The reader has come to `at`. What lies between `taken` and that is in no header or part yet.
   var pushed = 0, at = 0, taken = 0
-  while listing.entries.size < max_entries {
+  while mail.bodies.size < max_bodies {
     next = reader.next() catch problem {
-      listing.flag(if problem is :too_deep | :header_too_long { :limit } else { :unreadable })
+      mail.flag(if problem is :too_deep | :header_too_long { :limit } else { :unreadable })
       continue
     }
 
@@ -58,29 +67,30 @@ pub fn list(contents: [u8], max_entries: Int, search: fn(Str)) -> Listing {
     size = reader.event_bytes().size
     match event {
       :headers => {
-        if has_encoded_part(contents[taken..at]) { listing.flag(:unreadable) }
+        if has_encoded_part(contents[taken..at]) { mail.flag(:unreadable) }
         headers = reader.headers()
-        if not decode(headers, search) { listing.flag(:unreadable) }
+        if not decode(headers, search) { mail.flag(:unreadable) }
 
         // Only a body is decoded, and a multipart has none.
         if reader.is_multipart() and headers.transfer_encoding() is :base64 | :quoted_printable {
-          listing.flag(:unreadable)
+          mail.flag(:unreadable)
         }
 
         taken = at + size
       }
       :body_end => {
         headers = reader.headers()
-        name = file_name(headers) else "part-{listing.entries.size + 1}"
-        entry = Entry {
-          name: cut_name(name),
-          packing: packing_of(headers),
-          packed: contents[taken..at],
+        name = file_name(headers) else "part-{mail.bodies.size + 1}"
+        mail.bodies.push(Body {
+          entry: Entry {
+            name: cut_name(name),
+            packing: packing_of(headers),
+            packed: contents[taken..at],
+          },
           charset: charset_of(headers),
           is_html: headers.content_type() == "text/html",
-        }
+        })
 
-        listing.entries.push(entry)
         taken = at
       }
       :body | :other => {}
@@ -89,13 +99,13 @@ pub fn list(contents: [u8], max_entries: Int, search: fn(Str)) -> Listing {
     at += size
   }
 
-  if listing.entries.size == max_entries { return listing }
+  if mail.bodies.size == max_bodies { return mail }
   is_mailbox = contents.starts_with(envelope) and contents.contains("\n{envelope}")
   if reader.is_truncated() or is_mailbox or has_encoded_part(contents[taken..]) {
-    listing.flag(:unreadable)
+    mail.flag(:unreadable)
   }
 
-  listing
+  mail
 }
 
 // Mail programs skip what's before the first boundary or after the last, but a reporter can read
@@ -110,9 +120,12 @@ const plain_encodings: List<Text> = ["7bit", "8bit", "binary"]
 
 // Whether a body has the headers of a part that no boundary led to, as when its mail's Content-Type
 // was trimmed away. After a boundary, even a type counts, since it may be HTML or name a charset.
-pub fn has_lost_part(body: [u8]) -> Bool {
+pub fn Body.has_lost_part(self, decoded: [u8]) -> Bool {
+  // An attached mail or ZIP has parts of its own, and a broken multipart is unreadable already.
+  if @entry.packing is :unknown or zips.is_zip(decoded) or is_mail(decoded) { return false }
+
   var follows_boundary = false
-  for line in body.split('\n') {
+  for line in decoded.split('\n') {
     if line.starts_with("--") { follows_boundary = true }
     if line.trim().is_empty() { follows_boundary = false }
     name = field_name(line) else continue

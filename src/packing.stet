@@ -30,21 +30,8 @@ pub type Name = Text where it.size <= max_name_bytes
 pub fn cut_name(full: Str) -> Name { full.first_bytes(max_name_bytes) }
 
 // `packed` borrows from the container, and no two of its entries share a byte of it. So an upload's
-// limits bound the bytes that are read, as well as those that are unpacked. Only a mail says
-// how its texts are to be read.
-pub data Entry {
-  name: Name,
-  packing: Packing,
-  packed: [u8],
-  checksum: u32? = none,
-  charset: Text? = none,
-  is_html: Bool = false,
-}
-
-// `flaw` is the container's own, and the entries are those that were found despite it.
-pub data Listing { entries: List<Entry> = [], flaw: Reason? = none }
-
-pub fn Listing.flag(edit self, reason: Reason) { @flaw = first_reason(@flaw, reason) }
+// limits bound the bytes that are read, as well as those that are unpacked.
+pub data Entry { name: Name, packing: Packing, packed: [u8], checksum: u32? = none }
 
 // `bytes` has what came before any damage, or before the limit.
 pub data Unpacked { bytes: List<u8> = [], flaw: Reason? = none, is_cut: Bool = false }

@@ -5,7 +5,7 @@ import ./encodings
 import ./finder { Finder }
 import ./found { Found }
 import ./mails
-import ./packing { Entry, Listing, Name, Reason }
+import ./packing { Entry, Name, Reason, Unpacked }
 import ./pdfs
 import ./words { Warning }
 import ./xml_text
@@ -14,6 +14,9 @@ import ./zips
 const max_levels = 4
 const max_parts = 1_000
 const max_unpacked_bytes = 64 << 20
+
+// Listing one entry more than can be opened shows that there are too many.
+const max_entries = max_parts + 1
 
 // A `part` has the names that lead to it, outermost first. The file itself has none.
 pub data Inside is Json { part: List<Text>, words: List<Text> }
@@ -70,7 +73,7 @@ pub fn inspect(
   finder = Finder(searched)
   file = Part { container: none, name: "", found: searched.map(_ => false) }
   var walk = Walk { finder, parts: [file], bytes_left: max_bytes }
-  walk.open(0, contents, is_html: false)
+  walk.open(0, contents)
   for index, word in searched {
     if warnings.any(warning => warning.word == word) { walk.parts[0].found[index] = false }
   }
@@ -82,8 +85,10 @@ pub fn inspect(
 // says that a part didn't fit in `bytes_left`.
 type Walk { finder: read Finder, parts: List<Part>, bytes_left: Size, has_run_out: Bool = false }
 
-fn Walk.flag(edit self, at: Int, reason: Reason) {
-  @parts[at].reason = packing.first_reason(@parts[at].reason, reason)
+fn Walk.flag(edit self, at: Int, flaw: Reason?) {
+  if flaw is some(reason) {
+    @parts[at].reason = packing.first_reason(@parts[at].reason, reason)
+  }
 }
 
 pub type Format = zip | gzip | mail | pdf
@@ -96,7 +101,7 @@ pub fn format_of(contents: [u8]) -> Format? {
   none
 }
 
-fn Walk.open(edit self, at: Int, contents: [u8], is_html: Bool) {
+fn Walk.open(edit self, at: Int, contents: [u8], is_html: Bool = false) {
   claim @parts.size <= max(old @parts.size, 1 + 1_000)
 
   for document in xml_text.documents(contents, is_html) {
@@ -111,35 +116,24 @@ fn Walk.open(edit self, at: Int, contents: [u8], is_html: Bool) {
   if format is :pdf { @flag(at, :pdf) }
   if path_to(@parts, at).size == max_levels or @has_run_out { return @flag(at, :limit) }
 
-  // One entry more than can be opened shows that there are too many.
-  max_entries = max_parts + 1
-  listing = match format {
-    :zip => zips.list(contents, max_entries)
-    :gzip => Listing { entries: [Entry { name: "contents", packing: :gzip, packed: contents }] }
-    :mail => {
-      var scan = @finder.text_scan()
-      listed = mails.list(contents, max_entries, header => {
-        scan.start_text()
-        scan.push_text(header)
-      })
-
-      scan.mark(edit @parts[at].found)
-      listed
-    }
-    :pdf => pdfs.list(contents, max_entries)
-  }
-
-  if listing.flaw is some(reason) { @flag(at, reason) }
-  for entry in listing.entries {
-    if @parts.size > max_parts or @has_run_out { return @flag(at, :limit) }
-
-    // allow(may-not-terminate): it stops at `max_levels`.
-    @open_entry(at, format, entry)
+  // allow(may-not-terminate): it stops at `max_levels`.
+  match format {
+    :zip => @open_zip(at, contents)
+    :gzip => @open_gzip(at, contents)
+    :mail => @open_mail(at, contents)
+    :pdf => @open_pdf(at, contents)
   }
 }
 
-fn Walk.open_entry(edit self, container: Int, format: Format, entry: Entry) {
-  claim @parts.size <= max(old @parts.size + 1, 1 + 1_000)
+// Unpacks an entry as a new part, and searches its bytes. Returns the part's index and those bytes,
+// or none if a limit has been reached.
+fn Walk.add_part(edit self, container: Int, entry: Entry) -> (Int, Unpacked)? {
+  claim @parts.size <= max(old @parts.size, 1 + 1_000)
+
+  if @parts.size > max_parts or @has_run_out {
+    @flag(container, :limit)
+    return none
+  }
 
   unpacked = entry.unpack(@bytes_left)
   @bytes_left -= unpacked.bytes.size
@@ -148,27 +142,62 @@ fn Walk.open_entry(edit self, container: Int, format: Format, entry: Entry) {
     @flag(container, :limit)
   }
 
-  at = @parts.size
   @parts.push(Part { container, name: entry.name, found: @finder.find_in_bytes(unpacked.bytes) })
-  if format is :pdf { return }  // Its streams are only searched as bytes.
+  (@parts.size - 1, unpacked)
+}
 
-  // A gzip has nothing but its part, so damage to that is its own.
-  if unpacked.flaw is some(reason) {
-    @flag(if format is :gzip { container } else { at }, reason)
+fn Walk.open_zip(edit self, container: Int, contents: [u8]) {
+  claim @parts.size <= max(old @parts.size, 1 + 1_000)
+
+  listing = zips.list(contents, max_entries)
+  @flag(container, listing.flaw)
+  for entry in listing.entries {
+    (at, unpacked) = @add_part(container, entry) else return
+    @flag(at, unpacked.flaw)
+    @open(at, unpacked.bytes)
   }
+}
 
-  // An attached mail or ZIP has parts of its own, and a broken multipart has been flagged already.
-  may_hide_parts =
-    entry.packing is not :unknown and format_of(unpacked.bytes) is not some(:mail | :zip)
-  if format is :mail and may_hide_parts and mails.has_lost_part(unpacked.bytes) {
-    @flag(container, :unreadable)
+// A gzip has nothing but its part, so damage to that is its own.
+fn Walk.open_gzip(edit self, container: Int, contents: [u8]) {
+  claim @parts.size <= max(old @parts.size, 1 + 1_000)
+
+  entry = Entry { name: "contents", packing: :gzip, packed: contents }
+  (at, unpacked) = @add_part(container, entry) else return
+  @flag(container, unpacked.flaw)
+  @open(at, unpacked.bytes)
+}
+
+// Its streams are only searched as bytes, and their damage isn't reported.
+fn Walk.open_pdf(edit self, container: Int, contents: [u8]) {
+  claim @parts.size <= max(old @parts.size, 1 + 1_000)
+
+  for entry in pdfs.list(contents, max_entries) {
+    if @add_part(container, entry) is none { return }
   }
+}
 
-  if entry.charset is some(charset) {
-    is_decoded =
-      @finder.find_in_charset(unpacked.bytes, charset, entry.is_html, edit @parts[at].found)
-    if not is_decoded { @flag(at, :unreadable) }
+fn Walk.open_mail(edit self, container: Int, contents: [u8]) {
+  claim @parts.size <= max(old @parts.size, 1 + 1_000)
+
+  var headers = @finder.text_scan()
+  mail = mails.list(contents, max_entries, header => {
+    headers.start_text()
+    headers.push_text(header)
+  })
+
+  headers.mark(edit @parts[container].found)
+  @flag(container, mail.flaw)
+  for body in mail.bodies {
+    (at, unpacked) = @add_part(container, body.entry) else return
+    @flag(at, unpacked.flaw)
+    if body.has_lost_part(unpacked.bytes) { @flag(container, :unreadable) }
+    if body.charset is some(charset) {
+      is_decoded =
+        @finder.find_in_charset(unpacked.bytes, charset, body.is_html, edit @parts[at].found)
+      if not is_decoded { @flag(at, :unreadable) }
+    }
+
+    @open(at, unpacked.bytes, body.is_html)
   }
-
-  @open(at, unpacked.bytes, entry.is_html)
 }

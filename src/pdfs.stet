@@ -1,7 +1,7 @@
 // Lists a PDF's Flate streams. It reads the file from start to end and not by its cross-references,
 // so it also finds the streams that an edit has replaced.
 import ./encodings
-import ./packing { Entry, Listing, cut_name }
+import ./packing { Entry, cut_name }
 
 // PDF readers allow for something else before the header.
 const max_header_offset = 1_024
@@ -25,11 +25,11 @@ pub fn before_header(contents: [u8]) -> [u8]? {
   none
 }
 
-pub fn list(contents: [u8], max_entries: Int) -> Listing {
+pub fn list(contents: [u8], max_entries: Int) -> List<Entry> {
   claim never panics
 
-  var listing = Listing {}, rest = contents, count = 0
-  while listing.entries.size < max_entries {
+  var entries = List<Entry>(), rest = contents, count = 0
+  while entries.size < max_entries {
     invariant count + rest.size <= contents.size
 
     (dictionary, after) = next_stream(rest) else break
@@ -37,11 +37,11 @@ pub fn list(contents: [u8], max_entries: Int) -> Listing {
     rest = after[packed.size..]
     count += 1
     if is_zlib(packed) {
-      listing.entries.push(Entry { name: cut_name("stream-{count}"), packing: :zlib, packed })
+      entries.push(Entry { name: cut_name("stream-{count}"), packing: :zlib, packed })
     }
   }
 
-  listing
+  entries
 }
 
 // Returns what comes before the next stream, which ends in its dictionary, and the rest from its

@@ -1,5 +1,5 @@
 // Lists a ZIP's entries, in the order in which they're stored.
-import ./packing { Entry, Listing, Name, Packing, cut_name }
+import ./packing { Entry, Name, Packing, Reason, cut_name }
 
 const local_mark = "PK\u{3}\u{4}"
 const descriptor_mark = "PK\u{7}\u{8}"
@@ -14,6 +14,9 @@ const max_descriptor_size = 24
 pub fn is_zip(contents: [u8]) -> Bool {
   contents.starts_with(local_mark) or contents.starts_with(end_mark)
 }
+
+// `flaw` is the ZIP's own, and the entries are those that were found despite it.
+pub data Listing { entries: List<Entry> = [], flaw: Reason? = none }
 
 pub fn list(contents: [u8], max_entries: Int) -> Listing {
   claim never panics
@@ -60,7 +63,7 @@ pub fn has_entry(contents: [u8], names: [Str]) -> Bool {
 fn add_unlisted(edit listing: Listing, bytes: [u8], max_entries: Int) {
   from bytes
 
-  if bytes.any(byte => byte != 0) { listing.flag(:unreadable) }
+  if bytes.any(byte => byte != 0) { listing.flaw = :unreadable }
 
   var rest = bytes
   while listing.entries.size < max_entries {
