@@ -1,5 +1,7 @@
-// Lists a mail's bodies and attachments, and decodes its headers.
+// Lists a mail's bodies and attachments, decodes its headers, and judges whether anything in it may
+// have been missed.
 import extra/mime
+import ./mail_reader { MailReader }
 import ./packing { Entry, Packing, Reason, cut_name }
 import ./zips
 
@@ -36,76 +38,62 @@ fn field_name(line: [u8]) -> [u8]? {
 // A body or an attachment, and how the mail says that its text is to be read.
 pub data Body { entry: Entry, charset: Text?, is_html: Bool }
 
+// `number` counts the mail's bodies from 1.
+fn Body.new(headers: mime.Headers, packed: [u8], number: Int) -> Body {
+  from packed
+
+  name = cut_name(file_name(headers) else "part-{number}")
+  Body {
+    entry: Entry { name, packing: packing_of(headers), packed },
+    charset: charset_of(headers),
+    is_html: headers.content_type() == "text/html",
+  }
+}
+
 // `flaw` is the mail's own, and the bodies are those that were found despite it.
 pub data Mail { bodies: List<Body> = [], flaw: Reason? = none }
 
 fn Mail.flag(edit self, reason: Reason) { @flaw = packing.first_reason(@flaw, reason) }
 
-const chunk_bytes = 64 << 10
-
 // Calls `search` with the decoded text of each header, those of the parts included.
 pub fn list(contents: [u8], max_bodies: Int, search: fn(Str)) -> Mail {
-  var mail = Mail {}, reader = mime.Reader.new(mime.Limits {})
-
-  // The reader has come to `at`. What lies between `taken` and that is in no header or part yet.
-  var pushed = 0, at = 0, taken = 0
+  var mail = Mail {}, reader = MailReader(contents)
   while mail.bodies.size < max_bodies {
-    next = reader.next() catch problem {
+    section = reader.next() catch problem {
       mail.flag(if problem is :too_deep | :header_too_long { :limit } else { :unreadable })
       continue
     }
 
-    event = next else {
-      if pushed == contents.size { break }
-      chunk = contents[pushed..].first_items(chunk_bytes)
-      reader.push(chunk)
-      pushed += chunk.size
-      if pushed == contents.size { reader.end_input() }
-      continue
-    }
-
-    size = reader.event_bytes().size
-    match event {
-      :headers => {
-        if has_encoded_part(contents[taken..at]) { mail.flag(:unreadable) }
-        headers = reader.headers()
-        if not decode(headers, search) { mail.flag(:unreadable) }
-
-        // Only a body is decoded, and a multipart has none.
-        if reader.is_multipart() and headers.transfer_encoding() is :base64 | :quoted_printable {
+    match section {
+      some(:headers(headers, is_multipart, skipped)) => {
+        is_decoded = decode(headers, search)
+        if not is_decoded or (is_multipart and is_encoded(headers)) or has_encoded_part(skipped) {
+          mail.flag(:unreadable)
+        }
+      }
+      some(:body(headers, bytes)) => mail.bodies.push(Body(headers, bytes, mail.bodies.size + 1))
+      none => {
+        if reader.is_truncated()
+            or has_several_mails(contents)
+            or has_encoded_part(reader.skipped_at_end()) {
           mail.flag(:unreadable)
         }
 
-        taken = at + size
+        break
       }
-      :body_end => {
-        headers = reader.headers()
-        name = file_name(headers) else "part-{mail.bodies.size + 1}"
-        mail.bodies.push(Body {
-          entry: Entry {
-            name: cut_name(name),
-            packing: packing_of(headers),
-            packed: contents[taken..at],
-          },
-          charset: charset_of(headers),
-          is_html: headers.content_type() == "text/html",
-        })
-
-        taken = at
-      }
-      :body | :other => {}
     }
-
-    at += size
-  }
-
-  if mail.bodies.size == max_bodies { return mail }
-  is_mailbox = contents.starts_with(envelope) and contents.contains("\n{envelope}")
-  if reader.is_truncated() or is_mailbox or has_encoded_part(contents[taken..]) {
-    mail.flag(:unreadable)
   }
 
   mail
+}
+
+// Only a body is decoded, and a multipart has none. So one that's itself encoded hides its parts.
+fn is_encoded(headers: mime.Headers) -> Bool {
+  headers.transfer_encoding() is :base64 | :quoted_printable
+}
+
+fn has_several_mails(contents: [u8]) -> Bool {
+  contents.starts_with(envelope) and contents.contains("\n{envelope}")
 }
 
 // Mail programs skip what's before the first boundary or after the last, but a reporter can read
