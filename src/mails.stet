@@ -67,7 +67,9 @@ pub fn list(contents: [u8], max_bodies: Int, search: fn(Str)) -> Mail {
     match section {
       some(:headers(headers, is_multipart, skipped)) => {
         is_decoded = decode(headers, search)
-        if not is_decoded or (is_multipart and is_encoded(headers)) or has_encoded_part(skipped) {
+        if not is_decoded
+            or (is_multipart and is_encoded(headers))
+            or shows_lost_part(skipped, :skipped) {
           mail.flag(:unreadable)
         }
       }
@@ -75,7 +77,7 @@ pub fn list(contents: [u8], max_bodies: Int, search: fn(Str)) -> Mail {
       none => {
         if reader.is_truncated()
             or has_several_mails(contents)
-            or has_encoded_part(reader.skipped_at_end()) {
+            or shows_lost_part(reader.skipped_at_end(), :skipped) {
           mail.flag(:unreadable)
         }
 
@@ -96,36 +98,55 @@ fn has_several_mails(contents: [u8]) -> Bool {
   contents.starts_with(envelope) and contents.contains("\n{envelope}")
 }
 
-// Mail programs skip what's before the first boundary or after the last, but a reporter can read
-// it.
-fn has_encoded_part(skipped: [u8]) -> Bool {
-  skipped.split('\n').any(line => {
-    field_name(line) is some(name) and name.equals_no_case_ascii("content-transfer-encoding")
-  })
+// A lost part is one that no boundary led to, as when its mail's Content-Type was trimmed away.
+// It's never decoded, but a reporter can read it. This takes the body's bytes once they're decoded.
+pub fn Body.has_lost_part(self, decoded: [u8]) -> Bool {
+  // An attached mail or ZIP has parts of its own, and a broken multipart is unreadable already.
+  if @entry.packing is :unknown or zips.is_zip(decoded) or is_mail(decoded) { return false }
+  shows_lost_part(decoded, :body)
+}
+
+// Where a lost part may be. Mail programs skip what's before a first boundary or after a last.
+type Stretch = body | skipped
+
+// A line that looks like one of the headers that say how to read a part.
+type Clue = encoding | plain_encoding | content_type
+
+// A body is text that someone wrote, and may just quote a header. So there, a header that needn't
+// hide anything only counts straight after a boundary, where even a type may mean HTML or name a
+// charset. Skipped text isn't opened as any part, so every encoding counts there. A type doesn't,
+// which is a gap that README.md lists.
+table is_lost_part(stretch: Stretch, clue: Clue, follows_boundary: Bool) -> Bool {
+  _        | :encoding                        | _     => true
+  :body    | :plain_encoding or :content_type | true  => true
+  :body    | :plain_encoding or :content_type | false => false
+  :skipped | :plain_encoding                  | _     => true
+  :skipped | :content_type                    | _     => false
+}
+
+fn shows_lost_part(bytes: [u8], stretch: Stretch) -> Bool {
+  var follows_boundary = false
+  for line in bytes.split('\n') {
+    if line.starts_with("--") { follows_boundary = true }
+    if line.trim().is_empty() { follows_boundary = false }
+    if clue_in(line) is some(clue) and is_lost_part(stretch, clue, follows_boundary) { return true }
+  }
+
+  false
 }
 
 const plain_encodings: List<Text> = ["7bit", "8bit", "binary"]
 
-// Whether a body has the headers of a part that no boundary led to, as when its mail's Content-Type
-// was trimmed away. After a boundary, even a type counts, since it may be HTML or name a charset.
-pub fn Body.has_lost_part(self, decoded: [u8]) -> Bool {
-  // An attached mail or ZIP has parts of its own, and a broken multipart is unreadable already.
-  if @entry.packing is :unknown or zips.is_zip(decoded) or is_mail(decoded) { return false }
-
-  var follows_boundary = false
-  for line in decoded.split('\n') {
-    if line.starts_with("--") { follows_boundary = true }
-    if line.trim().is_empty() { follows_boundary = false }
-    name = field_name(line) else continue
-    if name.equals_no_case_ascii("content-type") and follows_boundary { return true }
-    if name.equals_no_case_ascii("content-transfer-encoding") {
-      value = line.cut(':').1 else continue
-      is_plain = plain_encodings.any(plain => value.trim().equals_no_case_ascii(plain))
-      if follows_boundary or not is_plain { return true }
-    }
+inline fn clue_in(line: [u8]) -> Clue? {
+  name = try field_name(line)
+  if name.equals_no_case_ascii("content-type") { return :content_type }
+  if not name.equals_no_case_ascii("content-transfer-encoding") { return none }
+  value = (try line.cut(':').1).trim()
+  if plain_encodings.any(plain => value.equals_no_case_ascii(plain)) {
+    :plain_encoding
+  } else {
+    :encoding
   }
-
-  false
 }
 
 // Returns false if something is left encoded, as it is in a charset that isn't known.

@@ -127,6 +127,19 @@ test "a lost part counts even if only its type says how to read it, but a quoted
   expect told("From: a\n\n-- \nBo\r\n\r\n{lost}\r\n\r\nmemo") == []
 }
 
+test "outside a multipart's parts, any encoding shows a lost part, but a type alone doesn't" {
+  (header, is_lost) = each(
+    ("Content-Transfer-Encoding: base64", true),
+    ("Content-Transfer-Encoding: 7bit", true),
+    ("Content-Type: text/html", false),
+  )
+
+  stray = "{each("", "--c\n")}{header}\n\nmemo\n"
+  whole = mail(["\nmemo"])
+  contents = each(whole + stray, whole.replace("\n\n--b\n", "\n\n{stray}--b\n"))
+  expect told(contents) == if is_lost { [": unreadable"] } else { [] }
+}
+
 test "the parts of an attached mail aren't lost, even in a ZIP" {
   attached = mail([encoded_note])
   expect told("From: a\n\n{attached}") == ["part-1 > part-1: Ann Smith"]
