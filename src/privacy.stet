@@ -5,7 +5,7 @@ import ./promises
 import ./release { Schedule }
 import ./reporters
 import ./state { Source, State, Submission, SubmissionKey }
-import ./submissions
+import ./submission_rows { SubmissionView, add_own, confirm_own, withdraw_own }
 
 type Outcome<T> = replied(T) | refused(error.Error)
 
@@ -44,23 +44,23 @@ pub fn reporters_see_only_batches(
 // ## What a source is sent
 
 // Each route with which a source reads or changes the stored data. Add a case for each new one.
-// The list of submissions has claims of its own, on `submissions.list_own`.
+// The list of submissions has claims of its own, on `submission_rows.list_own`.
 pub type SourceCall =
   | show_choice
   | upload(id: Text, draft: Submission)
   | confirm(id: Text, accepts_warnings: Bool, schedule: Schedule, now: Moment)
   | withdraw(id: Text)
 
-type SourceReply = choice(Source) | submission(submissions.SubmissionView) | empty
+type SourceReply = choice(Source) | submission(SubmissionView) | empty
 
 fn reply_to(edit state: State, source: Str, call: SourceCall) -> SourceReply {
   match call {
     :show_choice => :choice(state.caller(source))
-    :upload(id, draft) => :submission(submissions.add_own(edit state, source, id, draft))
+    :upload(id, draft) => :submission(add_own(edit state, source, id, draft))
     :confirm(id, accepts_warnings, schedule, now) =>
-      :submission(submissions.confirm_own(edit state, source, id, accepts_warnings, schedule, now))
+      :submission(confirm_own(edit state, source, id, accepts_warnings, schedule, now))
     :withdraw(id) => {
-      submissions.withdraw_own(edit state, source, id)
+      withdraw_own(edit state, source, id)
       :empty
     }
   }

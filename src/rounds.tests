@@ -1,7 +1,7 @@
 import server/attachments
 import server/saved_state
 import ./state { FirstOpening, Source, Submission }
-import ./submissions { max_submissions_per_source }
+import ./submission_rows { max_submissions_per_source }
 
 const now = Moment.from_seconds(1_800_000_000)
 

@@ -1,6 +1,5 @@
 // The routes with which a source uploads a file, and lists, confirms or withdraws their
-// submissions. Each handler leaves the stored data to one `_own` function, and privacy.stet proves
-// that those don't depend on other sources.
+// submissions. Each handler leaves the stored data to one function of submission_rows.stet.
 import error
 import json { Json }
 import multipart
@@ -12,16 +11,17 @@ import ./ids
 import ./kinds
 import ./layout
 import ./parts { Report }
-import ./promises
-import ./release { Schedule, Terms }
+import ./release { Schedule }
 import ./room
-import ./state { database, FirstOpening, State, Submission }
+import ./state { database, Submission }
+import ./submission_rows {
+  SubmissionList, SubmissionView, add_own, confirm_own, list_own, withdraw_own,
+}
 import ./words { Warning }
 
 const max_file_bytes = 32 << 20
 const max_words = 50
 const max_word_bytes = 200
-pub const max_submissions_per_source = 100
 
 pub fn add_routes(edit router: http.Router<Text>) {
   // The body has room for the words and the form's own lines. Keep long work in `request.compute`,
@@ -34,43 +34,6 @@ pub fn add_routes(edit router: http.Router<Text>) {
   router.read("GET /submissions", list)
   router.write("POST /submissions/:id/confirm", confirm)
   router.write("DELETE /submissions/:id", withdraw)
-}
-
-pub type Status = draft | held
-
-// Only a held submission has terms.
-pub data SubmissionView is Json {
-  id: Text,
-  status: Status,
-  size: Int,
-  has_warnings: Bool,
-  min_sources: Int? = none,
-  long_wait_seconds: Int? = none,
-}
-
-fn draft_view(id: Str, draft: Submission) -> SubmissionView {
-  SubmissionView {
-    id,
-    status: :draft,
-    size: draft.file.blob.size,
-    has_warnings: draft.has_warnings,
-  }
-}
-
-fn view(
-  id: Str,
-  submission: Submission,
-  first_opening: FirstOpening?,
-  present: Terms,
-) -> SubmissionView {
-  if submission.confirmed_at is none { return draft_view(id, submission) }
-  terms = submission.kept_promise(first_opening).own_terms(present)
-  SubmissionView {
-    ..draft_view(id, submission),
-    status: :held,
-    min_sources: terms.min_sources,
-    long_wait_seconds: terms.long_wait.seconds(),
-  }
 }
 
 data Receipt { submission: SubmissionView, warnings: List<Warning>, report: Report }
@@ -175,15 +138,6 @@ fn inspect(request: Request, contents: [u8], searched: [Text], warnings: [Warnin
   room.in_turn(() => request.compute(() => parts.inspect(contents, searched, warnings)))
 }
 
-pub fn add_own(edit state: State, source: Str, id: Str, draft: Submission) -> SubmissionView {
-  if state.submissions.count_under(source) >= max_submissions_per_source {
-    fail error.conflict("This token has too many unreleased submissions.", code: "over_quota")
-  }
-
-  state.submissions.insert((source, id), draft)
-  draft_view(id, draft)
-}
-
 fn only_file(form: multipart.Form) -> read multipart.UploadedFile {
   if form.files.size != 1 or form.files[0].header.field_name != "file" {
     fail error.bad_request("Send one file, in the field called file.")
@@ -232,44 +186,9 @@ fn name_to_search(file_name: Str) -> Str {
   if trimmed.is_empty() { file_name } else { trimmed }
 }
 
-pub data SubmissionList is Json { submissions: List<SubmissionView> }
-
 fn list(caller: SignedIn<Text>, request: Request) -> SubmissionList {
   present = settings.Given<Schedule>.get().terms
   database.read(request, state => list_own(state, caller.id, present))
-}
-
-pub fn list_own(state: State, source: Str, present: Terms) -> SubmissionList {
-  // It has just the source's own rows, in the order of their ids, so no other row affects it.
-  claim every shown in result.submissions {
-    state.submissions.row((source, shown.id)) is some(submission)
-      and shown == view(shown.id, submission, state.first_opening, present)
-  }
-
-  claim every id: Text {
-    if state.submissions.row((source, id)) is not none {
-      any shown in result.submissions { shown.id == id }
-    }
-  }
-
-  claim every at in 1..result.submissions.size {
-    result.submissions[at - 1].id < result.submissions[at].id
-  }
-
-  own = state.submissions.all().under(source).to_list()
-  SubmissionList {
-    submissions: own.map(
-      ((key, submission)) => view(key.1, submission, state.first_opening, present)
-    ),
-  }
-}
-
-fn own_submission(state: State, source: Str, id: Str) -> Submission {
-  state.submissions.get((source, id)) else fail error.new(
-    404,
-    "There's no such submission. If it was held, it may have been released.",
-    code: "not_found",
-  )
 }
 
 data Confirmation is Json { accepts_warnings: Bool = false }
@@ -289,55 +208,9 @@ fn confirm(
   })
 }
 
-pub fn confirm_own(
-  edit state: State,
-  source: Str,
-  id: Str,
-  accepts_warnings: Bool,
-  schedule: Schedule,
-  now: Moment,
-) -> SubmissionView {
-  // A source can confirm their own draft whatever others have sent, but has to accept any warnings.
-  claim if (old state).submissions.row((source, id)) is some(was) {
-    succeeds == (was.confirmed_at is not none or accepts_warnings or not was.has_warnings)
-  } else {
-    fails
-  }
-
-  // Once they're told that it's held, it is, and their other submissions are as they were.
-  claim if succeeds { promises.is_held(state, (source, id)) }
-  claim state.submissions.differs_only_at(old state.submissions, (source, id))
-
-  var submission = own_submission(state, source, id)
-  if submission.confirmed_at is none {
-    if submission.has_warnings and not accepts_warnings {
-      fail error.conflict(
-        "This file has warnings. Withdraw it, or send accepts_warnings.",
-        code: "has_warnings",
-      )
-    }
-
-    submission.confirmed_at = now
-    submission.promise = schedule.promise()
-    state.submissions.put((source, id), submission)
-  }
-
-  view(id, submission, state.first_opening, schedule.terms)
-}
-
 fn withdraw(caller: SignedIn<Text>, request: Request, id: Str) -> Response {
   database.write(request, caller, (state, tx) => {
     withdraw_own(edit state, tx.user_id, id)
     http.empty(204)
   })
-}
-
-pub fn withdraw_own(edit state: State, source: Str, id: Str) {
-  // A source can always withdraw what hasn't been released, and loses nothing else by it.
-  claim succeeds == ((old state).submissions.row((source, id)) is not none)
-  claim state.submissions.row((source, id)) is none
-  claim state.submissions.differs_only_at(old state.submissions, (source, id))
-
-  _ = own_submission(state, source, id)
-  state.submissions.remove((source, id))
 }
