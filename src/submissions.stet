@@ -1,6 +1,5 @@
 // The routes with which a source uploads a file, and lists, confirms or withdraws their
 // submissions. Each handler leaves the stored data to one function of submission_rows.stet.
-import error
 import json { Json }
 import multipart
 import settings
@@ -9,7 +8,6 @@ import server/http { Request, Response, SignedIn }
 import server/verbs { Verbs }
 import ./ids
 import ./kinds
-import ./layout
 import ./parts { Report }
 import ./release { Schedule }
 import ./room
@@ -17,17 +15,13 @@ import ./state { database, Submission }
 import ./submission_rows {
   SubmissionList, SubmissionView, add_own, confirm_own, list_own, withdraw_own,
 }
+import ./upload_form
 import ./words { Warning }
 
-const max_file_bytes = 32 << 20
-const max_words = 50
-const max_word_bytes = 200
-
 pub fn add_routes(edit router: http.Router<Text>) {
-  // The body has room for the words and the form's own lines. Keep long work in `request.compute`,
-  // since this `cpu` would let it hold up a core.
+  // Keep long work in `request.compute`, since this `cpu` would let it hold up a core.
   router.with(
-    http.Options { max_body: max_file_bytes + 65_536, time_limit: 2m, cpu: 60s },
+    http.Options { max_body: upload_form.max_body_bytes, time_limit: 2m, cpu: 60s },
     group => { group.write_stream("POST /submissions", answer_upload) },
   )
 
@@ -48,7 +42,7 @@ fn answer_upload(
   request: Request,
   form: http.Later<multipart.Form>,
 ) {
-  receipt = upload(caller, request, read_form(form))
+  receipt = upload(caller, request, upload_form.read(form))
   out.send_with(http.bytes(201, "application/json", []), to => {
     to.add(`{"submission":` + json.encode(receipt.submission))
     to.add(`,"warnings":` + json.encode(receipt.warnings))
@@ -62,15 +56,6 @@ fn answer_upload(
     receipt.report.each_unsearched(entry => to.add(replace(edit comma, ",") + json.encode(entry)))
     to.add(`],"caution":` + json.quote(caution) + "}")
   })
-}
-
-// The library refuses a field that isn't UTF-8 with advice for programmers, and with no code by
-// which to tell that refusal from its others.
-fn read_form(form: http.Later<multipart.Form>) -> multipart.Form {
-  form.read() catch problem {
-    if not problem.public_message().contains("finish_as_bytes") { fail problem }
-    fail error.with_field(error.bad_request("must be UTF-8"), error.field_of(problem))
-  }
 }
 
 // The words and the file's name are used here and then forgotten, since they'd identify the source
@@ -99,8 +84,8 @@ fn upload(caller: SignedIn<Text>, request: Request, form: multipart.Form) -> Rec
     form.files.size == 1 and added.kind == kinds.of(form.files[0].content)
   }
 
-  file = only_file(form)
-  searched = words_to_search(form.fields, file.header.client_file_name)
+  file = upload_form.only_file(form)
+  searched = upload_form.words_to_search(form.fields, file.header.client_file_name)
   room.check()
   warnings = request.compute(() => words.warnings(file.content, searched))
   report = inspect(request, file.content, searched, warnings)
@@ -136,54 +121,6 @@ fn inspect(request: Request, contents: [u8], searched: [Text], warnings: [Warnin
   )
   if not report.has_run_out { return report }
   room.in_turn(() => request.compute(() => parts.inspect(contents, searched, warnings)))
-}
-
-fn only_file(form: multipart.Form) -> read multipart.UploadedFile {
-  if form.files.size != 1 or form.files[0].header.field_name != "file" {
-    fail error.bad_request("Send one file, in the field called file.")
-  }
-
-  if form.files[0].content.size > max_file_bytes {
-    fail error.new(413, "A file may have {max_file_bytes} bytes at most.")
-  }
-
-  form.files[0]
-}
-
-// The file's name is searched for too, since many formats keep a copy of it in their bytes.
-fn words_to_search(fields: multipart.Fields, file_name: Str) -> List<Text> {
-  claim if succeeds {
-    every (_, value) in fields.all { result.has(words.trim(value)) }
-      and (file_name.is_empty() or result.has(name_to_search(file_name)))
-  }
-
-  if fields.all.size > max_words { fail error.bad_request("List {max_words} words at most.") }
-
-  var searched = List<Text>()
-  for (name, value) in fields.all {
-    // If a misspelled field were ignored, the source would take the lack of warnings for safety.
-    if name != "word" { fail error.bad_request("The only fields are file and word.") }
-
-    word = words.trim(value)
-    if not (1 <= word.size <= max_word_bytes) {
-      fail error.bad_request("A word has to have 1 to {max_word_bytes} bytes.")
-    }
-
-    if word.chars.any(char => layout.is_line_break(char)) {
-      fail error.bad_request("A word can't have a line break. Send each in a field of its own.")
-    }
-
-    searched.push_unique(copy word)
-  }
-
-  if not file_name.is_empty() { searched.push_unique(copy name_to_search(file_name)) }
-  searched
-}
-
-// Unlike a word, a file's name isn't refused for being blank.
-fn name_to_search(file_name: Str) -> Str {
-  trimmed = words.trim(file_name)
-  if trimmed.is_empty() { file_name } else { trimmed }
 }
 
 fn list(caller: SignedIn<Text>, request: Request) -> SubmissionList {
