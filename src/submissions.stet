@@ -8,15 +8,14 @@ import server/http { Request, Response, SignedIn }
 import server/verbs { Verbs }
 import ./ids
 import ./kinds
-import ./parts { Report }
+import ./receipts { Receipt }
 import ./release { Schedule }
 import ./room
+import ./search
 import ./state { database, Submission }
-import ./submission_rows {
-  SubmissionList, SubmissionView, add_own, confirm_own, list_own, withdraw_own,
-}
+import ./submission_rows { SubmissionList, add_own, confirm_own, list_own, withdraw_own }
 import ./upload_form
-import ./words { Warning }
+import ./words
 
 pub fn add_routes(edit router: http.Router<Text>) {
   // Keep long work in `request.compute`, since this `cpu` would let it hold up a core.
@@ -30,32 +29,13 @@ pub fn add_routes(edit router: http.Router<Text>) {
   router.write("DELETE /submissions/:id", withdraw)
 }
 
-data Receipt { submission: SubmissionView, warnings: List<Warning>, report: Report }
-
-const caution = "The parts listed as unsearched weren't fully searched. A name can still be hidden in a picture or a PDF's fonts, as base64 in plain text, or by another encoding or spelling."
-
-// A small file can make a huge reply, and a few that nobody read would take a round's memory. So
-// it's written as the client reads it.
 fn answer_upload(
   caller: SignedIn<Text>,
   edit out: http.Stream,
   request: Request,
   form: http.Later<multipart.Form>,
 ) {
-  receipt = upload(caller, request, upload_form.read(form))
-  out.send_with(http.bytes(201, "application/json", []), to => {
-    to.add(`{"submission":` + json.encode(receipt.submission))
-    to.add(`,"warnings":` + json.encode(receipt.warnings))
-
-    to.add(`,"inside":[`)
-    var comma = ""
-    receipt.report.each_inside(entry => to.add(replace(edit comma, ",") + json.encode(entry)))
-
-    to.add(`],"unsearched":[`)
-    comma = ""
-    receipt.report.each_unsearched(entry => to.add(replace(edit comma, ",") + json.encode(entry)))
-    to.add(`],"caution":` + json.quote(caution) + "}")
-  })
+  upload(caller, request, upload_form.read(form)).send(edit out)
 }
 
 // The words and the file's name are used here and then forgotten, since they'd identify the source
@@ -66,7 +46,7 @@ fn upload(caller: SignedIn<Text>, request: Request, form: multipart.Form) -> Rec
     form.files.size == 1 and every (_, listed) in form.fields.all {
       every at: Int {
         if appears_at(form.files[0].content, words.trim(listed).bytes, at) {
-          any warning in result.warnings {
+          any warning in result.findings.warnings {
             warning.word == words.trim(listed) and words.tells_of(warning, at)
           }
         }
@@ -76,7 +56,8 @@ fn upload(caller: SignedIn<Text>, request: Request, form: multipart.Form) -> Rec
 
   // Rule 6: the draft is marked just if the reply has an entry in one of its lists.
   claim if succeeds {
-    result.submission.has_warnings == not (result.warnings.is_empty() and result.report.is_empty())
+    result.submission.has_warnings
+      == not (result.findings.warnings.is_empty() and result.findings.report.is_empty())
   }
 
   // Rules 3 and 7: the kind comes from the bytes, so it says nothing of the file's name.
@@ -87,9 +68,8 @@ fn upload(caller: SignedIn<Text>, request: Request, form: multipart.Form) -> Rec
   file = upload_form.only_file(form)
   searched = upload_form.words_to_search(form.fields, file.header.client_file_name)
   room.check()
-  warnings = request.compute(() => words.warnings(file.content, searched))
-  report = inspect(request, file.content, searched, warnings)
-  has_warnings = not (warnings.is_empty() and report.is_empty())
+  findings = search.run(request, file.content, searched)
+  has_warnings = not findings.is_empty()
   kind = request.compute(() => kinds.of(file.content))
   prove kind == kinds.of(file.content)
 
@@ -111,16 +91,7 @@ fn upload(caller: SignedIn<Text>, request: Request, form: multipart.Form) -> Rec
     },
   )
 
-  Receipt { submission: saved, warnings, report }
-}
-
-// How much a file unpacks to is only known by trying.
-fn inspect(request: Request, contents: [u8], searched: [Text], warnings: [Warning]) -> Report {
-  report = request.compute(
-    () => parts.inspect(contents, searched, warnings, room.max_unpacked_without_turn)
-  )
-  if not report.has_run_out { return report }
-  room.in_turn(() => request.compute(() => parts.inspect(contents, searched, warnings)))
+  Receipt { submission: saved, findings }
 }
 
 fn list(caller: SignedIn<Text>, request: Request) -> SubmissionList {
