@@ -1,4 +1,4 @@
-// The stored data, and the rules that every change to it has to follow.
+// The stored data, and the list of the rules that every change to it has to follow.
 import error
 import settings
 import time
@@ -9,6 +9,7 @@ import server/store
 import ./kinds { Kind }
 import ./promises
 import ./release { Promise, Schedule, Terms }
+import ./state_rules { Change }
 
 // A source is known only by the SHA-256 hash of their token, in hex.
 pub type SourceId = Text
@@ -47,7 +48,7 @@ pub data Submission {
 // rewriting those rows, for which a full server would have no room.
 pub data FirstOpening { promise: Promise, first_round: Moment }
 
-fn FirstOpening.new(schedule: Schedule, now: Moment) -> FirstOpening {
+pub fn FirstOpening.new(schedule: Schedule, now: Moment) -> FirstOpening {
   FirstOpening { promise: schedule.promise(), first_round: schedule.next_round(now) }
 }
 
@@ -150,119 +151,70 @@ pub State is saved_state.Stored {
 
   fn check_caller(self, user: saved_state.AppUser, _now: Moment) { _ = @caller(user.id) }
 
+  // A rule is only proved of every route and job if its `proved require` is in this function.
   fn rules(before: State, after: State, edit tx: Tx) {
     // A new table won't compile until it's listed here.
-    State { sources, submissions, batches, unfinished_rounds, first_opening } = after
+    State { sources: _, submissions: _, batches: _, unfinished_rounds: _, first_opening: _ } = after
 
     // The terms are the operator's. A change that was judged by its own could make them up.
     schedule = settings.Given<Schedule>.get()
+    change = Change { before, after, user_id: tx.user_id, now: tx.now, schedule }
 
-    kept_first_opening = tx.keeps_rule(
+    var kept = tx.keeps_rule(
       "the first opening has the operator's settings, and never changes",
-      first_opening == before.first_opening
-        or (before.first_opening is none and first_opening == FirstOpening(schedule, tx.now)),
+      change.keeps_first_opening(),
     )
-    proved require kept_first_opening
+    proved require kept
 
-    is_own_choice = sources.all_changes(before.sources, (id, was, now) => {
-      source = now else return true
-      earlier = was
-        else return source
-          == Source { allows_small_batch: false, first_round: schedule.next_round(tx.now) }
-
-      id == tx.user_id and source.first_round == earlier.first_round
-    })
-
-    kept_own_choice = tx.keeps_rule(
+    kept = tx.keeps_rule(
       "a token counts from the next round, and only its source can allow or forbid a small batch",
-      is_own_choice,
+      change.leaves_choices_to_sources(),
     )
-    proved require kept_own_choice
+    proved require kept
 
-    is_unused_token = sources.all_changes(before.sources, (id, was, now) => {
-      now is not none
-        or (tx.user_id == ""
-          and before.has_expired(was?.first_round, schedule, tx.now)
-          and submissions.count_under(id) == 0)
-    })
+    kept = tx.keeps_rule(
+      "a token stays until it has expired and has no submission",
+      change.keeps_live_tokens(),
+    )
+    proved require kept
 
-    kept_unused_token =
-      tx.keeps_rule("a token stays until it has expired and has no submission", is_unused_token)
-    proved require kept_unused_token
+    kept =
+      tx.keeps_rule("a draft stays until it's withdrawn or has expired", change.keeps_live_drafts())
+    proved require kept
 
-    is_expired_draft = submissions.all_changes(before.submissions, (key, was, now) => {
-      submission = was else return true
-      now is not none
-        or key.0 == tx.user_id
-        or submission.confirmed_at is not none
-        or before.has_expired(submission.first_round, schedule, tx.now)
-    })
+    kept = tx.keeps_rule(
+      "only its source can add, confirm or withdraw a submission",
+      change.leaves_submissions_to_sources(),
+    )
+    proved require kept
 
-    kept_expired_draft =
-      tx.keeps_rule("a draft stays until it's withdrawn or has expired", is_expired_draft)
-    proved require kept_expired_draft
-
-    // A round, which has no user, may remove anyone's. The rules on drafts and releases cover that.
-    is_own_submission = submissions.all_changes(before.submissions, (key, was, now) => {
-      key.0 == tx.user_id or (tx.user_id == "" and (now is none or only_gains_kind(was, now)))
-    })
-
-    kept_own_submission =
-      tx.keeps_rule("only its source can add, confirm or withdraw a submission", is_own_submission)
-    proved require kept_own_submission
-
-    is_only_confirmed = submissions.all_changes(before.submissions, (_, was, now) => {
-      edited = now else return true
-      draft = was
-        else return edited.confirmed_at is none
-          and edited.kind is not none
-          and edited.first_round == schedule.next_round(tx.now)
-      only_gains_kind(was, now)
-        or (draft.confirmed_at is none
-          and edited == Submission { ..draft, confirmed_at: tx.now, promise: schedule.promise() })
-    })
-
-    kept_only_confirmed = tx.keeps_rule(
+    kept = tx.keeps_rule(
       "a submission begins as a draft with a kind, and is only edited to get a kind that it lacked or to be confirmed under the operator's settings",
-      is_only_confirmed,
+      change.makes_only_allowed_edits(),
     )
-    proved require kept_only_confirmed
+    proved require kept
 
-    kept_batches =
-      tx.keeps_rule("a batch never changes", batches.all_old_rows(before.batches, _ => false))
-    proved require kept_batches
+    kept = tx.keeps_rule("a batch never changes", change.keeps_old_batches())
+    proved require kept
 
-    is_rounds_own =
-      unfinished_rounds.all_changes(before.unfinished_rounds, (_, _, _) => tx.user_id == "")
-    kept_rounds_own = tx.keeps_rule("no source can start or stop a round", is_rounds_own)
-    proved require kept_rounds_own
+    kept = tx.keeps_rule("no source can start or stop a round", change.leaves_rounds_to_server())
+    proved require kept
 
-    (taken, released) = (taken_submissions(before, after, tx.user_id), new_batches(before, after))
+    taken = change.taken_submissions()
     tx.guard_rule(
       "the held submissions that are taken from their sources are just what's in the new batch",
-      released.size <= 1
-        and summaries(taken.map(((_, submission)) => submission.document()))
-          == summaries(released.flat_map(batch => copy batch.documents)),
+      change.releases_just(taken),
     )
-
     tx.guard_rule(
       "a submission goes out below its minimum only after its long wait, if its source allowed it",
-      meets_terms(before, taken, schedule, tx.now),
+      change.meets_terms(taken),
     )
 
-    is_plain_batch = batches.all_changes(before.batches, (_, _, now) => {
-      batch = now else return true
-      batch.released_on == time.date(tx.now)
-        and batch.terms == schedule.terms
-        and not batch.documents.is_empty()
-        and tx.user_id == ""
-    })
-
-    kept_plain_batch = tx.keeps_rule(
+    kept = tx.keeps_rule(
       "a batch has documents, today's date and the operator's terms, and no source sets it off",
-      is_plain_batch,
+      change.adds_only_plain_batches(),
     )
-    proved require kept_plain_batch
+    proved require kept
 
     // This is the proof of the two rules that are only guarded above. Only tests skip it.
     if not tx.skips_proof {
@@ -270,58 +222,4 @@ pub State is saved_state.Stored {
         or promises.is_fair_release(before, after, schedule, tx.now)
     }
   }
-}
-
-fn only_gains_kind(was: Submission?, now: Submission?) -> Bool {
-  now is some(edited) and was == Submission { ..edited, kind: none }
-}
-
-// Returns the held submissions that a change removed, other than those that `user_id` withdrew.
-fn taken_submissions(before: State, after: State, user_id: Str) -> List<(SourceId, Submission)> {
-  var taken = List<(SourceId, Submission)>()
-  _ = after.submissions.all_changes(before.submissions, (key, was, now) => {
-    if was is some(submission)
-        and submission.confirmed_at is not none
-        and now is none
-        and key.0 != user_id {
-      taken.push((key.0, submission))
-    }
-
-    true
-  })
-
-  taken
-}
-
-fn new_batches(before: State, after: State) -> List<Batch> {
-  var added = List<Batch>()
-  _ = after.batches.all_changes(before.batches, (_, was, now) => {
-    if was is none and now is some(batch) { added.push(batch) }
-    true
-  })
-
-  added
-}
-
-fn summaries(documents: [Document]) -> List<(Text, Int)> {
-  documents.map(document => (copy document.file.sha256, Int(document.kind))).sorted()
-}
-
-// This judges from the stored rows, so it also covers the code that feeds `release.choose_batch`.
-fn meets_terms(
-  state: State,
-  taken: [(SourceId, Submission)],
-  schedule: Schedule,
-  now: Moment,
-) -> Bool {
-  source_count = Set.of(taken.map(((source, _)) => copy source)).size
-  taken.all(((source, submission)) => {
-    confirmed_at = submission.confirmed_at else return false
-    kept = submission.kept_promise(state.first_opening)
-    [kept.terms, schedule.terms].all(terms => source_count >= terms.min_sources)
-      or (state.allows_small_batch(source)
-        and [kept.terms, schedule.terms].all(
-          terms => confirmed_at < (now - terms.long_wait).round_down(kept.period)
-        ))
-  })
 }
