@@ -1,7 +1,7 @@
 // Deletes the drafts and forgets the tokens that nobody has used, so that a flood of them doesn't
 // fill the server for good. Each call does a part that's small enough for one change.
 import ./release { Schedule }
-import ./state { earlier_version, State }
+import ./state { no_first_round, State }
 
 // Returns whether there may be more to delete.
 pub fn delete_drafts(edit state: State, schedule: Schedule, now: Moment) -> Bool {
@@ -34,7 +34,7 @@ pub fn forget_tokens(edit state: State, cursor: Str, schedule: Schedule, now: Mo
   page.next
 }
 
-// An earlier version's rows come first in each index, and are skipped until they've expired.
+// Rows from data without terms come first in each index, and are skipped until they've expired.
 fn skipped_round(state: State, schedule: Schedule, now: Moment) -> Moment? {
-  if state.has_expired(none, schedule, now) { none } else { earlier_version }
+  if state.has_expired(none, schedule, now) { none } else { no_first_round }
 }

@@ -9,7 +9,7 @@ import server/auth
 import server/config
 import server/http
 import server/saved_state
-import ./earlier_uploads
+import ./missing_kinds
 import ./privacy
 import ./release { Schedule }
 import ./reporters
@@ -81,7 +81,7 @@ pub fn serve(schedule: Schedule) {
       room.Turns = room.turns(),
       saved_state.Store = database.open(store_options) {
     state.save_first_opening()
-    earlier_uploads.save_kinds(schedule.sweep_size)
+    missing_kinds.save_kinds(schedule.sweep_size)
     cores.each(config.core_count(port), _ => {
       http.serve(
         host,

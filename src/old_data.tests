@@ -1,5 +1,5 @@
-// These tests open data that the version before kept terms wrote on 2027-01-09, under the default
-// settings. Ann and Bo each have a held submission, Cy has a draft, and Di has only a token.
+// These tests open the two older forms of data that state.stet describes. The program of the time
+// wrote each on 2027-01-09.
 import server/scenarios { TestClient, move_clock, power_loss, remove_file, start, wait, write_file }
 import ./main
 import ./scenes {
@@ -11,14 +11,14 @@ import ./small_box
 
 with scenarios
 
-const old_data = embed "../test/old_data/"
+// This was written under the default settings. Ann and Bo each have a held submission, Cy has a
+// draft, and Di has only a token.
+const without_terms = embed "../test/old_data_without_terms/"
 
 fn ann() -> TestClient { with_token("ann", "580b8868582b238b0185fb6606bed9d1") }
 fn bo() -> TestClient { with_token("bo", "0162bca6240263ebe831c6ea1a3da341") }
 fn cy() -> TestClient { with_token("cy", "dd92a021f9f3dd851e29319f15acb8f6") }
 fn di() -> TestClient { with_token("di", "18867ed7642c983de5ea54aa9d3f1604") }
-
-fn with_old_data(scene: fn()) { with_data(old_data, scene) }
 
 // The scene begins on 2027-03-10, when the data is 60 days old, and has to start the server.
 fn with_data(data: [(Str, [u8])], scene: fn()) { run_on(main.main, data, scene) }
@@ -37,8 +37,8 @@ fn run_on(server: concurrent fn() -> u8, data: [(Str, [u8])], scene: fn()) {
   )
 }
 
-test "what's held in old data keeps the minimum with which it was first opened" {
-  with_old_data(() => {
+test "what's held in data without terms keeps the minimum with which it was first opened" {
+  with_data(without_terms, () => {
     start([])
     start(["MIN_SOURCES=2"])
     pass_midnight()
@@ -48,8 +48,8 @@ test "what's held in old data keeps the minimum with which it was first opened" 
   })
 }
 
-test "a wait in old data still counts from the round after the confirmation" {
-  with_old_data(() => {
+test "a wait in data without terms still counts from the round after the confirmation" {
+  with_data(without_terms, () => {
     start(["LONG_WAIT=62d"])
     choose(ann(), true)
     start(["LONG_WAIT=1h", "RELEASE_EVERY=1h"])
@@ -62,8 +62,8 @@ test "a wait in old data still counts from the round after the confirmation" {
   })
 }
 
-test "drafts and tokens in old data count from its first opening, and newer ones from their own round" {
-  with_old_data(() => {
+test "drafts and tokens in data without terms count from its first opening, and newer ones from their own round" {
+  with_data(without_terms, () => {
     start([])
     start(["RELEASE_EVERY=1h", "KEEP_UNUSED=1h"])
     ed = new_source("ed")
@@ -80,8 +80,8 @@ test "drafts and tokens in old data count from its first opening, and newer ones
   })
 }
 
-// The version before kinds wrote this on the same day. It has released a PDF and a text. Under a
-// minimum of 4, it holds a PDF and four bytes of no kind, and Flo has a mail as a draft.
+// This has released a PDF and a text. Under a minimum of 4, it holds a PDF and four bytes of no
+// kind, and Flo has a mail as a draft.
 const without_kinds = embed "../test/old_data_without_kinds/"
 
 const old_batch = "/batches/4a4a1f70fac0466f5422332d1e473b58"
@@ -127,7 +127,7 @@ test "no extension shows which documents in a batch came before the upgrade" {
   })
 }
 
-test "whatever fails during the upgrade, what an earlier version took gets its extension" {
+test "whatever fails during the upgrade, each unreleased file in data without kinds gets its extension" {
   set_time_limit(120s)
   with_data(without_kinds, () => {
     simulate(() => start(keeps_old_drafts))
@@ -138,7 +138,7 @@ test "whatever fails during the upgrade, what an earlier version took gets its e
   })
 }
 
-test "an earlier version's file that's lost or damaged stops neither the start nor the round" {
+test "a lost or damaged file in data without kinds stops neither the start nor the round" {
   held_pdf = "data/blobs/8605e0901826b4b53d1c824053f42870"
   with_data(without_kinds, () => {
     match each("lost", "cut", "changed") {
@@ -156,8 +156,8 @@ test "an earlier version's file that's lost or damaged stops neither the start n
 }
 
 // The small box saves two kinds in a change, and this data has three submissions.
-test "every submission in old data gets its kind, however many changes that takes" {
-  run_on(small_box.main, old_data, () => {
+test "every submission in data without terms gets its kind, however many changes that takes" {
+  run_on(small_box.main, without_terms, () => {
     start([])
     path = "/submissions/{cy().get("/submissions").text_at("submissions.0.id")}"
     expect confirm(cy(), path).status() == 200

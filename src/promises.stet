@@ -65,7 +65,7 @@ pub spec fn count_sources(keys: [SubmissionKey]) -> Int {
   SpecSet.of(keys.map(key => key.0)).size()
 }
 
-// The settings at a submission's confirmation, or for an earlier version's, at the first opening.
+// The settings at a submission's confirmation, or in data without terms, at the first opening.
 pub spec fn promise_to(state: State, key: SubmissionKey) -> Promise? {
   submission = state.submissions.row(key) else return none
   submission.promise else state.first_opening?.promise

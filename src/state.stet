@@ -1,4 +1,10 @@
 // The stored data, and the list of the rules that every change to it has to follow.
+//
+// Two older forms of it still open, and test/ has a sample of each:
+// - Data without kinds has no `kind` in its submissions or batches. missing_kinds.stet finds the
+//   submissions' as the server starts.
+// - Data without terms is older still. It also has no `promise` or `first_round` in any row, and
+//   `FirstOpening` stands in for those.
 import error
 import settings
 import time
@@ -15,17 +21,17 @@ import ./state_rules { Change }
 pub type SourceId = Text
 
 // Here and in a submission, `first_round` is the first that was due after it was made, from which
-// its expiry counts. An earlier version's rows have none.
+// its expiry counts. Data without terms has none.
 pub data Source { allows_small_batch: Bool, first_round: Moment? = none }
 
-// The index key of a row that has no `first_round`.
-pub const earlier_version = Moment.epoch()
+// The index key of a row from data without terms.
+pub const no_first_round = Moment.epoch()
 
 pub data SourceIndexes { first_round: store.Index<Moment> }
 
 SourceIndexes is store.Indexes<SourceId, Source> {
   fn add_keys(edit self, _id: SourceId, source: Source) {
-    @first_round.add(source.first_round else earlier_version)
+    @first_round.add(source.first_round else no_first_round)
   }
 }
 
@@ -33,8 +39,8 @@ SourceIndexes is store.Indexes<SourceId, Source> {
 pub type SubmissionKey = (SourceId, Text)
 
 // A file that reporters can't see yet. It's a draft until it's confirmed, and is then held.
-// `promise` is saved as it's confirmed. Read it with `kept_promise`, since older rows have none.
-// An earlier version's rows get their `kind` as the server starts.
+// `promise` is saved as it's confirmed. Read it with `kept_promise`, since data without terms has
+// none. `kind` is only none in data without kinds, until the server has started.
 pub data Submission {
   file: File,
   kind: Kind? = none,
@@ -44,7 +50,7 @@ pub data Submission {
   first_round: Moment? = none,
 }
 
-// What stands in for the fields that an earlier version's rows lack. It's saved once, in place of
+// What stands in for the fields that data without terms lacks. It's saved once, in place of
 // rewriting those rows, for which a full server would have no room.
 pub data FirstOpening { promise: Promise, first_round: Moment }
 
@@ -66,7 +72,7 @@ pub data SubmissionIndexes { held: store.Index<Text>, drafts: store.Index<Moment
 SubmissionIndexes is store.Indexes<SubmissionKey, Submission> {
   fn add_keys(edit self, key: SubmissionKey, submission: Submission) {
     if submission.confirmed_at is none {
-      @drafts.add(submission.first_round else earlier_version)
+      @drafts.add(submission.first_round else no_first_round)
     } else {
       @held.add(key.1)
     }
@@ -87,6 +93,7 @@ pub Batch is store.Row {
   }
 }
 
+// A batch in data without kinds.
 data BatchV1 { released_on: time.Date, terms: Terms, documents: List<File> }
 pub BatchV1 is store.Row
 

@@ -76,16 +76,17 @@ test "a batch needs enough sources, or else consent and a long wait" {
   expect not may_release(["a-new"])
 }
 
-// The first of `ids` was confirmed under `kept`, by this version or an earlier one.
+// The first of `ids` was confirmed under `kept`, which is in its row or, in data without terms, in
+// the first opening.
 fn may_release_under(kept: Promise, ids: [Str]) -> Bool {
   var before = box()
-  is_older = each(false, true)
-  if is_older {
+  is_without_terms = each(false, true)
+  if is_without_terms {
     before.first_opening = FirstOpening { ..opening, promise: kept }
   }
 
   _ = before.submissions.update(key_of(ids[0]), submission => {
-    submission.promise = if is_older { none } else { kept }
+    submission.promise = if is_without_terms { none } else { kept }
   })
 
   may_from(before, "", state => {
@@ -199,11 +200,11 @@ test "a token or a draft counts from the next round, and that never changes" {
 }
 
 test "expiry takes only a draft or a token whose time is up, and never what's held or its token" {
-  (is_expired, is_older) = (each(false, true), each(false, true))
+  (is_expired, is_without_terms) = (each(false, true), each(false, true))
   since = today - 48h + if is_expired { 0ms } else { 1ms }
-  first_round: Moment? = if is_older { none } else { since }
+  first_round: Moment? = if is_without_terms { none } else { since }
   var before = box()
-  if is_older {
+  if is_without_terms {
     before.first_opening = FirstOpening { promise, first_round: since }
   }
 
@@ -268,7 +269,7 @@ test "a new draft has a kind, and no kind changes" {
   expect not may(user, state => _ = state.submissions.update(key_of(id), row => row.kind = kind))
 }
 
-test "an earlier version's submission may get a kind, but nothing else with it" {
+test "a submission from data without kinds may get a kind, but nothing else with it" {
   key = key_of(each("c-draft", "c-new"))
   var before = box()
   _ = before.submissions.update(key, row => row.kind = none)

@@ -1,5 +1,5 @@
-// Finds the kinds of the files that an earlier version took and hasn't released. If they went out
-// with no extension, reporters would know that they came before the others in their batch.
+// Finds the kinds of the unreleased files in data without kinds. If they went out with no
+// extension, reporters would know that they came before the others in their batch.
 import codec
 import io
 import sha256
@@ -54,9 +54,9 @@ fn kinds_by_hash(sizes: Set<Int>) -> Map<Text, Kind> {
   found
 }
 
-// An earlier version wrote a file's bytes, then 4 more for each 64 KiB of them, and then 16.
+// In such data, a file has its bytes, then 4 more for each 64 KiB of them, and then 16.
 fn size_on_disk(size: Int) -> Int { size + 4 * size.ceil_div(64 << 10) + 16 }
 
-// These were measured on what it wrote.
+// These were measured on real files.
 expect [0, 1, 65_536, 65_537, 32 << 20].map(size => size_on_disk(size))
   == [16, 21, 65_556, 65_561, 33_556_496]
