@@ -18,7 +18,13 @@ pub data Schedule {
   sweep_size: Size = 1_000,
 } where period >= 1s
 
-pub fn Schedule.next_round(self, now: Moment) -> Moment { now.round_down(@period) + @period }
+pub fn Schedule.next_round(self, now: Moment) -> Moment { round_after(now, @period) }
+
+fn round_after(moment: Moment, period: Duration) -> Moment {
+  require period >= 1s
+
+  moment.round_down(period) + period
+}
 
 // The settings that a source confirmed under, which later ones can't weaken.
 pub data Promise { period: Duration, terms: Terms } where period >= 1s
@@ -28,7 +34,7 @@ pub fn Schedule.promise(self) -> Promise { Promise { period: @period, terms: @te
 // A wait counts from the next round. If it counted from the confirmation itself, it could end for
 // the morning's submissions a round before the evening's, and so show which came first.
 pub fn Promise.wait_begins(self, confirmed_at: Moment) -> Moment {
-  confirmed_at.round_down(@period) + @period
+  round_after(confirmed_at, @period)
 }
 
 pub fn Promise.own_terms(self, present: Terms) -> Terms {
