@@ -13,7 +13,7 @@ import tempfile
 from concurrent.futures import ThreadPoolExecutor
 
 sys.path.insert(0, str(pathlib.Path(__file__).resolve().parents[1] / "test"))
-from harness import MAX_FILE, NO_ROUNDS, kept, new_token, server, timed_upload
+from harness import MAX_FILE, NO_ROUNDS, new_token, server, timed_upload
 
 MAX_UNPACKED = 64 << 20
 MAIL = b"From: a\nContent-Type: multipart/mixed; boundary=b\n\n"
@@ -89,9 +89,7 @@ with tempfile.TemporaryDirectory() as folder:
     with server({**NO_ROUNDS, "STET_MEMORY": "512M"}):
         token = new_token()
         for what, make, words in UPLOADS:
-            contents = make()
-            kept.connection = None  # The server may have closed it meanwhile.
-            receipt = timed_upload(what, token, contents, words)
+            receipt = timed_upload(what, token, make(), words)
             assert (receipt["warnings"], receipt["inside"]) == ([], [])
 
         # These fit together only if their text is decoded a chunk at a time.

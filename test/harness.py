@@ -20,6 +20,9 @@ QUICK_ROUNDS = {"RELEASE_EVERY": "1s"}
 # Each thread keeps its connection, since one for each call would use up the machine's ports.
 kept = threading.local()
 
+# The server closes a connection that's idle for long, so one isn't used again after a wait.
+MAX_IDLE_SECONDS = 10
+
 
 def environment(settings):
     return {**os.environ, "REPORTER_TOKENS": f"rita:{REPORTER}", **settings}
@@ -37,8 +40,9 @@ def server(settings, log=None):
 
 
 def call(method, path, token=None, body=None, content_type="application/json"):
-    if not getattr(kept, "connection", None):
+    if not getattr(kept, "connection", None) or time.monotonic() - kept.last_used > MAX_IDLE_SECONDS:
         kept.connection = http.client.HTTPConnection(*ADDRESS, timeout=150)
+    kept.last_used = time.monotonic()
     headers = {"content-type": content_type, **({"authorization": f"Bearer {token}"} if token else {})}
     kept.connection.request(method, path, body, headers)
     response = kept.connection.getresponse()
@@ -91,8 +95,8 @@ def submit_memos(count):
         list(pool.map(submit, range(count)))
 
 
-def wait_for_batches(count):
-    deadline = time.monotonic() + 30
+def wait_for_batches(count, seconds=30):
+    deadline = time.monotonic() + seconds
     while len(batches := expect(200, call("GET", "/batches", REPORTER))["batches"]) < count:
         assert time.monotonic() < deadline, "the batches weren't released"
         time.sleep(0.1)
