@@ -48,9 +48,10 @@ pub fn Searches.new<Place: Plain>(start: Place) -> Searches<Place> {
 
 // Calls `step` with each byte of the character's folded text.
 pub inline fn Searches.push<Place: Plain>(edit self, char: FoldedChar, step: fn(edit Place, u8)) {
+  folded = char.bytes[..]
   match @layout.read(char.written, () => @without_layout else @as_written) {
     :text => if edit @without_layout is some(place) {
-      for byte in char.bytes { step(edit place, byte) }
+      for byte in folded { step(edit place, byte) }
     }
     :quote_mark => @without_layout = @without_layout else @as_written
     :escaped_space(began) => {
@@ -60,7 +61,7 @@ pub inline fn Searches.push<Place: Plain>(edit self, char: FoldedChar, step: fn(
     }
   }
 
-  for byte in char.bytes { step(edit @as_written, byte) }
+  for byte in folded { step(edit @as_written, byte) }
 }
 
 // A tag may begin a line, as `<br>` does.

@@ -127,8 +127,7 @@ table is_lost_part(stretch: Stretch, clue: Clue, follows_boundary: Bool) -> Bool
 fn shows_lost_part(bytes: [u8], stretch: Stretch) -> Bool {
   var follows_boundary = false
   for line in bytes.split('\n') {
-    if line.starts_with("--") { follows_boundary = true }
-    if line.trim().is_empty() { follows_boundary = false }
+    follows_boundary = line.starts_with("--") or (follows_boundary and not line.trim().is_empty())
     if clue_in(line) is some(clue) and is_lost_part(stretch, clue, follows_boundary) { return true }
   }
 

@@ -107,6 +107,7 @@ pub fn fold(contents: [u8], reading: Reading) -> Folded {
   low_byte = if reading.encoding is :utf16_be { 1 } else { 0 }
 
   var text = List<u8>(), places = List<Int>(), at = reading.from, state = reading.layout
+  places.reserve(min(contents.size, window_bytes + overlap_bytes))
   while at < reading.to {
     invariant places.is_sorted() and every place in places { place <= at + low_byte }
 
