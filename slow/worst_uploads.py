@@ -46,7 +46,7 @@ def overlapping_zip_headers():
     return block * 240
 
 
-# These make a file's searches loose as well as strict. MARKUP also has text that Word hides.
+# These have a file searched without its layout and accents too. MARKUP also has text that Word hides.
 MARKUP = b"<a>\xff<w:rt></w:rt><w:noBreakHyphen/>\n>"
 UTF16_MARKS = "\n>\n>".encode("utf-16-le")
 LAYOUT = MARKUP + UTF16_MARKS + b"." + UTF16_MARKS
