@@ -207,7 +207,7 @@ Run `stet build`, and start `tmp/main` with these settings in its environment. O
 - **Send its log to a plain file,** and not to a journal that adds times. It keeps no log of requests, and its lines have no times. It does log a server error, an upload that's cut off, a call that can't be read or is to the wrong kind of route, and an overload along with an alias of the busiest tokens.
 
 ### Memory, disk and floods
-Give a real server 1 GB of memory or more. It refuses to start with less than 512 MiB, going by `STET_MEMORY` if that's set, and otherwise by the container or the machine. An upload of the largest size takes up to 210 MB with what it unpacks to. It takes a few seconds to search, or up to 45 if it was made to be slow.
+Give a real server 1 GB of memory or more. It refuses to start with less than 512 MiB, going by `STET_MEMORY` if that's set, and otherwise by the container or the machine. An upload of the largest size takes up to 210 MB with what it unpacks to. It takes a few seconds to search. One that was made to be slow takes up to 45 on a quick machine. On a slower one it can pass a minute, and then gets 500.
 
 The server keeps room for a round and for unpacking. So new tokens and uploads get 507 once its data takes two thirds of its memory less 160 MiB, which is about 200,000 submissions in 512 MiB. They also get 507 once the disk has less free than twice the store's size. They work again when enough has expired, which each round sees to after its release.
 
